@@ -1,0 +1,22 @@
+# Notes
+
+## Open questions
+SPEC.md leaves these open. Each has the answer that the program uses today.
+
+- **Does a collar write its memory as a ring, or restart its numbering or its clock?** Taken as no:
+  it writes once, from the first byte on. If one does, only one part of its memory makes the track.
+  The other records are counted and listed as rejected, with their positions, so none goes unseen.
+- **Which chain is the most consistent?** Taken as the one with the most records, and of those, the
+  one in which the most records carry the very next sequence number.
+- **What are the bytes of a record that passes its checksum but doesn't fit the chain?** There are
+  only three states, so they're treated like any other bytes outside the track: damaged, as a rule.
+- **How many 0xFF bytes make an erased stretch?** Taken as eight, since data has shorter runs by
+  chance. A shorter run at the very end of the memory counts too, as a full collar may leave one.
+
+## Rules that must always hold
+1. No two recovered records share a byte.
+2. Every recovered record passes its checksum.
+3. Every position in the track is one that's stored in the memory. A gap stays a gap.
+4. Every byte is counted once, as recovered, erased or damaged, just as a plain scan would count it.
+5. The track only goes forward, in sequence number and in time, and no such chain has more records.
+6. No memory is too damaged to be read, and the dump is never changed.
