@@ -1,0 +1,32 @@
+// collar-salvage DUMP
+//
+// Reads a copy of a collar's memory, and prints the records in it.
+import cli
+import io
+import ./record { record_at }
+import ./tables
+
+// Recovers the track from a copy of a damaged collar's memory, and prints it as CSV.
+data Options {
+  dump: cli.FileOrDash,  // the copy of the memory, or - for standard input
+}
+
+Options is cli.Cli { dump as "DUMP" }
+
+fn main() -> u8 {
+  options = cli.read<Options>("collar-salvage") catch e { return cli.report(e) }
+  memory = io.reader_or_stdin(options.dump.path()).read_all() catch e {
+    return io.report(2, "collar-salvage: {e}")
+  }
+
+  var records = List<record.Record>()
+  for start in 0..memory.size {
+    if record_at(memory, start) is some(found) { records.push(found) }
+  }
+
+  io.with_stdout(add => tables.write_track(records, add)) catch e {
+    return io.report(3, "collar-salvage: the output is incomplete: {e}")
+  }
+
+  0
+}

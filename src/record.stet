@@ -1,0 +1,58 @@
+// One position record, as the collar stores it. Numbers are little-endian.
+//
+//   offset  bytes
+//   0       2      the marker, C0 1A
+//   2       1      the length of the whole record, from 23 to 255
+//   3       4      the sequence number
+//   7       4      the time, in seconds since 1970 (UTC)
+//   11      4      the latitude, signed, in ten-millionths of a degree
+//   15      4      the longitude, likewise
+//   19      0-232  sensor readings, which may be any bytes at all
+//   last    4      the CRC-32 of all of the above
+must not panic
+
+import crc
+
+pub const marker: [u8; 2] = [0xc0, 0x1a]
+pub const units_per_degree = 10_000_000
+
+const header_size = 19
+const checksum_size = 4
+const min_length = header_size + checksum_size
+
+pub type Length = u8 where it >= min_length
+pub type Latitude = i32 where -90 * units_per_degree <= it <= 90 * units_per_degree
+pub type Longitude = i32 where -180 * units_per_degree <= it <= 180 * units_per_degree
+
+pub data Record {
+  start: Size,
+  length: Length,
+  sequence: u32,
+  time: u32,
+  latitude: Latitude,
+  longitude: Longitude,
+}
+
+// The offset of the first byte after the record.
+pub fn Record.end(self) -> Int { @start + @length }
+
+// Returns the record that starts at this offset, if there's a whole one that passes every test.
+pub fn record_at(memory: [u8], start: Size) -> Record? {
+  if start > memory.size - min_length { return none }
+  if memory[start] != marker[0] or memory[start + 1] != marker[1] { return none }
+
+  length = try Length.of(memory[start + 2])
+  if start > memory.size - length { return none }
+
+  checksum_at = start + length - checksum_size
+  if crc.crc32(0, memory[start..checksum_at]) != memory.load_le32(checksum_at) { return none }
+
+  Record {
+    start,
+    length,
+    sequence: memory.load_le32(start + 3),
+    time: memory.load_le32(start + 7),
+    latitude: try Latitude.of(i32.wrap(memory.load_le32(start + 11))),
+    longitude: try Longitude.of(i32.wrap(memory.load_le32(start + 15))),
+  }
+}
