@@ -4,6 +4,7 @@
 import cli
 import io
 import ./record { record_at }
+import ./scan
 import ./tables
 
 // Recovers the track from a copy of a damaged collar's memory, and prints it as CSV.
@@ -19,11 +20,7 @@ fn main() -> u8 {
     return io.report(2, "collar-salvage: {e}")
   }
 
-  var records = List<record.Record>()
-  for start in 0..memory.size {
-    if record_at(memory, start) is some(found) { records.push(found) }
-  }
-
+  records = scan.find_landmarks(memory).markers.filter_map(start => record_at(memory, start))
   io.with_stdout(add => tables.write_track(records, add)) catch e {
     return io.report(3, "collar-salvage: the output is incomplete: {e}")
   }
