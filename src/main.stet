@@ -1,11 +1,12 @@
 // collar-salvage DUMP
 //
-// Reads a copy of a collar's memory, and prints the records in it.
+// Reads a copy of a collar's memory, and prints the track that it holds.
 import cli
 import io
 import ./record { record_at }
 import ./scan
 import ./tables
+import ./track { choose_track }
 
 // Recovers the track from a copy of a damaged collar's memory, and prints it as CSV.
 data Options {
@@ -20,8 +21,9 @@ fn main() -> u8 {
     return io.report(2, "collar-salvage: {e}")
   }
 
-  records = scan.find_landmarks(memory).markers.filter_map(start => record_at(memory, start))
-  io.with_stdout(add => tables.write_track(records, add)) catch e {
+  markers = scan.find_landmarks(memory).markers
+  track = choose_track(markers.filter_map(start => record_at(memory, start)))
+  io.with_stdout(add => tables.write_track(track, add)) catch e {
     return io.report(3, "collar-salvage: the output is incomplete: {e}")
   }
 

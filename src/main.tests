@@ -10,8 +10,8 @@ fn with_dump(memory: [u8], scene: fn()) {
   })
 }
 
-test "it prints the records that are whole" with scenarios {
-  with_dump(concat([hourly(1), hourly(2)[..10], hourly(3)]), () => {
+test "it prints the records that are whole and in order" with scenarios {
+  with_dump(concat([hourly(1), hourly(2)[..10], hourly(3), hourly(0)]), () => {
     expected = """
       offset,sequence,time,latitude,longitude
       0,1,2026-03-01T01:00:00Z,61.5000000,-149.2500000
