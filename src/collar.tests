@@ -27,3 +27,5 @@ pub fn with_checksum(take bytes: List<u8>) -> List<u8> {
 pub fn hourly(sequence: Int, sensors: [u8] = []) -> List<u8> {
   encode(sequence, spring + 3600 * sequence, sensors)
 }
+
+pub fn blank(size: Size) -> List<u8> { List.filled(size, u8(0xff)) }

@@ -1,19 +1,27 @@
-// collar-salvage DUMP
+// collar-salvage [--show TABLE] DUMP
 //
-// Reads a copy of a collar's memory, and prints the track that it holds.
+// Reads a copy of a collar's memory, and prints one table of what it holds.
 import cli
 import io
-import ./record { record_at }
-import ./scan
+import ./salvage { Salvage, salvage }
 import ./tables
-import ./track { choose_track }
 
 // Recovers the track from a copy of a damaged collar's memory, and prints it as CSV.
 data Options {
   dump: cli.FileOrDash,  // the copy of the memory, or - for standard input
+  show: Table = :track,  // the table to print
 }
 
-Options is cli.Cli { dump as "DUMP" }
+type Table = track | map
+
+Options is cli.Cli { dump as "DUMP", show as "--show" }
+
+fn print_table(found: Salvage, show: Table) {
+  io.with_stdout(add => match show {
+    :track => tables.write_track(found.track, add)
+    :map => tables.write_map(found.map, found.track, add)
+  })
+}
 
 fn main() -> u8 {
   options = cli.read<Options>("collar-salvage") catch e { return cli.report(e) }
@@ -21,9 +29,7 @@ fn main() -> u8 {
     return io.report(2, "collar-salvage: {e}")
   }
 
-  markers = scan.find_landmarks(memory).markers
-  track = choose_track(markers.filter_map(start => record_at(memory, start)))
-  io.with_stdout(add => tables.write_track(track, add)) catch e {
+  print_table(salvage(memory), options.show) catch e {
     return io.report(3, "collar-salvage: the output is incomplete: {e}")
   }
 

@@ -1,6 +1,6 @@
 // These tests run the real main on a simulated machine.
 import server/scenarios { CommandResult, run_command, start_command, write_file }
-import ./collar { hourly }
+import ./collar { blank, hourly }
 
 // Runs a test's commands on a machine that has this memory in the file `dump`.
 fn with_dump(memory: [u8], scene: fn()) {
@@ -10,15 +10,39 @@ fn with_dump(memory: [u8], scene: fn()) {
   })
 }
 
-test "it prints the records that are whole and in order" with scenarios {
-  with_dump(concat([hourly(1), hourly(2)[..10], hourly(3), hourly(0)]), () => {
+// Record 2 is half-written, 4 is erased, and the last one is left from an earlier deployment.
+fn damaged_memory() -> List<u8> {
+  concat([[0], hourly(1), hourly(2)[..10], hourly(3), blank(23), hourly(5), hourly(6), hourly(0)])
+}
+
+test "the track has the records that are whole and in order, and leaves its gaps" with scenarios {
+  with_dump(damaged_memory(), () => {
     expected = """
-      offset,sequence,time,latitude,longitude
-      0,1,2026-03-01T01:00:00Z,61.5000000,-149.2500000
-      33,3,2026-03-01T03:00:00Z,61.5000000,-149.2500000
+      offset,sequence,time,latitude,longitude,missing_before
+      1,1,2026-03-01T01:00:00Z,61.5000000,-149.2500000,
+      34,3,2026-03-01T03:00:00Z,61.5000000,-149.2500000,1
+      80,5,2026-03-01T05:00:00Z,61.5000000,-149.2500000,1
+      103,6,2026-03-01T06:00:00Z,61.5000000,-149.2500000,0
 
       """
     expect run_command("dump") == CommandResult { stdout: expected }
+  })
+}
+
+test "the map places each loss between its neighbors in the track" with scenarios {
+  with_dump(damaged_memory(), () => {
+    expected = """
+      offset,size,state,sequence_before,time_before,sequence_after,time_after
+      0,1,damaged,,,1,2026-03-01T01:00:00Z
+      1,23,recovered,,,,
+      24,10,damaged,1,2026-03-01T01:00:00Z,3,2026-03-01T03:00:00Z
+      34,23,recovered,,,,
+      57,23,erased,3,2026-03-01T03:00:00Z,5,2026-03-01T05:00:00Z
+      80,46,recovered,,,,
+      126,23,damaged,6,2026-03-01T06:00:00Z,,
+
+      """
+    expect run_command("dump --show map") == CommandResult { stdout: expected }
   })
 }
 

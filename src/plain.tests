@@ -1,5 +1,63 @@
 // Slow and obvious versions of the rules, written from README.md.
+import ./memory_map { State, Stretch }
 import ./record { Record }
+
+// Tries to read a record at every offset.
+pub fn plain_candidates(memory: [u8]) -> List<Record> {
+  var candidates = List<Record>()
+  for start in 0..memory.size {
+    [0xc0, 0x1a, length] = memory.slice(start, start + 3) else continue
+    bytes = memory.slice(start, start + length) else continue
+    if length < 23 or plain_crc32(bytes[..length - 4]) != number(bytes, length - 4) { continue }
+
+    latitude = i32.wrap(number(bytes, 11))
+    longitude = i32.wrap(number(bytes, 15))
+    if Int(latitude).abs() > 900_000_000 or Int(longitude).abs() > 1_800_000_000 { continue }
+    (sequence, time) = (number(bytes, 3), number(bytes, 7))
+    candidates.push(Record { start, length, sequence, time, latitude, longitude })
+  }
+
+  candidates
+}
+
+fn number(bytes: [u8], at: Int) -> u32 {
+  var total: u32 = 0
+  for byte in reverse bytes[at..at + 4] { total = total * 256 + byte }
+  total
+}
+
+fn plain_crc32(bytes: [u8]) -> u32 {
+  var register = ~u32(0)
+  for byte in bytes {
+    register ^= byte
+    for _ in 0..8 { register = (register >> 1) ^ ((register & 1) * 0xedb8_8320) }
+  }
+
+  ~register
+}
+
+// Works out the state of each byte, and then groups them.
+pub fn plain_map(memory: [u8], track: [Record]) -> List<Stretch> {
+  var states = List.filled(memory.size, State.damaged)
+  for record in track {
+    states[record.start..record.start + record.length].fill(:recovered)
+  }
+
+  var run = 0
+  for at, byte in memory {
+    run = if byte == 0xff and states[at] != :recovered { run + 1 } else { 0 }
+    if run >= 8 or at == memory.size - 1 { states[at + 1 - run..at + 1].fill(:erased) }
+  }
+
+  var stretches = List<Stretch>(), start = 0
+  for at, state in states {
+    if states.get(at + 1) == state { continue }
+    stretches.push(Stretch { start, end: at + 1, state })
+    start = at + 1
+  }
+
+  stretches
+}
 
 fn is_chain_step(a: Record, b: Record) -> Bool {
   a.start + a.length <= b.start

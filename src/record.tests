@@ -1,4 +1,4 @@
-import ./collar { encode, hourly, with_checksum }
+import ./collar { blank, encode, hourly, with_checksum }
 
 test "the layout, worked by hand" {
   // The checksum is from Python's zlib.
@@ -23,7 +23,7 @@ test "what a collar writes reads back" (
 
 test "a record with any one bit flipped is refused" {
   for bit in 0..26 * 8 {
-    var bytes = hourly(1, [1, 2, 3]) + List.filled(255, u8(0xff))
+    var bytes = hourly(1, [1, 2, 3]) + blank(255)
     bytes[bit / 8] ^= u8(1) << (bit % 8)
     expect record_at(bytes, 0) is none
   }

@@ -1,3 +1,5 @@
+import ./collar { blank }
+
 fn plain_landmarks(memory: [u8]) -> Landmarks {
   var markers = List<Size>(), blank_runs = List<Span>(), run_start: Size = 0
   for at, byte in memory {
@@ -22,8 +24,6 @@ test "markers and runs, worked by hand" {
 
   expect find_landmarks([]) == Landmarks { markers: [], blank_runs: [] }
 }
-
-fn blank(size: Size) -> List<u8> { List.filled(size, u8(0xff)) }
 
 type Piece = marker | first_half | second_half | short_run(ShortRun) | long_run(u8) | other(u8)
 type ShortRun = Int where 1 <= it <= 10

@@ -9,6 +9,11 @@ pub fn can_follow(earlier: Record, later: Record) -> Bool {
   earlier.end() <= later.start and 1 <= steps <= Int(later.time) - earlier.time
 }
 
+// How many records the collar wrote between two neighbors in the track.
+pub fn missing_between(earlier: Record, later: Record) -> Int {
+  Int(later.sequence) - earlier.sequence - 1
+}
+
 // The search only proposes a chain. Each step is checked here, so a bug in the search can't give a
 // track whose records overlap or go backward.
 pub fn choose_track(candidates: [Record]) -> List<Record> {

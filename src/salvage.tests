@@ -1,0 +1,104 @@
+import ./collar { blank, encode, hourly, spring, with_checksum }
+import ./plain
+
+fn map_of(memory: [u8]) -> Text {
+  salvage(memory).map.map(stretch => "{stretch.size()} {stretch.state.name}").join(", ")
+}
+
+fn numbers_in(memory: [u8]) -> List<u32> { salvage(memory).track.map(record => record.sequence) }
+
+test "memory with no records" {
+  expect map_of([]) == ""
+  expect map_of(blank(1000)) == "1000 erased"
+  expect map_of(List.filled(1000, u8(0))) == "1000 damaged"
+}
+
+test "a half-written record doesn't hide the one that starts within its length" {
+  memory = concat([hourly(1), hourly(2, blank(40))[..11], hourly(3), hourly(4), blank(9)])
+  expect numbers_in(memory) == [1, 3, 4]
+  expect map_of(memory) == "23 recovered, 11 damaged, 46 recovered, 9 erased"
+}
+
+test "an erased stretch takes eight bytes, or the end of the memory" {
+  expect map_of(concat([hourly(1), blank(7), hourly(2), blank(8), hourly(3), blank(1)]))
+    == "23 recovered, 7 damaged, 23 recovered, 8 erased, 23 recovered, 1 erased"
+}
+
+test "a record's own 0xFF bytes are recovered, and don't lengthen a run beside it" {
+  expect map_of(hourly(1, blank(100))) == "123 recovered"
+
+  var sequence = 0
+  while hourly(sequence).last() != 0xff { sequence += 1 }
+  expect map_of(hourly(sequence)) == "23 recovered"
+  expect map_of(hourly(sequence) + blank(7) + [0]) == "23 recovered, 8 damaged"
+  expect map_of(hourly(sequence) + blank(8) + [0]) == "23 recovered, 8 erased, 1 damaged"
+}
+
+test "a record that lies in another's sensor readings isn't taken for part of the track" {
+  lookalike = encode(2, spring + 7200, latitude: 0)
+  memory = concat([hourly(1), hourly(2, lookalike), hourly(3)])
+  expect salvage(memory).track.map(record => record.start) == [0, 23, 69]
+}
+
+// Returns two records that both pass their checksums, where the second starts inside the first and
+// ends after it. The first one's checksum is among the second one's sensor readings.
+fn interlocked(first: Int, second: Int) -> List<u8> {
+  header = hourly(second, blank(4))[..19]
+  outer = hourly(first, header)
+  outer[..19] + with_checksum(copy outer[19..])
+}
+
+test "of two records that interlock, the neighbors' numbers pick one" {
+  expect numbers_in(concat([hourly(1), interlocked(2, 9), hourly(3)])) == [1, 2, 3]
+  expect numbers_in(concat([hourly(1), interlocked(9, 2), hourly(3)])) == [1, 2, 3]
+  expect map_of(concat([hourly(1), interlocked(9, 2), hourly(3)]))
+    == "23 recovered, 19 damaged, 50 recovered"
+}
+
+type Number = Int where 0 <= it < 8
+type Few = Int where 0 <= it < 24
+
+type Event =
+  | write(Number, Few)
+  | nest(Number, Number)
+  | interlock(Number, Number)
+  | tear(Few)
+  | skip(Few)
+  | noise(u8)
+  | flip(u16)
+  | erase(u16, Few)
+
+type Events = List<Event> where it.size <= 40
+
+fn memory_after(events: [Event]) -> List<u8> {
+  var memory = List<u8>()
+  for event in events {
+    match event {
+      :write(number, sensors) => memory.append(hourly(number, blank(sensors)))
+      :nest(outer, inner) => memory.append(hourly(outer, hourly(inner)))
+      :interlock(first, second) => memory.append(interlocked(first, second))
+      :tear(size) => memory.truncate(max(memory.size - size, 0))
+      :skip(size) => memory.append(blank(size))
+      :noise(byte) => memory.extend([0xc0, 0x1a, byte])
+      :flip(at) => if memory.size > 0 { memory[Int(at) % memory.size] ^= 0x10 }
+      :erase(at, size) => {
+        from = Int(at) % (memory.size + 1)
+        memory[from..min(from + size, memory.size)].fill(0xff)
+      }
+    }
+  }
+
+  memory
+}
+
+test "the track and the map are those of a plain scan" (events: Events) {
+  memory = memory_after(events)
+  found = salvage(memory)
+  expect found.track == plain.plain_track(plain.plain_candidates(memory))
+  expect found.map == plain.plain_map(memory, found.track)
+}
+
+test "any bytes at all can be mapped" (memory: List<u8>) {
+  found = salvage(memory)
+  expect found.map == plain.plain_map(memory, found.track)
+}
