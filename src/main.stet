@@ -12,7 +12,7 @@ data Options {
   show: Table = :track,  // the table to print
 }
 
-type Table = track | map
+type Table = track | map | rejected
 
 Options is cli.Cli { dump as "DUMP", show as "--show" }
 
@@ -20,6 +20,7 @@ fn print_table(found: Salvage, show: Table) {
   io.with_stdout(add => match show {
     :track => tables.write_track(found.track, add)
     :map => tables.write_map(found.map, found.track, add)
+    :rejected => tables.write_rejected(found.rejected, add)
   })
 }
 

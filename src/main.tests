@@ -46,6 +46,18 @@ test "the map places each loss between its neighbors in the track" with scenario
   })
 }
 
+test "a whole record that isn't in the track is listed, with the reason" with scenarios {
+  with_dump(concat([hourly(1), hourly(2, hourly(7)), hourly(0), hourly(3)]), () => {
+    expected = """
+      offset,sequence,time,latitude,longitude,reason
+      42,7,2026-03-01T07:00:00Z,61.5000000,-149.2500000,overlap
+      69,0,2026-03-01T00:00:00Z,61.5000000,-149.2500000,out_of_order
+
+      """
+    expect run_command("dump --show rejected") == CommandResult { stdout: expected }
+  })
+}
+
 test "a dump that can't be read, or a wrong command line, exits with 2" with scenarios {
   with_dump([], () => {
     expect run_command("x")

@@ -98,6 +98,19 @@ test "the track and the map are those of a plain scan" (events: Events) {
   expect found.map == plain.plain_map(memory, found.track)
 }
 
+test "every whole record is either recovered or listed as rejected" (events: Events) {
+  memory = memory_after(events)
+  found = salvage(memory)
+  expect found.rejected.map(rejected => rejected.record)
+    == plain.plain_candidates(memory).filter(record => not found.track.has(record))
+
+  for rejected in found.rejected {
+    (start, end) = (rejected.record.start, rejected.record.end())
+    overlaps = found.track.any(record => max(start, record.start) < min(end, record.end()))
+    expect (rejected.reason == :overlap) == overlaps
+  }
+}
+
 test "any bytes at all can be mapped" (memory: List<u8>) {
   found = salvage(memory)
   expect found.map == plain.plain_map(memory, found.track)

@@ -3,7 +3,7 @@ import io
 import time
 import ./memory_map { Stretch }
 import ./record { Record, units_per_degree }
-import ./track { missing_between }
+import ./track { Rejected, missing_between }
 
 pub fn write_track(track: [Record], add: fn([u8]) fails io.Error) {
   add("offset,sequence,time,latitude,longitude,missing_before\n")
@@ -11,6 +11,11 @@ pub fn write_track(track: [Record], add: fn([u8]) fails io.Error) {
     missing = if i == 0 { "" } else { "{missing_between(track[i - 1], record)}" }
     add("{record_cells(record)},{missing}\n")
   }
+}
+
+pub fn write_rejected(rejected: [Rejected], add: fn([u8]) fails io.Error) {
+  add("offset,sequence,time,latitude,longitude,reason\n")
+  for each in rejected { add("{record_cells(each.record)},{each.reason.name}\n") }
 }
 
 // A loss has the number and the time of the recovered record on each side of it, if there is one.

@@ -29,3 +29,25 @@ pub fn choose_track(candidates: [Record]) -> List<Record> {
 
   track
 }
+
+pub type Reason = overlap | out_of_order
+
+// A record that passes its checksum, but isn't in the track.
+pub data Rejected { record: Record, reason: Reason }
+
+// Both lists are in the order of the memory, and the track is a part of the candidates.
+pub fn rejected_from(candidates: [Record], track: [Record]) -> List<Rejected> {
+  var rejected = List<Rejected>(), next: Size = 0
+  for record in candidates {
+    if next < track.size and track[next].start == record.start {
+      next += 1
+      continue
+    }
+
+    overlaps = (next > 0 and record.start < track[next - 1].end())
+      or (next < track.size and track[next].start < record.end())
+    rejected.push(Rejected { record, reason: if overlaps { :overlap } else { :out_of_order } })
+  }
+
+  rejected
+}
