@@ -1,12 +1,15 @@
 // collar-salvage [--show TABLE] DUMP
 //
-// Reads a copy of a collar's memory, and prints one table of what it holds.
+// Reads a copy of a collar's memory, and prints one table of what it holds, with a summary on
+// standard error.
 import cli
 import io
 import ./salvage { Salvage, salvage }
+import ./summary { summary }
 import ./tables
 
-// Recovers the track from a copy of a damaged collar's memory, and prints it as CSV.
+// Recovers the track from a copy of a damaged collar's memory, and prints it as CSV. A summary and
+// a picture of the losses go to standard error.
 data Options {
   dump: cli.FileOrDash,  // the copy of the memory, or - for standard input
   show: Table = :track,  // the table to print
@@ -30,9 +33,11 @@ fn main() -> u8 {
     return io.report(2, "collar-salvage: {e}")
   }
 
-  print_table(salvage(memory), options.show) catch e {
+  found = salvage(memory)
+  print_table(found, options.show) catch e {
     return io.report(3, "collar-salvage: the output is incomplete: {e}")
   }
 
-  0
+  io.print_error(summary(found))
+  if found.track.is_empty() { 1 } else { 0 }
 }

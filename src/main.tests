@@ -10,6 +10,12 @@ fn with_dump(memory: [u8], scene: fn()) {
   })
 }
 
+fn table_from(arguments: Str) -> Text {
+  outcome = run_command(arguments)
+  expect outcome.exit_code == 0
+  outcome.stdout
+}
+
 // Record 2 is half-written, 4 is erased, and the last one is left from an earlier deployment.
 fn damaged_memory() -> List<u8> {
   concat([[0], hourly(1), hourly(2)[..10], hourly(3), blank(23), hourly(5), hourly(6), hourly(0)])
@@ -25,7 +31,7 @@ test "the track has the records that are whole and in order, and leaves its gaps
       103,6,2026-03-01T06:00:00Z,61.5000000,-149.2500000,0
 
       """
-    expect run_command("dump") == CommandResult { stdout: expected }
+    expect table_from("dump") == expected
   })
 }
 
@@ -42,7 +48,7 @@ test "the map places each loss between its neighbors in the track" with scenario
       126,23,damaged,6,2026-03-01T06:00:00Z,,
 
       """
-    expect run_command("dump --show map") == CommandResult { stdout: expected }
+    expect table_from("dump --show map") == expected
   })
 }
 
@@ -54,7 +60,45 @@ test "a whole record that isn't in the track is listed, with the reason" with sc
       69,0,2026-03-01T00:00:00Z,61.5000000,-149.2500000,out_of_order
 
       """
-    expect run_command("dump --show rejected") == CommandResult { stdout: expected }
+    expect table_from("dump --show rejected") == expected
+  })
+}
+
+test "each table comes with the summary" with scenarios {
+  with_dump(damaged_memory(), () => {
+    expected = """
+      Recovered  4 records, from 2026-03-01T01:00:00Z to 2026-03-01T06:00:00Z
+      Missing    2 records, in 2 gaps
+      Rejected   1 record with a good checksum (--show rejected)
+      Memory     149 bytes
+                  92 recovered
+                  23 erased
+                  34 damaged
+
+              0  X=======================XXXXXXXXXX=======================.......
+             64  ................==============================================XX
+            128  XXXXXXXXXXXXXXXXXXXXX
+                 = recovered  . erased  - both  x some damage  X mostly damaged
+
+      """
+    for show in ["track", "map", "rejected"] {
+      expect run_command("dump --show {show}").stderr == expected
+    }
+  })
+}
+
+test "a memory with no records exits with 1" with scenarios {
+  with_dump([], () => {
+    stdout = "offset,sequence,time,latitude,longitude,missing_before\n"
+    stderr = """
+      Recovered  no records
+      Memory     0 bytes
+                 0 recovered
+                 0 erased
+                 0 damaged
+
+      """
+    expect run_command("dump") == CommandResult { exit_code: 1, stdout, stderr }
   })
 }
 

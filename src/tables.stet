@@ -43,7 +43,7 @@ fn record_cells(record: Record) -> Text {
   "{record.start},{record.sequence},{utc(record.time)},{position}"
 }
 
-fn utc(seconds: u32) -> Text {
+pub fn utc(seconds: u32) -> Text {
   moment = Moment.from_seconds(seconds)
   "{time.date(moment)}T{time.time_of_day(moment)}Z"
 }
