@@ -1,0 +1,43 @@
+#!/usr/bin/env python3
+"""Runs the built program on a simulated collar's 64 MiB, and compares it with what really survived."""
+import os
+import re
+import subprocess
+import sys
+import time
+
+sys.dont_write_bytecode = True
+import collar
+
+memory, survivors = collar.deploy(64 << 20, seed=1)
+with open("dump", "wb") as file:
+    file.write(memory)
+
+
+def table(name):
+    command = [os.environ["PROGRAM"], "dump", "--show", name]
+    return subprocess.run(command, capture_output=True, text=True, check=True).stdout.splitlines()[1:]
+
+
+previous = None
+for line, (at, _, sequence, seconds, latitude, longitude) in zip(table("track"), survivors, strict=True):
+    utc = time.strftime("%Y-%m-%dT%H:%M:%SZ", time.gmtime(seconds))
+    missing = "" if previous is None else sequence - previous - 1
+    expected = f"{at},{sequence},{utc},{latitude / 1e7:.7f},{longitude / 1e7:.7f},{missing}"
+    assert line == expected, (line, expected)
+    previous = sequence
+
+# One letter for each byte: recovered, erased or damaged.
+states, outside = bytearray(b"d" * len(memory)), bytearray(memory)
+for at, length, *_ in survivors:
+    states[at:at + length] = b"r" * length
+    outside[at:at + length] = bytes(length)
+for run in re.finditer(rb"\xff{8,}|\xff+\Z", outside):
+    states[run.start():run.end()] = b"e" * len(run[0])
+
+mapped = bytearray()
+for line in table("map"):
+    at, size, state = line.split(",")[:3]
+    assert int(at) == len(mapped), line
+    mapped += state[0].encode() * int(size)
+assert mapped == states, "the map differs from a plain scan's"
