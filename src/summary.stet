@@ -1,7 +1,7 @@
 // What a person reads first: the totals, and a picture of where the losses are.
+import ./cells { utc }
 import ./memory_map { State, Stretch }
 import ./salvage { Salvage }
-import ./tables { utc }
 import ./track { missing_between }
 
 const indent = "           "

@@ -1,55 +1,79 @@
 // Writes the results as CSV. No cell ever needs quotes.
 import io
-import time
+import ./cells { put_degrees, put_time }
 import ./memory_map { Stretch }
-import ./record { Record, units_per_degree }
+import ./record { Record }
 import ./track { Rejected, missing_between }
 
 pub fn write_track(track: [Record], add: fn([u8]) fails io.Error) {
   add("offset,sequence,time,latitude,longitude,missing_before\n")
-  for i, record in track {
-    missing = if i == 0 { "" } else { "{missing_between(track[i - 1], record)}" }
-    add("{record_cells(record)},{missing}\n")
-  }
+  write_rows(track.size, add, (i, edit row) => {
+    put_record(edit row, track[i])
+    if i > 0 {
+      row.extend_number(missing_between(track[i - 1], track[i]), 10)
+    }
+  })
 }
 
 pub fn write_rejected(rejected: [Rejected], add: fn([u8]) fails io.Error) {
   add("offset,sequence,time,latitude,longitude,reason\n")
-  for each in rejected { add("{record_cells(each.record)},{each.reason.name}\n") }
+  write_rows(rejected.size, add, (i, edit row) => {
+    put_record(edit row, rejected[i].record)
+    row.extend(rejected[i].reason.name)
+  })
 }
 
 // A loss has the number and the time of the recovered record on each side of it, if there is one.
 pub fn write_map(map: [Stretch], track: [Record], add: fn([u8]) fails io.Error) {
   add("offset,size,state,sequence_before,time_before,sequence_after,time_after\n")
   var next: Size = 0
-  for stretch in map {
-    while next < track.size and track[next].start < stretch.end { next += 1 }
-    neighbors = if stretch.state == :recovered {
-      ",,,"
-    } else {
-      "{neighbor_cells(track.get(next - 1))},{neighbor_cells(track.get(next))}"
-    }
+  write_rows(map.size, add, (i, edit row) => {
+    stretch = map[i]
+    put_number_cell(edit row, stretch.start)
+    put_number_cell(edit row, stretch.size())
+    row.extend(stretch.state.name)
 
-    add("{stretch.start},{stretch.size()},{stretch.state.name},{neighbors}\n")
+    while next < track.size and track[next].start < stretch.end { next += 1 }
+    for neighbor in [next - 1, next] {
+      row.push(',')
+      if stretch.state != :recovered and track.get(neighbor) is some(record) {
+        put_number_cell(edit row, record.sequence)
+        put_time(edit row, record.time)
+      } else {
+        row.push(',')
+      }
+    }
+  })
+}
+
+const batch_bytes = 1 << 16
+
+// Passes the rows on in batches, through one buffer.
+fn write_rows(count: Size, add: fn([u8]) fails io.Error, put_row: fn(Size, edit List<u8>)) {
+  var batch = List<u8>()
+  for i in 0..count {
+    put_row(i, edit batch)
+    batch.push('\n')
+    if batch.size >= batch_bytes or i == count - 1 {
+      add(batch)
+      batch.clear()
+    }
   }
 }
 
-fn neighbor_cells(neighbor: Record?) -> Text {
-  if neighbor is some(record) { "{record.sequence},{utc(record.time)}" } else { "," }
+// Appends the record's five cells, with a comma after each.
+fn put_record(edit row: List<u8>, record: Record) {
+  put_number_cell(edit row, record.start)
+  put_number_cell(edit row, record.sequence)
+  put_time(edit row, record.time)
+  row.push(',')
+  put_degrees(edit row, record.latitude)
+  row.push(',')
+  put_degrees(edit row, record.longitude)
+  row.push(',')
 }
 
-fn record_cells(record: Record) -> Text {
-  position = "{degrees(record.latitude)},{degrees(record.longitude)}"
-  "{record.start},{record.sequence},{utc(record.time)},{position}"
-}
-
-pub fn utc(seconds: u32) -> Text {
-  moment = Moment.from_seconds(seconds)
-  "{time.date(moment)}T{time.time_of_day(moment)}Z"
-}
-
-fn degrees(units: i32) -> Text {
-  sign = if units < 0 { "-" } else { "" }
-  distance = Int(units).abs()
-  "{sign}{distance / units_per_degree}.{(distance % units_per_degree).zero_pad(7)}"
+fn put_number_cell(edit row: List<u8>, number: Int) {
+  row.extend_number(number, 10)
+  row.push(',')
 }

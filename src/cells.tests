@@ -1,0 +1,28 @@
+fn degrees(units: i32) -> Text {
+  var line = List<u8>()
+  put_degrees(edit line, units)
+  line.utf8_lossy()
+}
+
+test degrees {
+  0              => "0.0000000"
+  1              => "0.0000001"
+  -1             => "-0.0000001"
+  615_000_042    => "61.5000042"
+  -1_800_000_000 => "-180.0000000"
+}
+
+test utc {
+  0           => "1970-01-01T00:00:00Z"
+  951_868_799 => "2000-02-29T23:59:59Z"
+  0xffff_ffff => "2106-02-07T06:28:15Z"
+}
+
+test "an angle is printed exactly" (units: i32) {
+  expect degrees(units).replace(".", "").to_int() == Int(units)
+  expect degrees(units).cut('.').1?.size == 7
+}
+
+test "a time reads back the same" (seconds: u32) {
+  expect time.parse(utc(seconds)) == Moment.from_seconds(seconds)
+}
