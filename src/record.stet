@@ -36,8 +36,38 @@ pub data Record {
 // The offset of the first byte after the record.
 pub fn Record.end(self) -> Int { @start + @length }
 
+// Whether the memory has exactly this record, with its marker and a checksum that matches.
+pub spec fn is_stored(memory: [u8], record: Record) -> Bool {
+  at = record.start
+  end = record.start + record.length
+  end <= memory.size
+    and memory[at] == 0xc0
+    and memory[at + 1] == 0x1a
+    and memory[at + 2] == record.length
+    and number_at(memory, at + 3) == record.sequence
+    and number_at(memory, at + 7) == record.time
+    and signed(number_at(memory, at + 11)) == record.latitude
+    and signed(number_at(memory, at + 15)) == record.longitude
+    and number_at(memory, end - 4) == crc.crc32_of(0, memory[at..end - 4])
+}
+
+spec fn number_at(memory: [u8], at: Int) -> Int {
+  require 0 <= at <= memory.size - 4
+
+  memory[at] + 0x100 * memory[at + 1] + 0x1_0000 * memory[at + 2] + 0x100_0000 * memory[at + 3]
+}
+
+spec fn signed(number: Int) -> Int {
+  if number < 1 << 31 { number } else { number - (1 << 32) }
+}
+
 // Returns the record that starts at this offset, if there's a whole one that passes every test.
 pub fn record_at(memory: [u8], start: Size) -> Record? {
+  claim if result is some(found) { found.start == start and is_stored(memory, found) }
+  claim every record: Record {
+    if record.start == start and is_stored(memory, record) { result == record }
+  }
+
   if start > memory.size - min_length { return none }
   if memory[start] != marker[0] or memory[start + 1] != marker[1] { return none }
 

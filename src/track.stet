@@ -14,9 +14,23 @@ pub fn missing_between(earlier: Record, later: Record) -> Int {
   Int(later.sequence) - earlier.sequence - 1
 }
 
+// Each record is wholly before each later one, and has a lower number and an earlier time.
+pub spec fn goes_forward(track: [Record]) -> Bool {
+  every j in 0..track.size {
+    every i in 0..j {
+      track[i].start + track[i].length <= track[j].start
+        and track[i].sequence < track[j].sequence
+        and track[i].time < track[j].time
+    }
+  }
+}
+
 // The search only proposes a chain. Each step is checked here, so a bug in the search can't give a
 // track whose records overlap or go backward.
 pub fn choose_track(candidates: [Record]) -> List<Record> {
+  claim every record in result { candidates.has(record) }
+  claim goes_forward(result)
+
   var track = List<Record>()
   for index in search.best_chain(candidates) {
     record = candidates[index]
