@@ -1,6 +1,7 @@
 // Accounts for each byte of the memory.
 import ./record { Record }
 import ./scan { Span, min_erased }
+import ./track { goes_forward }
 
 pub type State = recovered | erased | damaged
 
@@ -9,10 +10,39 @@ pub data Stretch { start: Size, end: Size, state: State }
 
 pub fn Stretch.size(self) -> Int { @end - @start }
 
+// Whether the stretches hold each byte from 0 up to `size` exactly once, in order.
+pub spec fn covers_once(map: [Stretch], size: Int) -> Bool {
+  if map.size == 0 { return size == 0 }
+  map[0].start == 0
+    and map[map.size - 1].end == size
+    and (every i in 0..map.size { map[i].start < map[i].end })
+    and (every i in 1..map.size { map[i - 1].end == map[i].start })
+}
+
+// Whether the bytes that the map calls recovered are just those of the track's records.
+pub spec fn matches_track(map: [Stretch], track: [Record]) -> Bool {
+  every stretch in map {
+    every at in stretch.start..stretch.end {
+      (stretch.state == :recovered) == is_in_track(track, at)
+    }
+  }
+}
+
+spec fn is_in_track(track: [Record], at: Int) -> Bool {
+  any record in track { record.start <= at < record.start + record.length }
+}
+
 // Returns stretches that cover the memory in order, with no two neighbors in the same state.
 pub fn map_memory(size: Size, track: [Record], blank_runs: [Span]) -> List<Stretch> {
-  var builder = Builder { size }
-  for record in track {
+  proved require goes_forward(track), every record in track { record.end() <= size }
+  claim covers_once(result, size)
+  claim matches_track(result, track)
+
+  var builder = Builder { size, track: proof_only(track) }
+  for i, record in track {
+    invariant builder.size == size and builder.track == track
+    invariant builder.done == if i == 0 { 0 } else { track[i - 1].end() }
+
     builder.add_loss(record.start, blank_runs)
     builder.add(record.end(), :recovered)
   }
@@ -23,15 +53,20 @@ pub fn map_memory(size: Size, track: [Record], blank_runs: [Span]) -> List<Stret
 
 type Builder {
   size: Size,
+  track: ProofOnly<List<Record>>,
   stretches: List<Stretch> = [],
   // The bytes before this offset are accounted for.
   done: Size = 0,
   // The runs before this one end in those bytes.
   next_run: Size = 0,
 }
+  claim covers_once(@stretches, @done) and matches_track(@stretches, @track)
 
 // Accounts for the bytes up to `end`, none of which is in a recovered record.
 fn Builder.add_loss(edit self, end: Size, blank_runs: [Span]) {
+  proved require @done <= end, every at in @done..end { not is_in_track(@track, at) }
+  claim @done == end and @size == old @size and @track == old @track
+
   while @next_run < blank_runs.size and blank_runs[@next_run].start < end {
     // A run may lie in a record's sensor readings or begin in its checksum. That part doesn't
     // count.
@@ -52,7 +87,9 @@ fn Builder.add_loss(edit self, end: Size, blank_runs: [Span]) {
 
 // Gives this state to the bytes up to `end`, if there are any.
 fn Builder.add(edit self, end: Size, state: State) {
-  require @done <= end
+  proved require @done <= end
+  proved require every at in @done..end { (state == :recovered) == is_in_track(@track, at) }
+  claim @done == end and @size == old @size and @track == old @track
 
   if end == @done { return }
   if edit @stretches.last() is some(last) and last.state == state {

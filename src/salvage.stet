@@ -1,5 +1,5 @@
 // The whole job, from the bytes of a memory to its track and its map. It uses no ports.
-import ./memory_map { Stretch, map_memory }
+import ./memory_map { Stretch, covers_once, map_memory, matches_track }
 import ./record { Record, is_stored, record_at }
 import ./scan
 import ./track { Rejected, choose_track, goes_forward, rejected_from }
@@ -10,6 +10,7 @@ pub fn salvage(memory: [u8]) -> Salvage {
   // Nothing is invented, and nothing is recovered that fails its checksum.
   claim every record in result.track { is_stored(memory, record) }
   claim goes_forward(result.track)
+  claim covers_once(result.map, memory.size) and matches_track(result.map, result.track)
 
   landmarks = scan.find_landmarks(memory)
   candidates = landmarks.markers.filter_map(start => record_at(memory, start))
