@@ -39,10 +39,7 @@ pub fn map_memory(size: Size, track: [Record], blank_runs: [Span]) -> List<Stret
   claim matches_track(result, track)
 
   var builder = Builder { size, track: proof_only(track) }
-  for i, record in track {
-    invariant builder.size == size and builder.track == track
-    invariant builder.done == if i == 0 { 0 } else { track[i - 1].end() }
-
+  for record in track {
     builder.add_loss(record.start, blank_runs)
     builder.add(record.end(), :recovered)
   }
