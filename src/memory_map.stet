@@ -65,17 +65,18 @@ fn Builder.add_loss(edit self, end: Size, blank_runs: [Span]) {
   claim @done == end and @size == old @size and @track == old @track
 
   while @next_run < blank_runs.size and blank_runs[@next_run].start < end {
-    // A run may lie in a record's sensor readings or begin in its checksum. That part doesn't
-    // count.
     run = blank_runs[@next_run]
-    from = max(run.start, @done)
-    to = min(run.end, end)
-    if to - from >= min_erased or (from < to and to == @size) {
-      @add(from, :damaged)
-      @add(to, :erased)
+    if run.end > end {
+      panic("a run of 0xFF stops at a record's marker, or at the memory's end")
     }
 
-    if run.end > end { break }
+    // The part of a run that lies in the record before this loss doesn't count.
+    from = max(run.start, @done)
+    if run.end - from >= min_erased or (from < run.end and run.end == @size) {
+      @add(from, :damaged)
+      @add(run.end, :erased)
+    }
+
     @next_run += 1
   }
 

@@ -17,8 +17,8 @@ fn Chain.improve(edit self, other: Chain) {
   if other.beats(self) { self = other }
 }
 
-// Each record is worth more than any number of unbroken steps, so those only settle ties. There
-// are fewer steps than sequence numbers, and no more records than that in a chain.
+// Sequence numbers have 32 bits, so a chain has fewer than 2^32 steps. One more record is then
+// worth more than all of its unbroken steps, and those only settle ties.
 const record_worth = 1 << 32
 const unbroken_step_worth = 1
 
