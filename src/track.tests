@@ -54,6 +54,14 @@ test "numbers can't rise faster than the seconds" {
   expect chosen_starts([(0, 0, 0), (30, 0xffff_ffff, 0xffff_ffff)]) == [0, 30]
 }
 
+test "the check on each step refuses what the search must never propose" {
+  earlier = candidate(0, 30, 5, 50)
+  expect can_follow(earlier, candidate(30, 30, 7, 52))
+  expect not can_follow(earlier, candidate(29, 30, 7, 52))
+  expect not can_follow(earlier, candidate(30, 30, 5, 52))
+  expect not can_follow(earlier, candidate(30, 30, 7, 51))
+}
+
 // With so few values, candidates often overlap, repeat and tie.
 type Few = Int where 0 <= it < 6
 data Draw { distance: Few, extra_length: Few, sequence: Few, delay: Few }

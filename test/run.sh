@@ -18,6 +18,25 @@ expect_text() {
   grep -qF -- "$2" "$1" || { echo "expected '$2' in $1, but got: $(cat "$1")"; exit 1; }
 }
 
+sample="$(dirname "$0")/../samples/wolf.bin"
+cp "$sample" dump
+expect_exit 0 "$PROGRAM" dump
+expect_text out '27,1002,2026-03-01T00:30:22Z,61.5036905,-149.2500079,0'
+expect_text err 'Recovered  433 records'
+cmp "$sample" dump
+
+mv out from_file
+expect_exit 0 "$PROGRAM" - < dump
+cmp from_file out
+
+expect_exit 1 "$PROGRAM" - < /dev/null
+expect_text err 'no records'
+
+if [ -c /dev/full ]; then
+  expect_exit 3 sh -c '"$PROGRAM" dump > /dev/full'
+  expect_text err 'the output is incomplete'
+fi
+
 expect_exit 2 "$PROGRAM" missing
 expect_text err 'no such file or folder'
 
