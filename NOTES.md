@@ -6,6 +6,8 @@ SPEC.md leaves these open. Each has the answer that the program uses today.
 - **Does a collar write its memory as a ring, or restart its numbering or its clock?** Taken as no:
   it writes once, from the first byte on. If one does, only one part of its memory makes the track.
   The other records are counted and listed as rejected, with their positions, so none goes unseen.
+- **Can a record from an earlier deployment be told from this one's?** Only by its order, as the
+  layout has no deployment id. One that fits the chain, such as before its start, joins the track.
 - **Which chain is the most consistent?** Taken as the one with the most records, and of those, the
   one in which the most records carry the very next sequence number.
 - **What are the bytes of a record that passes its checksum but doesn't fit the chain?** There are
@@ -20,3 +22,11 @@ SPEC.md leaves these open. Each has the answer that the program uses today.
 4. Every byte is counted once, as recovered, erased or damaged, just as a plain scan would count it.
 5. The track only goes forward, in sequence number and in time, and no such chain has more records.
 6. No memory is too damaged to be read, and the dump is never changed.
+
+## Other rules
+- A record with a good checksum but a position that's off the globe isn't a record. Its bytes are a
+  loss, and it isn't listed as rejected.
+- Records are counted as missing only between two recovered ones, by their sequence numbers. Nothing
+  says how many came before the first or after the last, so the first row's count is blank.
+- A position is never judged by how far the animal would have had to move.
+- The picture has at most 256 cells of equal size, and a single lost byte changes its cell.
