@@ -19,9 +19,9 @@ type Table = track | map | rejected
 
 Options is cli.Cli { dump as "DUMP", show as "--show" }
 
-fn print_table(found: Salvage, show: Table) {
+fn print_table(memory: [u8], found: Salvage, show: Table) {
   io.with_stdout(add => match show {
-    :track => tables.write_track(found.track, add)
+    :track => tables.write_track(memory, found.track, add)
     :map => tables.write_map(found.map, found.track, add)
     :rejected => tables.write_rejected(found.rejected, add)
   })
@@ -34,7 +34,7 @@ fn main() -> u8 {
   }
 
   found = salvage(memory)
-  print_table(found, options.show) catch e {
+  print_table(memory, found, options.show) catch e {
     return io.report(3, "collar-salvage: the output is incomplete: {e}")
   }
 

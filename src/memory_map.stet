@@ -1,7 +1,6 @@
 // Accounts for each byte of the memory.
-import ./record { Record }
+import ./runs { Run }
 import ./scan { Span, min_erased }
-import ./track { goes_forward }
 
 pub type State = recovered | erased | damaged
 
@@ -20,7 +19,7 @@ pub spec fn covers_once(map: [Stretch], size: Int) -> Bool {
 }
 
 // Whether the bytes that the map calls recovered are just those of the track's records.
-pub spec fn matches_track(map: [Stretch], track: [Record]) -> Bool {
+pub spec fn matches_track(map: [Stretch], track: [Run]) -> Bool {
   every stretch in map {
     every at in stretch.start..stretch.end {
       (stretch.state == :recovered) == is_in_track(track, at)
@@ -28,56 +27,57 @@ pub spec fn matches_track(map: [Stretch], track: [Record]) -> Bool {
   }
 }
 
-spec fn is_in_track(track: [Record], at: Int) -> Bool {
-  any record in track { record.start <= at < record.start + record.length }
+spec fn is_in_track(track: [Run], at: Int) -> Bool {
+  any run in track { run.start <= at < run.start + run.size }
 }
 
 // Returns stretches that cover the memory in order, with no two neighbors in the same state.
-pub fn map_memory(size: Size, track: [Record], blank_runs: [Span]) -> List<Stretch> {
-  proved require goes_forward(track), every record in track { record.end() <= size }
-  claim covers_once(result, size)
-  claim matches_track(result, track)
+pub fn map_memory(size: Size, track: [Run], blanks: [Span]) -> List<Stretch> {
+  require every i in 1..track.size { track[i - 1].end() <= track[i].start }
+  require every run in track { run.end() <= size }
+  tested claim covers_once(result, size)
+  tested claim matches_track(result, track)
 
   var builder = Builder { size, track: proof_only(track) }
-  for record in track {
-    builder.add_loss(record.start, blank_runs)
-    builder.add(record.end(), :recovered)
+  for run in track {
+    builder.add_loss(run.start, blanks)
+    builder.add(run.end(), :recovered)
   }
 
-  builder.add_loss(size, blank_runs)
+  builder.add_loss(size, blanks)
   builder.stretches
 }
 
 type Builder {
   size: Size,
-  track: ProofOnly<List<Record>>,
+  track: ProofOnly<List<Run>>,
   stretches: List<Stretch> = [],
   // The bytes before this offset are accounted for.
   done: Size = 0,
-  // The runs before this one end in those bytes.
-  next_run: Size = 0,
+  // The blanks before this one end in those bytes.
+  next_blank: Size = 0,
 }
   claim covers_once(@stretches, @done) and matches_track(@stretches, @track)
 
 // Accounts for the bytes up to `end`, none of which is in a recovered record.
-fn Builder.add_loss(edit self, end: Size, blank_runs: [Span]) {
+fn Builder.add_loss(edit self, end: Size, blanks: [Span]) {
   proved require @done <= end, every at in @done..end { not is_in_track(@track, at) }
   claim @done == end and @size == old @size and @track == old @track
 
-  while @next_run < blank_runs.size and blank_runs[@next_run].start < end {
-    run = blank_runs[@next_run]
-    if run.end > end {
+  while @next_blank < blanks.size and blanks[@next_blank].start < end {
+    blank = blanks[@next_blank]
+    if blank.end > end {
       panic("a run of 0xFF stops at a record's marker, or at the memory's end")
     }
 
-    // The part of a run that lies in the record before this loss doesn't count.
-    from = max(run.start, @done)
-    if run.end - from >= min_erased or (from < run.end and run.end == @size) {
+    // The part of a blank that lies in the record before this loss doesn't count.
+    from = max(blank.start, @done)
+    if blank.end - from >= min_erased or (from < blank.end and blank.end == @size) {
       @add(from, :damaged)
-      @add(run.end, :erased)
+      @add(blank.end, :erased)
     }
 
-    @next_run += 1
+    @next_blank += 1
   }
 
   @add(end, :damaged)

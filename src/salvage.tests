@@ -1,11 +1,16 @@
 import ./collar { blank, encode, hourly, spring, with_checksum }
 import ./plain
+import ./record { Record }
 
 fn map_of(memory: [u8]) -> Text {
   salvage(memory).map.map(stretch => "{stretch.size()} {stretch.state.name}").join(", ")
 }
 
-fn numbers_in(memory: [u8]) -> List<u32> { salvage(memory).track.map(record => record.sequence) }
+fn track_of(memory: [u8]) -> List<Record> {
+  salvage(memory).track.flat_map(run => run.records(memory, 0))
+}
+
+fn numbers_in(memory: [u8]) -> List<u32> { track_of(memory).map(record => record.sequence) }
 
 test "memory with no records" {
   expect map_of([]) == ""
@@ -37,7 +42,7 @@ test "a record's own 0xFF bytes are recovered, and don't lengthen a run beside i
 test "a record that lies in another's sensor readings isn't taken for part of the track" {
   lookalike = encode(2, spring + 7200, latitude: 0)
   memory = concat([hourly(1), hourly(2, lookalike), hourly(3)])
-  expect salvage(memory).track.map(record => record.start) == [0, 23, 69]
+  expect track_of(memory).map(record => record.start) == [0, 23, 69]
 }
 
 // Returns two records that both pass their checksums, where the second starts inside the first and
@@ -94,24 +99,26 @@ fn memory_after(events: [Event]) -> List<u8> {
 test "the track and the map are those of a plain scan" (events: Events) {
   memory = memory_after(events)
   found = salvage(memory)
-  expect found.track == plain.plain_track(plain.plain_candidates(memory))
-  expect found.map == plain.plain_map(memory, found.track)
+  track = track_of(memory)
+  expect track == plain.plain_track(plain.plain_candidates(memory))
+  expect found.map == plain.plain_map(memory, track)
 }
 
 test "every whole record is either recovered or listed as rejected" (events: Events) {
   memory = memory_after(events)
   found = salvage(memory)
+  track = track_of(memory)
   expect found.rejected.map(rejected => rejected.record)
-    == plain.plain_candidates(memory).filter(record => not found.track.has(record))
+    == plain.plain_candidates(memory).filter(record => not track.has(record))
 
   for rejected in found.rejected {
     (start, end) = (rejected.record.start, rejected.record.end())
-    overlaps = found.track.any(record => max(start, record.start) < min(end, record.end()))
+    overlaps = track.any(record => max(start, record.start) < min(end, record.end()))
     expect (rejected.reason == :overlap) == overlaps
   }
 }
 
 test "any bytes at all can be mapped" (memory: List<u8>) {
   found = salvage(memory)
-  expect found.map == plain.plain_map(memory, found.track)
+  expect found.map == plain.plain_map(memory, track_of(memory))
 }

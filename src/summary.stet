@@ -32,9 +32,10 @@ fn track_lines(found: Salvage) -> List<Text> {
     gaps += Int(skipped > 0)
   }
 
+  count = track.sum(run => Int(run.count))
   (first, last) = (track[0], track[track.size - 1])
   var lines: List<Text> = [
-    "Recovered  {records(track.size)}, from {utc(first.time)} to {utc(last.time)}",
+    "Recovered  {records(count)}, from {utc(first.first_time)} to {utc(last.last_time)}",
     "Missing    {records(missing)}, in {gaps.with_noun("gap", "gaps")}",
   ]
   if not found.rejected.is_empty() {

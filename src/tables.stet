@@ -3,14 +3,20 @@ import io
 import ./cells { put_degrees, put_time }
 import ./memory_map { Stretch }
 import ./record { Record }
+import ./runs { Run }
 import ./track { Rejected, missing_between }
 
-pub fn write_track(track: [Record], add: fn([u8]) fails io.Error) {
+pub fn write_track(memory: [u8], track: [Run], add: fn([u8]) fails io.Error) {
   add("offset,sequence,time,latitude,longitude,missing_before\n")
   write_rows(track.size, add, (i, edit row) => {
-    put_record(edit row, track[i])
-    if i > 0 {
-      row.extend_number(missing_between(track[i - 1], track[i]), 10)
+    for k, record in track[i].records(memory, 0) {
+      if k > 0 { row.push('\n') }
+      put_record(edit row, record)
+      if k > 0 {
+        row.push('0')
+      } else if i > 0 {
+        row.extend_number(missing_between(track[i - 1], track[i]), 10)
+      }
     }
   })
 }
@@ -24,7 +30,7 @@ pub fn write_rejected(rejected: [Rejected], add: fn([u8]) fails io.Error) {
 }
 
 // A loss has the number and the time of the recovered record on each side of it, if there is one.
-pub fn write_map(map: [Stretch], track: [Record], add: fn([u8]) fails io.Error) {
+pub fn write_map(map: [Stretch], track: [Run], add: fn([u8]) fails io.Error) {
   add("offset,size,state,sequence_before,time_before,sequence_after,time_after\n")
   var next: Size = 0
   write_rows(map.size, add, (i, edit row) => {
@@ -36,9 +42,9 @@ pub fn write_map(map: [Stretch], track: [Record], add: fn([u8]) fails io.Error) 
     while next < track.size and track[next].start < stretch.end { next += 1 }
     for neighbor in [next - 1, next] {
       row.push(',')
-      if stretch.state != :recovered and track.get(neighbor) is some(record) {
-        put_number_cell(edit row, record.sequence)
-        put_time(edit row, record.time)
+      if stretch.state != :recovered and track.get(neighbor) is some(run) {
+        put_number_cell(edit row, if neighbor < next { run.last_sequence() } else { run.sequence })
+        put_time(edit row, if neighbor < next { run.last_time } else { run.first_time })
       } else {
         row.push(',')
       }

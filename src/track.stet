@@ -1,5 +1,6 @@
 // Chooses the records that make up the track.
 import ./record { Record }
+import ./runs { Run }
 import ./search
 
 // A collar writes forward through its memory, counts up, and takes at least a second for each
@@ -10,8 +11,8 @@ pub fn can_follow(earlier: Record, later: Record) -> Bool {
 }
 
 // How many records the collar wrote between two neighbors in the track.
-pub fn missing_between(earlier: Record, later: Record) -> Int {
-  Int(later.sequence) - earlier.sequence - 1
+pub fn missing_between(earlier: Run, later: Run) -> Int {
+  later.sequence - earlier.last_sequence() - 1
 }
 
 // Each record is wholly before each later one, and has a lower number and an earlier time.

@@ -1,0 +1,73 @@
+// Most records directly follow the one before, so they're handled a run at a time. A run keeps only
+// its ends, and its records are read from the memory again when they're needed.
+import ./record { Record }
+
+// All of a run's records start in one piece of the memory, which bounds its size.
+pub const max_piece_size = 60 * 1024
+
+// Valid records that lie end to end, each with the next number and a later time.
+pub data Run { start: Size, size: u16, count: u16, sequence: u32, first_time: u32, last_time: u32 }
+
+pub fn Run.of(record: Record) -> Run {
+  Run {
+    start: record.start,
+    size: record.length,
+    count: 1,
+    sequence: record.sequence,
+    first_time: record.time,
+    last_time: record.time,
+  }
+}
+
+// The offset of the first byte after the run.
+pub fn Run.end(self) -> Int { @start + @size }
+
+pub fn Run.last_sequence(self) -> Int { Int(@sequence) + @count - 1 }
+
+// Reads the run's records from bytes that begin at offset `base` of the memory.
+pub fn Run.records(self, bytes: [u8], base: Size) -> List<Record> {
+  var start = @start
+  List.filled_by(@count, _ => {
+    record = reread(bytes[start - base..], start)
+    start += record.length
+    record
+  })
+}
+
+// Reads the record at the front of the bytes, which has already passed its tests.
+inline fn reread(bytes: [u8], start: Size) -> Record {
+  Record {
+    start,
+    length: bytes[2],
+    sequence: bytes.load_le32(3),
+    time: bytes.load_le32(7),
+    latitude: i32.wrap(bytes.load_le32(11)),
+    longitude: i32.wrap(bytes.load_le32(15)),
+  }
+}
+
+// Adds a run to the end of a list, as a part of the last one if it continues that.
+pub inline fn add_run(edit runs: List<Run>, run: Run) {
+  if edit runs.last() is some(last)
+      and last.end() == run.start
+      and last.last_sequence() + 1 == run.sequence
+      and last.last_time < run.first_time {
+    last.size += run.size
+    last.count += run.count
+    last.last_time = run.last_time
+  } else {
+    runs.push(run)
+  }
+}
+
+// The records are in the order of the memory.
+pub fn runs_of(records: [Record]) -> List<Run> {
+  var runs = List<Run>()
+  for piece in records.chunks_by(record => record.start / max_piece_size) {
+    var found = List<Run>()
+    for record in piece { add_run(edit found, Run.of(record)) }
+    runs.append(found)
+  }
+
+  runs
+}
