@@ -24,6 +24,29 @@ pub fn Run.end(self) -> Int { @start + @size }
 
 pub fn Run.last_sequence(self) -> Int { Int(@sequence) + @count - 1 }
 
+// Slack is a record's time minus its number. It never falls along a chain.
+pub fn Run.first_slack(self) -> Int { Int(@first_time) - @sequence }
+pub fn Run.last_slack(self) -> Int { @last_time - @last_sequence() }
+
+// A collar writes forward through its memory, counts up, and takes at least a second for each
+// record, including those that were lost.
+pub inline fn can_follow(earlier: Run, later: Run) -> Bool {
+  steps = later.sequence - earlier.last_sequence()
+  earlier.end() <= later.start and 1 <= steps <= Int(later.first_time) - earlier.last_time
+}
+
+// The part of the run that ends with one of its records.
+pub fn Run.up_to(self, last: Record) -> Run {
+  count = u16(last.sequence - @sequence + 1)
+  Run { ..self, size: u16(last.end() - @start), count, last_time: last.time }
+}
+
+// The part of the run that begins with one of its records.
+pub fn Run.from(self, first: Record) -> Run {
+  count = u16(@last_sequence() - first.sequence + 1)
+  Run { ..Run.of(first), size: u16(@end() - first.start), count, last_time: @last_time }
+}
+
 // Reads the run's records from bytes that begin at offset `base` of the memory.
 pub fn Run.records(self, bytes: [u8], base: Size) -> List<Record> {
   var start = @start

@@ -1,5 +1,26 @@
 import random
+import ./draft { Draft }
 import ./plain
+import ./runs { runs_of }
+
+fn choose_track(candidates: [Record]) -> List<Record> {
+  track_from(Draft.of(runs_of(candidates)), candidates)
+}
+
+fn track_from(draft: Draft, candidates: [Record]) -> List<Record> {
+  corrections = draft.contests().filter_map(contest => {
+    settle(draft.chain, contest, run => members(candidates, run))
+  })
+
+  track = finish_track(draft.chain, corrections)
+  expect track.all(run => runs_of(members(candidates, run)) == [run])
+  track.flat_map(run => members(candidates, run))
+}
+
+fn members(candidates: [Record], run: Run) -> List<Record> {
+  first = candidates.partition_point(record => record.start < run.start)
+  copy candidates[first..first + run.count]
+}
 
 // Takes each candidate's start, number and time. They're all 30 bytes long.
 fn chosen_starts(candidates: [(Int, Int, Int)]) -> List<Int> {
@@ -55,11 +76,11 @@ test "numbers can't rise faster than the seconds" {
 }
 
 test "the check on each step refuses what the search must never propose" {
-  earlier = candidate(0, 30, 5, 50)
-  expect can_follow(earlier, candidate(30, 30, 7, 52))
-  expect not can_follow(earlier, candidate(29, 30, 7, 52))
-  expect not can_follow(earlier, candidate(30, 30, 5, 52))
-  expect not can_follow(earlier, candidate(30, 30, 7, 51))
+  earlier = Run.of(candidate(0, 30, 5, 50))
+  expect can_follow(earlier, Run.of(candidate(30, 30, 7, 52)))
+  expect not can_follow(earlier, Run.of(candidate(29, 30, 7, 52)))
+  expect not can_follow(earlier, Run.of(candidate(30, 30, 5, 52)))
+  expect not can_follow(earlier, Run.of(candidate(30, 30, 7, 51)))
 }
 
 // With so few values, candidates often overlap, repeat and tie.
@@ -91,4 +112,63 @@ test "it agrees with the plain version on longer tracks, from tidy to shuffled" 
   }
 
   expect choose_track(candidates) == plain.plain_track(candidates)
+}
+
+// Mostly long runs, with gaps, and with strays that are near misses and may overlap them.
+fn nearly_tidy(edit rng: random.Rng, count: Int) -> List<Record> {
+  var candidates = List<Record>(), start = 0, sequence = 20, time = 100
+  (rarity, spread) = (2 << rng.below(5), 1 << rng.below(5))
+  while candidates.size < count {
+    if rng.below(rarity) == 0 { sequence += rng.below(4) }
+    time = max(time, sequence + 80) + 1 + rng.below(3)
+    sequence += 1
+    candidates.push(candidate(start, 24, sequence, time))
+    start += 24
+    if rng.below(rarity) > 0 { continue }
+
+    start -= 12 * rng.below(2)
+    stray_sequence = sequence + rng.below(2 * spread + 1) - spread
+    stray_time = time + rng.below(4 * spread + 1) - 2 * spread
+    for k in 0..1 + rng.below(1 + rng.below(spread)) {
+      candidates.push(candidate(start, 24, stray_sequence + k, stray_time + k))
+      start += 24
+    }
+
+    start -= 12 * rng.below(2)
+  }
+
+  candidates
+}
+
+test "it agrees with the plain version where strays contest parts of long runs" (seed: u64) {
+  var rng = random.new(seed)
+  candidates = nearly_tidy(edit rng, rng.below(80))
+  expect choose_track(candidates) == plain.plain_track(candidates)
+}
+
+test "the contests give what one search of all the candidates does, from any draft" (seed: u64) {
+  var rng = random.new(seed), draft = Draft { chain: [], strays: [] }
+  candidates = nearly_tidy(edit rng, 400)
+  best = search.best_chain(candidates).map(index => candidates[index])
+  expect choose_track(candidates) == best
+
+  for run in runs_of(candidates) {
+    if draft.chain.last() is not some(last) or (can_follow(last, run) and rng.below(8) > 0) {
+      draft.chain.push(run)
+    } else {
+      draft.strays.push(run)
+    }
+  }
+
+  expect track_from(draft, candidates) == best
+}
+
+test "a stray from the past or the future leaves nothing to search" {
+  for (sequence, time) in [(2, 20), (90, 900), (12, 5), (12, 900)] {
+    var candidates = List.filled_by(21, i => candidate(30 * i, 30, i, 10 * i + 10))
+    candidates[11] = candidate(330, 30, sequence, time)
+    draft = Draft.of(runs_of(candidates))
+    expect draft.strays == [Run.of(candidates[11])]
+    expect draft.contests() == []
+  }
 }
