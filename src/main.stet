@@ -22,7 +22,7 @@ Options is cli.Cli { dump as "DUMP", show as "--show" }
 fn print_table(memory: [u8], found: Salvage, show: Table) {
   io.with_stdout(add => match show {
     :track => tables.write_track(memory, found.track, add)
-    :map => tables.write_map(found.map, found.track, add)
+    :map => tables.write_map(found, add)
     :rejected => tables.write_rejected(found.rejected, add)
   })
 }

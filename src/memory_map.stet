@@ -9,11 +9,11 @@ pub data Stretch { start: Size, end: Size, state: State }
 
 pub fn Stretch.size(self) -> Int { @end - @start }
 
-// Whether the stretches hold each byte from 0 up to `size` exactly once, in order.
-pub spec fn covers_once(map: [Stretch], size: Int) -> Bool {
-  if map.size == 0 { return size == 0 }
-  map[0].start == 0
-    and map[map.size - 1].end == size
+// Whether the stretches hold each byte from `start` up to `end` exactly once, in order.
+pub spec fn covers_once(map: [Stretch], start: Int, end: Int) -> Bool {
+  if map.size == 0 { return start == end }
+  map[0].start == start
+    and map[map.size - 1].end == end
     and (every i in 0..map.size { map[i].start < map[i].end })
     and (every i in 1..map.size { map[i - 1].end == map[i].start })
 }
@@ -31,63 +31,97 @@ spec fn is_in_track(track: [Run], at: Int) -> Bool {
   any run in track { run.start <= at < run.start + run.size }
 }
 
-// Returns stretches that cover the memory in order, with no two neighbors in the same state.
-pub fn map_memory(size: Size, track: [Run], blanks: [Span]) -> List<Stretch> {
+// Returns what's left of the blanks outside the track, where that's enough to count as erased.
+pub fn erased_from(take blanks: List<Span>, track: [Run], size: Size) -> List<Span> {
+  var next: Size = 0, kept: Size = 0
+  for i in 0..blanks.size {
+    // A blank can start in a record, but it stops at the next one's marker.
+    end = blanks[i].end
+    while next < track.size and track[next].start < end { next += 1 }
+    start = max(blanks[i].start, track.get(next - 1)?.end() else 0)
+    if end - start >= min_erased or (start < end and end == size) {
+      blanks[kept] = Span { start, end }
+      kept += 1
+    }
+  }
+
+  blanks.truncate(kept)
+  blanks
+}
+
+// Splits the memory between stretches, so that it can be mapped a section at a time. A section has
+// about `step` runs and `step` erased stretches at most, apart from runs that touch.
+pub fn sections_of(size: Size, track: [Run], erased: [Span], step: Size) -> List<Span> {
+  require step > 0
+
+  var cuts: List<Size> = [0, size], next = step
+  while next < track.size {
+    is_boundary = track[next - 1].end() < track[next].start
+    if is_boundary { cuts.push(track[next].start) }
+    next += if is_boundary { step } else { 1 }
+  }
+
+  for i in step..erased.size by step { cuts.push(erased[i].start) }
+  cuts.sort()
+  cuts.dedup()
+  List.filled_by(cuts.size - 1, i => Span { start: cuts[i], end: cuts[i + 1] })
+}
+
+// Returns stretches that cover a section in order, with no two neighbors in the same state. It
+// takes just the runs and the erased stretches that lie in the section.
+pub fn map_section(section: Span, track: [Run], erased: [Span]) -> List<Stretch> {
+  require section.start <= section.end
   require every i in 1..track.size { track[i - 1].end() <= track[i].start }
-  require every run in track { run.end() <= size }
-  tested claim covers_once(result, size)
+  require every run in track { section.start <= run.start and run.end() <= section.end }
+  tested claim covers_once(result, section.start, section.end)
   tested claim matches_track(result, track)
 
-  var builder = Builder { size, track: proof_only(track) }
+  var builder = Builder { from: section.start, track: proof_only(track), done: section.start }
+  builder.stretches.reserve_exact(2 * (track.size + erased.size) + 1)
   for run in track {
-    builder.add_loss(run.start, blanks)
+    builder.add_loss(run.start, erased)
     builder.add(run.end(), :recovered)
   }
 
-  builder.add_loss(size, blanks)
+  builder.add_loss(section.end, erased)
   builder.stretches
 }
 
 type Builder {
-  size: Size,
+  from: Size,
   track: ProofOnly<List<Run>>,
   stretches: List<Stretch> = [],
   // The bytes before this offset are accounted for.
-  done: Size = 0,
-  // The blanks before this one end in those bytes.
-  next_blank: Size = 0,
+  done: Size,
+  // The erased stretches before this one are in those bytes.
+  next_erased: Size = 0,
 }
-  claim covers_once(@stretches, @done) and matches_track(@stretches, @track)
+  claim covers_once(@stretches, @from, @done) and matches_track(@stretches, @track)
 
 // Accounts for the bytes up to `end`, none of which is in a recovered record.
-fn Builder.add_loss(edit self, end: Size, blanks: [Span]) {
+inline fn Builder.add_loss(edit self, end: Size, erased: [Span]) {
   proved require @done <= end, every at in @done..end { not is_in_track(@track, at) }
-  claim @done == end and @size == old @size and @track == old @track
+  claim @done == end and @from == old @from and @track == old @track
 
-  while @next_blank < blanks.size and blanks[@next_blank].start < end {
-    blank = blanks[@next_blank]
-    if blank.end > end {
-      panic("a run of 0xFF stops at a record's marker, or at the memory's end")
+  while @next_erased < erased.size and erased[@next_erased].start < end {
+    span = erased[@next_erased]
+    if not (@done <= span.start <= span.end <= end) {
+      panic("an erased stretch lies outside the track, and after the one before")
     }
 
-    // The part of a blank that lies in the record before this loss doesn't count.
-    from = max(blank.start, @done)
-    if blank.end - from >= min_erased or (from < blank.end and blank.end == @size) {
-      @add(from, :damaged)
-      @add(blank.end, :erased)
-    }
-
-    @next_blank += 1
+    @add(span.start, :damaged)
+    @add(span.end, :erased)
+    @next_erased += 1
   }
 
   @add(end, :damaged)
 }
 
 // Gives this state to the bytes up to `end`, if there are any.
-fn Builder.add(edit self, end: Size, state: State) {
+inline fn Builder.add(edit self, end: Size, state: State) {
   proved require @done <= end
   proved require every at in @done..end { (state == :recovered) == is_in_track(@track, at) }
-  claim @done == end and @size == old @size and @track == old @track
+  claim @done == end and @from == old @from and @track == old @track
 
   if end == @done { return }
   if edit @stretches.last() is some(last) and last.state == state {

@@ -1,18 +1,18 @@
 // The whole job, from the bytes of a memory to its track and its map. It uses no ports.
 import ./draft { Draft }
-import ./memory_map { Stretch, covers_once, map_memory, matches_track }
+import ./memory_map { Stretch, erased_from, map_section, sections_of }
 import ./record { is_stored, record_at }
 import ./runs { Run, runs_of }
-import ./scan
+import ./scan { Span }
 import ./track { Rejected, finish_track, goes_forward, rejected_from, settle }
 
-pub data Salvage { track: List<Run>, rejected: List<Rejected>, map: List<Stretch> }
+// Every byte that's neither in the track nor erased is damaged.
+pub data Salvage { size: Size, track: List<Run>, erased: List<Span>, rejected: List<Rejected> }
 
 pub fn salvage(memory: [u8]) -> Salvage {
   // Nothing is invented, and nothing is recovered that fails its checksum.
   tested claim result.track.all(run => run.records(memory, 0).all(each => is_stored(memory, each)))
   tested claim goes_forward(result.track)
-  tested claim covers_once(result.map, memory.size) and matches_track(result.map, result.track)
 
   landmarks = scan.find_landmarks(memory)
   candidates = landmarks.markers.filter_map(start => record_at(memory, start))
@@ -21,7 +21,26 @@ pub fn salvage(memory: [u8]) -> Salvage {
     .filter_map(contest => { settle(draft.chain, contest, run => run.records(memory, 0)) })
 
   track = finish_track(take draft.chain, corrections)
-  map = map_memory(memory.size, track, landmarks.blank_runs)
+  erased = erased_from(landmarks.blank_runs, track, memory.size)
   rejected = rejected_from(candidates, track.flat_map(run => run.records(memory, 0)))
-  Salvage { track, rejected, map }
+  Salvage { size: memory.size, track, erased, rejected }
+}
+
+pub fn Salvage.map_sections(self, step: Size) -> List<Span> {
+  sections_of(@size, @track, @erased, step)
+}
+
+// The index of the first run that starts at this offset or after it.
+pub fn Salvage.run_from(self, offset: Int) -> Size {
+  @track.partition_point(run => run.start < offset)
+}
+
+pub fn Salvage.map_of(self, section: Span) -> List<Stretch> {
+  first = @erased.partition_point(span => span.start < section.start)
+  last = @erased.partition_point(span => span.start < section.end)
+  map_section(
+    section,
+    @track[@run_from(section.start)..@run_from(section.end)],
+    @erased[first..last],
+  )
 }

@@ -2,8 +2,12 @@ import ./collar { blank, encode, hourly, spring, with_checksum }
 import ./plain
 import ./record { Record }
 
+fn whole_map(found: Salvage, step: Size = 2) -> List<Stretch> {
+  found.map_sections(step).flat_map(section => found.map_of(section))
+}
+
 fn map_of(memory: [u8]) -> Text {
-  salvage(memory).map.map(stretch => "{stretch.size()} {stretch.state.name}").join(", ")
+  whole_map(salvage(memory)).map(stretch => "{stretch.size()} {stretch.state.name}").join(", ")
 }
 
 fn track_of(memory: [u8]) -> List<Record> {
@@ -101,7 +105,9 @@ test "the track and the map are those of a plain scan" (events: Events) {
   found = salvage(memory)
   track = track_of(memory)
   expect track == plain.plain_track(plain.plain_candidates(memory))
-  expect found.map == plain.plain_map(memory, track)
+  for step in [1, 3, 1000] {
+    expect whole_map(found, step) == plain.plain_map(memory, track)
+  }
 }
 
 test "every whole record is either recovered or listed as rejected" (events: Events) {
@@ -120,5 +126,5 @@ test "every whole record is either recovered or listed as rejected" (events: Eve
 
 test "any bytes at all can be mapped" (memory: List<u8>) {
   found = salvage(memory)
-  expect found.map == plain.plain_map(memory, track_of(memory))
+  expect whole_map(found) == plain.plain_map(memory, track_of(memory))
 }

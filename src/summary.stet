@@ -1,6 +1,6 @@
 // What a person reads first: the totals, and a picture of where the losses are.
 import ./cells { utc }
-import ./memory_map { State, Stretch }
+import ./memory_map { State }
 import ./salvage { Salvage }
 import ./track { missing_between }
 
@@ -9,15 +9,17 @@ const picture_columns = 64
 const picture_cells = 4 * picture_columns
 
 pub fn summary(found: Salvage) -> Text {
-  size = found.map.last()?.end else 0
+  size = found.size
+  cell_size = max(size.ceil_div(picture_cells), 1)
+  cells = cells_of(found, cell_size)
   var lines = track_lines(found)
   lines.push("Memory     {size.with_noun("byte", "bytes")}")
   for state in State.all {
-    bytes = found.map.sum(stretch => if stretch.state == state { stretch.size() } else { 0 })
+    bytes = cells.sum(cell => cell.bytes(state))
     lines.push("{indent}{bytes.with_commas().pad_start(size.with_commas().size)} {state.name}")
   }
 
-  if size > 0 { lines.append(picture(found.map, size)) }
+  if size > 0 { lines.append(picture(cells, cell_size)) }
   lines.join("\n")
 }
 
@@ -50,6 +52,14 @@ fn records(count: Int) -> Text { count.with_noun("record", "records") }
 // How many of a cell's bytes are in each state.
 type Cell { recovered: Int = 0, erased: Int = 0, damaged: Int = 0 }
 
+fn Cell.bytes(self, state: State) -> Int {
+  match state {
+    :recovered => @recovered
+    :erased => @erased
+    :damaged => @damaged
+  }
+}
+
 // A single damaged or erased byte changes its cell, so no loss is too small to see.
 fn Cell.symbol(self) -> Str {
   if @damaged > @recovered + @erased { return "X" }
@@ -57,20 +67,41 @@ fn Cell.symbol(self) -> Str {
   if @erased == 0 { "=" } else if @recovered == 0 { "." } else { "-" }
 }
 
-fn picture(map: [Stretch], size: Size) -> List<Text> {
-  cell_size = size.ceil_div(picture_cells)
-  var cells = List.filled(size.ceil_div(cell_size), Cell {})
-  for stretch in map {
-    for i in stretch.start / cell_size..stretch.end.ceil_div(cell_size) {
-      bytes = min(stretch.end, (i + 1) * cell_size) - max(stretch.start, i * cell_size)
-      match stretch.state {
-        :recovered => cells[i].recovered += bytes
-        :erased => cells[i].erased += bytes
-        :damaged => cells[i].damaged += bytes
-      }
+fn cells_of(found: Salvage, cell_size: Size) -> List<Cell> {
+  var cells = List.filled(found.size.ceil_div(cell_size), Cell {}), next: Size = 0
+  for run in found.track {
+    spread(run.start, run.end(), cell_size, edit next, (i, bytes) => {
+      cells[i].recovered += bytes
+    })
+  }
+
+  next = 0
+  for span in found.erased {
+    spread(span.start, span.end, cell_size, edit next, (i, bytes) => { cells[i].erased += bytes })
+  }
+
+  for i, edit cell in cells {
+    cell.damaged = min(cell_size, found.size - i * cell_size) - cell.recovered - cell.erased
+  }
+
+  cells
+}
+
+// Shares some bytes among the cells from `cell` on, and leaves that at the last one to get any.
+inline fn spread(start: Int, end: Int, cell_size: Size, edit cell: Size, add: fn(Size, Int)) {
+  var from = start
+  while end > (cell + 1) * cell_size {
+    cell += 1
+    if from < cell * cell_size {
+      add(cell - 1, cell * cell_size - from)
+      from = cell * cell_size
     }
   }
 
+  add(cell, end - from)
+}
+
+fn picture(cells: [Cell], cell_size: Size) -> List<Text> {
   var lines: List<Text> = [""]
   for first in 0..cells.size by picture_columns {
     row = cells[first..min(first + picture_columns, cells.size)]

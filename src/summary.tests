@@ -1,11 +1,19 @@
+import ./runs { Run }
+import ./scan { Span }
+
 fn rows(ends: [(Int, State)]) -> List<Text> {
-  var map = List<Stretch>(), start = 0
+  var found = Salvage { size: 0, track: [], erased: [], rejected: [] }
   for (end, state) in ends {
-    map.push(Stretch { start, end, state })
-    start = end
+    start = replace(edit found.size, end)
+    if state == :erased { found.erased.push(Span { start, end }) }
+    if state == :recovered {
+      size = u16(end - start)
+      found.track.push(Run { start, size, count: 1, sequence: 0, first_time: 0, last_time: 0 })
+    }
   }
 
-  lines = picture(map, start)
+  cell_size = found.size.ceil_div(256)
+  lines = picture(cells_of(found, cell_size), cell_size)
   copy lines[1..lines.size - 1]
 }
 

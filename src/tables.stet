@@ -1,9 +1,10 @@
 // Writes the results as CSV. No cell ever needs quotes.
 import io
 import ./cells { put_degrees, put_time }
-import ./memory_map { Stretch }
 import ./record { Record }
 import ./runs { Run }
+import ./salvage { Salvage }
+import ./scan { Span }
 import ./track { Rejected, missing_between }
 
 pub fn write_track(memory: [u8], track: [Run], add: fn([u8]) fails io.Error) {
@@ -30,26 +31,36 @@ pub fn write_rejected(rejected: [Rejected], add: fn([u8]) fails io.Error) {
 }
 
 // A loss has the number and the time of the recovered record on each side of it, if there is one.
-pub fn write_map(map: [Stretch], track: [Run], add: fn([u8]) fails io.Error) {
+pub fn write_map(found: Salvage, add: fn([u8]) fails io.Error) {
   add("offset,size,state,sequence_before,time_before,sequence_after,time_after\n")
-  var next: Size = 0
-  write_rows(map.size, add, (i, edit row) => {
-    stretch = map[i]
-    put_number_cell(edit row, stretch.start)
-    put_number_cell(edit row, stretch.size())
-    row.extend(stretch.state.name)
+  for section in found.map_sections(runs_per_section) { add(map_rows(found, section)) }
+}
+
+const runs_per_section = 1024
+
+fn map_rows(found: Salvage, section: Span) -> List<u8> {
+  track = found.track
+  var rows = List<u8>(), next = found.run_from(section.start)
+  for stretch in found.map_of(section) {
+    put_number_cell(edit rows, stretch.start)
+    put_number_cell(edit rows, stretch.size())
+    rows.extend(stretch.state.name)
 
     while next < track.size and track[next].start < stretch.end { next += 1 }
     for neighbor in [next - 1, next] {
-      row.push(',')
+      rows.push(',')
       if stretch.state != :recovered and track.get(neighbor) is some(run) {
-        put_number_cell(edit row, if neighbor < next { run.last_sequence() } else { run.sequence })
-        put_time(edit row, if neighbor < next { run.last_time } else { run.first_time })
+        put_number_cell(edit rows, if neighbor < next { run.last_sequence() } else { run.sequence })
+        put_time(edit rows, if neighbor < next { run.last_time } else { run.first_time })
       } else {
-        row.push(',')
+        rows.push(',')
       }
     }
-  })
+
+    rows.push('\n')
+  }
+
+  rows
 }
 
 const batch_bytes = 1 << 16
