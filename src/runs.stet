@@ -2,10 +2,8 @@
 // its ends, and its records are read from the memory again when they're needed.
 import ./record { Record }
 
-// All of a run's records start in one piece of the memory, which bounds its size.
-pub const max_piece_size = 60 * 1024
-
-// Valid records that lie end to end, each with the next number and a later time.
+// Valid records that lie end to end, each with the next number and a later time. They all start in
+// one piece of the memory, which bounds the size.
 pub data Run { start: Size, size: u16, count: u16, sequence: u32, first_time: u32, last_time: u32 }
 
 pub fn Run.of(record: Record) -> Run {
@@ -69,9 +67,11 @@ inline fn reread(bytes: [u8], start: Size) -> Record {
   }
 }
 
-// Adds a run to the end of a list, as a part of the last one if it continues that.
-pub inline fn add_run(edit runs: List<Run>, run: Run) {
+// Adds a run to the end of a list, as a part of the last one if it continues that in the same
+// piece, which begins at `base`.
+pub inline fn add_run(edit runs: List<Run>, run: Run, base: Size) {
   if edit runs.last() is some(last)
+      and last.start >= base
       and last.end() == run.start
       and last.last_sequence() + 1 == run.sequence
       and last.last_time < run.first_time {
@@ -81,16 +81,4 @@ pub inline fn add_run(edit runs: List<Run>, run: Run) {
   } else {
     runs.push(run)
   }
-}
-
-// The records are in the order of the memory.
-pub fn runs_of(records: [Record]) -> List<Run> {
-  var runs = List<Run>()
-  for piece in records.chunks_by(record => record.start / max_piece_size) {
-    var found = List<Run>()
-    for record in piece { add_run(edit found, Run.of(record)) }
-    runs.append(found)
-  }
-
-  runs
 }

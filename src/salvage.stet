@@ -1,27 +1,29 @@
 // The whole job, from the bytes of a memory to its track and its map. It uses no ports.
 import ./draft { Draft }
 import ./memory_map { Stretch, erased_from, map_section, sections_of }
-import ./record { is_stored, record_at }
-import ./runs { Run, runs_of }
+import ./piece { PieceSize, max_piece_size }
+import ./record { is_stored }
+import ./runs { Run }
 import ./scan { Span }
+import ./survey { Survey, survey }
 import ./track { Rejected, finish_track, goes_forward, rejected_from, settle }
 
 // Every byte that's neither in the track nor erased is damaged.
 pub data Salvage { size: Size, track: List<Run>, erased: List<Span>, rejected: List<Rejected> }
 
-pub fn salvage(memory: [u8]) -> Salvage {
+pub fn salvage(memory: [u8], piece_size: PieceSize = max_piece_size) -> Salvage {
   // Nothing is invented, and nothing is recovered that fails its checksum.
   tested claim result.track.all(run => run.records(memory, 0).all(each => is_stored(memory, each)))
   tested claim goes_forward(result.track)
 
-  landmarks = scan.find_landmarks(memory)
-  candidates = landmarks.markers.filter_map(start => record_at(memory, start))
-  draft = Draft.of(runs_of(candidates))
+  Survey { runs, blanks } = survey(memory, piece_size)
+  candidates = runs.flat_map(run => run.records(memory, 0))
+  draft = Draft.of(runs)
   corrections = draft.contests()
     .filter_map(contest => { settle(draft.chain, contest, run => run.records(memory, 0)) })
 
   track = finish_track(take draft.chain, corrections)
-  erased = erased_from(landmarks.blank_runs, track, memory.size)
+  erased = erased_from(blanks, track, memory.size)
   rejected = rejected_from(candidates, track.flat_map(run => run.records(memory, 0)))
   Salvage { size: memory.size, track, erased, rejected }
 }

@@ -100,10 +100,11 @@ fn memory_after(events: [Event]) -> List<u8> {
   memory
 }
 
-test "the track and the map are those of a plain scan" (events: Events) {
+test "the track and the map are those of a plain scan" (events: Events, piece_size: u8) {
   memory = memory_after(events)
-  found = salvage(memory)
-  track = track_of(memory)
+  found = salvage(memory, Int(piece_size) + 1)
+  track = found.track.flat_map(run => run.records(memory, 0))
+  expect track == track_of(memory)
   expect track == plain.plain_track(plain.plain_candidates(memory))
   for step in [1, 3, 1000] {
     expect whole_map(found, step) == plain.plain_map(memory, track)

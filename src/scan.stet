@@ -1,89 +1,89 @@
 // Finds every marker and every erased stretch, in one pass of vector comparisons.
 import masks
+import ./piece { Piece, buffer_size, erased_byte, max_piece_size }
 import ./record { marker }
-
-pub const erased_byte: u8 = 0xff
 
 // Data has shorter runs of 0xFF by chance, as in a small negative number.
 pub const min_erased = 8
 
-// Each step compares 64 bytes but only reports on the first 56, so that whatever starts in those
-// can be seen in full without the next block.
 const block_size = 64
-const step = block_size - min_erased
-const reported_lanes = (u64(1) << step) - 1
 
 // The bytes from `start` up to, but not including, `end`.
 pub data Span { start: Size, end: Size }
 
-// Both lists are in the order of the memory.
-pub data Landmarks {
-  markers: List<Size>,
-  // The whole runs of 0xFF that have `min_erased` bytes or more, or that end the memory.
-  blank_runs: List<Span>,
+// Adds a run of 0xFF to a list, as a part of the last one if they meet.
+pub inline fn add_blank(edit blanks: List<Span>, blank: Span) {
+  if edit blanks.last() is some(last) and blank.start <= last.end {
+    last.end = blank.end
+  } else {
+    blanks.push(blank)
+  }
 }
 
-pub simd fn find_landmarks(memory: [u8]) -> Landmarks {
-  var scanner = Scanner {}, at: Size = 0
-  while at + block_size <= memory.size {
-    scanner.add_block(memory[at..at + block_size], at)
-    at += step
-  }
+// The offsets of a piece's markers, in the first `count` slots. Markers can't overlap, so there are
+// slots for all that a piece can have, and for a block's worth of scribbling after those.
+pub data Markers { slots: List<u16>, count: Size }
 
-  // The memory is read as if erased bytes followed it. They can't complete a marker, and they make
-  // a short run at the very end long enough to count.
-  while at < memory.size {
-    var padded = [erased_byte; block_size]
-    padded[..memory.size - at].copy_from(memory[at..])
-    scanner.add_block(padded, at)
-    at += step
-  }
-
-  scanner.finish(memory.size)
+pub fn Markers.new() -> Markers {
+  Markers { slots: List.filled(max_piece_size / 2 + block_size, u16(0)), count: 0 }
 }
 
-type Scanner {
-  markers: List<Size> = [],
-  blank_runs: List<Span> = [],
-  // Where the run began, if the last block ended in one.
-  run_start: Size? = none,
-}
+pub fn Markers.offsets(self) -> [u16] { @slots[..@count] }
 
-inline fn Scanner.add_block(edit self, block: [u8], at: Size) {
-  require block.size == block_size
+// Finds the markers that start in a piece, and adds its blanks to those of the pieces before it. A
+// blank is a whole run of 0xFF that has `min_erased` bytes or more, or that ends the memory.
+pub simd fn find_landmarks(piece: Piece, edit markers: Markers, edit blanks: List<Span>) {
+  bytes = piece.bytes[..buffer_size]
+  edit slots = markers.slots[..]
+  var count: Size = 0
+  for at in 0..Int(piece.size) by block_size {
+    found = masks.bitmask_x64(k => (bytes[at + k] == marker[0]) & (bytes[at + k + 1] == marker[1]))
+    list_bits(found, u16(at), edit slots[count..count + block_size / 2])
+    count += found.count_ones()
 
-  firsts = masks.bitmask_x64(k => block[k] == marker[0])
-  seconds = masks.bitmask_x64(k => block[k] == marker[1])
-  var markers = firsts & (seconds >> 1) & reported_lanes
-  while markers != 0 {
-    @markers.push(at + masks.first_set_bit(markers))
-    markers = masks.clear_first_set_bit(markers)
-  }
-
-  // Only the two ends of a run cost anything, however long it is.
-  windows = eight_in_a_row(masks.bitmask_x64(k => block[k] == erased_byte))
-  var edges = (windows ^ ((windows <<% 1) | u64(@run_start is not none))) & reported_lanes
-  while edges != 0 {
-    edge = at + masks.first_set_bit(edges)
-    edges = masks.clear_first_set_bit(edges)
-    if @run_start.take() is some(start) {
-      // The run's last window began one byte before this edge.
-      @blank_runs.push(Span { start, end: edge - 1 + min_erased })
-    } else {
-      @run_start = edge
+    // Any eight bytes that start in the block include one of these words.
+    if masks.bitmask_x16(k => bytes.load_le32(at + 4 + 4 * k) == 0xffff_ffff) != 0 {
+      add_blanks(piece, at, edit blanks)
     }
   }
+
+  while count > 0 and slots[count - 1] >= piece.size { count -= 1 }
+  markers.count = count
 }
 
-fn Scanner.finish(take self, size: Size) -> Landmarks {
-  // A run that starts in the padding isn't in the memory.
-  if @run_start is some(start) and start < size { @blank_runs.push(Span { start, end: size }) }
-  Landmarks { markers: @markers, blank_runs: @blank_runs }
+// Writes `at` plus the position of each set bit. No more than three records can start in a block,
+// so it always writes three, which saves a branch that would be hard to predict.
+inline fn list_bits(mask: u64, at: u16, edit slots: [u16]) {
+  var left = mask
+  for i in 0..3 {
+    slots[i] = u16.wrap(at + masks.first_set_bit(left))
+    left = masks.clear_first_set_bit(left)
+  }
+
+  var i = 3
+  while left != 0 {
+    slots[i] = u16(at + masks.first_set_bit(left))
+    left = masks.clear_first_set_bit(left)
+    i += 1
+  }
 }
 
-// Returns a mask with bit k set if bits k to k + 7 are all set.
-inline fn eight_in_a_row(mask: u64) -> u64 {
-  twos = mask & (mask >> 1)
-  fours = twos & (twos >> 2)
-  fours & (fours >> 4)
+// Adds each window of eight 0xFF bytes that starts in the block at this offset of the piece.
+inline fn add_blanks(piece: Piece, at: Size, edit blanks: List<Span>) {
+  require at < piece.size
+
+  bytes = piece.bytes[..buffer_size]
+  var windows = ~u64(0) >> max(at + block_size - piece.size, 0)
+  for i in 0..min_erased {
+    windows &= masks.bitmask_x64(k => bytes[at + i + k] == erased_byte)
+  }
+
+  var firsts = windows & ~(windows <<% 1), lasts = windows & ~(windows >> 1)
+  while firsts != 0 {
+    start = at + masks.first_set_bit(firsts)
+    end = min(at + masks.first_set_bit(lasts) + min_erased, piece.filled)
+    add_blank(edit blanks, Span { start: piece.base + start, end: piece.base + end })
+    firsts = masks.clear_first_set_bit(firsts)
+    lasts = masks.clear_first_set_bit(lasts)
+  }
 }

@@ -1,7 +1,7 @@
 import random
 import ./draft { Draft }
+import ./grouping { runs_of }
 import ./plain
-import ./runs { runs_of }
 
 fn choose_track(candidates: [Record]) -> List<Record> {
   track_from(Draft.of(runs_of(candidates)), candidates)

@@ -1,0 +1,44 @@
+// The memory is handled in pieces that fit a core's cache.
+
+pub const erased_byte: u8 = 0xff
+
+pub const max_piece_size = 60 * 1024
+pub type PieceSize = Int where 1 <= it <= max_piece_size
+
+// A record that starts in a piece ends within this many bytes after it.
+pub const overhang = 255
+
+// A vector can be loaded at any offset that fits a u16, so such loads need no test.
+pub const buffer_size = (1 << 16) + 128
+pub type Buffer = List<u8> where it.size == buffer_size
+
+// The `size` bytes of the memory from offset `base`, for whatever starts in them. The buffer holds
+// `filled` bytes of the memory, which include the overhang, as far as there is one.
+pub data Piece { base: Size, size: u16, filled: u16, bytes: Buffer }
+
+pub fn Piece.new() -> Piece {
+  Piece { base: 0, size: 0, filled: 0, bytes: List.filled(buffer_size, u8(0)) }
+}
+
+// The bytes that are really in the memory.
+pub fn Piece.held(self) -> [u8] { @bytes[..@filled] }
+
+// Moves to another piece, and has `fill` copy the memory from `base` on into the slice it's given.
+pub inline fn Piece.load<E>(
+  edit self,
+  base: Size,
+  size: PieceSize,
+  memory_size: Size,
+  fill: fn(edit [u8]) fails E,
+) {
+  require base < memory_size
+
+  @base = base
+  @size = u16(min(size, memory_size - base))
+  @filled = u16(min(size + overhang, memory_size - base))
+  fill(edit @bytes[..@filled])
+
+  // The memory is scanned as if erased bytes followed it. They can't complete a marker, and they
+  // make a short run at the very end long enough to count.
+  @bytes[@filled..Int(@filled) + 8].fill(erased_byte)
+}
