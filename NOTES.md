@@ -28,5 +28,8 @@ SPEC.md leaves these open. Each has the answer that the program uses today.
   loss, and it isn't listed as rejected.
 - Records are counted as missing only between two recovered ones, by their sequence numbers. Nothing
   says how many came before the first or after the last, so the first row's count is blank.
+- A large dump is read twice, so it has to stay as it is until the command ends. If bytes that are
+  read again have changed, or the file was cut short, the command stops with exit code 2, before it
+  prints any record from them. Bytes that are added to its end meanwhile are left out.
 - A position is never judged by how far the animal would have had to move.
 - The picture has at most 256 cells of equal size, and a single lost byte changes its cell.

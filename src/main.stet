@@ -4,6 +4,7 @@
 // standard error.
 import cli
 import io
+import ./dump { Dump }
 import ./salvage { Salvage, salvage }
 import ./summary { summary }
 import ./tables
@@ -19,23 +20,28 @@ type Table = track | map | rejected
 
 Options is cli.Cli { dump as "DUMP", show as "--show" }
 
-fn print_table(memory: [u8], found: Salvage, show: Table) {
-  io.with_stdout(add => match show {
-    :track => tables.write_track(memory, found.track, add)
-    :map => tables.write_map(found, add)
-    :rejected => tables.write_rejected(found.rejected, add)
-  })
+fn print_table(options: Options) -> Salvage {
+  dump = Dump.open(options.dump.path())
+  found = salvage(dump)
+  match options.show {
+    :track => tables.print_track(found, dump)
+    :map => tables.print_map(found)
+    :rejected => tables.print_rejected(found, dump)
+  }
+
+  found
 }
 
 fn main() -> u8 {
   options = cli.read<Options>("collar-salvage") catch e { return cli.report(e) }
-  memory = io.reader_or_stdin(options.dump.path()).read_all() catch e {
-    return io.report(2, "collar-salvage: {e}")
-  }
-
-  found = salvage(memory)
-  print_table(memory, found, options.show) catch e {
-    return io.report(3, "collar-salvage: the output is incomplete: {e}")
+  found = print_table(options) catch e {
+    return match e {
+      io.Error(cause) => io.report(2, "collar-salvage: {cause}")
+      // A reader that goes away, as `head` does, ends the tool as it would end a C program.
+      tables.LostOutput(lost) if lost.cause.reason == :closed => 141
+      tables.LostOutput(lost) =>
+        io.report(3, "collar-salvage: the output is incomplete: {lost.cause}")
+    }
   }
 
   io.print_error(summary(found))

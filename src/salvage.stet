@@ -1,31 +1,43 @@
-// The whole job, from the bytes of a memory to its track and its map. It uses no ports.
-import ./draft { Draft }
+// The whole job, from a dump to its track and its map.
+import cores
+import ./draft { Contest, Draft }
+import ./dump { Dump, Fingerprint, Rereader }
 import ./memory_map { Stretch, erased_from, map_section, sections_of }
-import ./piece { PieceSize, max_piece_size }
-import ./record { is_stored }
 import ./runs { Run }
-import ./scan { Span }
-import ./survey { Survey, survey }
-import ./track { Rejected, finish_track, goes_forward, rejected_from, settle }
+import ./scan { Markers, Span, find_landmarks }
+import ./survey { Survey, record_in, survey }
+import ./track { Correction, Rejected, finish_track, goes_forward, rejected_from, settle }
 
 // Every byte that's neither in the track nor erased is damaged.
-pub data Salvage { size: Size, track: List<Run>, erased: List<Span>, rejected: List<Rejected> }
+pub data Salvage {
+  size: Size,
+  track: List<Run>,
+  erased: List<Span>,
+  // How many records pass their tests, in the track or not.
+  candidates: Int,
+  fingerprints: List<Fingerprint>,
+}
 
-pub fn salvage(memory: [u8], piece_size: PieceSize = max_piece_size) -> Salvage {
-  // Nothing is invented, and nothing is recovered that fails its checksum.
-  tested claim result.track.all(run => run.records(memory, 0).all(each => is_stored(memory, each)))
-  tested claim goes_forward(result.track)
+const contests_per_job = 32
 
-  Survey { runs, blanks } = survey(memory, piece_size)
-  candidates = runs.flat_map(run => run.records(memory, 0))
+pub fn salvage(dump: Dump) -> Salvage {
+  tested claim if succeeds { goes_forward(result.track) }
+
+  Survey { runs, blanks, fingerprints } = survey(dump)
+  candidates = runs.sum(run => Int(run.count))
   draft = Draft.of(runs)
-  corrections = draft.contests()
-    .filter_map(contest => { settle(draft.chain, contest, run => run.records(memory, 0)) })
+  contests = draft.contests()
+  corrections = cores.map(contests.chunks(contests_per_job).list(), job => {
+    settle_all(draft.chain, job, Rereader.new(dump, fingerprints))
+  })
 
-  track = finish_track(take draft.chain, corrections)
-  erased = erased_from(blanks, track, memory.size)
-  rejected = rejected_from(candidates, track.flat_map(run => run.records(memory, 0)))
-  Salvage { size: memory.size, track, erased, rejected }
+  track = finish_track(take draft.chain, corrections.flatten())
+  erased = erased_from(blanks, track, dump.size)
+  Salvage { size: dump.size, track, erased, candidates, fingerprints }
+}
+
+fn settle_all(chain: [Run], contests: [Contest], take reader: Rereader) -> List<Correction> {
+  contests.filter_map(contest => settle(chain, contest, run => reader.records(run)))
 }
 
 pub fn Salvage.map_sections(self, step: Size) -> List<Span> {
@@ -40,9 +52,17 @@ pub fn Salvage.run_from(self, offset: Int) -> Size {
 pub fn Salvage.map_of(self, section: Span) -> List<Stretch> {
   first = @erased.partition_point(span => span.start < section.start)
   last = @erased.partition_point(span => span.start < section.end)
-  map_section(
-    section,
-    @track[@run_from(section.start)..@run_from(section.end)],
-    @erased[first..last],
-  )
+  runs = @track[@run_from(section.start)..@run_from(section.end)]
+  map_section(section, runs, @erased[first..last])
+}
+
+// Finds the rejected records that start in the piece which has this offset.
+pub fn Salvage.rejected_near(self, offset: Size, edit reader: Rereader) -> List<Rejected> {
+  reader.seek(offset)
+  piece = reader.piece
+  var markers = Markers.new(), blanks = List<Span>()
+  find_landmarks(piece, edit markers, edit blanks)
+  candidates = markers.offsets().filter_map(at => record_in(piece, at))
+  runs = @track[@run_from(piece.base)..@run_from(piece.base + piece.size)]
+  rejected_from(candidates, runs.flat_map(run => run.records(piece.held(), piece.base)), @track)
 }

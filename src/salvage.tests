@@ -7,11 +7,13 @@ fn whole_map(found: Salvage, step: Size = 2) -> List<Stretch> {
 }
 
 fn map_of(memory: [u8]) -> Text {
-  whole_map(salvage(memory)).map(stretch => "{stretch.size()} {stretch.state.name}").join(", ")
+  whole_map(salvage(Dump.of(memory)))
+    .map(stretch => "{stretch.size()} {stretch.state.name}")
+    .join(", ")
 }
 
 fn track_of(memory: [u8]) -> List<Record> {
-  salvage(memory).track.flat_map(run => run.records(memory, 0))
+  salvage(Dump.of(memory)).track.flat_map(run => run.records(memory, 0))
 }
 
 fn numbers_in(memory: [u8]) -> List<u32> { track_of(memory).map(record => record.sequence) }
@@ -102,7 +104,7 @@ fn memory_after(events: [Event]) -> List<u8> {
 
 test "the track and the map are those of a plain scan" (events: Events, piece_size: u8) {
   memory = memory_after(events)
-  found = salvage(memory, Int(piece_size) + 1)
+  found = salvage(Dump.of(memory, Int(piece_size) + 1))
   track = found.track.flat_map(run => run.records(memory, 0))
   expect track == track_of(memory)
   expect track == plain.plain_track(plain.plain_candidates(memory))
@@ -111,14 +113,24 @@ test "the track and the map are those of a plain scan" (events: Events, piece_si
   }
 }
 
-test "every whole record is either recovered or listed as rejected" (events: Events) {
+test "every whole record is either recovered or listed as rejected" (
+  events: Events,
+  piece_size: u8,
+) {
   memory = memory_after(events)
-  found = salvage(memory)
+  dump = Dump.of(memory, Int(piece_size) + 1)
+  found = salvage(dump)
+  var reader = Rereader.new(dump, found.fingerprints), listed = List<Rejected>()
+  for base in 0..dump.size by dump.piece_size {
+    listed.append(found.rejected_near(base, edit reader))
+  }
+
   track = track_of(memory)
-  expect found.rejected.map(rejected => rejected.record)
+  expect found.candidates == track.size + listed.size
+  expect listed.map(rejected => rejected.record)
     == plain.plain_candidates(memory).filter(record => not track.has(record))
 
-  for rejected in found.rejected {
+  for rejected in listed {
     (start, end) = (rejected.record.start, rejected.record.end())
     overlaps = track.any(record => max(start, record.start) < min(end, record.end()))
     expect (rejected.reason == :overlap) == overlaps
@@ -126,6 +138,6 @@ test "every whole record is either recovered or listed as rejected" (events: Eve
 }
 
 test "any bytes at all can be mapped" (memory: List<u8>) {
-  found = salvage(memory)
+  found = salvage(Dump.of(memory))
   expect whole_map(found) == plain.plain_map(memory, track_of(memory))
 }

@@ -40,8 +40,10 @@ fn track_lines(found: Salvage) -> List<Text> {
     "Recovered  {records(count)}, from {utc(first.first_time)} to {utc(last.last_time)}",
     "Missing    {records(missing)}, in {gaps.with_noun("gap", "gaps")}",
   ]
-  if not found.rejected.is_empty() {
-    lines.push("Rejected   {records(found.rejected.size)} with a good checksum (--show rejected)")
+  if found.candidates > count {
+    lines.push(
+      "Rejected   {records(found.candidates - count)} with a good checksum (--show rejected)"
+    )
   }
 
   lines

@@ -2,7 +2,7 @@ import ./runs { Run }
 import ./scan { Span }
 
 fn rows(ends: [(Int, State)]) -> List<Text> {
-  var found = Salvage { size: 0, track: [], erased: [], rejected: [] }
+  var found = Salvage { size: 0, track: [], erased: [], candidates: 0, fingerprints: [] }
   for (end, state) in ends {
     start = replace(edit found.size, end)
     if state == :erased { found.erased.push(Span { start, end }) }

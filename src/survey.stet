@@ -1,22 +1,39 @@
 // The first pass over the memory, which finds all the valid records, as runs, and all the blanks.
-import ./piece { Piece, PieceSize }
+import cores
+import ./dump { Dump, Fingerprint }
+import ./piece { Piece }
 import ./record { Record, record_at }
 import ./runs { Run, add_run }
-import ./scan { Markers, Span, find_landmarks }
+import ./scan { Markers, Span, add_blank, find_landmarks }
 
-// Both lists are in the order of the memory.
-pub data Survey { runs: List<Run> = [], blanks: List<Span> = [] }
+// Each list is in the order of the memory, and there's a fingerprint for each piece.
+pub data Survey {
+  runs: List<Run> = [],
+  blanks: List<Span> = [],
+  fingerprints: List<Fingerprint> = [],
+}
 
-pub fn survey(memory: [u8], piece_size: PieceSize) -> Survey {
+const pieces_per_job = 16
+
+pub fn survey(dump: Dump) -> Survey {
+  jobs = List.filled_by(dump.piece_count().ceil_div(pieces_per_job), i => i * pieces_per_job)
+  cores.fold(jobs, :in_order, Survey {}, first => survey_from(dump, first), Survey.append)
+}
+
+fn Survey.append(edit self, take later: Survey) {
+  @runs.extend(later.runs)
+  for blank in later.blanks { add_blank(edit @blanks, blank) }
+  @fingerprints.extend(later.fingerprints)
+}
+
+fn survey_from(dump: Dump, first: Size) -> Survey {
   var found = Survey {}, piece = Piece.new(), markers = Markers.new()
-  for base in 0..memory.size by piece_size {
-    piece.load(base, piece_size, memory.size, (edit into) => {
-      into.copy_from(memory[base..base + into.size])
-    })
-
+  for index in first..min(first + pieces_per_job, dump.piece_count()) {
+    found.fingerprints.push(dump.load(index, edit piece))
     find_landmarks(piece, edit markers, edit found.blanks)
     for at in markers.offsets() {
-      if record_in(piece, at) is some(record) { add_run(edit found.runs, Run.of(record), base) }
+      record = record_in(piece, at) else continue
+      add_run(edit found.runs, Run.of(record), piece.base)
     }
   }
 

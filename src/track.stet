@@ -121,17 +121,18 @@ pub type Reason = overlap | out_of_order
 // A record that passes its checksum, but isn't in the track.
 pub data Rejected { record: Record, reason: Reason }
 
-// Both lists are in the order of the memory, and the track is a part of the candidates.
-pub fn rejected_from(candidates: [Record], track: [Record]) -> List<Rejected> {
+// The lists are in the order of the memory, and `recovered` has those of the candidates that are in
+// the track.
+pub fn rejected_from(candidates: [Record], recovered: [Record], track: [Run]) -> List<Rejected> {
   var rejected = List<Rejected>(), next: Size = 0
   for record in candidates {
-    if next < track.size and track[next].start == record.start {
+    if next < recovered.size and recovered[next].start == record.start {
       next += 1
       continue
     }
 
-    overlaps = (next > 0 and record.start < track[next - 1].end())
-      or (next < track.size and track[next].start < record.end())
+    nearest = track.get(track.partition_point(run => run.end() <= record.start))
+    overlaps = nearest is some(run) and run.start < record.end()
     rejected.push(Rejected { record, reason: if overlaps { :overlap } else { :out_of_order } })
   }
 

@@ -29,6 +29,18 @@ mv out from_file
 expect_exit 0 "$PROGRAM" - < dump
 cmp from_file out
 
+# A large file is read in pieces, by name or as standard input, and a pipe is read whole.
+for _ in $(seq 200); do cat dump; done > large
+for show in track map rejected; do
+  expect_exit 0 "$PROGRAM" large --show $show
+  "$PROGRAM" - --show $show < large 2> /dev/null | cmp out -
+  cat large | "$PROGRAM" - --show $show 2> /dev/null | cmp out -
+done
+
+{ "$PROGRAM" large --show rejected 2> err || echo $? > code; } | head -n 1 > /dev/null
+expect_text code 141
+[ ! -s err ]
+
 expect_exit 1 "$PROGRAM" - < /dev/null
 expect_text err 'no records'
 

@@ -1,0 +1,85 @@
+// The copy of a memory. A large file is read a piece at a time, and read again for its records,
+// which is quicker than finding room for them all.
+import crc
+import io
+import ./piece { Piece, PieceSize, max_piece_size }
+import ./record { Record }
+import ./runs { Run }
+
+type Source = file(io.File) | held(List<u8>)
+
+pub type Dump { source: Source, pub readonly size: Size, pub readonly piece_size: PieceSize }
+
+pub fn Dump.of(take memory: List<u8>, piece_size: PieceSize = max_piece_size) -> Dump {
+  size = memory.size
+  Dump { source: :held(memory), size, piece_size }
+}
+
+// A file that a driver makes up may not have the size that it reports, and those are small.
+const max_size_read_whole = 256 * 1024
+
+// Opens a file, or standard input if there's no path. What can be read only once is read whole.
+pub fn Dump.open(path: Path?) -> Dump {
+  file = if path is some(name) {
+    io.open(name)
+  } else {
+    io.open_stdin() else return Dump.of(io.read_stdin())
+  }
+
+  stat = file.stat()
+  if stat.kind != :file or stat.size <= max_size_read_whole {
+    return Dump.of(file.into_reader().read_all())
+  }
+
+  Dump { source: :file(file), size: stat.size, piece_size: max_piece_size }
+}
+
+pub fn Dump.piece_count(self) -> Size { @size.ceil_div(@piece_size) }
+
+// Tells whether a piece reads the same as it did before. It can't be a CRC-32, which is the same
+// for any two valid records of one length.
+pub type Fingerprint = u64
+
+pub fn Dump.load(self, index: Size, edit piece: Piece) -> Fingerprint {
+  base = index * @piece_size
+  piece.load(base, @piece_size, @size, (edit into) => match @source {
+    :held(memory) => into.copy_from(memory[base..base + into.size])
+    :file(file) => if file.read_at(base, edit into) < into.size { fail file.error(:changed) }
+  })
+
+  crc.crc64(0, piece.held())
+}
+
+// Reads pieces again, and fails unless they're the ones whose records were tested.
+pub type Rereader {
+  dump: read Dump,
+  fingerprints: [Fingerprint],
+  pub readonly piece: Piece = Piece.new(),
+  loaded: Size? = none,
+}
+
+pub fn Rereader.new(dump: Dump, fingerprints: [Fingerprint]) -> Rereader {
+  Rereader { dump, fingerprints }
+}
+
+// Moves to the piece that has this offset of the memory.
+pub inline fn Rereader.seek(edit self, offset: Size) {
+  if @loaded is none or not (@piece.base <= offset < @piece.base + @piece.size) {
+    @load(offset / @dump.piece_size)
+  }
+}
+
+fn Rereader.load(edit self, index: Size) {
+  @loaded = none
+  if @dump.load(index, edit @piece) != @fingerprints[index] {
+    :file(file) = @dump.source else panic("only a file can change")
+    fail file.error(:changed)
+  }
+
+  @loaded = index
+}
+
+pub fn Rereader.records(edit self, run: Run) -> List<Record> {
+  @seek(run.start)
+  run.records(@piece.held(), @piece.base)
+}
