@@ -1,7 +1,26 @@
 fn degrees(units: i32) -> Text {
   var line = List<u8>()
-  put_degrees(edit line, units)
+  add_row(edit line, (edit row) => write_degrees(edit row, 0, units))
+  expect line[0] == ','
+  line[1..].utf8_lossy()
+}
+
+fn number(value: Size) -> Text {
+  var line = List<u8>()
+  add_row(edit line, (edit row) => write_number(edit row, 0, value))
   line.utf8_lossy()
+}
+
+test "a number is printed as the standard library prints it" (value: Size) {
+  expect number(value) == "{value}"
+}
+
+test "so is one at each change of length" {
+  for length in 0..=16 {
+    for value in [10.pow(length) - 1, 10.pow(length), 10.pow(length) + 1] {
+      expect number(value) == "{value}"
+    }
+  }
 }
 
 test degrees {

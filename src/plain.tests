@@ -98,3 +98,15 @@ pub fn plain_track(candidates: [Record]) -> List<Record> {
 
   chains.max_by(chain => rank(chain)) else panic("the empty chain is always there")
 }
+
+pub fn plain_row(record: Record, missing: Int?) -> Text {
+  utc = "{Moment.from_seconds(record.time)}".replace(".000Z", "Z")
+  position = "{plain_degrees(record.latitude)},{plain_degrees(record.longitude)}"
+  count = missing.map(count => "{count}") else ""
+  "{record.start},{record.sequence},{utc},{position},{count}\n"
+}
+
+fn plain_degrees(units: Int) -> Text {
+  sign = if units < 0 { "-" } else { "" }
+  "{sign}{units.abs() / 10_000_000}.{(units.abs() % 10_000_000).zero_pad(7)}"
+}

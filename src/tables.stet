@@ -1,12 +1,15 @@
 // Prints the results as CSV, which is written in parts on all cores. No cell ever needs quotes.
 import cores
 import io
-import ./cells { put_degrees, put_time }
+import ./cells { add_row, row_room, write_degrees, write_number, write_time }
 import ./dump { Dump, Rereader }
+import ./memory_map { Stretch }
 import ./record { Record }
+import ./runs { Run }
 import ./salvage { Salvage }
 import ./scan { Span }
 import ./track { missing_between }
+import ./track_rows { TrackRows }
 
 // Standard output couldn't be written. Any other failure here is in reading the dump.
 pub data LostOutput { cause: io.Error }
@@ -56,29 +59,24 @@ fn parts_of(dump: Dump) -> List<Span> {
 }
 
 fn track_rows(found: Salvage, dump: Dump, part: Span) -> List<u8> {
-  track = found.track
-  var rows = List<u8>(), reader = Rereader.new(dump, found.fingerprints)
-  for i in found.run_from(part.start)..found.run_from(part.end) {
-    for k, record in reader.records(track[i]) {
-      put_record(edit rows, record)
-      if k > 0 {
-        rows.push('0')
-      } else if i > 0 {
-        rows.extend_number(missing_between(track[i - 1], track[i]), 10)
-      }
+  (track, first, last) = (found.track[..], found.run_from(part.start), found.run_from(part.end))
+  if first == last { return [] }
 
-      rows.push('\n')
-    }
+  var rows = TrackRows.new(track[first..last]), reader = Rereader.new(dump, found.fingerprints)
+  for i in first..last {
+    reader.seek(track[i].start)
+    missing = track.get(i - 1).map(before => missing_between(before, track[i]))
+    rows.add(track[i], missing, reader.piece)
   }
 
-  rows
+  rows.into_text()
 }
 
 fn rejected_rows(found: Salvage, dump: Dump, part: Span) -> List<u8> {
   var rows = List<u8>(), reader = Rereader.new(dump, found.fingerprints)
   for base in part.start..part.end by dump.piece_size {
     for rejected in found.rejected_near(base, edit reader) {
-      put_record(edit rows, rejected.record)
+      add_row(edit rows, (edit row) => write_record(edit row, rejected.record))
       rows.extend(rejected.reason.name)
       rows.push('\n')
     }
@@ -87,44 +85,59 @@ fn rejected_rows(found: Salvage, dump: Dump, part: Span) -> List<u8> {
   rows
 }
 
+// Writes the record's five cells, with a comma after each.
+fn write_record(edit row: [u8], record: Record) -> Int {
+  var end = write_number_cell(edit row, 0, record.start)
+  end = write_number_cell(edit row, end, record.sequence)
+  end = write_time(edit row, end, record.time)
+  end = write_degrees(edit row, end, record.latitude)
+  end = write_degrees(edit row, end, record.longitude)
+  write_text(edit row, end, ",")
+}
+
 fn map_rows(found: Salvage, section: Span) -> List<u8> {
   track = found.track
+  stretches = found.map_of(section)
   var rows = List<u8>(), next = found.run_from(section.start)
-  for stretch in found.map_of(section) {
-    put_number_cell(edit rows, stretch.start)
-    put_number_cell(edit rows, stretch.size())
-    rows.extend(stretch.state.name)
-
+  rows.reserve_exact(stretches.size * row_room / 2)
+  for stretch in stretches {
     while next < track.size and track[next].start < stretch.end { next += 1 }
-    for neighbor in [next - 1, next] {
-      rows.push(',')
-      if stretch.state != :recovered and track.get(neighbor) is some(run) {
-        put_number_cell(edit rows, if neighbor < next { run.last_sequence() } else { run.sequence })
-        put_time(edit rows, if neighbor < next { run.last_time } else { run.first_time })
-      } else {
-        rows.push(',')
-      }
-    }
-
-    rows.push('\n')
+    add_row(edit rows, (edit row) => write_stretch(edit row, stretch, track, next))
   }
 
   rows
 }
 
-// Appends the record's five cells, with a comma after each.
-fn put_record(edit row: List<u8>, record: Record) {
-  put_number_cell(edit row, record.start)
-  put_number_cell(edit row, record.sequence)
-  put_time(edit row, record.time)
-  row.push(',')
-  put_degrees(edit row, record.latitude)
-  row.push(',')
-  put_degrees(edit row, record.longitude)
-  row.push(',')
+// `next` is the index of the first run after the stretch.
+inline fn write_stretch(edit row: [u8], stretch: Stretch, track: [Run], next: Size) -> Int {
+  var end = write_number_cell(edit row, 0, stretch.start)
+  end = write_number_cell(edit row, end, stretch.size())
+  match stretch.state {
+    :recovered => return write_text(edit row, end, "recovered,,,,\n")
+    :erased => end = write_text(edit row, end, "erased,")
+    :damaged => end = write_text(edit row, end, "damaged,")
+  }
+
+  if track.get(next - 1) is some(run) {
+    end = write_number_cell(edit row, end, run.last_sequence())
+    end = write_time(edit row, end, run.last_time)
+    end = write_text(edit row, end, ",")
+  } else {
+    end = write_text(edit row, end, ",,")
+  }
+
+  run = track.get(next) else return write_text(edit row, end, ",\n")
+  end = write_number_cell(edit row, end, run.sequence)
+  end = write_time(edit row, end, run.first_time)
+  write_text(edit row, end, "\n")
 }
 
-fn put_number_cell(edit row: List<u8>, number: Int) {
-  row.extend_number(number, 10)
-  row.push(',')
+inline fn write_number_cell(edit row: [u8], at: Int, number: Size) -> Int {
+  end = write_number(edit row, at, number)
+  write_text(edit row, end, ",")
+}
+
+inline fn write_text(edit row: [u8], at: Int, text: [u8]) -> Int {
+  row[at..at + text.size].copy_from(text)
+  at + text.size
 }
