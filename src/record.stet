@@ -18,7 +18,7 @@ pub const units_per_degree = 10_000_000
 
 const header_size = 19
 const checksum_size = 4
-const min_length = header_size + checksum_size
+pub const min_length = header_size + checksum_size
 
 pub type Length = u8 where it >= min_length
 pub type Latitude = i32 where -90 * units_per_degree <= it <= 90 * units_per_degree

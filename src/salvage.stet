@@ -1,4 +1,5 @@
 // The whole job, from a dump to its track and its map.
+import chip { Chip }
 import cores
 import ./draft { Contest, Draft }
 import ./dump { Dump, Fingerprint, Rereader }
@@ -23,7 +24,7 @@ const contests_per_job = 32
 pub fn salvage(dump: Dump) -> Salvage {
   tested claim if succeeds { goes_forward(result.track) }
 
-  Survey { runs, blanks, fingerprints } = survey(dump)
+  Survey { runs, blanks, fingerprints } = survey(dump, Chip.vector_width())
   candidates = runs.sum(run => Int(run.count))
   draft = Draft.of(runs)
   contests = draft.contests()

@@ -1,5 +1,7 @@
 // The first pass over the memory, which finds all the valid records, as runs, and all the blanks.
+import chip { VectorWidth }
 import cores
+import ./checking { Columns, add_runs_by_vectors }
 import ./dump { Dump, Fingerprint }
 import ./piece { Piece }
 import ./record { Record, record_at }
@@ -15,9 +17,9 @@ pub data Survey {
 
 const pieces_per_job = 16
 
-pub fn survey(dump: Dump) -> Survey {
+pub fn survey(dump: Dump, width: VectorWidth) -> Survey {
   jobs = List.filled_by(dump.piece_count().ceil_div(pieces_per_job), i => i * pieces_per_job)
-  cores.fold(jobs, :in_order, Survey {}, first => survey_from(dump, first), Survey.append)
+  cores.fold(jobs, :in_order, Survey {}, first => survey_from(dump, width, first), Survey.append)
 }
 
 fn Survey.append(edit self, take later: Survey) {
@@ -26,18 +28,26 @@ fn Survey.append(edit self, take later: Survey) {
   @fingerprints.extend(later.fingerprints)
 }
 
-fn survey_from(dump: Dump, first: Size) -> Survey {
-  var found = Survey {}, piece = Piece.new(), markers = Markers.new()
+fn survey_from(dump: Dump, width: VectorWidth, first: Size) -> Survey {
+  var found = Survey {}, piece = Piece.new(), markers = Markers.new(), columns = Columns.new()
   for index in first..min(first + pieces_per_job, dump.piece_count()) {
     found.fingerprints.push(dump.load(index, edit piece))
     find_landmarks(piece, edit markers, edit found.blanks)
-    for at in markers.offsets() {
-      record = record_in(piece, at) else continue
-      add_run(edit found.runs, Run.of(record), piece.base)
+    if width is :bytes64 {
+      add_runs_by_vectors(piece, markers, edit columns, edit found.runs)
+    } else {
+      add_runs(piece, markers, edit found.runs)
     }
   }
 
   found
+}
+
+// Adds the runs of the valid records that start at these markers.
+fn add_runs(piece: Piece, markers: Markers, edit runs: List<Run>) {
+  for at in markers.offsets() {
+    if record_in(piece, at) is some(record) { add_run(edit runs, Run.of(record), piece.base) }
+  }
 }
 
 // Returns the record that starts at this offset of the piece, if there's one that passes every
