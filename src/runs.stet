@@ -56,7 +56,7 @@ pub fn Run.records(self, bytes: [u8], base: Size) -> List<Record> {
 }
 
 // Reads the record at the front of the bytes, which has already passed its tests.
-inline fn reread(bytes: [u8], start: Size) -> Record {
+pub inline fn reread(bytes: [u8], start: Size) -> Record {
   Record {
     start,
     length: bytes[2],

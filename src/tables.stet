@@ -1,4 +1,5 @@
 // Prints the results as CSV, which is written in parts on all cores. No cell ever needs quotes.
+import chip { Chip, VectorWidth }
 import cores
 import io
 import ./cells { add_row, row_room, write_degrees, write_number, write_time }
@@ -8,7 +9,6 @@ import ./record { Record }
 import ./runs { Run }
 import ./salvage { Salvage }
 import ./scan { Span }
-import ./track { missing_between }
 import ./track_rows { TrackRows }
 
 // Standard output couldn't be written. Any other failure here is in reading the dump.
@@ -16,7 +16,8 @@ pub data LostOutput { cause: io.Error }
 
 pub fn print_track(found: Salvage, dump: Dump) {
   print("offset,sequence,time,latitude,longitude,missing_before\n")
-  print_parts(parts_of(dump), part => track_rows(found, dump, part))
+  width = Chip.vector_width()
+  print_parts(parts_of(dump), part => track_rows(found, dump, part, width))
 }
 
 // A loss has the number and the time of the recovered record on each side of it, if there is one.
@@ -58,15 +59,18 @@ fn parts_of(dump: Dump) -> List<Span> {
   })
 }
 
-fn track_rows(found: Salvage, dump: Dump, part: Span) -> List<u8> {
-  (track, first, last) = (found.track[..], found.run_from(part.start), found.run_from(part.end))
-  if first == last { return [] }
+fn track_rows(found: Salvage, dump: Dump, part: Span, width: VectorWidth) -> List<u8> {
+  first = found.run_from(part.start)
+  var runs = found.track[first..found.run_from(part.end)]
+  if runs.is_empty() { return [] }
 
-  var rows = TrackRows.new(track[first..last]), reader = Rereader.new(dump, found.fingerprints)
-  for i in first..last {
-    reader.seek(track[i].start)
-    missing = track.get(i - 1).map(before => missing_between(before, track[i]))
-    rows.add(track[i], missing, reader.piece)
+  before = found.track.get(first - 1).map(run => u32(run.last_sequence()))
+  var rows = TrackRows.new(runs, before), reader = Rereader.new(dump, found.fingerprints)
+  while runs.first() is some(next) {
+    reader.seek(next.start)
+    count = runs.partition_point(run => run.start < reader.piece.base + reader.piece.size)
+    rows.add(runs[..count], reader.piece, width)
+    runs = runs[count..]
   }
 
   rows.into_text()

@@ -1,60 +1,138 @@
 // Writes the track's rows straight from the records' bytes. There are millions of them, so this
 // looks its digits up in tables, and copies what a row has in common with the one before.
+import chip { VectorWidth }
 import hint
+import cpu/simd512
 import ./cells {
   clock_text, four_digits, row_room, seconds_per_day, word_of, write_date, write_degrees,
   write_number,
 }
+import ./like_rows { Layout, Pattern, group_room, lanes }
 import ./piece { Piece, buffer_size }
-import ./runs { Run }
+import ./record { Record }
+import ./runs { Run, reread }
 
 // The most that a row takes besides its offset, its number and its count of missing records.
 const fixed_size = ",,2026-03-01T00:00:00Z,-90.0000000,-180.0000000,0\n".size
 const max_count_size = "4294967295".size
 
-// Rows of the track, in the first `size` bytes of a buffer.
-pub type TrackRows { buffer: List<u8>, size: Size = 0, prefix: Prefix = Prefix {} }
+// Rows are written to a small buffer first, since the room for all of them would have to be zeroed.
+const scratch_size = 8192
 
-// Makes room for the rows of these runs of the track.
-pub fn TrackRows.new(runs: [Run]) -> TrackRows {
-  last = runs.last() else return TrackRows { buffer: [] }
-  row_size = fixed_size + "{last.end()}{last.last_sequence()}".size
-  room = runs.sum(run => run.count * row_size + max_count_size) + row_room
-  TrackRows { buffer: List.filled(room, u8(0)) }
+pub type TrackRows {
+  text: List<u8>,
+  // The number of the last record, if this isn't the start of the track.
+  sequence: u32?,
+  prefix: Prefix = Prefix {},
+  offsets: List<u16> = [],
 }
 
-pub fn TrackRows.into_text(take self) -> List<u8> {
-  @buffer.truncate(@size)
-  @buffer
-}
-
-// Adds the rows of a run that starts in this piece. `missing` is none for the first of the track.
-pub simd fn TrackRows.add(edit self, run: Run, missing: Int?, piece: Piece) {
-  bytes = piece.bytes[..buffer_size]
-  edit buffer = @buffer[..]
-  var at = u16(run.start - piece.base), size = @size
-  for i in 0..Int(run.count) {
-    record = bytes[at..Int(at) + 19]
-    (offset, sequence, time) = (piece.base + at, record.load_le32(3), record.load_le32(7))
-    edit row = buffer[size..size + row_room]
-    var end: Int = @prefix.write(edit row, offset, sequence, time)
-    end = write_degrees(edit row, end, i32.wrap(record.load_le32(11)))
-    end = write_degrees(edit row, end, i32.wrap(record.load_le32(15)))
-    row.store_le32(end, none_missing)
-    size += end + 3
-    if i == 0 { size = rewrite_missing(edit buffer, size - 2, missing) }
-    at += record[2]
+// Makes room for the rows of these runs, which come after the record with this number, if any.
+pub fn TrackRows.new(runs: [Run], sequence: u32?) -> TrackRows {
+  var text = List<u8>()
+  if runs.last() is some(last) {
+    row_size = fixed_size + "{last.end()}{last.last_sequence()}".size
+    text.reserve_exact(runs.sum(run => run.count * row_size + max_count_size))
   }
 
-  @size = size
+  TrackRows { text, sequence }
+}
+
+pub fn TrackRows.into_text(take self) -> List<u8> { @text }
+
+// A pattern has to serve this many rows to be worth making. If it doesn't, the next isn't tried for
+// a while, so that a track which jumps about is no slower for them.
+const min_like_rows = 4
+const pause = 64
+
+// Adds the rows of the track's next runs, which all start in this piece.
+pub simd fn TrackRows.add(edit self, runs: [Run], piece: Piece, width: VectorWidth) {
+  simd512.enable()
+  bytes = piece.bytes[..buffer_size]
+  count = list_offsets(runs, piece, edit @offsets)
+  var scratch = [u8(0); scratch_size], size: Size = 0, next: Size = 0, was_short = false
+  var next_try = if width is :bytes64 { 0 } else { count }
+  while next < count {
+    if size > scratch_size - row_room {
+      @text.extend(scratch[..size])
+      size = 0
+    }
+
+    at = @offsets[next]
+    record = reread(bytes[at..Int(at) + 19], piece.base + at)
+    edit row = scratch[size..size + row_room]
+    layout = @prefix.write_record(edit row, record)
+    size += write_missing(edit row, layout.longitude, @sequence, record.sequence)
+    @sequence = record.sequence
+    next += 1
+    if next < next_try or next == count or record.start < 1000 or record.sequence < 1000 {
+      continue
+    }
+
+    pattern = Pattern.of(row, layout, record, piece.base)
+    var sequence = record.sequence, written = lanes
+    first = next
+    while written == lanes and next < count {
+      if size > scratch_size - group_room {
+        @text.extend(scratch[..size])
+        size = 0
+      }
+
+      fitting = pattern.write_rows(
+        bytes,
+        @offsets[next..next + lanes],
+        sequence,
+        edit scratch[size..size + group_room],
+      )
+      written = min(fitting, count - next)
+      size += written * pattern.row_size
+      next += written
+      sequence = bytes.load_le32(Int(@offsets[next - 1]) + 3)
+    }
+
+    @sequence = sequence
+    is_short = next - first < min_like_rows
+    if is_short and was_short { next_try = next + pause }
+    was_short = is_short
+  }
+
+  @text.extend(scratch[..size])
+}
+
+// Lists where the runs' records are in the piece, and returns their count. There are `lanes` more
+// offsets after those, which mean nothing.
+inline fn list_offsets(runs: [Run], piece: Piece, edit offsets: List<u16>) -> Size {
+  bytes = piece.bytes[..buffer_size]
+  offsets.grow_to(runs.sum(run => Int(run.count)) + lanes, 0)
+  var count: Size = 0
+  for run in runs {
+    var at = u16(run.start - piece.base)
+    for edit offset in offsets[count..count + run.count] {
+      bytes.prefetch(Int(at) + 512)
+      offset = at
+      at += bytes[Int(at) + 2]
+    }
+
+    count += run.count
+  }
+
+  count
 }
 
 const none_missing = u32(word_of(",0\n"))
 
-// Ends a row with its count of missing records, and returns the offset after it.
-inline fn rewrite_missing(edit buffer: [u8], at: Size, missing: Int?) -> Size {
-  end = if missing is some(count) { write_number(edit buffer, at, count) } else { at }
-  buffer[end] = '\n'
+// Ends a row with a comma and its count of missing records, and returns its size.
+inline fn write_missing(edit row: [u8], at: Int, before: u32?, sequence: u32) -> Int {
+  row.store_le32(at, none_missing)
+  if before == sequence -% 1 { return at + 3 }
+
+  end = if before is some(last) {
+    write_number(edit row, at + 1, sequence - last - 1)
+  } else {
+    at + 1
+  }
+
+  row[end] = '\n'
   end + 1
 }
 
@@ -75,8 +153,9 @@ const prefix_room = 48
 type Column = u8 where it <= prefix_room
 type Midnight = Int where 0 <= it <= 1 << 32
 
-// Writes a row as far as the end of its time, and returns the size of that.
-inline fn Prefix.write(edit self, edit row: [u8], offset: Int, sequence: u32, time: u32) -> Int {
+// Writes a row as far as the end of its longitude.
+inline fn Prefix.write_record(edit self, edit row: [u8], record: Record) -> Layout {
+  (offset, sequence, time) = (record.start, record.sequence, record.time)
   (offset_digits, sequence_digits) = (offset - @first_offset, Int(sequence) - @first_sequence)
   second = time - @midnight
   if 0 <= offset_digits < 10_000
@@ -93,7 +172,14 @@ inline fn Prefix.write(edit self, edit row: [u8], offset: Int, sequence: u32, ti
   }
 
   row[Int(@size) + 8] = 'Z'
-  Int(@size) + 9
+  latitude = write_degrees(edit row, Int(@size) + 9, record.latitude)
+  Layout {
+    offset: Int(@offset_column) + 4,
+    sequence: Int(@sequence_column) + 4,
+    time: Int(@size) + 9,
+    latitude,
+    longitude: write_degrees(edit row, latitude, record.longitude),
+  }
 }
 
 fn Prefix.renew(edit self, offset: Size, sequence: u32, time: u32) {
