@@ -5,7 +5,7 @@ import masks
 import cpu/simd512
 import ./piece { Piece, buffer_size }
 import ./record { min_length, record_at, units_per_degree }
-import ./runs { Run, add_run }
+import ./runs { Run, add_run, is_suspect }
 import ./scan { Markers }
 
 const lanes = 16
@@ -195,22 +195,29 @@ inline fn group(base: Size, markers: Markers, columns: Columns, edit runs: List<
       next = at + masks.first_set_bit(breaks)
       breaks = masks.clear_first_set_bit(breaks)
       if columns.ends[next] != 0 {
-        start = markers.slots[first]
-        add_run(
-          edit runs,
-          Run {
-            start: base + start,
-            size: u16(columns.ends[next] - start),
-            count: u16(next - first),
-            sequence: columns.sequences[first + 1],
-            first_time: columns.times[first + 1],
-            last_time: columns.times[next],
-          },
-          base,
-        )
+        var run = run_of(base, markers, columns, first, next)
+        if run.count > 1 and is_suspect(runs, run) {
+          runs.push(run_of(base, markers, columns, first, first + 1))
+          run = run_of(base, markers, columns, first + 1, next)
+        }
+
+        add_run(edit runs, run, base)
       }
 
       first = next
     }
+  }
+}
+
+// The run of the markers from `first` up to `next`.
+inline fn run_of(base: Size, markers: Markers, columns: Columns, first: Size, next: Size) -> Run {
+  start = markers.slots[first]
+  Run {
+    start: base + start,
+    size: u16(columns.ends[next] - start),
+    count: u16(next - first),
+    sequence: columns.sequences[first + 1],
+    first_time: columns.times[first + 1],
+    last_time: columns.times[next],
   }
 }

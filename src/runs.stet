@@ -70,15 +70,29 @@ pub inline fn reread(bytes: [u8], start: Size) -> Record {
 // Adds a run to the end of a list, as a part of the last one if it continues that in the same
 // piece, which begins at `base`.
 pub inline fn add_run(edit runs: List<Run>, run: Run, base: Size) {
-  if edit runs.last() is some(last)
+  if runs.last() is some(last)
       and last.start >= base
-      and last.end() == run.start
-      and last.last_sequence() + 1 == run.sequence
-      and last.last_time < run.first_time {
-    last.size += run.size
-    last.count += run.count
-    last.last_time = run.last_time
+      and continues(last, run)
+      and not ends_in_suspect(runs) {
+    (size, count) = (last.size + run.size, last.count + run.count)
+    runs[runs.size - 1] = Run { ..last, size, count, last_time: run.last_time }
   } else {
     runs.push(run)
   }
+}
+
+inline fn continues(earlier: Run, later: Run) -> Bool {
+  earlier.end() == later.start
+    and earlier.last_sequence() + 1 == later.sequence
+    and earlier.last_time < later.first_time
+}
+
+// A record that can't follow the one before it stays a run of its own. It may be a stale one whose
+// number happens to lead into the next, and the search could then only weigh them together.
+pub inline fn is_suspect(before: [Run], run: Run) -> Bool {
+  before.last() is some(last) and not can_follow(last, run)
+}
+
+inline fn ends_in_suspect(runs: [Run]) -> Bool {
+  runs.last() is some(last) and last.count == 1 and is_suspect(runs[..runs.size - 1], last)
 }

@@ -12,6 +12,10 @@ test "a run ends at a gap in the memory or the numbers, or where the time doesn'
   expect counts_in(concat([encode(0xffff_ffff, 5), encode(0, 6)])) == [1, 1]
 }
 
+test "a record that doesn't follow the one before isn't joined to the next" {
+  expect counts_in(concat([hourly(1), hourly(2), hourly(2), hourly(3), hourly(4)])) == [2, 1, 2]
+}
+
 test "a run's records read back" {
   memory = concat([[0, 0, 0], hourly(1), hourly(2, [9]), hourly(3)])
   records = plain_candidates(memory)

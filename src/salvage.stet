@@ -1,13 +1,13 @@
 // The whole job, from a dump to its track and its map.
 import chip { Chip }
 import cores
-import ./draft { Contest, Draft }
+import ./draft { Draft }
 import ./dump { Dump, Fingerprint, Rereader }
 import ./memory_map { Stretch, erased_from, map_section, sections_of }
 import ./runs { Run }
 import ./scan { Markers, Span, find_landmarks }
 import ./survey { Survey, record_in, survey }
-import ./track { Correction, Rejected, finish_track, goes_forward, rejected_from, settle }
+import ./track { Rejected, finish_track, goes_forward, rejected_from, settle }
 
 // Every byte that's neither in the track nor erased is damaged.
 pub data Salvage {
@@ -29,16 +29,15 @@ pub fn salvage(dump: Dump) -> Salvage {
   draft = Draft.of(runs)
   contests = draft.contests()
   corrections = cores.map(contests.chunks(contests_per_job).list(), job => {
-    settle_all(draft.chain, job, Rereader.new(dump, fingerprints))
+    var reader = Rereader.new(dump, fingerprints)
+    job.filter_map(
+      contest => settle(draft.chain, contest, dump.piece_size, run => reader.records(run))
+    )
   })
 
   track = finish_track(take draft.chain, corrections.flatten())
   erased = erased_from(blanks, track, dump.size)
   Salvage { size: dump.size, track, erased, candidates, fingerprints }
-}
-
-fn settle_all(chain: [Run], contests: [Contest], take reader: Rereader) -> List<Correction> {
-  contests.filter_map(contest => settle(chain, contest, run => reader.records(run)))
 }
 
 pub fn Salvage.map_sections(self, step: Size) -> List<Span> {

@@ -1,7 +1,8 @@
 // Chooses the records that make up the track, by settling each contest that a draft leaves open.
 import ./draft { Contest }
+import ./piece { PieceSize }
 import ./record { Record }
-import ./runs { Run, can_follow }
+import ./runs { Run, add_run, can_follow }
 import ./search
 
 // How many records the collar wrote between two neighbors in the track.
@@ -27,6 +28,7 @@ pub data Correction { before: Record?, between: List<Run>, after: Record? }
 pub fn settle<E>(
   chain: [Run],
   contest: Contest,
+  piece_size: PieceSize,
   records_of: fn(Run) -> List<Record> fails E,
 ) -> Correction? {
   first_run = contest.before?.run else 0
@@ -47,7 +49,14 @@ pub fn settle<E>(
   best = search.best_chain(candidates)
   between = best[Int(before is not none)..best.size - Int(after is not none)]
   if not between.any(index => may_be_in(contest.strays, candidates[index])) { return none }
-  Correction { before, between: between.map(index => Run.of(candidates[index])), after }
+
+  var runs = List<Run>()
+  for index in between {
+    record = candidates[index]
+    add_run(edit runs, Run.of(record), record.start - record.start % piece_size)
+  }
+
+  Correction { before, between: runs, after }
 }
 
 // Visits the runs of both lists in the order of the memory.

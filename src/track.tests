@@ -1,6 +1,7 @@
 import random
 import ./draft { Draft }
 import ./grouping { runs_of }
+import ./piece { max_piece_size }
 import ./plain
 
 fn choose_track(candidates: [Record]) -> List<Record> {
@@ -9,7 +10,7 @@ fn choose_track(candidates: [Record]) -> List<Record> {
 
 fn track_from(draft: Draft, candidates: [Record]) -> List<Record> {
   corrections = draft.contests().filter_map(contest => {
-    settle(draft.chain, contest, run => members(candidates, run))
+    settle(draft.chain, contest, max_piece_size, run => members(candidates, run))
   })
 
   track = finish_track(draft.chain, corrections)
@@ -18,8 +19,12 @@ fn track_from(draft: Draft, candidates: [Record]) -> List<Record> {
 }
 
 fn members(candidates: [Record], run: Run) -> List<Record> {
-  first = candidates.partition_point(record => record.start < run.start)
-  copy candidates[first..first + run.count]
+  var start = run.start
+  List.filled_by(run.count, _ => {
+    record = candidates[candidates.partition_point(each => each.start < start)]
+    start = record.end()
+    record
+  })
 }
 
 // Takes each candidate's start, number and time. They're all 30 bytes long.
@@ -164,7 +169,7 @@ test "the contests give what one search of all the candidates does, from any dra
 }
 
 test "a stray from the past or the future leaves nothing to search" {
-  for (sequence, time) in [(2, 20), (90, 900), (12, 5), (12, 900)] {
+  for (sequence, time) in [(2, 20), (90, 900), (11, 5), (12, 5), (12, 900)] {
     var candidates = List.filled_by(21, i => candidate(30 * i, 30, i, 10 * i + 10))
     candidates[11] = candidate(330, 30, sequence, time)
     draft = Draft.of(runs_of(candidates))
