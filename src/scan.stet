@@ -1,5 +1,7 @@
 // Finds every marker and every erased stretch, in one pass of vector comparisons.
+import hint
 import masks
+import cpu/simd512
 import ./piece { Piece, buffer_size, erased_byte, max_piece_size }
 import ./record { marker }
 
@@ -33,17 +35,21 @@ pub fn Markers.offsets(self) -> [u16] { @slots[..@count] }
 // Finds the markers that start in a piece, and adds its blanks to those of the pieces before it. A
 // blank is a whole run of 0xFF that has `min_erased` bytes or more, or that ends the memory.
 pub simd fn find_landmarks(piece: Piece, edit markers: Markers, edit blanks: List<Span>) {
+  simd512.enable()
   bytes = piece.bytes[..buffer_size]
   edit slots = markers.slots[..]
-  var count: Size = 0
-  for at in 0..Int(piece.size) by block_size {
+  var count: Size = 0, at: Size = 0
+  while at < piece.size {
+    bytes.prefetch(at + 1024)
     found = masks.bitmask_x64(k => (bytes[at + k] == marker[0]) & (bytes[at + k + 1] == marker[1]))
     list_bits(found, u16(at), edit slots[count..count + block_size / 2])
     count += found.count_ones()
 
     // Any eight bytes that start in the block include one of these words.
     if masks.bitmask_x16(k => bytes.load_le32(at + 4 + 4 * k) == 0xffff_ffff) != 0 {
-      add_blanks(piece, at, edit blanks)
+      at = pass_blanks(piece, at, edit blanks)
+    } else {
+      at += block_size
     }
   }
 
@@ -66,6 +72,29 @@ inline fn list_bits(mask: u64, at: u16, edit slots: [u16]) {
     left = masks.clear_first_set_bit(left)
     i += 1
   }
+}
+
+// Adds the blanks that start in this block, and returns where the scan should resume.
+simd fn pass_blanks(piece: Piece, at: Size, edit blanks: List<Span>) -> Size {
+  hint.no_inline()
+  add_blanks(piece, at, edit blanks)
+  skip_erased(piece, at + block_size, edit blanks)
+}
+
+// Passes over the erased blocks from this offset on, and returns where the scan should resume.
+inline fn skip_erased(piece: Piece, from: Size, edit blanks: List<Span>) -> Size {
+  bytes = piece.bytes[..buffer_size]
+  var end = from
+  while end + block_size <= piece.size
+      and masks.bitmask_x64(k => bytes[end + k] != erased_byte) == 0 {
+    end += block_size
+  }
+
+  if end == from { return from }
+
+  // The last of them is scanned as usual, since the blank may end a few bytes after it.
+  add_blank(edit blanks, Span { start: piece.base + from, end: piece.base + end })
+  end - block_size
 }
 
 // Adds each window of eight 0xFF bytes that starts in the block at this offset of the piece.

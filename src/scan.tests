@@ -69,7 +69,7 @@ test "it agrees with a plain scan in every lane, at every distance from the end"
   marker_bytes: List<u8> = [0xc0, 0x1a]
   for before in 0..=120 {
     for after in [0, 1, 2, 6, 7, 8, 9, 55, 56, 57, 63, 64, 65] {
-      for middle in [marker_bytes, blank(1), blank(7), blank(8), blank(9), blank(120)] {
+      for middle in [marker_bytes, blank(1), blank(7), blank(8), blank(9), blank(120), blank(260)] {
         memory = List.filled(before, u8(0)) + middle + List.filled(after, u8(0))
         expect landmarks_of(memory) == plain_landmarks(memory)
       }

@@ -50,7 +50,7 @@ inline fn print_parts(parts: [Span], rows_of: concurrent fn(Span) -> List<u8> fa
 
 // A few parts for each core are in memory at once, so larger ones cost more than they save.
 const pieces_per_part = 4
-const runs_per_section = 1024
+const runs_per_section = 512
 
 fn parts_of(dump: Dump) -> List<Span> {
   size = pieces_per_part * dump.piece_size
