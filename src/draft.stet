@@ -34,6 +34,7 @@ pub fn Draft.of(take runs: List<Run>) -> Draft {
   }
 
   runs.truncate(kept)
+  if kept < strays.size { runs.shrink_to_fit() }
   if not strays.is_sorted_by(run => run.start) { strays.sort_by_int(run => run.start) }
   Draft { chain: runs, strays }
 }
@@ -63,19 +64,25 @@ pub data Anchor { run: Size, member: Size }
 // The strays between two anchors that could join both. There's no anchor beyond the chain's ends.
 pub data Contest { before: Anchor?, strays: List<Run>, after: Anchor? }
 
-// Outside these contests, the draft's chain is the best one. They're in the order of the memory.
-pub fn Draft.contests(self) -> List<Contest> {
-  var contests = contests_among(@chain, @strays), count = @strays.size
-
-  // Strays that were ruled out can't help the others, so those may now have closer anchors.
-  while 0 < 2 * contests.sum(contest => contest.strays.size) <= count {
-    strays = contests.flat_map(contest => contest.strays)
-    contests = contests_among(@chain, strays)
-    count = strays.size
-  }
-
-  contests
+// The runs of the chain from one anchor's to the other's.
+pub fn Contest.runs_in(self, chain: [Run]) -> [Run] {
+  chain[(@before?.run else 0)..(@after?.run else (chain.size - 1)) + 1]
 }
+
+// Outside these contests, the draft's chain is the best one. They're in the order of the memory.
+pub fn find_contests(chain: [Run], take strays: List<Run>) -> List<Contest> {
+  loop {
+    contests = contests_among(chain, strays)
+
+    // Strays that were ruled out can't help the others, so those may now have closer anchors.
+    is_worth_another_look = 2 * contests.sum(contest => contest.strays.size) <= strays.size
+      and contests.any(contest => contest.runs_in(chain).size > few_runs)
+    if not is_worth_another_look { return contests }
+    strays = contests.flat_map(contest => contest.strays)
+  }
+}
+
+const few_runs = 16
 
 // The chain's records from `from` up to `to`, counting from its first. It may pass either end.
 type Reach { from: Int, to: Int }
@@ -112,7 +119,11 @@ fn contests_among(chain: [Run], strays: [Run]) -> List<Contest> {
 
     before = cursor.anchor_at(chain, reach[first].from - 1)
     after = cursor.anchor_at(chain, reach[last].to)
-    rivals = strays[first..last + 1].filter(stray => may_join(stray, chain, before, after))
+    var rivals = List<Run>()
+    for stray in strays[first..last + 1] {
+      if may_join(stray, chain, before, after) { rivals.push(stray) }
+    }
+
     if not rivals.is_empty() { contests.push(Contest { before, strays: rivals, after }) }
     first = last + 1
   }

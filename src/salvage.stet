@@ -1,7 +1,7 @@
 // The whole job, from a dump to its track and its map.
 import chip { Chip }
 import cores
-import ./draft { Draft }
+import ./draft { Draft, find_contests }
 import ./dump { Dump, Fingerprint, Rereader }
 import ./memory_map { Stretch, erased_from, map_section, sections_of }
 import ./runs { Run }
@@ -24,18 +24,15 @@ const contests_per_job = 32
 pub fn salvage(dump: Dump) -> Salvage {
   tested claim if succeeds { goes_forward(result.track) }
 
-  Survey { runs, blanks, fingerprints } = survey(dump, Chip.vector_width())
-  candidates = runs.sum(run => Int(run.count))
-  draft = Draft.of(runs)
-  contests = draft.contests()
+  Survey { runs, blanks, candidates, fingerprints } = survey(dump, Chip.vector_width())
+  Draft { chain, strays } = Draft.of(runs)
+  contests = find_contests(chain, strays)
   corrections = cores.map(contests.chunks(contests_per_job).list(), job => {
     var reader = Rereader.new(dump, fingerprints)
-    job.filter_map(
-      contest => settle(draft.chain, contest, dump.piece_size, run => reader.records(run))
-    )
+    job.filter_map(contest => settle(chain, contest, dump.piece_size, run => reader.records(run)))
   })
 
-  track = finish_track(take draft.chain, corrections.flatten())
+  track = finish_track(chain, corrections.flatten())
   erased = erased_from(blanks, track, dump.size)
   Salvage { size: dump.size, track, erased, candidates, fingerprints }
 }

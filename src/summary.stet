@@ -27,14 +27,14 @@ fn track_lines(found: Salvage) -> List<Text> {
   track = found.track
   if track.is_empty() { return ["Recovered  no records"] }
 
-  var missing = 0, gaps = 0
+  var count: Int = track[0].count, missing = 0, gaps = 0
   for i in 1..track.size {
+    count += track[i].count
     skipped = missing_between(track[i - 1], track[i])
     missing += skipped
     gaps += Int(skipped > 0)
   }
 
-  count = track.sum(run => Int(run.count))
   (first, last) = (track[0], track[track.size - 1])
   var lines: List<Text> = [
     "Recovered  {records(count)}, from {utc(first.first_time)} to {utc(last.last_time)}",

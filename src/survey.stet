@@ -12,6 +12,8 @@ import ./scan { Markers, Span, add_blank, find_landmarks }
 pub data Survey {
   runs: List<Run> = [],
   blanks: List<Span> = [],
+  // How many records the runs have.
+  candidates: Int = 0,
   fingerprints: List<Fingerprint> = [],
 }
 
@@ -25,6 +27,7 @@ pub fn survey(dump: Dump, width: VectorWidth) -> Survey {
 fn Survey.append(edit self, take later: Survey) {
   @runs.extend(later.runs)
   for blank in later.blanks { add_blank(edit @blanks, blank) }
+  @candidates += later.candidates
   @fingerprints.extend(later.fingerprints)
 }
 
@@ -40,6 +43,7 @@ fn survey_from(dump: Dump, width: VectorWidth, first: Size) -> Survey {
     }
   }
 
+  found.candidates = found.runs.sum(run => Int(run.count))
   found
 }
 

@@ -31,16 +31,14 @@ pub fn settle<E>(
   piece_size: PieceSize,
   records_of: fn(Run) -> List<Record> fails E,
 ) -> Correction? {
-  first_run = contest.before?.run else 0
-  last_run = contest.after?.run else (chain.size - 1)
+  drafted = contest.runs_in(chain)
   var candidates = List<Record>()
-  in_order(chain[first_run..last_run + 1], contest.strays, run => {
-    candidates.append(records_of(run))
-  })
+  in_order(drafted, contest.strays, run => { candidates.append(records_of(run)) })
 
   before = contest.before.map(anchor => candidates[anchor.member])
-  after =
-    contest.after.map(anchor => candidates[candidates.size - chain[last_run].count + anchor.member])
+  after = contest.after.map(
+    anchor => candidates[candidates.size - chain[anchor.run].count + anchor.member]
+  )
   candidates.retain(record => lies_between(before, record, after))
 
   // The anchors are in the search, since a step from or to one may be unbroken.

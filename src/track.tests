@@ -1,5 +1,5 @@
 import random
-import ./draft { Draft }
+import ./draft { Draft, find_contests }
 import ./grouping { runs_of }
 import ./piece { max_piece_size }
 import ./plain
@@ -9,7 +9,7 @@ fn choose_track(candidates: [Record]) -> List<Record> {
 }
 
 fn track_from(draft: Draft, candidates: [Record]) -> List<Record> {
-  corrections = draft.contests().filter_map(contest => {
+  corrections = find_contests(draft.chain, draft.strays).filter_map(contest => {
     settle(draft.chain, contest, max_piece_size, run => members(candidates, run))
   })
 
@@ -174,6 +174,19 @@ test "a stray from the past or the future leaves nothing to search" {
     candidates[11] = candidate(330, 30, sequence, time)
     draft = Draft.of(runs_of(candidates))
     expect draft.strays == [Run.of(candidates[11])]
-    expect draft.contests() == []
+    expect find_contests(draft.chain, draft.strays) == []
   }
+}
+
+test "a long stretch from the past doesn't widen the search for a stray near it" {
+  // One record is repeated, fifty before a hundred old ones.
+  candidates = List.filled_by(500, i => {
+    sequence = if 200 <= i < 300 { 2 * i } else { 1000 + 2 * (i - Int(i >= 150)) }
+    candidate(30 * i, 30, sequence, sequence)
+  })
+
+  draft = Draft.of(runs_of(candidates))
+  [contest] = find_contests(draft.chain, draft.strays) else panic("only the repeat is contested")
+  expect contest.runs_in(draft.chain).size == 4
+  expect choose_track(candidates).size == 399
 }
