@@ -73,8 +73,8 @@ pub fn map_section(section: Span, track: [Run], erased: [Span]) -> List<Stretch>
   require section.start <= section.end
   require every i in 1..track.size { track[i - 1].end() <= track[i].start }
   require every run in track { section.start <= run.start and run.end() <= section.end }
-  tested claim covers_once(result, section.start, section.end)
-  tested claim matches_track(result, track)
+  claim covers_once(result, section.start, section.end)
+  claim matches_track(result, track)
 
   var builder = Builder { from: section.start, track: proof_only(track), done: section.start }
   builder.stretches.reserve_exact(2 * (track.size + erased.size) + 1)

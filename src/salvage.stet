@@ -22,7 +22,7 @@ pub data Salvage {
 const contests_per_job = 32
 
 pub fn salvage(dump: Dump) -> Salvage {
-  tested claim if succeeds { goes_forward(result.track) }
+  claim if succeeds { goes_forward(result.track) }
 
   Survey { runs, blanks, candidates, fingerprints } = survey(dump, Chip.vector_width())
   Draft { chain, strays } = Draft.of(runs)

@@ -86,7 +86,7 @@ fn may_be_in(runs: [Run], record: Record) -> Bool {
 // The search only proposes a chain. Each step from run to run is checked here, so a bug in the
 // search can't give a track whose records overlap or go backward.
 pub fn finish_track(take chain: List<Run>, corrections: [Correction]) -> List<Run> {
-  tested claim goes_forward(result)
+  claim goes_forward(result)
 
   track = if corrections.is_empty() { chain } else { corrected(chain, corrections) }
   for i in 1..track.size {
