@@ -1,14 +1,13 @@
 // Writes numbers, times and angles as text, a word at a time. Printing is much of the work on a
 // large memory. Each `write_` function returns where its text ends, and may scribble on the seven
 // bytes after that.
-import arrays
 import time
 import ./record { units_per_degree }
 
 // Up to eight bytes of text, as `store_le64` takes them.
 pub fn word_of(text: [u8]) -> u64 { text.load_le64_padded() }
 
-pub const four_digits: [u32; 10_000] = arrays.filled_by(n => u32(word_of(n.zero_pad(4))))
+pub const four_digits: List<u32> = List.filled_by(10_000, n => u32(word_of(n.zero_pad(4))))
 
 // Writes a number that isn't negative.
 pub inline fn write_number(edit out: [u8], at: Int, number: Size) -> Int {
@@ -69,8 +68,8 @@ const month_and_day = word_of("-00-00T")
 
 inline fn two_digits(number: Int) -> u64 { four_digits[number] >> 16 }
 
-const minute_texts: [u64; 24 * 60] =
-  arrays.filled_by(n => word_of("{(n / 60).zero_pad(2)}:{(n % 60).zero_pad(2)}:"))
+const minute_texts: List<u64> =
+  List.filled_by(24 * 60, n => word_of("{(n / 60).zero_pad(2)}:{(n % 60).zero_pad(2)}:"))
 
 // The text of a second of the day, such as 09:30:00.
 pub inline fn clock_text(second: u32) -> u64 {
@@ -90,12 +89,12 @@ pub fn utc(seconds: u32) -> Text {
 type Degrees { text: u64, size: TextSize }
 type TextSize = u8 where it <= 5
 
-const degree_texts: [Degrees; 2 * 215] = arrays.filled_by(n => {
+const degree_texts: List<Degrees> = List.filled_by(2 * 215, n => {
   text = if n % 2 == 0 { ",{n / 2}" } else { ",-{n / 2}" }
   Degrees { text: word_of(text), size: u8(text.size) }
 })
 
-const thousandths: [u32; 1000] = arrays.filled_by(n => u32(word_of(".{n.zero_pad(3)}")))
+const thousandths: List<u32> = List.filled_by(1000, n => u32(word_of(".{n.zero_pad(3)}")))
 
 // Writes a comma, and an angle with all seven of its decimal places, so nothing is rounded.
 pub inline fn write_degrees(edit out: [u8], at: Int, units: i32) -> Int {

@@ -1,8 +1,6 @@
 // Tests the markers of a piece sixteen at a time, one in each lane of a vector, and groups the
-// records that pass into runs. It's for AVX-512, and much slower than `record_at` without that.
-import arrays
+// records that pass into runs.
 import masks
-import cpu/simd512
 import ./piece { Piece, buffer_size }
 import ./record { min_length, record_at, units_per_degree }
 import ./runs { Run, add_run, is_suspect }
@@ -21,13 +19,12 @@ pub type Columns { ends: List<u32> = [], sequences: List<u32> = [], times: List<
 pub fn Columns.new() -> Columns { Columns {} }
 
 // Adds the runs of the valid records that start at these markers.
-pub simd fn add_runs_by_vectors(
+pub simd fn add_valid_runs(
   piece: Piece,
   markers: Markers,
   edit columns: Columns,
   edit runs: List<Run>,
 ) {
-  simd512.enable()
   count = markers.count
   columns.ends.grow_to(count + 2 * block, 0)
   columns.sequences.grow_to(count + 2 * block, 0)
@@ -50,7 +47,7 @@ inline fn test_markers(piece: Piece, offsets: [u16], edit columns: Columns, slot
   }
 
   transpose(edit words)
-  lengths = arrays.map(words[0], word => (word >> 16) & 0xff)
+  lengths = row_of(k => (words[0][k] >> 16) & 0xff)
   mismatches = checksum_mismatches(words, lengths)
   latitudes = field(words, 2)
   longitudes = field(words, 3)
@@ -128,13 +125,27 @@ fn before_residue(bytes: Int) -> u32 {
   bits
 }
 
-// A word's effect on the register, five bits at a time, since two vectors hold 32 entries.
-const word_tables: [[u32; 32]; 7] =
-  arrays.filled_by(part => arrays.filled_by(bits => after_word(u32(bits) <<% (5 * part))))
+// A word's effect on the register, four bits at a time, since a row holds 16 entries.
+const word_tables = make_word_tables()
+
+fn make_word_tables() -> [Row; 8] {
+  var tables = [[u32(0); lanes]; 8]
+  for part in 0..8 {
+    tables[part] = row_of(bits => after_word(u32(bits) << (4 * part)))
+  }
+
+  tables
+}
+
+inline fn row_of(lane: fn(Int) -> u32) -> Row {
+  var row = [u32(0); lanes]
+  for k in 0..lanes { row[k] = lane(k) }
+  row
+}
 
 // By a record's length modulo 4: its bytes in its last word, and the register with those mixed in.
-const last_bytes: Row = arrays.filled_by(length => ~u32(0) >> (8 * ((16 - length) % 4)))
-const last_registers: Row = arrays.filled_by(length => before_residue((length + 3) % 4 + 1))
+const last_bytes: Row = row_of(length => ~u32(0) >> (8 * ((16 - length) % 4)))
+const last_registers: Row = row_of(length => before_residue((length + 3) % 4 + 1))
 
 // A lane is 0 just if its checksum matches, for lengths from `min_length` to `max_short`.
 inline fn checksum_mismatches(words: [Row; lanes], lengths: Row) -> Row {
@@ -162,9 +173,9 @@ inline fn checksum_mismatches(words: [Row; lanes], lengths: Row) -> Row {
 
 inline fn after_words(registers: Row) -> Row {
   var next = [u32(0); lanes]
-  for part in 0..7 {
+  for part in 0..8 {
     table = word_tables[part]
-    for k in 0..lanes { next[k] ^= table[(registers[k] >> (5 * part)) & 31] }
+    for k in 0..lanes { next[k] ^= table[(registers[k] >> (4 * part)) & 15] }
   }
 
   next

@@ -1,5 +1,5 @@
-// Writes the track's rows sixteen at a time, for as long as they're like an earlier row. It's for
-// AVX-512, where one shuffle of bytes puts all of a row's digits in their places.
+// Writes the track's rows sixteen at a time, for as long as they're like an earlier row. One
+// shuffle of bytes puts all of a row's digits in their places.
 //
 // Rows are alike if they differ only in the places marked here, which is so of most neighbors:
 //

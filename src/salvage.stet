@@ -1,5 +1,4 @@
 // The whole job, from a dump to its track and its map.
-import chip { Chip }
 import cores
 import ./draft { Draft, find_contests }
 import ./dump { Dump, Fingerprint, Rereader }
@@ -24,7 +23,7 @@ const contests_per_job = 32
 pub fn salvage(dump: Dump) -> Salvage {
   claim if succeeds { goes_forward(result.track) }
 
-  Survey { runs, blanks, candidates, fingerprints } = survey(dump, Chip.vector_width())
+  Survey { runs, blanks, candidates, fingerprints } = survey(dump)
   Draft { chain, strays } = Draft.of(runs)
   contests = find_contests(chain, strays)
   corrections = cores.map(contests.chunks(contests_per_job).list(), job => {

@@ -1,7 +1,5 @@
 // Finds every marker and every erased stretch, in one pass of vector comparisons.
-import hint
 import masks
-import cpu/simd512
 import ./piece { Piece, buffer_size, erased_byte, max_piece_size }
 import ./record { marker }
 
@@ -34,12 +32,23 @@ pub fn Markers.offsets(self) -> [u16] { @slots[..@count] }
 
 // Finds the markers that start in a piece, and adds its blanks to those of the pieces before it. A
 // blank is a whole run of 0xFF that has `min_erased` bytes or more, or that ends the memory.
-pub simd fn find_landmarks(piece: Piece, edit markers: Markers, edit blanks: List<Span>) {
-  simd512.enable()
+pub fn find_landmarks(piece: Piece, edit markers: Markers, edit blanks: List<Span>) {
+  markers.count = 0
+  var at: Size = 0
+  while add_markers(piece, at, edit markers) is some(block) {
+    at = pass_blanks(piece, block, edit blanks)
+  }
+
+  while markers.offsets().last() is some(last) and last >= piece.size { markers.count -= 1 }
+}
+
+// Adds the markers from this offset on, up to and including the first block in which a blank may
+// start. Returns that block's offset, or none at the end of the piece.
+simd fn add_markers(piece: Piece, from: Size, edit markers: Markers) -> Size? {
   bytes = piece.bytes[..buffer_size]
   edit slots = markers.slots[..]
-  var count: Size = 0, at: Size = 0
-  while at < piece.size {
+  var count = markers.count, stop: Size? = none
+  for at in from..Int(piece.size) by block_size {
     bytes.prefetch(at + 1024)
     found = masks.bitmask_x64(k => (bytes[at + k] == marker[0]) & (bytes[at + k + 1] == marker[1]))
     list_bits(found, u16(at), edit slots[count..count + block_size / 2])
@@ -47,14 +56,13 @@ pub simd fn find_landmarks(piece: Piece, edit markers: Markers, edit blanks: Lis
 
     // Any eight bytes that start in the block include one of these words.
     if masks.bitmask_x16(k => bytes.load_le32(at + 4 + 4 * k) == 0xffff_ffff) != 0 {
-      at = pass_blanks(piece, at, edit blanks)
-    } else {
-      at += block_size
+      stop = at
+      break
     }
   }
 
-  while count > 0 and slots[count - 1] >= piece.size { count -= 1 }
   markers.count = count
+  stop
 }
 
 // Writes `at` plus the position of each set bit. No more than three records can start in a block,
@@ -76,7 +84,6 @@ inline fn list_bits(mask: u64, at: u16, edit slots: [u16]) {
 
 // Adds the blanks that start in this block, and returns where the scan should resume.
 simd fn pass_blanks(piece: Piece, at: Size, edit blanks: List<Span>) -> Size {
-  hint.no_inline()
   add_blanks(piece, at, edit blanks)
   skip_erased(piece, at + block_size, edit blanks)
 }

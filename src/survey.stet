@@ -1,11 +1,10 @@
 // The first pass over the memory, which finds all the valid records, as runs, and all the blanks.
-import chip { VectorWidth }
 import cores
-import ./checking { Columns, add_runs_by_vectors }
+import ./checking { Columns, add_valid_runs }
 import ./dump { Dump, Fingerprint }
 import ./piece { Piece }
 import ./record { Record, record_at }
-import ./runs { Run, add_run }
+import ./runs { Run }
 import ./scan { Markers, Span, add_blank, find_landmarks }
 
 // Each list is in the order of the memory, and there's a fingerprint for each piece.
@@ -19,9 +18,9 @@ pub data Survey {
 
 const pieces_per_job = 16
 
-pub fn survey(dump: Dump, width: VectorWidth) -> Survey {
+pub fn survey(dump: Dump) -> Survey {
   jobs = List.filled_by(dump.piece_count().ceil_div(pieces_per_job), i => i * pieces_per_job)
-  cores.fold(jobs, :in_order, Survey {}, first => survey_from(dump, width, first), Survey.append)
+  cores.fold(jobs, :in_order, Survey {}, first => survey_from(dump, first), Survey.append)
 }
 
 fn Survey.append(edit self, take later: Survey) {
@@ -31,27 +30,16 @@ fn Survey.append(edit self, take later: Survey) {
   @fingerprints.extend(later.fingerprints)
 }
 
-fn survey_from(dump: Dump, width: VectorWidth, first: Size) -> Survey {
+fn survey_from(dump: Dump, first: Size) -> Survey {
   var found = Survey {}, piece = Piece.new(), markers = Markers.new(), columns = Columns.new()
   for index in first..min(first + pieces_per_job, dump.piece_count()) {
     found.fingerprints.push(dump.load(index, edit piece))
     find_landmarks(piece, edit markers, edit found.blanks)
-    if width is :bytes64 {
-      add_runs_by_vectors(piece, markers, edit columns, edit found.runs)
-    } else {
-      add_runs(piece, markers, edit found.runs)
-    }
+    add_valid_runs(piece, markers, edit columns, edit found.runs)
   }
 
   found.candidates = found.runs.sum(run => Int(run.count))
   found
-}
-
-// Adds the runs of the valid records that start at these markers.
-fn add_runs(piece: Piece, markers: Markers, edit runs: List<Run>) {
-  for at in markers.offsets() {
-    if record_in(piece, at) is some(record) { add_run(edit runs, Run.of(record), piece.base) }
-  }
 }
 
 // Returns the record that starts at this offset of the piece, if there's one that passes every

@@ -2,15 +2,25 @@ import random
 import ./collar { blank, encode, hourly, with_checksum }
 import ./piece { PieceSize, max_piece_size }
 import ./plain { plain_candidates }
+import ./runs { add_run }
 
-// Checks that both ways of testing markers find the same runs, which hold a plain scan's records.
-fn compare_widths(memory: [u8], piece_size: PieceSize = max_piece_size) -> Int {
-  dump = Dump.of(memory, piece_size)
-  found = survey(dump, :bytes64)
-  expect found == survey(dump, :bytes32)
+// Checks that the runs are a plain scan's records, grouped one at a time, and returns their count.
+fn compare_with_plain(memory: [u8], piece_size: PieceSize = max_piece_size) -> Int {
+  found = survey(Dump.of(memory, piece_size))
+  records = plain_candidates(memory)
+  expect found.runs.flat_map(run => run.records(memory, 0)) == records
 
-  records = found.runs.flat_map(run => run.records(memory, 0))
-  expect records == plain_candidates(memory)
+  var expected = List<Run>()
+  for job in records.chunks_by(record => record.start / (piece_size * pieces_per_job)) {
+    var runs = List<Run>()
+    for record in job {
+      add_run(edit runs, Run.of(record), record.start.round_down(piece_size))
+    }
+
+    expected.append(runs)
+  }
+
+  expect found.runs == expected
   records.size
 }
 
@@ -25,38 +35,39 @@ test "a record of any length is accepted, unless any one of its bytes is changed
       memory[memory.size - length + at] ^= u8(1) << rng.below(8)
     }
 
-    expect compare_widths(memory) == 1
+    expect compare_with_plain(memory) == 1
   }
 }
 
 test "a good checksum doesn't excuse a length that's too short, or a position off the globe" {
   for length in 7..23 {
-    expect compare_widths(with_checksum([0xc0, 0x1a, u8(length)] + List.filled(length - 7, u8(0))))
-      == 0
+    expect compare_with_plain(
+      with_checksum([0xc0, 0x1a, u8(length)] + List.filled(length - 7, u8(0)))
+    ) == 0
   }
 
   for sign in [-1, 1] {
-    expect compare_widths(encode(1, 1, [], sign * 900_000_000, sign * 1_800_000_000)) == 1
-    expect compare_widths(encode(1, 1, [], sign * 900_000_001, 0)) == 0
-    expect compare_widths(encode(1, 1, [], 0, sign * 1_800_000_001)) == 0
+    expect compare_with_plain(encode(1, 1, [], sign * 900_000_000, sign * 1_800_000_000)) == 1
+    expect compare_with_plain(encode(1, 1, [], sign * 900_000_001, 0)) == 0
+    expect compare_with_plain(encode(1, 1, [], 0, sign * 1_800_000_001)) == 0
   }
 }
 
 test "the padding after the memory can't complete a record" {
   var sequence = 0
   while hourly(sequence).last() != 0xff { sequence += 1 }
-  expect compare_widths(hourly(sequence)[..22]) == 0
+  expect compare_with_plain(hourly(sequence)[..22]) == 0
 }
 
 test "a run may end in any lane, and ends where the numbers wrap or the time stands still" {
   for count in 1..=130 {
-    expect compare_widths(List.filled_by(count, i => hourly(i)).flatten()) == count
+    expect compare_with_plain(List.filled_by(count, i => hourly(i)).flatten()) == count
   }
 
-  expect compare_widths(concat([encode(0xffff_ffff, 5), encode(0, 6), encode(1, 6)])) == 3
+  expect compare_with_plain(concat([encode(0xffff_ffff, 5), encode(0, 6), encode(1, 6)])) == 3
 }
 
-test "both widths agree on a damaged memory" (seed: u64, piece_size: PieceSize) {
+test "it agrees with a plain scan on a damaged memory" (seed: u64, piece_size: PieceSize) {
   var rng = random.new(seed), memory = List<u8>(), sequence = 0
   longest = 1 << rng.below(8)
   for _ in 0..rng.below(150) {
@@ -70,5 +81,5 @@ test "both widths agree on a damaged memory" (seed: u64, piece_size: PieceSize) 
     memory.extend(if rng.below(20) == 0 { record[..rng.below(record.size)] } else { record[..] })
   }
 
-  _ = compare_widths(memory, max(piece_size, 40))
+  _ = compare_with_plain(memory, max(piece_size, 40))
 }

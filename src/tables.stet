@@ -1,5 +1,4 @@
 // Prints the results as CSV, which is written in parts on all cores. No cell ever needs quotes.
-import chip { Chip, VectorWidth }
 import cores
 import io
 import ./cells { add_row, row_room, write_degrees, write_number, write_time }
@@ -16,8 +15,7 @@ pub data LostOutput { cause: io.Error }
 
 pub fn print_track(found: Salvage, dump: Dump) {
   print("offset,sequence,time,latitude,longitude,missing_before\n")
-  width = Chip.vector_width()
-  print_parts(parts_of(dump), part => track_rows(found, dump, part, width))
+  print_parts(parts_of(dump), part => track_rows(found, dump, part))
 }
 
 // A loss has the number and the time of the recovered record on each side of it, if there is one.
@@ -59,7 +57,7 @@ fn parts_of(dump: Dump) -> List<Span> {
   })
 }
 
-fn track_rows(found: Salvage, dump: Dump, part: Span, width: VectorWidth) -> List<u8> {
+fn track_rows(found: Salvage, dump: Dump, part: Span) -> List<u8> {
   first = found.run_from(part.start)
   var runs = found.track[first..found.run_from(part.end)]
   if runs.is_empty() { return [] }
@@ -69,7 +67,7 @@ fn track_rows(found: Salvage, dump: Dump, part: Span, width: VectorWidth) -> Lis
   while runs.first() is some(next) {
     reader.seek(next.start)
     count = runs.partition_point(run => run.start < reader.piece.base + reader.piece.size)
-    rows.add(runs[..count], reader.piece, width)
+    rows.add(runs[..count], reader.piece)
     runs = runs[count..]
   }
 

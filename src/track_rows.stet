@@ -1,8 +1,5 @@
 // Writes the track's rows straight from the records' bytes. There are millions of them, so this
 // looks its digits up in tables, and copies what a row has in common with the one before.
-import chip { VectorWidth }
-import hint
-import cpu/simd512
 import ./cells {
   clock_text, four_digits, row_room, seconds_per_day, word_of, write_date, write_degrees,
   write_number,
@@ -46,12 +43,11 @@ const min_like_rows = 4
 const pause = 64
 
 // Adds the rows of the track's next runs, which all start in this piece.
-pub simd fn TrackRows.add(edit self, runs: [Run], piece: Piece, width: VectorWidth) {
-  simd512.enable()
+pub simd fn TrackRows.add(edit self, runs: [Run], piece: Piece) {
   bytes = piece.bytes[..buffer_size]
   count = list_offsets(runs, piece, edit @offsets)
   var scratch = [u8(0); scratch_size], size: Size = 0, next: Size = 0, was_short = false
-  var next_try = if width is :bytes64 { 0 } else { count }
+  var next_try = 0
   while next < count {
     if size > scratch_size - row_room {
       @text.extend(scratch[..size])
@@ -183,7 +179,6 @@ inline fn Prefix.write_record(edit self, edit row: [u8], record: Record) -> Layo
 }
 
 fn Prefix.renew(edit self, offset: Size, sequence: u32, time: u32) {
-  hint.no_inline()
   offset_end = write_number(edit @text, 0, offset)
   @text[offset_end] = ','
   sequence_end = write_number(edit @text, offset_end + 1, sequence)

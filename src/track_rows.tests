@@ -16,11 +16,9 @@ fn compare_rows(bytes: [u8], base: Size, before: u32?) {
   }
 
   runs = runs_of(records)
-  for width in [VectorWidth.bytes32, :bytes64] {
-    var rows = TrackRows.new(runs, before)
-    rows.add(runs, piece, width)
-    expect rows.into_text().utf8_lossy() == expected
-  }
+  var rows = TrackRows.new(runs, before)
+  rows.add(runs, piece)
+  expect rows.into_text().utf8_lossy() == expected
 }
 
 type Base = Int where 0 <= it <= 1 << 55
