@@ -38,11 +38,34 @@ The track goes to standard output as CSV, and this summary goes to standard erro
 | `rejected` | whole record that isn't in the track | offset, sequence, time, latitude, longitude, and the reason: `overlap` if it shares bytes with a recovered record, or else `out_of_order` |
 
 It exits with 0 if it recovered any record, 1 if it found none, 2 for a wrong command line or a dump
-that can't be read, and 3 if the output couldn't be written. It has no permission to write a file,
-so it can't change the dump.
+that can't be read or that changes, and 3 if the output couldn't be written. It has no permission to
+write a file, so it can't change the dump.
 
-A simulated collar's 64 MiB, with 1.8 million records, takes about 0.7 s and 340 MB on a 2.1 GHz
-Xeon. The sample is from the same simulation: `python3 test/collar.py 16384 3 > tmp/wolf.bin`.
+The sample is from a simulation: `python3 test/collar.py 16384 3 > tmp/wolf.bin`.
+
+## Speed
+
+On four cores of a 2.1 GHz Xeon, for a nearly full 256 MiB memory with six million records
+(`python3 bench/load.py 256 > tmp/load.bin`):
+
+| Table | Output thrown away | Without AVX-512 | Output to a file | Memory |
+|-|-|-|-|-|
+| `track` | 0.087 s | 0.14 s | 0.19 s | 16 to 22 MB |
+| `map` | 0.054 s | 0.089 s | 0.065 s | 11 MB |
+
+A file is read twice, in pieces, on all cores, so it mustn't change meanwhile. Input from a pipe is
+held in memory instead.
+
+1. The first reading tests every marker, and keeps just the ends of each run of consecutive records
+   (src/survey.stet, scan.stet and checking.stet).
+2. A quick draft of the chain leaves a few places where another chain could be as good
+   (src/draft.stet). Only those get the full search (src/track.stet and search.stet).
+3. The second reading prints the records (src/track_rows.stet and like_rows.stet). The map doesn't
+   need it.
+
+Where much of a memory is in conflict, as in one that's shuffled or has two deployments with the
+same numbers, much of it gets the full search, on one core. That takes up to 3 s and 170 MB for each
+million records.
 
 ## The memory
 
@@ -69,20 +92,28 @@ then to the one that lies earlier in the memory, comparing from the last record 
 
 ## What's proved, and what isn't
 
-Proved for every memory, of the track and the map before they're printed:
-- Each record of the track is stored in the memory at its offset, with just those values and a
-  checksum that matches. So no position is invented.
-- The map has each byte exactly once, and calls it recovered just if it's in a record of the track.
-- Reading at an offset accepts every valid record that starts there, and can't crash.
+The track is held as runs of records that lie end to end, with consecutive numbers.
 
-Checked on every run: no two recovered records overlap, and their numbers and times rise. The
-program would stop rather than print a track that broke this, and it's proved that no track skips
-the check.
+Proved:
+- Given the runs and the erased stretches in a section of the memory, that section's map has each of
+  its bytes exactly once, and calls it recovered just if it's in one of those runs.
+- The plain record reader accepts every valid record at an offset, and nothing else, and can't
+  crash. It reads the rejected records and tests those over 64 bytes. Shorter ones are tested by
+  vector code, which isn't proved.
+
+Checked on every run:
+- No two runs of the track overlap, and their numbers and times rise. The program would stop rather
+  than print a track that broke this, and it's proved that no track skips the check.
+- A piece of the dump that's read again has the same CRC-64 as when its records were tested.
 
 Only tested:
-- That the vector scan misses no marker, and that erased and damaged bytes are told apart correctly.
-  Both are compared with a plain scan.
-- That the track is the best chain. It's compared with a search of all chains on small inputs, and
-  with the records that really survived in a simulated 64 MiB collar.
+- That each record of the track is stored in the memory at its offset, with a checksum that matches,
+  so that no position is invented, and that the records within a run are in order. The vector code
+  that tests and groups them is compared with a plain scan.
+- That the vector scan misses no marker, that erased and damaged bytes are told apart correctly, and
+  that the map's sections get the right runs and join up. All are compared with a plain scan.
+- That the track is the best chain. It's compared with a search of all chains on small inputs, with
+  one full search on larger ones, and with the records that really survived in a simulated 64 MiB
+  collar.
 - The list of rejected records, the counts of missing ones, and the text of the tables and summary.
 - That the rest of the program doesn't crash or stall, on generated and hostile memories.
