@@ -5,7 +5,7 @@ import ./record { Record }
 // Valid records that lie end to end, each with the next number and a later time. They all start in
 // one piece of the memory, which bounds the size.
 pub data Run { start: Size, size: u16, count: u16, sequence: u32, first_time: u32, last_time: u32 }
-  where count >= 1 and first_time <= last_time
+  where count >= 1 and count - 1 <= Int(last_time) - first_time
 
 pub fn Run.of(record: Record) -> Run {
   Run {

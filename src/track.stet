@@ -10,13 +10,15 @@ pub fn missing_between(earlier: Run, later: Run) -> Int {
   later.sequence - earlier.last_sequence() - 1
 }
 
-// Each run is wholly before each later one, and has lower numbers and earlier times.
+// Each run is wholly before each later one, and has lower numbers, and each step in number
+// takes at least a second.
 pub spec fn goes_forward(track: [Run]) -> Bool {
   every j in 0..track.size {
     every i in 0..j {
       track[i].start + track[i].size <= track[j].start
         and track[i].sequence + track[i].count <= track[j].sequence
-        and track[i].last_time < track[j].first_time
+        and track[j].sequence - (track[i].sequence + track[i].count - 1)
+          <= track[j].first_time - track[i].last_time
     }
   }
 }
