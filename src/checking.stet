@@ -1,16 +1,16 @@
 // Tests the markers of a piece sixteen at a time, one in each lane of a vector, and groups the
 // records that pass into runs.
+part proofs/checking
+
 import masks
+import ./lane_checksums { Row, checksum_mismatches, is_in_lane, lanes, max_short, row_of }
 import ./piece { Piece, buffer_size }
-import ./record { min_length, record_at, units_per_degree }
+import ./record {
+  byte_at, has_matching_checksum, is_marker_at, is_record_at, latitude_at, length_at, longitude_at,
+  min_length, number_at, record_at, sequence_at, signed, time_at, units_per_degree,
+}
 import ./runs { Run, add_run, is_suspect }
 import ./scan { Markers }
-
-const lanes = 16
-type Row = [u32; lanes]
-
-// The longest record that the lanes test. A longer one is tested by itself.
-const max_short = 4 * lanes
 
 // What's known of each marker, in the slot after the marker's own, so that slot 0 stands for "no
 // record before this one". An end is 0 unless the marker starts a valid record.
@@ -37,22 +37,88 @@ pub simd fn add_valid_runs(
   group(piece.base, markers, columns, edit runs)
 }
 
+// Whether this slot is right about the marker at this offset, if there's one there.
+spec fn Columns.describes(self, slot: Int, bytes: [u8], at: Int) -> Bool {
+  0 <= slot < min(@ends.size, min(@sequences.size, @times.size))
+    and (not is_marker_at(bytes, at) or @ends[slot] == end_at(bytes, at))
+    and (not is_record_at(bytes, at)
+      or (@sequences[slot] == sequence_at(bytes, at) and @times[slot] == time_at(bytes, at)))
+}
+
+// Where the record at this offset ends, or 0 if there isn't a whole one.
+spec fn end_at(bytes: [u8], at: Int) -> Int {
+  if is_record_at(bytes, at) { at + length_at(bytes, at) } else { 0 }
+}
+
 // Fills in the columns for sixteen markers, from this slot on.
 inline fn test_markers(piece: Piece, offsets: [u16], edit columns: Columns, slot: Size) {
+  proved require offsets.size == lanes
+  claim every k in 0..lanes { columns.describes(slot + k, piece.held(), offsets[k]) }
+  claim every i in 0..slot {
+    columns.ends.get(i) == (old columns).ends.get(i)
+      and columns.sequences.get(i) == (old columns).sequences.get(i)
+      and columns.times.get(i) == (old columns).times.get(i)
+  }
+
+  words = words_at(piece, offsets)
+  lengths = row_of(k => (words[0][k] >> 16) & 0xff)
+  prove every k in 0..lanes { lengths[k] == length_at(piece.bytes, offsets[k]) } by {
+    length_is_in_first_word(piece.bytes, offsets[k], words[0][k])
+  }
+
+  columns.ends[slot..slot + lanes].copy_from(short_ends(piece, offsets, words, lengths))
+  columns.sequences[slot..slot + lanes].copy_from(field(words, 0))
+  columns.times[slot..slot + lanes].copy_from(field(words, 1))
+  test_long_records(piece, offsets, lengths, edit columns.ends[slot..slot + lanes])
+  prove every k in 0..lanes { columns.describes(slot + k, piece.held(), offsets[k]) } by {
+    field_is_a_number(words, k, piece.bytes, offsets[k], 0)
+    field_is_a_number(words, k, piece.bytes, offsets[k], 1)
+    held_bytes_decide(piece.bytes, piece.held(), offsets[k])
+  }
+}
+
+// A row for each of the first sixteen words at these offsets.
+inline fn words_at(piece: Piece, offsets: [u16]) -> [Row; lanes] {
+  proved require offsets.size == lanes
+  claim every k in 0..lanes { is_in_lane(result, k, piece.bytes, offsets[k]) }
+
   bytes = piece.bytes[..buffer_size]
   var words = [[u32(0); lanes]; lanes]
   for i in 0..lanes {
+    invariant every j in 0..i {
+      every k in 0..lanes { words[j][k] == number_at(bytes, offsets[j] + 4 * k) }
+    }
+
     at = Int(offsets[i])
     for k in 0..lanes { words[i][k] = bytes.load_le32(at + 4 * k) }
   }
 
   transpose(edit words)
-  lengths = row_of(k => (words[0][k] >> 16) & 0xff)
-  mismatches = checksum_mismatches(words, lengths)
+  words
+}
+
+// Gives each marker's end, unless its length is over `max_short`.
+inline fn short_ends(piece: Piece, offsets: [u16], words: [Row; lanes], lengths: Row) -> Row {
+  proved require offsets.size == lanes
+  proved require every k in 0..lanes { is_in_lane(words, k, piece.bytes, offsets[k]) }
+  proved require every k in 0..lanes { lengths[k] == length_at(piece.bytes, offsets[k]) }
+  claim every k in 0..lanes {
+    if is_marker_at(piece.held(), offsets[k]) and lengths[k] <= max_short {
+      result[k] == end_at(piece.held(), offsets[k])
+    }
+  }
+
+  mismatches = checksum_mismatches(words, lengths, proof_only(piece.bytes), proof_only(offsets))
   latitudes = field(words, 2)
   longitudes = field(words, 3)
   var ends = [u32(0); lanes]
   for k in 0..lanes {
+    invariant every j in 0..k {
+      if is_marker_at(piece.held(), offsets[j]) and lengths[j] <= max_short {
+        ends[j] == end_at(piece.held(), offsets[j])
+      }
+    }
+
     end = offsets[k] + lengths[k]
     is_valid = (mismatches[k] == 0)
       & (lengths[k] >= min_length)
@@ -60,23 +126,46 @@ inline fn test_markers(piece: Piece, offsets: [u16], edit columns: Columns, slot
       & is_within(latitudes[k], 90)
       & is_within(longitudes[k], 180)
     ends[k] = if is_valid { end } else { 0 }
+    proof {
+      field_is_a_number(words, k, piece.bytes, offsets[k], 2)
+      field_is_a_number(words, k, piece.bytes, offsets[k], 3)
+      held_bytes_decide(piece.bytes, piece.held(), offsets[k])
+    }
   }
 
-  columns.ends[slot..slot + lanes].copy_from(ends)
-  columns.sequences[slot..slot + lanes].copy_from(field(words, 0))
-  columns.times[slot..slot + lanes].copy_from(field(words, 1))
+  ends
+}
+
+// Gives the other markers their ends.
+inline fn test_long_records(piece: Piece, offsets: [u16], lengths: Row, edit ends: [u32]) {
+  proved require offsets.size == lanes and ends.size == lanes
+  claim every k in 0..lanes {
+    ends[k] == if lengths[k] > max_short { end_at(piece.held(), offsets[k]) } else { (old ends)[k] }
+  }
 
   var long = u64(masks.bitmask_x16(k => lengths[k] > max_short))
   while long != 0 {
+    invariant every k in 0..64 {
+      if has_bit(long, k) { k < lanes and lengths[k] > max_short }
+    }
+
+    invariant every k in 0..lanes {
+      is_tested = lengths[k] > max_short and not has_bit(long, k)
+      ends[k] == if is_tested { end_at(piece.held(), offsets[k]) } else { (old ends)[k] }
+    }
+
     k = masks.first_set_bit(long)
     long = masks.clear_first_set_bit(long)
-    columns.ends[slot + k] =
-      record_at(piece.held(), offsets[k]).map(record => u32(record.end())) else 0
+    ends[k] = record_at(piece.held(), offsets[k]).map(record => u32(record.end())) else 0
   }
 }
 
 // Turns a row for each record into a row for each of their words.
 inline fn transpose(edit rows: [Row; lanes]) {
+  claim every i in 0..lanes {
+    every k in 0..lanes { rows[i][k] == (old rows)[k][i] }
+  }
+
   for _ in 0..4 {
     var next = [[u32(0); lanes]; lanes]
     for i in 0..lanes {
@@ -92,6 +181,10 @@ inline fn transpose(edit rows: [Row; lanes]) {
 
 // The number that starts in the last byte of this word.
 inline fn field(words: [Row; lanes], index: Int) -> Row {
+  claim every k in 0..lanes {
+    result[k] == (words[index][k] >> 24) | (words[index + 1][k] <<% 8)
+  }
+
   var row = [u32(0); lanes]
   for k in 0..lanes {
     row[k] = (words[index][k] >> 24) | (words[index + 1][k] <<% 8)
@@ -102,83 +195,9 @@ inline fn field(words: [Row; lanes], index: Int) -> Row {
 
 // Whether the bits, as a signed angle, are no more than this many degrees from zero.
 inline fn is_within(bits: u32, degrees: u32) -> Bool {
+  claim result == (signed(bits).abs() <= degrees * units_per_degree)
+
   bits +% degrees * units_per_degree <= 2 * degrees * units_per_degree
-}
-
-// A CRC's register always ends at this value after a record and its matching checksum.
-const residue: u32 = 0xdebb_20e3
-const polynomial: u32 = 0xedb8_8320
-
-fn after_word(register: u32) -> u32 {
-  var bits = register
-  for _ in 0..32 { bits = (bits >> 1) ^ ((bits & 1) * polynomial) }
-  bits
-}
-
-// The one register that becomes the residue after this many bytes of zeros.
-fn before_residue(bytes: Int) -> u32 {
-  var bits = residue
-  for _ in 0..8 * bytes {
-    bits = (bits <<% 1) ^ ((bits >> 31) * ((polynomial <<% 1) | 1))
-  }
-
-  bits
-}
-
-// A word's effect on the register, four bits at a time, since a row holds 16 entries.
-const word_tables = make_word_tables()
-
-fn make_word_tables() -> [Row; 8] {
-  var tables = [[u32(0); lanes]; 8]
-  for part in 0..8 {
-    tables[part] = row_of(bits => after_word(u32(bits) << (4 * part)))
-  }
-
-  tables
-}
-
-inline fn row_of(lane: fn(Int) -> u32) -> Row {
-  var row = [u32(0); lanes]
-  for k in 0..lanes { row[k] = lane(k) }
-  row
-}
-
-// By a record's length modulo 4: its bytes in its last word, and the register with those mixed in.
-const last_bytes: Row = row_of(length => ~u32(0) >> (8 * ((16 - length) % 4)))
-const last_registers: Row = row_of(length => before_residue((length + 3) % 4 + 1))
-
-// A lane is 0 just if its checksum matches, for lengths from `min_length` to `max_short`.
-inline fn checksum_mismatches(words: [Row; lanes], lengths: Row) -> Row {
-  var register = [~u32(0); lanes], last = [u32(0); lanes], kept = [u32(0); lanes]
-  for k in 0..lanes { kept[k] = last_bytes[lengths[k] & 15] }
-  for i in 0..lanes {
-    if i == 14 and masks.bitmask_x16(k => lengths[k] > 56) == 0 { break }
-    if i > 0 { register = after_words(register) }
-    if 4 * i + 4 >= min_length {
-      for k in 0..lanes {
-        last[k] = if lengths[k] > u32(4 * i) {
-          register[k] ^ (words[i][k] & kept[k])
-        } else {
-          last[k]
-        }
-      }
-    }
-
-    for k in 0..lanes { register[k] ^= words[i][k] }
-  }
-
-  for k in 0..lanes { last[k] ^= last_registers[lengths[k] & 15] }
-  last
-}
-
-inline fn after_words(registers: Row) -> Row {
-  var next = [u32(0); lanes]
-  for part in 0..8 {
-    table = word_tables[part]
-    for k in 0..lanes { next[k] ^= table[(registers[k] >> (4 * part)) & 15] }
-  }
-
-  next
 }
 
 const block = 64

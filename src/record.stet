@@ -36,28 +36,66 @@ pub data Record {
 // The offset of the first byte after the record.
 pub fn Record.end(self) -> Int { @start + @length }
 
-// Whether the memory has exactly this record, with its marker and a checksum that matches.
+// Whether a whole record starts at this offset, with its marker, a checksum that matches and a
+// position that's on the globe.
+pub spec fn is_record_at(memory: [u8], at: Int) -> Bool {
+  opaque
+
+  claim if result { 0 <= at and 23 <= length_at(memory, at) <= memory.size - at }
+  claim if result { is_marker_at(memory, at) }
+
+  length = length_at(memory, at)
+  is_marker_at(memory, at)
+    and 23 <= length <= memory.size - at
+    and has_matching_checksum(memory, at, length)
+    and -900_000_000 <= latitude_at(memory, at) <= 900_000_000
+    and -1_800_000_000 <= longitude_at(memory, at) <= 1_800_000_000
+}
+
+pub spec fn is_marker_at(memory: [u8], at: Int) -> Bool {
+  byte_at(memory, at) == 0xc0 and byte_at(memory, at + 1) == 0x1a
+}
+
+pub spec fn has_matching_checksum(memory: [u8], at: Int, length: Int) -> Bool {
+  0 <= at
+    and 4 <= length <= memory.size - at
+    and number_at(memory, at + length - 4) == crc.crc32_of(0, memory[at..at + length - 4])
+}
+
+// The fields of the record that starts at this offset.
+pub spec fn length_at(memory: [u8], at: Int) -> Int { byte_at(memory, at + 2) }
+pub spec fn sequence_at(memory: [u8], at: Int) -> Int { number_at(memory, at + 3) }
+pub spec fn time_at(memory: [u8], at: Int) -> Int { number_at(memory, at + 7) }
+pub spec fn latitude_at(memory: [u8], at: Int) -> Int { signed(number_at(memory, at + 11)) }
+pub spec fn longitude_at(memory: [u8], at: Int) -> Int { signed(number_at(memory, at + 15)) }
+
+// Whether the memory has exactly this record.
 pub spec fn is_stored(memory: [u8], record: Record) -> Bool {
   at = record.start
-  end = record.start + record.length
-  end <= memory.size
-    and memory[at] == 0xc0
-    and memory[at + 1] == 0x1a
-    and memory[at + 2] == record.length
-    and number_at(memory, at + 3) == record.sequence
-    and number_at(memory, at + 7) == record.time
-    and signed(number_at(memory, at + 11)) == record.latitude
-    and signed(number_at(memory, at + 15)) == record.longitude
-    and number_at(memory, end - 4) == crc.crc32_of(0, memory[at..end - 4])
+  is_record_at(memory, at)
+    and length_at(memory, at) == record.length
+    and sequence_at(memory, at) == record.sequence
+    and time_at(memory, at) == record.time
+    and latitude_at(memory, at) == record.latitude
+    and longitude_at(memory, at) == record.longitude
 }
 
-spec fn number_at(memory: [u8], at: Int) -> Int {
-  require 0 <= at <= memory.size - 4
-
-  memory[at] + 0x100 * memory[at + 1] + 0x1_0000 * memory[at + 2] + 0x100_0000 * memory[at + 3]
+pub spec fn byte_at(memory: [u8], at: Int) -> u8 {
+  if 0 <= at < memory.size { memory[at] } else { 0 }
 }
 
-spec fn signed(number: Int) -> Int {
+pub spec fn number_at(memory: [u8], at: Int) -> Int {
+  opaque
+
+  claim 0 <= result < 1 << 32
+
+  byte_at(memory, at)
+    + 0x100 * byte_at(memory, at + 1)
+    + 0x1_0000 * byte_at(memory, at + 2)
+    + 0x100_0000 * byte_at(memory, at + 3)
+}
+
+pub spec fn signed(number: Int) -> Int {
   if number < 1 << 31 { number } else { number - (1 << 32) }
 }
 
@@ -67,6 +105,8 @@ pub fn record_at(memory: [u8], start: Size) -> Record? {
   claim every record: Record {
     if record.start == start and is_stored(memory, record) { result == record }
   }
+
+  claim (result is not none) == is_record_at(memory, start)
 
   if start > memory.size - min_length { return none }
   if memory[start] != marker[0] or memory[start + 1] != marker[1] { return none }
