@@ -14,10 +14,19 @@ pub type Buffer = List<u8> where it.size == buffer_size
 
 // The `size` bytes of the memory from offset `base`, for whatever starts in them. The buffer holds
 // `filled` bytes of the memory, which include the overhang, as far as there is one.
-pub data Piece { base: Size, size: u16, filled: u16, bytes: Buffer }
+pub type Piece {
+  pub readonly base: Size,
+  pub readonly size: u16,
+  pub readonly filled: u16,
+  pub readonly bytes: Buffer,
+}
+  claim @size <= max_piece_size and @size <= @filled <= @size + overhang
+  // The memory is scanned as if erased bytes followed it. They can't complete a marker, and they
+  // make a short run at the very end long enough to count.
+  claim every at in @filled..@filled + 8 { @bytes[at] == erased_byte }
 
 pub fn Piece.new() -> Piece {
-  Piece { base: 0, size: 0, filled: 0, bytes: List.filled(buffer_size, u8(0)) }
+  Piece { base: 0, size: 0, filled: 0, bytes: List.filled(buffer_size, erased_byte) }
 }
 
 // The bytes that are really in the memory.
@@ -36,9 +45,6 @@ pub inline fn Piece.load<E>(
   @base = base
   @size = u16(min(size, memory_size - base))
   @filled = u16(min(size + overhang, memory_size - base))
-  fill(edit @bytes[..@filled])
-
-  // The memory is scanned as if erased bytes followed it. They can't complete a marker, and they
-  // make a short run at the very end long enough to count.
   @bytes[@filled..Int(@filled) + 8].fill(erased_byte)
+  fill(edit @bytes[..@filled])
 }
