@@ -10,7 +10,18 @@ type Source = file(io.File) | held(List<u8>)
 
 pub type Dump { source: Source, pub readonly size: Size, pub readonly piece_size: PieceSize }
 
+// Whether this is the memory in the dump. A proof can't know that a file stays as it is, so for one
+// it means that every read so far has agreed with this memory.
+pub spec fn Dump.holds(self, memory: [u8]) -> Bool {
+  memory.size == @size and match @source {
+    :held(bytes) => bytes == memory
+    :file(file) => io.holds(file.name, memory)
+  }
+}
+
 pub fn Dump.of(take memory: List<u8>, piece_size: PieceSize = max_piece_size) -> Dump {
+  claim result.holds(old memory)
+
   size = memory.size
   Dump { source: :held(memory), size, piece_size }
 }
@@ -41,6 +52,14 @@ pub fn Dump.piece_count(self) -> Size { @size.ceil_div(@piece_size) }
 pub type Fingerprint = u64
 
 pub fn Dump.load(self, index: Size, edit piece: Piece) -> Fingerprint {
+  claim if succeeds {
+    piece.base == index * @piece_size and piece.size == min(@piece_size, @size - piece.base)
+  }
+
+  claim every memory: List<u8> {
+    if succeeds and @holds(memory) { piece.is_of(memory) }
+  }
+
   base = index * @piece_size
   piece.load(base, @piece_size, @size, (edit into) => match @source {
     :held(memory) => into.copy_from(memory[base..base + into.size])

@@ -32,6 +32,12 @@ pub fn Piece.new() -> Piece {
 // The bytes that are really in the memory.
 pub fn Piece.held(self) -> [u8] { @bytes[..@filled] }
 
+// Whether the piece has this memory's bytes, with all the overhang that there is.
+pub spec fn Piece.is_of(self, memory: [u8]) -> Bool {
+  @filled == min(@size + overhang, memory.size - @base)
+    and every at in 0..@filled { @bytes[at] == memory[@base + at] }
+}
+
 // Moves to another piece, and has `fill` copy the memory from `base` on into the slice it's given.
 pub inline fn Piece.load<E>(
   edit self,

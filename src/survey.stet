@@ -5,7 +5,10 @@ import ./dump { Dump, Fingerprint }
 import ./piece { Piece }
 import ./record { Record, record_at }
 import ./runs { Run }
-import ./scan { Markers, Span, add_blank, find_landmarks }
+import ./scan {
+  Markers, Span, add_blank, are_apart, find_landmarks, is_blank_at, is_in_span, is_ready_for,
+  lists_blanks,
+}
 
 // Each list is in the order of the memory, and there's a fingerprint for each piece.
 pub data Survey {
@@ -16,30 +19,131 @@ pub data Survey {
   fingerprints: List<Fingerprint> = [],
 }
 
+// Whether this is what a plain scan finds in a range of the memory.
+pub spec fn Survey.is_of(self, memory: [u8], from: Int, to: Int) -> Bool {
+  lists_blanks(memory, @blanks, from, to)
+}
+
+// The survey of a range of the memory.
+type Part { from: Size, to: Size, found: Survey = Survey {} }
+  claim @from <= @to and is_ready_for(@found.blanks, @to)
+  claim every at: Int {
+    if is_in_span(@found.blanks, at) { at >= @from }
+  }
+
+spec fn Part.is_of(self, memory: [u8]) -> Bool {
+  opaque
+
+  @found.is_of(memory, @from, @to)
+}
+
 const pieces_per_job = 16
 
 pub fn survey(dump: Dump) -> Survey {
-  jobs = List.filled_by(dump.piece_count().ceil_div(pieces_per_job), i => i * pieces_per_job)
-  cores.fold(jobs, :in_order, Survey {}, first => survey_from(dump, first), Survey.append)
-}
-
-fn Survey.append(edit self, take later: Survey) {
-  @runs.extend(later.runs)
-  for blank in later.blanks { add_blank(edit @blanks, blank) }
-  @candidates += later.candidates
-  @fingerprints.extend(later.fingerprints)
-}
-
-fn survey_from(dump: Dump, first: Size) -> Survey {
-  var found = Survey {}, piece = Piece.new(), markers = Markers.new(), columns = Columns.new()
-  for index in first..min(first + pieces_per_job, dump.piece_count()) {
-    found.fingerprints.push(dump.load(index, edit piece))
-    find_landmarks(piece, edit markers, edit found.blanks)
-    add_valid_runs(piece, markers, edit columns, edit found.runs)
+  claim if succeeds { are_apart(result.blanks) }
+  claim every memory: List<u8> {
+    if succeeds and dump.holds(memory) { result.is_of(memory, 0, memory.size) }
   }
 
-  found.candidates = found.runs.sum(run => Int(run.count))
-  found
+  whole = survey_jobs(dump)
+  if whole.from != 0 or whole.to != dump.size { panic("the jobs cover the dump") }
+  whole.found
+}
+
+fn survey_jobs(dump: Dump) -> Part {
+  claim every memory: List<u8> {
+    if succeeds and dump.holds(memory) { result.is_of(memory) }
+  }
+
+  jobs = List.filled_by(dump.piece_count().ceil_div(pieces_per_job), i => i * pieces_per_job)
+  cores.fold(jobs, :in_order, Part.new(0), first => survey_from(dump, first), Part.append)
+}
+
+fn Part.new(from: Size) -> Part {
+  claim every memory: List<u8> { result.is_of(memory) }
+
+  Part { from, to: from }
+}
+
+fn Part.append(edit self, take later: Part) {
+  require later.from == @to
+  claim every memory: List<u8> {
+    if (old self).is_of(memory) and (old later).is_of(memory) { @is_of(memory) }
+  }
+
+  @found.runs.extend(later.found.runs)
+  add_blanks(edit @found.blanks, later.found.blanks, later.from)
+  @found.candidates += later.found.candidates
+  @found.fingerprints.extend(later.found.fingerprints)
+  @to = later.to
+}
+
+inline fn add_blanks(edit blanks: List<Span>, later: [Span], from: Size) {
+  proved require is_ready_for(blanks, from) and are_apart(later)
+  proved require every at: Int {
+    if is_in_span(later, at) { at >= from }
+  }
+
+  claim is_ready_for(blanks, later.last()?.start else from)
+  claim every at: Int {
+    is_in_span(blanks, at) == (is_in_span(old blanks, at) or is_in_span(later, at))
+  }
+
+  for i, blank in later {
+    invariant is_ready_for(blanks, if i == 0 { from } else { later[i - 1].start })
+    invariant every at: Int {
+      is_in_span(blanks, at) == (is_in_span(old blanks, at) or is_in_span(later[..i], at))
+    }
+
+    prove is_in_span(later, blank.start)
+    add_blank(edit blanks, blank)
+  }
+}
+
+fn survey_from(dump: Dump, first: Size) -> Part {
+  claim every memory: List<u8> {
+    if succeeds and dump.holds(memory) { result.is_of(memory) }
+  }
+
+  var part = Part.new(first * dump.piece_size)
+  var piece = Piece.new(), markers = Markers.new(), columns = Columns.new()
+  for index in first..min(first + pieces_per_job, dump.piece_count()) {
+    invariant every memory: List<u8> {
+      if dump.holds(memory) { part.is_of(memory) }
+    }
+
+    fingerprint = dump.load(index, edit piece)
+    part.add(piece, fingerprint, edit markers, edit columns)
+  }
+
+  part
+}
+
+fn Part.add(
+  edit self,
+  piece: Piece,
+  fingerprint: Fingerprint,
+  edit markers: Markers,
+  edit columns: Columns,
+) {
+  require piece.base == @to
+  claim every memory: List<u8> {
+    if (old self).is_of(memory) and piece.is_of(memory) { @is_of(memory) }
+  }
+
+  known = @found.runs.size
+  find_landmarks(piece, edit markers, edit @found.blanks)
+  add_valid_runs(piece, markers, edit columns, edit @found.runs)
+  @found.candidates += @found.runs[known..].sum(run => Int(run.count))
+  @found.fingerprints.push(fingerprint)
+  @to += piece.size
+  prove every memory: List<u8> {
+    if (old self).is_of(memory) and piece.is_of(memory) { @is_of(memory) }
+  } by {
+    prove every start in piece.base..piece.base + piece.size {
+      if is_blank_at(memory, start) { is_blank_at(piece.bytes, start - piece.base) }
+    }
+  }
 }
 
 // Returns the record that starts at this offset of the piece, if there's one that passes every

@@ -52,3 +52,49 @@ proof fn block_extends_markers(bytes: [u8], before: [u16], after: [u16], at: Int
   prove every i in before.size..after.size { after[i] == at + bits[i - before.size] }
   prove every p in at..at + 64 { has_bit(mask, p - at) == is_marker_at(bytes, p) }
 }
+
+proof fn blank_has_a_word(bytes: [u8], start: Int, word: Int) {
+  require 0 <= start <= word <= start + 4, word + 4 <= bytes.size
+  claim if is_blank_at(bytes, start) { bytes[word..word + 4].load_le32(0) == 0xffff_ffff }
+}
+
+// Whether `firsts` and `lasts` have the two ends of each run of set bits from bit `from` on, and no
+// run spans that point.
+spec fn has_edges_from(mask: u64, firsts: u64, lasts: u64, from: Int) -> Bool {
+  0 <= from <= 64
+    and not (has_bit(mask, from - 1) and has_bit(mask, from))
+    and (every k in 0..64 {
+      has_bit(firsts, k) == (k >= from and has_bit(mask, k) and not has_bit(mask, k - 1))
+    })
+    and (every k in 0..64 {
+      has_bit(lasts, k) == (k >= from and has_bit(mask, k) and not has_bit(mask, k + 1))
+    })
+}
+
+proof fn edges_of(mask: u64) {
+  claim has_edges_from(mask, mask & ~(mask <<% 1), mask & ~(mask >> 1), 0)
+}
+
+proof fn next_edges_pair_up(mask: u64, firsts: u64, lasts: u64, from: Int) {
+  require has_edges_from(mask, firsts, lasts, from)
+
+  spec first = masks.first_set_bit(firsts)
+  spec last = masks.first_set_bit(lasts)
+  claim every k in from..first { not has_bit(mask, k) }
+  claim if firsts != 0 {
+    from <= first <= last < 64
+      and (every k in first..last + 1 { has_bit(mask, k) })
+      and has_edges_from(
+        mask,
+        masks.clear_first_set_bit(firsts),
+        masks.clear_first_set_bit(lasts),
+        last + 1,
+      )
+  }
+
+  prove every k in from..first { not has_bit(mask, k) }
+  if firsts != 0 {
+    prove first <= last
+    prove every k in first..last + 1 { has_bit(mask, k) }
+  }
+}
