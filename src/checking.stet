@@ -4,13 +4,14 @@ part proofs/checking
 
 import masks
 import ./lane_checksums { Row, checksum_mismatches, is_in_lane, lanes, max_short, row_of }
-import ./piece { Piece, buffer_size }
+import ./piece { Piece, buffer_size, piece_decides }
 import ./record {
   byte_at, has_matching_checksum, is_marker_at, is_record_at, latitude_at, length_at, longitude_at,
-  min_length, number_at, record_at, sequence_at, signed, time_at, units_per_degree,
+  min_length, number_at, no_record_starts, record_at, record_starts, record_starts_split,
+  sequence_at, signed, time_at, units_per_degree,
 }
-import ./runs { Run, add_run, is_suspect }
-import ./scan { Markers }
+import ./runs { Run, add_run, is_suspect, are_stored, lists_records, starts_of }
+import ./scan { Markers, lists_markers }
 
 // What's known of each marker, in the slot after the marker's own, so that slot 0 stands for "no
 // record before this one". An end is 0 unless the marker starts a valid record.
@@ -25,16 +26,42 @@ pub simd fn add_valid_runs(
   edit columns: Columns,
   edit runs: List<Run>,
 ) {
+  proved require markers.count <= markers.slots.size
+  proved require lists_markers(piece.held(), markers.slots[..markers.count], piece.size)
+  claim every memory: List<u8> {
+    every from: Size {
+      if piece.is_of(memory) and lists_records(memory, old runs, from, piece.base) {
+        lists_records(memory, runs, from, piece.base + piece.size)
+      }
+    }
+  }
+
   count = markers.count
   columns.ends.grow_to(count + 2 * block, 0)
   columns.sequences.grow_to(count + 2 * block, 0)
   columns.times.grow_to(count + 2 * block, 0)
+  spec var done = 0
   for first in 0..count by lanes {
+    invariant done == first and done <= markers.slots.size
+    invariant every i in 0..done { columns.describes(i + 1, piece.held(), markers.slots[i]) }
+
     test_markers(piece, markers.slots[first..first + lanes], edit columns, first + 1)
+    spec done = first + lanes
+    prove every i in first..done { columns.describes(i + 1, piece.held(), markers.slots[i]) } by {
+      prove markers.slots[first..first + lanes][i - first] == markers.slots[i]
+    }
   }
 
+  columns.ends[0] = 0
   columns.ends[count + 1..count + 1 + block].fill(0)
-  group(piece.base, markers, columns, edit runs)
+  prove every i in 0..count { columns.describes(i + 1, piece.held(), markers.slots[i]) }
+  prove every memory: List<u8> {
+    if piece.is_of(memory) { are_tested(memory, piece, markers, columns) }
+  } by {
+    columns_describe_memory(memory, piece, markers, columns)
+  }
+
+  group(piece, markers, columns, edit runs)
 }
 
 // Whether this slot is right about the marker at this offset, if there's one there.
@@ -203,51 +230,180 @@ inline fn is_within(bits: u32, degrees: u32) -> Bool {
 const block = 64
 
 // Only the ends of a run cost anything, however many records it has.
-inline fn group(base: Size, markers: Markers, columns: Columns, edit runs: List<Run>) {
-  var first: Size = 0
-  for at in 0..markers.count + 1 by block {
-    offsets = markers.slots[at..at + block]
-    ends = columns.ends[at..at + block + 1]
-    sequences = columns.sequences[at..at + block + 1]
-    times = columns.times[at..at + block + 1]
-
-    // Bit k is set if marker k doesn't continue a run from the marker before it.
-    var breaks = ~masks.bitmask_x64(
-      k => (ends[k + 1] != 0)
-        & (ends[k] != 0)
-        & (ends[k] == offsets[k])
-        & (sequences[k] +% 1 == sequences[k + 1])
-        & (sequences[k + 1] != 0)
-        & (times[k] < times[k + 1])
-    )
-    breaks &= ~u64(0) >> max(at + block - 1 - markers.count, 0)
-    while breaks != 0 {
-      next = at + masks.first_set_bit(breaks)
-      breaks = masks.clear_first_set_bit(breaks)
-      if columns.ends[next] != 0 {
-        var run = run_of(base, markers, columns, first, next)
-        if run.count > 1 and is_suspect(runs, run) {
-          runs.push(run_of(base, markers, columns, first, first + 1))
-          run = run_of(base, markers, columns, first + 1, next)
-        }
-
-        add_run(edit runs, run, base)
-      }
-
-      first = next
+inline fn group(piece: Piece, markers: Markers, columns: Columns, edit runs: List<Run>) {
+  proved require has_room(markers, columns)
+  proved require columns.ends[0] == 0 and columns.ends[markers.count + 1] == 0
+  claim every memory: List<u8> {
+    if are_tested(memory, piece, markers, columns) {
+      adds_records(memory, old runs, runs, piece.base, piece.base + piece.size)
     }
   }
+
+  prove every memory: List<u8> {
+    if are_tested(memory, piece, markers, columns) {
+      adds_records(memory, runs, runs, piece.base, position(piece, markers, 0))
+    }
+  } by {
+    unfold are_tested(memory, piece, markers, columns)
+  }
+
+  var first: Size = 0
+  spec var done = 0
+  for at in 0..markers.count + 1 by block {
+    invariant done == min(at, markers.count + 1) and first <= max(done - 1, 0)
+    invariant every i in first + 1..done { is_link(markers, columns, i) }
+    invariant every memory: List<u8> {
+      if are_tested(memory, piece, markers, columns) {
+        adds_records(memory, old runs, runs, piece.base, position(piece, markers, first))
+      }
+    }
+
+    var breaks = breaks_at(markers, columns, at)
+    while breaks != 0 {
+      invariant at <= done <= min(at + block, markers.count + 1) and first <= max(done - 1, 0)
+      invariant every k in 0..block {
+        has_bit(breaks, k)
+          == (done <= at + k <= markers.count and not is_link(markers, columns, at + k))
+      }
+
+      invariant every i in first + 1..done { is_link(markers, columns, i) }
+      invariant every memory: List<u8> {
+        if are_tested(memory, piece, markers, columns) {
+          adds_records(memory, old runs, runs, piece.base, position(piece, markers, first))
+        }
+      }
+
+      next = at + masks.first_set_bit(breaks)
+      prove every i in done..next { is_link(markers, columns, i) } by {
+        prove not has_bit(breaks, i - at)
+      }
+
+      breaks = masks.clear_first_set_bit(breaks)
+      add_linked(piece, markers, columns, first, next, edit runs)
+      first = next
+      spec done = next + 1
+    }
+
+    prove every i in done..min(at + block, markers.count + 1) { is_link(markers, columns, i) } by {
+      prove not has_bit(breaks, i - at)
+    }
+
+    spec done = min(at + block, markers.count + 1)
+  }
+
+  prove not is_link(markers, columns, markers.count)
+}
+
+// Bit k is set if marker `at + k` doesn't continue a run from the marker before it.
+inline fn breaks_at(markers: Markers, columns: Columns, at: Size) -> u64 {
+  proved require has_room(markers, columns) and at <= markers.count
+  claim every k in 0..block {
+    has_bit(result, k) == (at + k <= markers.count and not is_link(markers, columns, at + k))
+  }
+
+  offsets = markers.slots[at..at + block]
+  ends = columns.ends[at..at + block + 1]
+  sequences = columns.sequences[at..at + block + 1]
+  times = columns.times[at..at + block + 1]
+  links = masks.bitmask_x64(
+    k => (ends[k + 1] != 0)
+      & (ends[k] != 0)
+      & (ends[k] == offsets[k])
+      & (sequences[k] +% 1 == sequences[k + 1])
+      & (sequences[k + 1] != 0)
+      & (times[k] < times[k + 1])
+  )
+  ~links & (~u64(0) >> max(at + block - 1 - markers.count, 0))
+}
+
+// Adds the markers from `first` up to `next`, which are a run or else a single one that failed.
+inline fn add_linked(
+  piece: Piece,
+  markers: Markers,
+  columns: Columns,
+  first: Size,
+  next: Size,
+  edit runs: List<Run>,
+) {
+  proved require has_room(markers, columns) and columns.ends[0] == 0
+  proved require (first < next or first == next == 0) and next <= markers.count
+  proved require every i in first + 1..next { is_link(markers, columns, i) }
+  claim every memory: List<u8> {
+    if are_tested(memory, piece, markers, columns) {
+      adds_records(
+        memory,
+        old runs,
+        runs,
+        position(piece, markers, first),
+        position(piece, markers, next),
+      )
+    }
+  }
+
+  if columns.ends[next] == 0 {
+    prove next <= first + 1 by {
+      prove next <= first + 1 or is_link(markers, columns, next - 1)
+    }
+
+    prove every memory: List<u8> {
+      if are_tested(memory, piece, markers, columns) {
+        adds_records(
+          memory,
+          runs,
+          runs,
+          position(piece, markers, first),
+          position(piece, markers, next),
+        )
+      }
+    } by {
+      unfold are_tested(memory, piece, markers, columns)
+      prove first == next or is_tested(memory, piece, markers, columns, first)
+    }
+
+    return
+  }
+
+  var run = run_of(piece, markers, columns, first, next)
+  if run.count > 1 and is_suspect(runs, run) {
+    prove is_link(markers, columns, first + 1)
+    suspect = run_of(piece, markers, columns, first, first + 1)
+    runs.push(suspect)
+    run = run_of(piece, markers, columns, first + 1, next)
+  }
+
+  add_run(edit runs, run, piece.base)
 }
 
 // The run of the markers from `first` up to `next`.
-inline fn run_of(base: Size, markers: Markers, columns: Columns, first: Size, next: Size) -> Run {
+inline fn run_of(piece: Piece, markers: Markers, columns: Columns, first: Size, next: Size) -> Run {
+  proved require has_room(markers, columns)
+    and first < next <= markers.count
+    and columns.ends[next] != 0
+  proved require every i in first + 1..next { is_link(markers, columns, i) }
+  claim result.count == next - first
+  claim every memory: List<u8> {
+    if are_tested(memory, piece, markers, columns) {
+      run_lists(memory, result, position(piece, markers, first), position(piece, markers, next))
+    }
+  }
+
   start = markers.slots[first]
-  Run {
-    start: base + start,
+  run = Run {
+    start: piece.base + start,
     size: u16(columns.ends[next] - start),
     count: u16(next - first),
     sequence: columns.sequences[first + 1],
     first_time: columns.times[first + 1],
     last_time: columns.times[next],
   }
+
+  prove every memory: List<u8> {
+    if are_tested(memory, piece, markers, columns) {
+      run_lists(memory, run, position(piece, markers, first), position(piece, markers, next))
+    }
+  } by {
+    links_make_a_run(memory, piece, markers, columns, first, run)
+  }
+
+  run
 }

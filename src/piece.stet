@@ -1,4 +1,7 @@
 // The memory is handled in pieces that fit a core's cache.
+import ./record {
+  is_record_at, latitude_at, length_at, longitude_at, number_at, sequence_at, time_at,
+}
 
 pub const erased_byte: u8 = 0xff
 
@@ -36,6 +39,31 @@ pub fn Piece.held(self) -> [u8] { @bytes[..@filled] }
 pub spec fn Piece.is_of(self, memory: [u8]) -> Bool {
   @filled == min(@size + overhang, memory.size - @base)
     and every at in 0..@filled { @bytes[at] == memory[@base + at] }
+}
+
+// A piece has all that it takes to judge a record that starts in it.
+pub proof fn piece_decides(piece: Piece, memory: [u8], at: Int) {
+  require piece.is_of(memory), 0 <= at < piece.size
+
+  spec held = piece.held()
+  spec start = piece.base + at
+  claim is_record_at(held, at) == is_record_at(memory, start)
+  claim if is_record_at(memory, start) {
+    length_at(held, at) == length_at(memory, start)
+      and sequence_at(held, at) == sequence_at(memory, start)
+      and time_at(held, at) == time_at(memory, start)
+      and latitude_at(held, at) == latitude_at(memory, start)
+      and longitude_at(held, at) == longitude_at(memory, start)
+  }
+
+  length = length_at(memory, start)
+  unfold is_record_at(held, at)
+  unfold is_record_at(memory, start)
+  prove length_at(held, at) == length
+  prove every i in 0..held.size - 3 { number_at(held, i) == number_at(memory, piece.base + i) }
+  prove if 4 <= length <= held.size - at {
+    held[at..at + length - 4] == memory[start..start + length - 4]
+  }
 }
 
 // Moves to another piece, and has `fill` copy the memory from `base` on into the slice it's given.

@@ -69,6 +69,37 @@ pub spec fn time_at(memory: [u8], at: Int) -> Int { number_at(memory, at + 7) }
 pub spec fn latitude_at(memory: [u8], at: Int) -> Int { signed(number_at(memory, at + 11)) }
 pub spec fn longitude_at(memory: [u8], at: Int) -> Int { signed(number_at(memory, at + 15)) }
 
+// Where a plain scan finds whole records, by trying each offset in this range.
+pub spec fn record_starts(memory: [u8], from: Int, to: Int) -> [Int] {
+  decreases to - from
+  claim every at: Int {
+    result.has(at) == (from <= at < to and is_record_at(memory, at))
+  }
+
+  if to <= from { return [] }
+  before = record_starts(memory, from, to - 1)
+  if is_record_at(memory, to - 1) { before + [to - 1] } else { before }
+}
+
+pub proof fn record_starts_split(memory: [u8], from: Int, middle: Int, to: Int) {
+  require from <= middle <= to
+  decreases to - middle
+
+  about record_starts(memory, from, middle), record_starts(memory, middle, to)
+  claim record_starts(memory, from, to)
+    == record_starts(memory, from, middle) + record_starts(memory, middle, to)
+
+  if middle < to { record_starts_split(memory, from, middle, to - 1) }
+}
+
+pub proof fn no_record_starts(memory: [u8], from: Int, to: Int) {
+  require every at in from..to { not is_record_at(memory, at) }
+  decreases to - from
+  claim record_starts(memory, from, to).is_empty()
+
+  if from < to { no_record_starts(memory, from, to - 1) }
+}
+
 // Whether the memory has exactly this record.
 pub spec fn is_stored(memory: [u8], record: Record) -> Bool {
   at = record.start

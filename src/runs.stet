@@ -1,13 +1,77 @@
 // Most records directly follow the one before, so they're handled a run at a time. A run keeps only
 // its ends, and its records are read from the memory again when they're needed.
-import ./record { Record }
+part proofs/runs
+
+import ./record {
+  Record, is_record_at, is_stored, length_at, record_starts, record_starts_split, sequence_at,
+  time_at,
+}
 
 // Valid records that lie end to end, each with the next number and a later time. They all start in
 // one piece of the memory, which bounds the size.
 pub data Run { start: Size, size: u16, count: u16, sequence: u32, first_time: u32, last_time: u32 }
   where count >= 1 and count - 1 <= Int(last_time) - first_time
 
+// Where the run's record with this index starts, going by the lengths in the memory.
+pub spec fn Run.start_of(self, memory: [u8], index: Int) -> Int {
+  offset_after(memory, @start, index)
+}
+
+spec fn offset_after(memory: [u8], start: Int, records: Int) -> Int {
+  decreases records
+
+  if records <= 0 { return start }
+  last = offset_after(memory, start, records - 1)
+  last + length_at(memory, last)
+}
+
+// Whether the memory has such a run, with a whole record for each of its numbers.
+pub spec fn Run.is_stored(self, memory: [u8]) -> Bool {
+  opaque
+
+  (every i in 0..@count {
+    is_record_at(memory, @start_of(memory, i))
+      and sequence_at(memory, @start_of(memory, i)) == @sequence + i
+  })
+    and (every i in 1..@count {
+      time_at(memory, @start_of(memory, i - 1)) < time_at(memory, @start_of(memory, i))
+    })
+    and time_at(memory, @start) == @first_time
+    and time_at(memory, @start_of(memory, @count - 1)) == @last_time
+    and @start_of(memory, @count) == @start + @size
+}
+
+pub spec fn are_stored(memory: [u8], runs: [Run]) -> Bool {
+  every i in 0..runs.size { runs[i].is_stored(memory) }
+}
+
+// Where each of the run's records starts.
+pub spec fn Run.starts(self, memory: [u8]) -> [Int] {
+  opaque
+
+  claim result.size == @count and every i in 0..@count { result[i] == @start_of(memory, i) }
+
+  range_list(0, @count).map(i => @start_of(memory, i))
+}
+
+pub spec fn starts_of(memory: [u8], runs: [Run]) -> [Int] {
+  runs.flat_map(run => run.starts(memory))
+}
+
+// Whether the runs have just the records that a plain scan finds in this range, in the same order.
+pub spec fn lists_records(memory: [u8], runs: [Run], from: Int, to: Int) -> Bool {
+  opaque
+
+  from <= to
+    and are_stored(memory, runs)
+    and starts_of(memory, runs) == record_starts(memory, from, to)
+}
+
 pub fn Run.of(record: Record) -> Run {
+  claim every memory: List<u8> {
+    if is_stored(memory, record) { result.is_stored(memory) }
+  }
+
   Run {
     start: record.start,
     size: record.length,
@@ -22,6 +86,12 @@ pub fn Run.of(record: Record) -> Run {
 pub fn Run.end(self) -> Int { @start + @size }
 
 pub fn Run.last_sequence(self) -> Int { Int(@sequence) + @count - 1 }
+
+pub fn record_count(runs: [Run]) -> Int {
+  claim every memory: List<u8> { result == starts_of(memory, runs).size }
+
+  runs.sum(run => Int(run.count))
+}
 
 // Slack is a record's time minus its number. It never falls along a chain.
 pub fn Run.first_slack(self) -> Int { Int(@first_time) - @sequence }
@@ -71,12 +141,29 @@ pub inline fn reread(bytes: [u8], start: Size) -> Record {
 // Adds a run to the end of a list, as a part of the last one if it continues that in the same
 // piece, which begins at `base`.
 pub inline fn add_run(edit runs: List<Run>, run: Run, base: Size) {
+  claim every memory: List<u8> {
+    if are_stored(memory, old runs) and run.is_stored(memory) {
+      are_stored(memory, runs)
+        and starts_of(memory, runs) == starts_of(memory, old runs) + run.starts(memory)
+    }
+  }
+
   if runs.last() is some(last)
       and last.start >= base
       and continues(last, run)
       and not ends_in_suspect(runs) {
     (size, count) = (last.size + run.size, last.count + run.count)
-    runs[runs.size - 1] = Run { ..last, size, count, last_time: run.last_time }
+    joined = Run { ..last, size, count, last_time: run.last_time }
+    prove every memory: List<u8> {
+      if last.is_stored(memory) and run.is_stored(memory) {
+        joined.is_stored(memory)
+          and joined.starts(memory) == last.starts(memory) + run.starts(memory)
+      }
+    } by {
+      runs_join(memory, last, run, joined)
+    }
+
+    runs[runs.size - 1] = joined
   } else {
     runs.push(run)
   }

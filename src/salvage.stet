@@ -3,7 +3,7 @@ import cores
 import ./draft { Draft, find_contests }
 import ./dump { Dump, Fingerprint, Rereader }
 import ./memory_map { Stretch, erased_from, map_section, sections_of }
-import ./runs { Run }
+import ./runs { Run, record_count }
 import ./scan { Markers, Span, find_landmarks }
 import ./survey { Survey, record_in, survey }
 import ./track { Rejected, finish_track, goes_forward, rejected_from, settle }
@@ -23,7 +23,8 @@ const contests_per_job = 32
 pub fn salvage(dump: Dump) -> Salvage {
   claim if succeeds { goes_forward(result.track) }
 
-  Survey { runs, blanks, candidates, fingerprints } = survey(dump)
+  Survey { runs, blanks, fingerprints } = survey(dump)
+  candidates = record_count(runs)
   Draft { chain, strays } = Draft.of(runs)
   contests = find_contests(chain, strays)
   corrections = cores.map(contests.chunks(contests_per_job).list(), job => {

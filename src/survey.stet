@@ -4,7 +4,7 @@ import ./checking { Columns, add_valid_runs }
 import ./dump { Dump, Fingerprint }
 import ./piece { Piece }
 import ./record { Record, record_at }
-import ./runs { Run }
+import ./runs { Run, lists_records }
 import ./scan {
   Markers, Span, add_blank, are_apart, find_landmarks, is_blank_at, is_in_span, is_ready_for,
   lists_blanks,
@@ -14,14 +14,12 @@ import ./scan {
 pub data Survey {
   runs: List<Run> = [],
   blanks: List<Span> = [],
-  // How many records the runs have.
-  candidates: Int = 0,
   fingerprints: List<Fingerprint> = [],
 }
 
 // Whether this is what a plain scan finds in a range of the memory.
 pub spec fn Survey.is_of(self, memory: [u8], from: Int, to: Int) -> Bool {
-  lists_blanks(memory, @blanks, from, to)
+  lists_records(memory, @runs, from, to) and lists_blanks(memory, @blanks, from, to)
 }
 
 // The survey of a range of the memory.
@@ -73,7 +71,6 @@ fn Part.append(edit self, take later: Part) {
 
   @found.runs.extend(later.found.runs)
   add_blanks(edit @found.blanks, later.found.blanks, later.from)
-  @found.candidates += later.found.candidates
   @found.fingerprints.extend(later.found.fingerprints)
   @to = later.to
 }
@@ -131,10 +128,8 @@ fn Part.add(
     if (old self).is_of(memory) and piece.is_of(memory) { @is_of(memory) }
   }
 
-  known = @found.runs.size
   find_landmarks(piece, edit markers, edit @found.blanks)
   add_valid_runs(piece, markers, edit columns, edit @found.runs)
-  @found.candidates += @found.runs[known..].sum(run => Int(run.count))
   @found.fingerprints.push(fingerprint)
   @to += piece.size
   prove every memory: List<u8> {
