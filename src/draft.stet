@@ -5,15 +5,19 @@
 // is in every best chain unless some window of the candidates around it holds as many strays as
 // records of the draft. Such safe records split the search into small contests. That's so of any
 // chain, so a poor guess costs time but never changes the answer.
-import ./runs { Run, can_follow }
+import ./runs { Run, are_among, can_follow }
 
 // Every candidate is in one of the two lists, and both are in the order of the memory.
 pub data Draft { chain: List<Run>, strays: List<Run> }
 
 // The runs are in the order of the memory, and no candidate starts between two records of a run.
 pub fn Draft.of(take runs: List<Run>) -> Draft {
+  claim are_among(result.chain, old runs) and are_among(result.strays, old runs)
+
   var strays = List<Run>(), kept: Size = 0, next: Size = 0
   while next < runs.size {
+    invariant are_among(runs, old runs) and are_among(strays, old runs)
+
     if kept == 0 or can_follow(runs[kept - 1], runs[next]) {
       runs[kept] = runs[next]
       kept += 1
@@ -69,9 +73,33 @@ pub fn Contest.runs_in(self, chain: [Run]) -> [Run] {
   chain[(@before?.run else 0)..(@after?.run else (chain.size - 1)) + 1]
 }
 
+// Those runs and the strays, in the order of the memory.
+pub fn Contest.all_runs(self, chain: [Run]) -> List<Run> {
+  claim every run in result { chain.has(run) or @strays.has(run) }
+
+  drafted = @runs_in(chain)
+  var runs = List<Run>(), next: Size = 0
+  runs.reserve_exact(drafted.size + @strays.size)
+  for stray in @strays {
+    while next < drafted.size and drafted[next].start < stray.start {
+      runs.push(drafted[next])
+      next += 1
+    }
+
+    runs.push(stray)
+  }
+
+  runs.extend(drafted[next..])
+  runs
+}
+
 // Outside these contests, the draft's chain is the best one. They're in the order of the memory.
 pub fn find_contests(chain: [Run], take strays: List<Run>) -> List<Contest> {
+  claim every contest in result { are_among(contest.strays, old strays) }
+
   loop {
+    invariant are_among(strays, old strays)
+
     contests = contests_among(chain, strays)
 
     // Strays that were ruled out can't help the others, so those may now have closer anchors.
@@ -112,6 +140,8 @@ fn reaches(chain: [Run], strays: [Run]) -> List<Reach> {
 }
 
 fn contests_among(chain: [Run], strays: [Run]) -> List<Contest> {
+  claim every contest in result { are_among(contest.strays, strays) }
+
   reach = reaches(chain, strays)
   var contests = List<Contest>(), cursor = Cursor {}, first: Size = 0
   for last in 0..strays.size {

@@ -71,24 +71,39 @@ pub fn Dump.load(self, index: Size, edit piece: Piece) -> Fingerprint {
 
 // Reads pieces again, and fails unless they're the ones whose records were tested.
 pub type Rereader {
-  dump: read Dump,
+  pub readonly dump: read Dump,
   fingerprints: [Fingerprint],
   pub readonly piece: Piece = Piece.new(),
   loaded: Size? = none,
 }
 
+// Whether any piece that it has is of this memory.
+pub spec fn Rereader.is_of(self, memory: [u8]) -> Bool { @loaded is none or @piece.is_of(memory) }
+
 pub fn Rereader.new(dump: Dump, fingerprints: [Fingerprint]) -> Rereader {
+  claim identical(result.dump, dump) and every memory: List<u8> { result.is_of(memory) }
+
   Rereader { dump, fingerprints }
 }
 
 // Moves to the piece that has this offset of the memory.
 pub inline fn Rereader.seek(edit self, offset: Size) {
+  claim identical(@dump, old @dump)
+  claim every memory: List<u8> {
+    if succeeds and @dump.holds(memory) and (old self).is_of(memory) { @piece.is_of(memory) }
+  }
+
   if @loaded is none or not (@piece.base <= offset < @piece.base + @piece.size) {
     @load(offset / @dump.piece_size)
   }
 }
 
 fn Rereader.load(edit self, index: Size) {
+  claim identical(@dump, old @dump)
+  claim every memory: List<u8> {
+    if succeeds and @dump.holds(memory) { @piece.is_of(memory) }
+  }
+
   @loaded = none
   if @dump.load(index, edit @piece) != @fingerprints[index] {
     :file(file) = @dump.source else panic("only a file can change")
@@ -99,6 +114,13 @@ fn Rereader.load(edit self, index: Size) {
 }
 
 pub fn Rereader.records(edit self, run: Run) -> List<Record> {
+  claim identical(@dump, old @dump)
+  claim every memory: List<u8> {
+    if succeeds and @dump.holds(memory) and (old self).is_of(memory) and run.is_stored(memory) {
+      @is_of(memory) and run.is_made_of(memory, result)
+    }
+  }
+
   @seek(run.start)
   run.records(@piece.held(), @piece.base)
 }

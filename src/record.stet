@@ -111,6 +111,12 @@ pub spec fn is_stored(memory: [u8], record: Record) -> Bool {
     and longitude_at(memory, at) == record.longitude
 }
 
+// Whether the bytes are those of the memory from offset `base` on.
+pub spec fn is_copy(bytes: [u8], memory: [u8], base: Int) -> Bool {
+  0 <= base <= memory.size - bytes.size
+    and every at in 0..bytes.size { bytes[at] == memory[base + at] }
+}
+
 pub spec fn byte_at(memory: [u8], at: Int) -> u8 {
   if 0 <= at < memory.size { memory[at] } else { 0 }
 }

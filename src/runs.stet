@@ -3,8 +3,8 @@
 part proofs/runs
 
 import ./record {
-  Record, is_record_at, is_stored, length_at, record_starts, record_starts_split, sequence_at,
-  time_at,
+  Record, is_copy, is_record_at, is_stored, length_at, record_starts, record_starts_split,
+  sequence_at, time_at,
 }
 
 // Valid records that lie end to end, each with the next number and a later time. They all start in
@@ -43,6 +43,10 @@ pub spec fn Run.is_stored(self, memory: [u8]) -> Bool {
 
 pub spec fn are_stored(memory: [u8], runs: [Run]) -> Bool {
   every i in 0..runs.size { runs[i].is_stored(memory) }
+}
+
+pub spec fn are_among(runs: [Run], others: [Run]) -> Bool {
+  every run in runs { others.has(run) }
 }
 
 // Where each of the run's records starts.
@@ -104,37 +108,102 @@ pub inline fn can_follow(earlier: Run, later: Run) -> Bool {
   earlier.end() <= later.start and 1 <= steps <= Int(later.first_time) - earlier.last_time
 }
 
+// Whether this is one of the run's records, and not just one that lies among its bytes.
+pub spec fn Run.has(self, memory: [u8], record: Record) -> Bool {
+  index = record.sequence - @sequence
+  @is_stored(memory)
+    and is_stored(memory, record)
+    and 0 <= index < @count
+    and @start_of(memory, index) == record.start
+}
+
 // The part of the run that ends with one of its records.
 pub fn Run.up_to(self, last: Record) -> Run {
+  claim result.start == @start and result.sequence == @sequence
+  claim result.last_sequence() == last.sequence
+  claim every memory: List<u8> {
+    if @has(memory, last) { result.is_stored(memory) }
+  }
+
   count = u16(last.sequence - @sequence + 1)
   Run { ..self, size: u16(last.end() - @start), count, last_time: last.time }
 }
 
 // The part of the run that begins with one of its records.
 pub fn Run.from(self, first: Record) -> Run {
+  claim first.sequence <= @last_sequence()
+  claim every memory: List<u8> {
+    if @has(memory, first) { result.is_stored(memory) }
+  }
+
   count = u16(@last_sequence() - first.sequence + 1)
-  Run { ..Run.of(first), size: u16(@end() - first.start), count, last_time: @last_time }
+  rest = Run { ..Run.of(first), size: u16(@end() - first.start), count, last_time: @last_time }
+  prove every memory: List<u8> {
+    if @has(memory, first) { rest.is_stored(memory) }
+  } by {
+    rest_is_stored(memory, self, rest)
+  }
+
+  rest
+}
+
+// Whether these are the run's records.
+pub spec fn Run.is_made_of(self, memory: [u8], records: [Record]) -> Bool {
+  records.size == @count and every i in 0..records.size {
+    @has(memory, records[i]) and records[i].start == @start_of(memory, i)
+  }
 }
 
 // Reads the run's records from bytes that begin at offset `base` of the memory.
 pub fn Run.records(self, bytes: [u8], base: Size) -> List<Record> {
-  var start = @start
-  List.filled_by(@count, _ => {
-    record = reread(bytes[start - base..], start)
+  claim every memory: List<u8> {
+    if @is_stored(memory) and is_copy(bytes, memory, base) { @is_made_of(memory, result) }
+  }
+
+  var records = List<Record>(), start = @start
+  records.reserve_exact(@count)
+  for i in 0..Int(@count) {
+    invariant records.size == i
+    invariant every memory: List<u8> {
+      if @is_stored(memory) and is_copy(bytes, memory, base) {
+        start == @start_of(memory, i) and every j in 0..i {
+          @has(memory, records[j]) and records[j].start == @start_of(memory, j)
+        }
+      }
+    }
+
+    record = reread(bytes, start - base, start)
+    prove every memory: List<u8> {
+      if @is_stored(memory) and is_copy(bytes, memory, base) { @has(memory, record) }
+    } by {
+      unfold @is_stored(memory)
+    }
+
+    records.push(record)
     start += record.length
-    record
-  })
+  }
+
+  records
 }
 
-// Reads the record at the front of the bytes, which has already passed its tests.
-pub inline fn reread(bytes: [u8], start: Size) -> Record {
+// Reads a record that has already passed its tests. It's at offset `at` of the bytes, and `start`
+// of the memory.
+pub inline fn reread(bytes: [u8], at: Int, start: Size) -> Record {
+  claim result.start == start
+  claim every memory: List<u8> {
+    if is_record_at(memory, start) and is_copy(bytes, memory, start - at) {
+      is_stored(memory, result)
+    }
+  }
+
+  header = bytes[at..at + 19]
   Record {
     start,
-    length: bytes[2],
-    sequence: bytes.load_le32(3),
-    time: bytes.load_le32(7),
-    latitude: i32.wrap(bytes.load_le32(11)),
-    longitude: i32.wrap(bytes.load_le32(15)),
+    length: header[2],
+    sequence: header.load_le32(3),
+    time: header.load_le32(7),
+    latitude: i32.wrap(header.load_le32(11)),
+    longitude: i32.wrap(header.load_le32(15)),
   }
 }
 

@@ -1,12 +1,15 @@
 // The whole job, from a dump to its track and its map.
 import cores
-import ./draft { Draft, find_contests }
+import ./draft { Contest, Draft, find_contests }
 import ./dump { Dump, Fingerprint, Rereader }
 import ./memory_map { Stretch, erased_from, map_section, sections_of }
-import ./runs { Run, record_count }
+import ./runs { Run, are_stored, record_count }
 import ./scan { Markers, Span, find_landmarks }
 import ./survey { Survey, record_in, survey }
-import ./track { Rejected, finish_track, goes_forward, rejected_from, settle }
+import ./track {
+  Correction, Entrants, Rejected, are_corrections, finish_track, goes_forward, rejected_from,
+  settle,
+}
 
 // Every byte that's neither in the track nor erased is damaged.
 pub data Salvage {
@@ -18,23 +21,114 @@ pub data Salvage {
   fingerprints: List<Fingerprint>,
 }
 
-const contests_per_job = 32
-
 pub fn salvage(dump: Dump) -> Salvage {
   claim if succeeds { goes_forward(result.track) }
+  claim every memory: List<u8> {
+    if succeeds and dump.holds(memory) { are_stored(memory, result.track) }
+  }
 
   Survey { runs, blanks, fingerprints } = survey(dump)
   candidates = record_count(runs)
-  Draft { chain, strays } = Draft.of(runs)
-  contests = find_contests(chain, strays)
-  corrections = cores.map(contests.chunks(contests_per_job).list(), job => {
-    var reader = Rereader.new(dump, fingerprints)
-    job.filter_map(contest => settle(chain, contest, dump.piece_size, run => reader.records(run)))
-  })
-
-  track = finish_track(chain, corrections.flatten())
+  track = choose_track(runs, dump, fingerprints)
   erased = erased_from(blanks, track, dump.size)
   Salvage { size: dump.size, track, erased, candidates, fingerprints }
+}
+
+fn choose_track(take runs: List<Run>, dump: Dump, fingerprints: [Fingerprint]) -> List<Run> {
+  claim if succeeds { goes_forward(result) }
+  claim every memory: List<u8> {
+    if succeeds and dump.holds(memory) and are_stored(memory, old runs) {
+      are_stored(memory, result)
+    }
+  }
+
+  Draft { chain, strays } = Draft.of(runs)
+  corrections = settle_all(chain, find_contests(chain, strays), dump, fingerprints).flatten()
+  finish_track(chain, corrections)
+}
+
+spec fn are_contests(memory: [u8], chain: [Run], contests: [Contest]) -> Bool {
+  are_stored(memory, chain) and every contest in contests { are_stored(memory, contest.strays) }
+}
+
+const contests_per_job = 32
+
+fn settle_all(
+  chain: [Run],
+  contests: [Contest],
+  dump: Dump,
+  fingerprints: [Fingerprint],
+) -> List<List<Correction>> {
+  claim if succeeds and contests.is_empty() { result.is_empty() }
+  claim every memory: List<u8> {
+    if succeeds and dump.holds(memory) and are_contests(memory, chain, contests) {
+      every corrections in result { are_corrections(memory, chain, corrections) }
+    }
+  }
+
+  jobs = List.filled_by(contests.size.ceil_div(contests_per_job), i => i * contests_per_job)
+  cores.map(jobs, first => settle_from(first, chain, contests, dump, fingerprints))
+}
+
+fn settle_from(
+  first: Size,
+  chain: [Run],
+  contests: [Contest],
+  dump: Dump,
+  fingerprints: [Fingerprint],
+) -> List<Correction> {
+  claim every memory: List<u8> {
+    if succeeds and dump.holds(memory) and are_contests(memory, chain, contests) {
+      are_corrections(memory, chain, result)
+    }
+  }
+
+  var corrections = List<Correction>(), reader = Rereader.new(dump, fingerprints)
+  for contest in contests[first..min(first + contests_per_job, contests.size)] {
+    invariant identical(reader.dump, dump)
+    invariant every memory: List<u8> {
+      if dump.holds(memory) and are_contests(memory, chain, contests) {
+        reader.is_of(memory) and are_corrections(memory, chain, corrections)
+      }
+    }
+
+    entrants = read_entrants(chain, contest, edit reader)
+    if settle(contest, entrants, dump.piece_size) is some(correction) {
+      corrections.push(correction)
+    }
+  }
+
+  corrections
+}
+
+fn read_entrants(chain: [Run], contest: Contest, edit reader: Rereader) -> Entrants {
+  claim identical(reader.dump, old reader.dump)
+  claim every memory: List<u8> {
+    if succeeds
+        and reader.dump.holds(memory)
+        and (old reader).is_of(memory)
+        and are_stored(memory, chain)
+        and are_stored(memory, contest.strays) {
+      reader.is_of(memory) and result.are_of(memory, chain)
+    }
+  }
+
+  var entrants = Entrants {}
+  for run in contest.all_runs(chain) {
+    invariant identical(reader.dump, old reader.dump)
+    invariant every memory: List<u8> {
+      if reader.dump.holds(memory)
+          and (old reader).is_of(memory)
+          and are_stored(memory, chain)
+          and are_stored(memory, contest.strays) {
+        reader.is_of(memory) and entrants.are_of(memory, chain)
+      }
+    }
+
+    entrants.add(chain, contest, run, reader.records(run))
+  }
+
+  entrants
 }
 
 pub fn Salvage.map_sections(self, step: Size) -> List<Span> {

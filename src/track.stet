@@ -1,8 +1,8 @@
 // Chooses the records that make up the track, by settling each contest that a draft leaves open.
 import ./draft { Contest }
 import ./piece { PieceSize }
-import ./record { Record }
-import ./runs { Run, add_run, can_follow }
+import ./record { Record, is_stored }
+import ./runs { Run, add_run, are_stored, can_follow }
 import ./search
 
 // How many records the collar wrote between two neighbors in the track.
@@ -23,55 +23,96 @@ pub spec fn goes_forward(track: [Run]) -> Bool {
   }
 }
 
+// An anchor's record, and the index of its run in the draft's chain.
+pub data Cut { run: Size, record: Record }
+
+spec fn is_cut_of(memory: [u8], chain: [Run], cut: Cut?) -> Bool {
+  cut is not some(at) or (at.run < chain.size and chain[at.run].has(memory, at.record))
+}
+
+// The records of a contest's runs, in the order of the memory.
+pub data Entrants { before: Cut? = none, records: List<Record> = [], after: Cut? = none }
+
+pub spec fn Entrants.are_of(self, memory: [u8], chain: [Run]) -> Bool {
+  is_cut_of(memory, chain, @before)
+    and is_cut_of(memory, chain, @after)
+    and every record in @records { is_stored(memory, record) }
+}
+
+// Adds the records of the contest's next run.
+pub fn Entrants.add(edit self, chain: [Run], contest: Contest, run: Run, records: [Record]) {
+  claim every memory: List<u8> {
+    if (old self).are_of(memory, chain) and run.is_made_of(memory, records) {
+      @are_of(memory, chain)
+    }
+  }
+
+  if contest.before is some(anchor) and chain[anchor.run] == run {
+    @before = Cut { run: anchor.run, record: records[anchor.member] }
+  }
+
+  if contest.after is some(anchor) and chain[anchor.run] == run {
+    @after = Cut { run: anchor.run, record: records[anchor.member] }
+  }
+
+  @records.extend(records)
+}
+
 // What replaces the draft's records between two anchors.
-pub data Correction { before: Record?, between: List<Run>, after: Record? }
+pub data Correction { before: Cut?, between: List<Run>, after: Cut? }
+
+pub spec fn Correction.is_of(self, memory: [u8], chain: [Run]) -> Bool {
+  opaque
+
+  is_cut_of(memory, chain, @before)
+    and are_stored(memory, @between)
+    and is_cut_of(memory, chain, @after)
+}
 
 // Searches a contest's records for the best chain, and returns none if that's the draft's own.
-pub fn settle<E>(
-  chain: [Run],
-  contest: Contest,
-  piece_size: PieceSize,
-  records_of: fn(Run) -> List<Record> fails E,
-) -> Correction? {
-  drafted = contest.runs_in(chain)
-  var candidates = List<Record>()
-  in_order(drafted, contest.strays, run => { candidates.append(records_of(run)) })
+pub fn settle(contest: Contest, take entrants: Entrants, piece_size: PieceSize) -> Correction? {
+  claim every memory: List<u8> {
+    every chain: List<Run> {
+      if result is some(correction) and (old entrants).are_of(memory, chain) {
+        correction.is_of(memory, chain)
+      }
+    }
+  }
 
-  before = contest.before.map(anchor => candidates[anchor.member])
-  after = contest.after.map(
-    anchor => candidates[candidates.size - chain[anchor.run].count + anchor.member]
-  )
-  candidates.retain(record => lies_between(before, record, after))
-
-  // The anchors are in the search, since a step from or to one may be unbroken.
-  if before is some(anchor) { candidates.insert(0, anchor) }
-  if after is some(anchor) { candidates.push(anchor) }
+  (before, after) = (entrants.before, entrants.after)
+  candidates = candidates_between(before?.record, take entrants.records, after?.record)
   best = search.best_chain(candidates)
   between = best[Int(before is not none)..best.size - Int(after is not none)]
   if not between.any(index => may_be_in(contest.strays, candidates[index])) { return none }
 
+  Correction { before, between: runs_at(candidates, between, piece_size), after }
+}
+
+// The anchors are in the search, since a step from or to one may be unbroken.
+fn candidates_between(before: Record?, take records: List<Record>, after: Record?) -> List<Record> {
+  claim every record in result {
+    before == record or (old records).has(record) or after == record
+  }
+
+  records.retain(record => lies_between(before, record, after))
+  if before is some(anchor) { records.insert(0, anchor) }
+  if after is some(anchor) { records.push(anchor) }
+  records
+}
+
+// Groups the candidates that have these indexes.
+fn runs_at(candidates: [Record], indexes: [Size], piece_size: PieceSize) -> List<Run> {
+  claim every memory: List<u8> {
+    if every record in candidates { is_stored(memory, record) } { are_stored(memory, result) }
+  }
+
   var runs = List<Run>()
-  for index in between {
+  for index in indexes {
     record = candidates[index]
     add_run(edit runs, Run.of(record), record.start - record.start % piece_size)
   }
 
-  Correction { before, between: runs, after }
-}
-
-// Visits the runs of both lists in the order of the memory.
-fn in_order<E>(chain: [Run], strays: [Run], visit: fn(Run) fails E) {
-  var next: Size = 0
-  for stray in strays {
-    while next < chain.size and chain[next].start < stray.start {
-      visit(chain[next])
-      next += 1
-    }
-
-    visit(stray)
-  }
-
-  for run in chain[next..] { visit(run) }
+  runs
 }
 
 fn lies_between(before: Record?, record: Record, after: Record?) -> Bool {
@@ -89,6 +130,11 @@ fn may_be_in(runs: [Run], record: Record) -> Bool {
 // search can't give a track whose records overlap or go backward.
 pub fn finish_track(take chain: List<Run>, corrections: [Correction]) -> List<Run> {
   claim goes_forward(result)
+  claim every memory: List<u8> {
+    if are_stored(memory, old chain) and are_corrections(memory, old chain, corrections) {
+      are_stored(memory, result)
+    }
+  }
 
   track = if corrections.is_empty() { chain } else { corrected(chain, corrections) }
   for i in 1..track.size {
@@ -100,29 +146,55 @@ pub fn finish_track(take chain: List<Run>, corrections: [Correction]) -> List<Ru
   track
 }
 
-fn corrected(take chain: List<Run>, corrections: [Correction]) -> List<Run> {
-  var track = List<Run>(), next: Size = 0
-  track.reserve_exact(chain.size + corrections.sum(correction => correction.between.size + 1))
-  for correction in corrections {
-    if correction.before is some(anchor) {
-      run = run_with(chain, next, anchor)
-      track.extend(chain[next..run])
-      track.push(chain[run].up_to(anchor))
-    }
+pub spec fn are_corrections(memory: [u8], chain: [Run], corrections: [Correction]) -> Bool {
+  every correction in corrections { correction.is_of(memory, chain) }
+}
 
-    track.extend(correction.between)
-    anchor = correction.after else return track
-    next = run_with(chain, next, anchor)
-    chain[next] = chain[next].from(anchor)
+fn corrected(chain: [Run], corrections: [Correction]) -> List<Run> {
+  claim every memory: List<u8> {
+    if are_stored(memory, chain) and are_corrections(memory, chain, corrections) {
+      are_stored(memory, result)
+    }
   }
 
-  track.extend(chain[next..])
+  var track = List<Run>(), from: Cut? = none
+  track.reserve_exact(chain.size + corrections.sum(correction => correction.between.size + 1))
+  for correction in corrections {
+    invariant every memory: List<u8> {
+      if are_stored(memory, chain) and are_corrections(memory, chain, corrections) {
+        are_stored(memory, track) and is_cut_of(memory, chain, from)
+      }
+    }
+
+    if correction.before is not none { add_drafted(edit track, chain, from, correction.before) }
+    track.extend(correction.between)
+    if correction.after is none { return track }
+    from = correction.after
+  }
+
+  add_drafted(edit track, chain, from, none)
   track
 }
 
-// The index of the run that has this record, which is `from` or later.
-fn run_with(chain: [Run], from: Size, record: Record) -> Size {
-  from + chain[from..].partition_point(run => run.end() <= record.start)
+// Adds the chain's records from one anchor to another, including both. None is the chain's own end.
+fn add_drafted(edit track: List<Run>, chain: [Run], from: Cut?, to: Cut?) {
+  claim every memory: List<u8> {
+    if are_stored(memory, old track)
+        and are_stored(memory, chain)
+        and is_cut_of(memory, chain, from)
+        and is_cut_of(memory, chain, to) {
+      are_stored(memory, track)
+    }
+  }
+
+  first = track.size
+  track.extend(chain[(from?.run else 0)..(to?.run else (chain.size - 1)) + 1])
+  edit added = track[first..]
+  if to is some(cut) {
+    added[added.size - 1] = added[added.size - 1].up_to(cut.record)
+  }
+
+  if from is some(cut) { added[0] = added[0].from(cut.record) }
 }
 
 pub type Reason = overlap | out_of_order

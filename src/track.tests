@@ -10,7 +10,12 @@ fn choose_track(candidates: [Record]) -> List<Record> {
 
 fn track_from(draft: Draft, candidates: [Record]) -> List<Record> {
   corrections = find_contests(draft.chain, draft.strays).filter_map(contest => {
-    settle(draft.chain, contest, max_piece_size, run => members(candidates, run))
+    var entrants = Entrants {}
+    for run in contest.all_runs(draft.chain) {
+      entrants.add(draft.chain, contest, run, members(candidates, run))
+    }
+
+    settle(contest, entrants, max_piece_size)
   })
 
   track = finish_track(draft.chain, corrections)

@@ -55,7 +55,7 @@ pub simd fn TrackRows.add(edit self, runs: [Run], piece: Piece) {
     }
 
     at = @offsets[next]
-    record = reread(bytes[at..Int(at) + 19], piece.base + at)
+    record = reread(bytes, at, piece.base + at)
     edit row = scratch[size..size + row_room]
     layout = @prefix.write_record(edit row, record)
     size += write_missing(edit row, layout.longitude, @sequence, record.sequence)

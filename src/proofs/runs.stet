@@ -26,3 +26,21 @@ proof fn runs_join(memory: [u8], earlier: Run, later: Run, joined: Run) {
     offsets_add_up(memory, earlier.start, earlier.count, i - earlier.count)
   }
 }
+
+proof fn rest_is_stored(memory: [u8], run: Run, rest: Run) {
+  spec skipped = rest.sequence - run.sequence
+
+  require run.is_stored(memory), skipped >= 0, rest.count == run.count - skipped
+  require rest.start == run.start_of(memory, skipped), rest.end() == run.end()
+  require rest.first_time == time_at(memory, rest.start), rest.last_time == run.last_time
+
+  claim rest.is_stored(memory)
+
+  unfold run.is_stored(memory)
+  unfold rest.is_stored(memory)
+  prove every i in 0..rest.count + 1 {
+    rest.start_of(memory, i) == run.start_of(memory, skipped + i)
+  } by {
+    offsets_add_up(memory, run.start, skipped, i)
+  }
+}
