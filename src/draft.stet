@@ -5,7 +5,7 @@
 // is in every best chain unless some window of the candidates around it holds as many strays as
 // records of the draft. Such safe records split the search into small contests. That's so of any
 // chain, so a poor guess costs time but never changes the answer.
-import ./runs { Run, are_among, can_follow }
+import ./runs { Run, are_among, can_follow, goes_forward }
 
 // Every candidate is in one of the two lists, and both are in the order of the memory.
 pub data Draft { chain: List<Run>, strays: List<Run> }
@@ -13,10 +13,16 @@ pub data Draft { chain: List<Run>, strays: List<Run> }
 // The runs are in the order of the memory, and no candidate starts between two records of a run.
 pub fn Draft.of(take runs: List<Run>) -> Draft {
   claim are_among(result.chain, old runs) and are_among(result.strays, old runs)
+  claim result.chain.is_empty() == (old runs).is_empty()
+  claim if goes_forward(old runs) { result.chain == old runs and result.strays.is_empty() }
 
   var strays = List<Run>(), kept: Size = 0, next: Size = 0
   while next < runs.size {
     invariant are_among(runs, old runs) and are_among(strays, old runs)
+    invariant kept <= next
+      and runs.size == old runs.size
+      and (kept > 0 or next < runs.size or runs.is_empty())
+    invariant if goes_forward(old runs) { kept == next and runs == old runs and strays.is_empty() }
 
     if kept == 0 or can_follow(runs[kept - 1], runs[next]) {
       runs[kept] = runs[next]
@@ -96,6 +102,7 @@ pub fn Contest.all_runs(self, chain: [Run]) -> List<Run> {
 // Outside these contests, the draft's chain is the best one. They're in the order of the memory.
 pub fn find_contests(chain: [Run], take strays: List<Run>) -> List<Contest> {
   claim every contest in result { are_among(contest.strays, old strays) }
+  claim if (old strays).is_empty() { result.is_empty() }
 
   loop {
     invariant are_among(strays, old strays)
@@ -141,6 +148,7 @@ fn reaches(chain: [Run], strays: [Run]) -> List<Reach> {
 
 fn contests_among(chain: [Run], strays: [Run]) -> List<Contest> {
   claim every contest in result { are_among(contest.strays, strays) }
+  claim if strays.is_empty() { result.is_empty() }
 
   reach = reaches(chain, strays)
   var contests = List<Contest>(), cursor = Cursor {}, first: Size = 0

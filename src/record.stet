@@ -100,6 +100,20 @@ pub proof fn no_record_starts(memory: [u8], from: Int, to: Int) {
   if from < to { no_record_starts(memory, from, to - 1) }
 }
 
+// Whether the records at these offsets form a chain. Each ends before any later one starts, has a
+// lower number, and is earlier by at least a second for each step in number.
+pub spec fn is_chain(memory: [u8], starts: [Int]) -> Bool {
+  every j in 0..starts.size {
+    every i in 0..j { follows(memory, starts[i], starts[j]) }
+  }
+}
+
+pub spec fn follows(memory: [u8], earlier: Int, later: Int) -> Bool {
+  steps = sequence_at(memory, later) - sequence_at(memory, earlier)
+  earlier + length_at(memory, earlier) <= later
+    and 1 <= steps <= time_at(memory, later) - time_at(memory, earlier)
+}
+
 // Whether the memory has exactly this record.
 pub spec fn is_stored(memory: [u8], record: Record) -> Bool {
   at = record.start

@@ -3,8 +3,8 @@
 part proofs/runs
 
 import ./record {
-  Record, is_copy, is_record_at, is_stored, length_at, record_starts, record_starts_split,
-  sequence_at, time_at,
+  Record, follows, is_chain, is_copy, is_record_at, is_stored, length_at, record_starts,
+  record_starts_split, sequence_at, time_at,
 }
 
 // Valid records that lie end to end, each with the next number and a later time. They all start in
@@ -92,6 +92,7 @@ pub fn Run.end(self) -> Int { @start + @size }
 pub fn Run.last_sequence(self) -> Int { Int(@sequence) + @count - 1 }
 
 pub fn record_count(runs: [Run]) -> Int {
+  claim result == runs.sum(run => run.count)
   claim every memory: List<u8> { result == starts_of(memory, runs).size }
 
   runs.sum(run => Int(run.count))
@@ -106,6 +107,19 @@ pub fn Run.last_slack(self) -> Int { @last_time - @last_sequence() }
 pub inline fn can_follow(earlier: Run, later: Run) -> Bool {
   steps = later.sequence - earlier.last_sequence()
   earlier.end() <= later.start and 1 <= steps <= Int(later.first_time) - earlier.last_time
+}
+
+// Each run is wholly before each later one, and has lower numbers, and each step in number
+// takes at least a second.
+pub spec fn goes_forward(track: [Run]) -> Bool {
+  every j in 0..track.size {
+    every i in 0..j {
+      track[i].start + track[i].size <= track[j].start
+        and track[i].sequence + track[i].count <= track[j].sequence
+        and track[j].sequence - (track[i].sequence + track[i].count - 1)
+          <= track[j].first_time - track[i].last_time
+    }
+  }
 }
 
 // Whether this is one of the run's records, and not just one that lies among its bytes.

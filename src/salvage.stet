@@ -3,12 +3,15 @@ import cores
 import ./draft { Contest, Draft, find_contests }
 import ./dump { Dump, Fingerprint, Rereader }
 import ./memory_map { Stretch, erased_from, map_section, sections_of }
-import ./runs { Run, are_stored, record_count }
+import ./record { is_chain, is_record_at, record_starts }
+import ./runs {
+  Run, are_stored, chain_goes_forward, goes_forward, lists_records, record_count, runs_make_a_chain,
+  starts_are_records, starts_of,
+}
 import ./scan { Markers, Span, find_landmarks }
 import ./survey { Survey, record_in, survey }
 import ./track {
-  Correction, Entrants, Rejected, are_corrections, finish_track, goes_forward, rejected_from,
-  settle,
+  Correction, Entrants, Rejected, are_corrections, finish_track, rejected_from, settle,
 }
 
 // Every byte that's neither in the track nor erased is damaged.
@@ -21,21 +24,65 @@ pub data Salvage {
   fingerprints: List<Fingerprint>,
 }
 
+// Whether the records at these offsets can be the memory's track. It doesn't say that they're the
+// best one.
+pub spec fn is_track_of(memory: [u8], track: [Int]) -> Bool {
+  whole_records = record_starts(memory, 0, memory.size)
+
+  // Nothing is invented, and nothing is recovered that fails its checksum.
+  (every start in track { is_record_at(memory, start) and whole_records.has(start) })
+    // No two records overlap, and their numbers and times rise.
+    and is_chain(memory, track)
+    // If there's a whole record, one is recovered, and all are if none conflicts with another.
+    and track.is_empty() == whole_records.is_empty()
+    and (not is_chain(memory, whole_records) or track == whole_records)
+}
+
 pub fn salvage(dump: Dump) -> Salvage {
+  claim never uses files except [files.read]
   claim if succeeds { goes_forward(result.track) }
   claim every memory: List<u8> {
-    if succeeds and dump.holds(memory) { are_stored(memory, result.track) }
+    if succeeds and dump.holds(memory) {
+      are_stored(memory, result.track)
+        and is_track_of(memory, starts_of(memory, result.track))
+        and result.candidates == record_starts(memory, 0, memory.size).size
+    }
   }
 
   Survey { runs, blanks, fingerprints } = survey(dump)
+  spec surveyed = runs
   candidates = record_count(runs)
   track = choose_track(runs, dump, fingerprints)
+  prove every memory: List<u8> {
+    if dump.holds(memory) { is_track_of(memory, starts_of(memory, track)) }
+  } by {
+    chosen_runs_are_a_track(memory, surveyed, track)
+  }
+
   erased = erased_from(blanks, track, dump.size)
   Salvage { size: dump.size, track, erased, candidates, fingerprints }
 }
 
+proof fn chosen_runs_are_a_track(memory: [u8], runs: [Run], track: [Run]) {
+  require lists_records(memory, runs, 0, memory.size),
+    are_stored(memory, track),
+    goes_forward(track)
+  require track.is_empty() == runs.is_empty(), if goes_forward(runs) { track == runs }
+  claim is_track_of(memory, starts_of(memory, track))
+
+  unfold lists_records(memory, runs, 0, memory.size)
+  starts_are_records(memory, runs)
+  starts_are_records(memory, track)
+  runs_make_a_chain(memory, track)
+  if is_chain(memory, starts_of(memory, runs)) { chain_goes_forward(memory, runs) }
+}
+
 fn choose_track(take runs: List<Run>, dump: Dump, fingerprints: [Fingerprint]) -> List<Run> {
-  claim if succeeds { goes_forward(result) }
+  claim if succeeds {
+    goes_forward(result) and result.is_empty() == (old runs).is_empty()
+  }
+
+  claim if succeeds and goes_forward(old runs) { result == old runs }
   claim every memory: List<u8> {
     if succeeds and dump.holds(memory) and are_stored(memory, old runs) {
       are_stored(memory, result)

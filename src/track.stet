@@ -2,25 +2,12 @@
 import ./draft { Contest }
 import ./piece { PieceSize }
 import ./record { Record, is_stored }
-import ./runs { Run, add_run, are_stored, can_follow }
+import ./runs { Run, add_run, are_stored, can_follow, goes_forward, record_count }
 import ./search
 
 // How many records the collar wrote between two neighbors in the track.
 pub fn missing_between(earlier: Run, later: Run) -> Int {
   later.sequence - earlier.last_sequence() - 1
-}
-
-// Each run is wholly before each later one, and has lower numbers, and each step in number
-// takes at least a second.
-pub spec fn goes_forward(track: [Run]) -> Bool {
-  every j in 0..track.size {
-    every i in 0..j {
-      track[i].start + track[i].size <= track[j].start
-        and track[i].sequence + track[i].count <= track[j].sequence
-        and track[j].sequence - (track[i].sequence + track[i].count - 1)
-          <= track[j].first_time - track[i].last_time
-    }
-  }
 }
 
 // An anchor's record, and the index of its run in the draft's chain.
@@ -127,16 +114,25 @@ fn may_be_in(runs: [Run], record: Record) -> Bool {
 }
 
 // The search only proposes a chain. Each step from run to run is checked here, so a bug in the
-// search can't give a track whose records overlap or go backward.
+// search can't give a track whose records overlap or go backward, or one that's worse than the
+// draft.
 pub fn finish_track(take chain: List<Run>, corrections: [Correction]) -> List<Run> {
   claim goes_forward(result)
+  claim if corrections.is_empty() { result == old chain }
+  claim result.sum(run => run.count) >= (old chain).sum(run => run.count)
   claim every memory: List<u8> {
     if are_stored(memory, old chain) and are_corrections(memory, old chain, corrections) {
       are_stored(memory, result)
     }
   }
 
-  track = if corrections.is_empty() { chain } else { corrected(chain, corrections) }
+  var track = chain
+  if not corrections.is_empty() {
+    drafted = record_count(track)
+    track = corrected(track, corrections)
+    if record_count(track) < drafted { panic("the search proposed fewer records than the draft") }
+  }
+
   for i in 1..track.size {
     if not can_follow(track[i - 1], track[i]) {
       panic("the search proposed records that don't form a chain")

@@ -44,3 +44,108 @@ proof fn rest_is_stored(memory: [u8], run: Run, rest: Run) {
     offsets_add_up(memory, run.start, skipped, i)
   }
 }
+
+pub proof fn starts_are_records(memory: [u8], runs: [Run]) {
+  require are_stored(memory, runs)
+  decreases runs.size
+
+  spec starts = starts_of(memory, runs)
+  claim every start in starts { is_record_at(memory, start) }
+  claim starts.is_empty() == runs.is_empty()
+  claim if runs.last() is some(last) {
+    starts[starts.size - 1] == last.start_of(memory, last.count - 1)
+  }
+
+  if runs.last() is some(last) {
+    starts_are_records(memory, runs[..runs.size - 1])
+    unfold last.is_stored(memory)
+    prove starts == starts_of(memory, runs[..runs.size - 1]) + last.starts(memory)
+  }
+}
+
+proof fn members_follow(memory: [u8], run: Run, i: Int, j: Int) {
+  require run.is_stored(memory), 0 <= i < j < run.count
+  decreases j
+  claim follows(memory, run.start_of(memory, i), run.start_of(memory, j))
+
+  unfold run.is_stored(memory)
+  prove follows(memory, run.start_of(memory, j - 1), run.start_of(memory, j))
+  if i < j - 1 { members_follow(memory, run, i, j - 1) }
+}
+
+proof fn run_is_a_chain(memory: [u8], run: Run) {
+  require run.is_stored(memory)
+  claim is_chain(memory, run.starts(memory))
+
+  prove every j in 0..run.count {
+    every i in 0..j {
+      follows(memory, run.start_of(memory, i), run.start_of(memory, j))
+    }
+  } by {
+    members_follow(memory, run, i, j)
+  }
+}
+
+proof fn chains_join(memory: [u8], earlier: [Int], later: [Int]) {
+  require earlier.size > 0, later.size > 0
+  claim is_chain(memory, earlier + later)
+    == (is_chain(memory, earlier)
+      and follows(memory, earlier[earlier.size - 1], later[0])
+      and is_chain(memory, later))
+
+  both = earlier + later
+  prove every i in 0..earlier.size { earlier[i] == both[i] }
+  prove every i in 0..later.size { later[i] == both[earlier.size + i] }
+}
+
+proof fn ends_decide_the_step(memory: [u8], earlier: Run, later: Run) {
+  require earlier.is_stored(memory), later.is_stored(memory)
+  claim can_follow(earlier, later)
+    == follows(memory, earlier.start_of(memory, earlier.count - 1), later.start)
+
+  unfold earlier.is_stored(memory)
+  unfold later.is_stored(memory)
+  prove later.start_of(memory, 0) == later.start
+}
+
+// The last step of a chain of runs is a step from one record to the next.
+proof fn chain_grows_by_a_run(memory: [u8], runs: [Run]) {
+  require are_stored(memory, runs), runs.size >= 2
+
+  spec before = runs[..runs.size - 1]
+  claim is_chain(memory, starts_of(memory, runs))
+    == (is_chain(memory, starts_of(memory, before))
+      and can_follow(runs[runs.size - 2], runs[runs.size - 1]))
+
+  last = runs[runs.size - 1]
+  prove starts_of(memory, runs) == starts_of(memory, before) + last.starts(memory)
+  starts_are_records(memory, before)
+  run_is_a_chain(memory, last)
+  ends_decide_the_step(memory, runs[runs.size - 2], last)
+  chains_join(memory, starts_of(memory, before), last.starts(memory))
+}
+
+pub proof fn runs_make_a_chain(memory: [u8], runs: [Run]) {
+  require are_stored(memory, runs), goes_forward(runs)
+  decreases runs.size
+  claim is_chain(memory, starts_of(memory, runs))
+
+  if runs.size == 1 {
+    run_is_a_chain(memory, runs[0])
+    prove starts_of(memory, runs) == runs[0].starts(memory)
+  } else if runs.size > 1 {
+    runs_make_a_chain(memory, runs[..runs.size - 1])
+    chain_grows_by_a_run(memory, runs)
+  }
+}
+
+pub proof fn chain_goes_forward(memory: [u8], runs: [Run]) {
+  require are_stored(memory, runs), is_chain(memory, starts_of(memory, runs))
+  decreases runs.size
+  claim goes_forward(runs)
+
+  if runs.size > 1 {
+    chain_grows_by_a_run(memory, runs)
+    chain_goes_forward(memory, runs[..runs.size - 1])
+  }
+}
