@@ -1,6 +1,8 @@
 // Accounts for each byte of the memory.
-import ./runs { Run }
-import ./scan { Span, min_erased }
+part proofs/memory_map
+
+import ./runs { Run, are_stored, goes_forward, run_fits }
+import ./scan { Span, are_apart, is_blank_at, is_in_span, lists_blanks, min_erased }
 
 pub type State = recovered | erased | damaged
 
@@ -27,26 +29,88 @@ pub spec fn matches_track(map: [Stretch], track: [Run]) -> Bool {
   }
 }
 
-spec fn is_in_track(track: [Run], at: Int) -> Bool {
+pub spec fn is_in_track(track: [Run], at: Int) -> Bool {
   any run in track { run.start <= at < run.start + run.size }
+}
+
+// Whether this byte is one of eight in a row that are 0xFF and outside the track, or of fewer that
+// end the memory.
+pub spec fn is_erased(memory: [u8], track: [Run], at: Int) -> Bool {
+  opaque
+
+  at < memory.size and any start in at - 7..at + 1 { is_erased_from(memory, track, start) }
+}
+
+spec fn is_erased_from(memory: [u8], track: [Run], start: Int) -> Bool {
+  is_blank_at(memory, start) and every at in start..start + 8 { not is_in_track(track, at) }
+}
+
+// Whether the spans have just the memory's erased bytes.
+pub spec fn lists_erased(memory: [u8], track: [Run], spans: [Span]) -> Bool {
+  every at: Int { is_in_span(spans, at) == is_erased(memory, track, at) }
 }
 
 // Returns what's left of the blanks outside the track, where that's enough to count as erased.
 pub fn erased_from(take blanks: List<Span>, track: [Run], size: Size) -> List<Span> {
+  proved require are_apart(blanks) and goes_forward(track)
+  claim are_apart(result)
+  claim every memory: List<u8> {
+    if are_landmarks(memory, size, track, old blanks) { lists_erased(memory, track, result) }
+  }
+
+  spec all = blanks
   var next: Size = 0, kept: Size = 0
   for i in 0..blanks.size {
+    invariant kept <= i
+      and blanks.size == all.size
+      and every j in i..all.size { blanks[j] == all[j] }
+    invariant are_apart(blanks[..kept]) and every j in 0..kept { blanks[j].end <= all[i - 1].end }
+    invariant next <= track.size
+      and (next == 0 or (i > 0 and track[next - 1].start < all[i - 1].end))
+    invariant every memory: List<u8> {
+      if are_landmarks(memory, size, track, all) {
+        lists_erased_of(memory, track, all[..i], blanks[..kept])
+      }
+    }
+
     // A blank can start in a record, but it stops at the next one's marker.
     end = blanks[i].end
-    while next < track.size and track[next].start < end { next += 1 }
+    while next < track.size and track[next].start < end {
+      invariant next == 0 or track[next - 1].start < end
+
+      next += 1
+    }
+
+    spec before = blanks[..kept]
     start = max(blanks[i].start, track.get(next - 1)?.end() else 0)
     if end - start >= min_erased or (start < end and end == size) {
       blanks[kept] = Span { start, end }
       kept += 1
     }
+
+    prove every memory: List<u8> {
+      if are_landmarks(memory, size, track, all) {
+        lists_erased_of(memory, track, all[..i + 1], blanks[..kept])
+      }
+    } by {
+      blank_is_trimmed(memory, track, all, i, next, start, before, blanks[..kept])
+    }
   }
 
   blanks.truncate(kept)
+  prove every memory: List<u8> {
+    if are_landmarks(memory, size, track, all) { lists_erased(memory, track, blanks) }
+  } by {
+    erased_bytes_are_blank(memory, track, all, blanks)
+  }
+
   blanks
+}
+
+pub spec fn are_landmarks(memory: [u8], size: Int, track: [Run], blanks: [Span]) -> Bool {
+  opaque
+
+  size == memory.size and are_stored(memory, track) and lists_blanks(memory, blanks, 0, size)
 }
 
 // Splits the memory between stretches, so that it can be mapped a section at a time. A section has

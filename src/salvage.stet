@@ -2,7 +2,7 @@
 import cores
 import ./draft { Contest, Draft, find_contests }
 import ./dump { Dump, Fingerprint, Rereader }
-import ./memory_map { Stretch, erased_from, map_section, sections_of }
+import ./memory_map { Stretch, erased_from, lists_erased, map_section, sections_of }
 import ./record { is_chain, is_record_at, record_starts }
 import ./runs {
   Run, are_stored, chain_goes_forward, goes_forward, lists_records, record_count, runs_make_a_chain,
@@ -46,6 +46,7 @@ pub fn salvage(dump: Dump) -> Salvage {
       are_stored(memory, result.track)
         and is_track_of(memory, starts_of(memory, result.track))
         and result.candidates == record_starts(memory, 0, memory.size).size
+        and lists_erased(memory, result.track, result.erased)
     }
   }
 

@@ -149,3 +149,13 @@ pub proof fn chain_goes_forward(memory: [u8], runs: [Run]) {
     chain_goes_forward(memory, runs[..runs.size - 1])
   }
 }
+
+pub proof fn run_fits(memory: [u8], run: Run) {
+  require run.is_stored(memory)
+  claim is_record_at(memory, run.start) and run.start < run.end() <= memory.size
+
+  unfold run.is_stored(memory)
+  prove run.start_of(memory, 0) == run.start
+  prove is_record_at(memory, run.start_of(memory, run.count - 1))
+  if run.count > 1 { members_follow(memory, run, 0, run.count - 1) }
+}
