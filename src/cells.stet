@@ -106,6 +106,16 @@ pub inline fn write_degrees(edit out: [u8], at: Int, units: i32) -> Int {
   at + whole.size + 8
 }
 
+pub inline fn write_number_cell(edit row: [u8], at: Int, number: Size) -> Int {
+  end = write_number(edit row, at, number)
+  write_text(edit row, end, ",")
+}
+
+pub inline fn write_text(edit row: [u8], at: Int, text: [u8]) -> Int {
+  row[at..at + text.size].copy_from(text)
+  at + text.size
+}
+
 // The most that a row of any table can take, with what's scribbled after it.
 pub const row_room = 128
 

@@ -5,6 +5,8 @@
 import cli
 import io
 import ./dump { Dump }
+import ./map_table { print_map }
+import ./output { LostOutput }
 import ./salvage { Salvage, salvage }
 import ./summary { summary }
 import ./tables
@@ -25,7 +27,7 @@ fn print_table(options: Options) -> Salvage {
   found = salvage(dump)
   match options.show {
     :track => tables.print_track(found, dump)
-    :map => tables.print_map(found)
+    :map => _ = print_map(found)
     :rejected => tables.print_rejected(found, dump)
   }
 
@@ -38,9 +40,8 @@ fn main() -> u8 {
     return match e {
       io.Error(cause) => io.report(2, "collar-salvage: {cause}")
       // A reader that goes away, as `head` does, ends the tool as it would end a C program.
-      tables.LostOutput(lost) if lost.cause.reason == :closed => 141
-      tables.LostOutput(lost) =>
-        io.report(3, "collar-salvage: the output is incomplete: {lost.cause}")
+      LostOutput(lost) if lost.cause.reason == :closed => 141
+      LostOutput(lost) => io.report(3, "collar-salvage: the output is incomplete: {lost.cause}")
     }
   }
 

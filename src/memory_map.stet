@@ -20,12 +20,38 @@ pub spec fn covers_once(map: [Stretch], start: Int, end: Int) -> Bool {
     and (every i in 1..map.size { map[i - 1].end == map[i].start })
 }
 
-// Whether the bytes that the map calls recovered are just those of the track's records.
-pub spec fn matches_track(map: [Stretch], track: [Run]) -> Bool {
+// Whether the map has each byte from `start` up to `end` once, in the state that a plain scan
+// gives.
+pub spec fn is_map_of(memory: [u8], track: [Run], map: [Stretch], start: Int, end: Int) -> Bool {
+  covers_once(map, start, end) and every stretch in map {
+    every at in stretch.start..stretch.end { stretch.state == plain_state(memory, track, at) }
+  }
+}
+
+pub spec fn plain_state(memory: [u8], track: [Run], at: Int) -> State {
+  if is_in_track(track, at) {
+    :recovered
+  } else if is_erased(memory, track, at) {
+    :erased
+  } else {
+    :damaged
+  }
+}
+
+// Whether the map's states are those that these lists give.
+pub spec fn matches_lists(map: [Stretch], track: [Run], erased: [Span]) -> Bool {
   every stretch in map {
-    every at in stretch.start..stretch.end {
-      (stretch.state == :recovered) == is_in_track(track, at)
-    }
+    every at in stretch.start..stretch.end { stretch.state == listed_state(track, erased, at) }
+  }
+}
+
+spec fn listed_state(track: [Run], erased: [Span], at: Int) -> State {
+  if is_in_track(track, at) {
+    :recovered
+  } else if is_in_span(erased, at) {
+    :erased
+  } else {
+    :damaged
   }
 }
 
@@ -113,21 +139,54 @@ pub spec fn are_landmarks(memory: [u8], size: Int, track: [Run], blanks: [Span])
   size == memory.size and are_stored(memory, track) and lists_blanks(memory, blanks, 0, size)
 }
 
+// Whether a section can start at this offset, since no run or erased stretch lies on both sides.
+pub spec fn is_cut(track: [Run], erased: [Span], at: Int) -> Bool {
+  (every run in track { not (run.start < at < run.end()) })
+    and every span in erased { not (span.start < at < span.end) }
+}
+
+// Whether the sections lie end to end, and have all of the memory.
+pub spec fn join_up(sections: [Span], size: Int) -> Bool {
+  if sections.is_empty() { return size == 0 }
+  sections[0].start == 0
+    and sections[sections.size - 1].end == size
+    and (every section in sections { section.start <= section.end })
+    and (every i in 1..sections.size { sections[i - 1].end == sections[i].start })
+}
+
+// Whether each run and each erased stretch starts in the memory, and outside all the others.
+pub spec fn start_at_cuts(size: Int, track: [Run], erased: [Span]) -> Bool {
+  is_cut(track, erased, size)
+    and (every run in track { run.start <= size and is_cut(track, erased, run.start) })
+    and (every span in erased { span.start <= size and is_cut(track, erased, span.start) })
+}
+
 // Splits the memory between stretches, so that it can be mapped a section at a time. A section has
 // about `step` runs and `step` erased stretches at most, apart from runs that touch.
 pub fn sections_of(size: Size, track: [Run], erased: [Span], step: Size) -> List<Span> {
   require step > 0
+  claim if start_at_cuts(size, track, erased) {
+    join_up(result, size) and every section in result { is_cut(track, erased, section.start) }
+  }
 
   var cuts: List<Size> = [0, size], next = step
   while next < track.size {
+    invariant are_cuts(cuts, size, track, erased)
+
     is_boundary = track[next - 1].end() < track[next].start
     if is_boundary { cuts.push(track[next].start) }
     next += if is_boundary { step } else { 1 }
   }
 
-  for i in step..erased.size by step { cuts.push(erased[i].start) }
+  for i in step..erased.size by step {
+    invariant are_cuts(cuts, size, track, erased)
+
+    cuts.push(erased[i].start)
+  }
+
   cuts.sort()
   cuts.dedup()
+  prove are_cuts(cuts, size, track, erased)
   List.filled_by(cuts.size - 1, i => Span { start: cuts[i], end: cuts[i + 1] })
 }
 
@@ -137,10 +196,17 @@ pub fn map_section(section: Span, track: [Run], erased: [Span]) -> List<Stretch>
   require section.start <= section.end
   require every i in 1..track.size { track[i - 1].end() <= track[i].start }
   require every run in track { section.start <= run.start and run.end() <= section.end }
+  proved require are_apart(erased)
   claim covers_once(result, section.start, section.end)
-  claim matches_track(result, track)
+  claim matches_lists(result, track, erased)
 
-  var builder = Builder { from: section.start, track: proof_only(track), done: section.start }
+  var builder = Builder {
+    from: section.start,
+    track: proof_only(track),
+    erased: proof_only(erased),
+    done: section.start,
+  }
+
   builder.stretches.reserve_exact(2 * (track.size + erased.size) + 1)
   for run in track {
     builder.add_loss(run.start, erased)
@@ -154,18 +220,21 @@ pub fn map_section(section: Span, track: [Run], erased: [Span]) -> List<Stretch>
 type Builder {
   from: Size,
   track: ProofOnly<List<Run>>,
+  erased: ProofOnly<List<Span>>,
   stretches: List<Stretch> = [],
   // The bytes before this offset are accounted for.
   done: Size,
   // The erased stretches before this one are in those bytes.
   next_erased: Size = 0,
 }
-  claim covers_once(@stretches, @from, @done) and matches_track(@stretches, @track)
+  claim covers_once(@stretches, @from, @done) and matches_lists(@stretches, @track, @erased)
+  claim @next_erased <= @erased.size and every i in 0..@next_erased { @erased[i].end <= @done }
 
 // Accounts for the bytes up to `end`, none of which is in a recovered record.
 inline fn Builder.add_loss(edit self, end: Size, erased: [Span]) {
   proved require @done <= end, every at in @done..end { not is_in_track(@track, at) }
-  claim @done == end and @from == old @from and @track == old @track
+  proved require erased == @erased and are_apart(erased)
+  claim @done == end and @from == old @from and @track == old @track and @erased == old @erased
 
   while @next_erased < erased.size and erased[@next_erased].start < end {
     span = erased[@next_erased]
@@ -184,8 +253,9 @@ inline fn Builder.add_loss(edit self, end: Size, erased: [Span]) {
 // Gives this state to the bytes up to `end`, if there are any.
 inline fn Builder.add(edit self, end: Size, state: State) {
   proved require @done <= end
-  proved require every at in @done..end { (state == :recovered) == is_in_track(@track, at) }
-  claim @done == end and @from == old @from and @track == old @track
+  proved require every at in @done..end { state == listed_state(@track, @erased, at) }
+  claim @next_erased == old @next_erased
+  claim @done == end and @from == old @from and @track == old @track and @erased == old @erased
 
   if end == @done { return }
   if edit @stretches.last() is some(last) and last.state == state {

@@ -2,13 +2,16 @@
 import cores
 import ./draft { Contest, Draft, find_contests }
 import ./dump { Dump, Fingerprint, Rereader }
-import ./memory_map { Stretch, erased_from, lists_erased, map_section, sections_of }
+import ./memory_map {
+  Stretch, erased_from, is_cut, is_map_of, join_up, lists_erased, lists_start_at_cuts, is_in_track,
+  map_section, sections_of,
+}
 import ./record { is_chain, is_record_at, record_starts }
 import ./runs {
   Run, are_stored, chain_goes_forward, goes_forward, lists_records, record_count, runs_make_a_chain,
   starts_are_records, starts_of,
 }
-import ./scan { Markers, Span, find_landmarks }
+import ./scan { Markers, Span, are_apart, find_landmarks, is_in_span }
 import ./survey { Survey, record_in, survey }
 import ./track {
   Correction, Entrants, Rejected, are_corrections, finish_track, rejected_from, settle,
@@ -38,15 +41,23 @@ pub spec fn is_track_of(memory: [u8], track: [Int]) -> Bool {
     and (not is_chain(memory, whole_records) or track == whole_records)
 }
 
+// Whether the track's runs and the erased stretches are this memory's.
+pub spec fn Salvage.is_of(self, memory: [u8]) -> Bool {
+  @size == memory.size
+    and are_stored(memory, @track)
+    and goes_forward(@track)
+    and lists_erased(memory, @track, @erased)
+    and are_apart(@erased)
+}
+
 pub fn salvage(dump: Dump) -> Salvage {
   claim never uses files except [files.read]
-  claim if succeeds { goes_forward(result.track) }
+  claim if succeeds { goes_forward(result.track) and are_apart(result.erased) }
   claim every memory: List<u8> {
     if succeeds and dump.holds(memory) {
-      are_stored(memory, result.track)
+      result.is_of(memory)
         and is_track_of(memory, starts_of(memory, result.track))
         and result.candidates == record_starts(memory, 0, memory.size).size
-        and lists_erased(memory, result.track, result.erased)
     }
   }
 
@@ -180,19 +191,56 @@ fn read_entrants(chain: [Run], contest: Contest, edit reader: Rereader) -> Entra
 }
 
 pub fn Salvage.map_sections(self, step: Size) -> List<Span> {
+  claim every memory: List<u8> {
+    if @is_of(memory) {
+      join_up(result, memory.size)
+        and every section in result { is_cut(@track, @erased, section.start) }
+    }
+  } by {
+    lists_start_at_cuts(memory, @track, @erased)
+  }
+
   sections_of(@size, @track, @erased, step)
 }
 
 // The index of the first run that starts at this offset or after it.
 pub fn Salvage.run_from(self, offset: Int) -> Size {
+  claim result <= @track.size
+  claim if goes_forward(@track) {
+    every i in 0..@track.size { (i < result) == (@track[i].start < offset) }
+  }
+
   @track.partition_point(run => run.start < offset)
 }
 
+// Likewise for the erased stretches.
+fn Salvage.erased_from(self, offset: Int) -> Size {
+  claim result <= @erased.size
+  claim if are_apart(@erased) {
+    every i in 0..@erased.size { (i < result) == (@erased[i].start < offset) }
+  }
+
+  @erased.partition_point(span => span.start < offset)
+}
+
 pub fn Salvage.map_of(self, section: Span) -> List<Stretch> {
-  first = @erased.partition_point(span => span.start < section.start)
-  last = @erased.partition_point(span => span.start < section.end)
+  proved require are_apart(@erased)
+  claim every memory: List<u8> {
+    if @is_of(memory) and is_cut(@track, @erased, section.start) {
+      is_map_of(memory, @track, result, section.start, section.end)
+    }
+  }
+
   runs = @track[@run_from(section.start)..@run_from(section.end)]
-  map_section(section, runs, @erased[first..last])
+  erased = @erased[@erased_from(section.start)..@erased_from(section.end)]
+  prove if goes_forward(@track) and is_cut(@track, @erased, section.start) {
+    every at in section.start..section.end {
+      is_in_track(runs, at) == is_in_track(@track, at)
+        and is_in_span(erased, at) == is_in_span(@erased, at)
+    }
+  }
+
+  map_section(section, runs, erased)
 }
 
 // Finds the rejected records that start in the piece which has this offset.

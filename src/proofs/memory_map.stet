@@ -118,3 +118,50 @@ proof fn erased_bytes_are_blank(memory: [u8], track: [Run], blanks: [Span], span
     unfold is_erased(memory, track, at)
   }
 }
+
+spec fn are_cuts(cuts: [Size], size: Size, track: [Run], erased: [Span]) -> Bool {
+  cuts.has(0)
+    and cuts.has(size)
+    and (not start_at_cuts(size, track, erased)
+      or every cut in cuts { cut <= size and is_cut(track, erased, cut) })
+}
+
+proof fn erased_byte_is_outside_track(memory: [u8], track: [Run], at: Int) {
+  require is_erased(memory, track, at)
+  claim 0 <= at < memory.size and not is_in_track(track, at)
+
+  unfold is_erased(memory, track, at)
+}
+
+pub proof fn lists_start_at_cuts(memory: [u8], track: [Run], erased: [Span]) {
+  require are_stored(memory, track), goes_forward(track)
+  require lists_erased(memory, track, erased), are_apart(erased)
+  claim start_at_cuts(memory.size, track, erased)
+
+  prove every run in track { run.start < run.end() <= memory.size } by { run_fits(memory, run) }
+  prove every at: Int {
+    if is_in_span(erased, at) { at < memory.size and not is_in_track(track, at) }
+  } by {
+    erased_byte_is_outside_track(memory, track, at)
+  }
+
+  prove every span in erased {
+    is_in_span(erased, span.start) and is_in_span(erased, span.end - 1)
+  }
+
+  prove every run in track {
+    is_in_track(track, run.start) and not is_in_span(erased, run.start)
+  }
+}
+
+pub proof fn maps_join(
+  memory: [u8],
+  track: [Run],
+  earlier: [Stretch],
+  later: [Stretch],
+  middle: Int,
+  end: Int,
+) {
+  require is_map_of(memory, track, earlier, 0, middle), is_map_of(memory, track, later, middle, end)
+  claim is_map_of(memory, track, earlier + later, 0, end)
+}

@@ -1,0 +1,123 @@
+// Prints the map as CSV, which is written a section at a time on all cores.
+import cores
+import ./cells { add_row, row_room, write_number_cell, write_text, write_time }
+import ./memory_map { Stretch, is_cut, is_map_of, maps_join }
+import ./output { Printed, Rows, print }
+import ./runs { Run }
+import ./salvage { Salvage }
+import ./scan { Span, are_apart }
+
+const runs_per_section = 512
+
+// Whether the rows so far list each of their bytes once, in the state that a plain scan gives it.
+pub spec fn has_map(printed: Printed<Stretch>, memory: [u8], track: [Run]) -> Bool {
+  opaque
+
+  is_map_of(memory, track, printed.items, 0, printed.end)
+}
+
+// A loss has the number and the time of the recovered record on each side of it, if there is one.
+pub fn print_map(found: Salvage) -> Printed<Stretch> {
+  proved require are_apart(found.erased)
+  claim every memory: List<u8> {
+    if succeeds and found.is_of(memory) {
+      result.end == memory.size and has_map(result, memory, found.track)
+    }
+  }
+
+  print("offset,size,state,sequence_before,time_before,sequence_after,time_after\n")
+  print_sections(found, found.map_sections(runs_per_section))
+}
+
+fn print_sections(found: Salvage, sections: [Span]) -> Printed<Stretch> {
+  proved require are_apart(found.erased)
+  claim if succeeds { result.end == (sections.last()?.end else 0) }
+  claim every memory: List<u8> {
+    if succeeds
+        and found.is_of(memory)
+        and every section in sections { is_cut(found.track, found.erased, section.start) } {
+      has_map(result, memory, found.track)
+    }
+  }
+
+  cores.fold(
+    sections,
+    :in_order,
+    Printed.new<Stretch>(),
+    section => map_rows(found, section),
+    (edit printed, take rows) => add_section(edit printed, rows),
+  )
+}
+
+fn add_section(edit printed: Printed<Stretch>, rows: Rows<Stretch>) {
+  claim if succeeds { printed.end == rows.part.end }
+  claim every memory: List<u8> {
+    every track: List<Run> {
+      if succeeds and has_map(old printed, memory, track) and are_map_rows(rows, memory, track) {
+        has_map(printed, memory, track)
+      }
+    }
+  }
+
+  printed.add(rows)
+  prove every memory: List<u8> {
+    every track: List<Run> {
+      if has_map(old printed, memory, track) and are_map_rows(rows, memory, track) {
+        has_map(printed, memory, track)
+      }
+    }
+  } by {
+    maps_join(memory, track, (old printed).items, rows.items, rows.part.start, rows.part.end)
+  }
+}
+
+spec fn are_map_rows(rows: Rows<Stretch>, memory: [u8], track: [Run]) -> Bool {
+  opaque
+
+  is_map_of(memory, track, rows.items, rows.part.start, rows.part.end)
+}
+
+fn map_rows(found: Salvage, section: Span) -> Rows<Stretch> {
+  proved require are_apart(found.erased)
+  claim result.part == section
+  claim every memory: List<u8> {
+    if found.is_of(memory) and is_cut(found.track, found.erased, section.start) {
+      are_map_rows(result, memory, found.track)
+    }
+  }
+
+  track = found.track
+  stretches = found.map_of(section)
+  var text = List<u8>(), next = found.run_from(section.start)
+  text.reserve_exact(stretches.size * row_room / 2)
+  for stretch in stretches {
+    while next < track.size and track[next].start < stretch.end { next += 1 }
+    add_row(edit text, (edit row) => write_stretch(edit row, stretch, track, next))
+  }
+
+  Rows { part: section, items: proof_only(stretches), text }
+}
+
+// `next` is the index of the first run after the stretch.
+inline fn write_stretch(edit row: [u8], stretch: Stretch, track: [Run], next: Size) -> Int {
+  var end = write_number_cell(edit row, 0, stretch.start)
+  end = write_number_cell(edit row, end, stretch.size())
+  match stretch.state {
+    :recovered => return write_text(edit row, end, "recovered,,,,\n")
+    :erased => end = write_text(edit row, end, "erased,")
+    :damaged => end = write_text(edit row, end, "damaged,")
+  }
+
+  if track.get(next - 1) is some(run) {
+    end = write_number_cell(edit row, end, run.last_sequence())
+    end = write_time(edit row, end, run.last_time)
+    end = write_text(edit row, end, ",")
+  } else {
+    end = write_text(edit row, end, ",,")
+  }
+
+  run = track.get(next) else return write_text(edit row, end, ",\n")
+  end = write_number_cell(edit row, end, run.sequence)
+  end = write_time(edit row, end, run.first_time)
+  write_text(edit row, end, "\n")
+}
