@@ -1,22 +1,40 @@
 // Writes numbers, times and angles as text, a word at a time. Printing is much of the work on a
 // large memory. Each `write_` function returns where its text ends, and may scribble on the seven
 // bytes after that.
+part proofs/cells
+
 import time
 import ./record { units_per_degree }
+import ./text_words {
+  four_digits, hour_and_minute, point_and_three_digits, spells, whole_degrees, word_of,
+}
+import ./wording {
+  angle_text, date_text, digit, fraction_text, last_four, last_three, last_two, number_ends_in_four,
+  number_ends_in_one, number_text, second_text, short_number_text, time_text, whole_text,
+}
 
-// Up to eight bytes of text, as `store_le64` takes them.
-pub fn word_of(text: [u8]) -> u64 { text.load_le64_padded() }
-
-pub const four_digits: List<u32> = List.filled_by(10_000, n => u32(word_of(n.zero_pad(4))))
+// Whether `out` has this text from `at` up to `end`, and is still the same before that.
+pub spec fn is_written(before: [u8], out: [u8], at: Int, end: Int, text: [u8]) -> Bool {
+  0 <= at
+    and end == at + text.size
+    and end <= out.size
+    and out.size == before.size
+    and out[..end] == before[..at] + text
+}
 
 // Writes a number that isn't negative.
 pub inline fn write_number(edit out: [u8], at: Int, number: Size) -> Int {
+  claim is_written(old out, out, at, result, number_text(number))
+
   if number < 100_000_000 { return write_short_number(edit out, at, u32(number)) }
 
   high = number / 100_000_000
+  proof number_ends_in_eight(number)
   end = if high < 100_000_000 {
     write_short_number(edit out, at, u32(high))
   } else {
+    proof number_ends_in_eight(high)
+    proof number_ends_in_one(high / 100_000_000)
     out[at] = '0' + u8(high / 100_000_000)
     out.store_le64(at + 1, eight_digits(u32(high % 100_000_000)))
     at + 9
@@ -29,16 +47,21 @@ pub inline fn write_number(edit out: [u8], at: Int, number: Size) -> Int {
 type Short = u32 where it < 100_000_000
 
 inline fn eight_digits(number: Short) -> u64 {
-  u64(four_digits[number / 10_000]) | (u64(four_digits[number % 10_000]) << 32)
+  claim spells(result, last_four(number / 10_000) + last_four(number % 10_000))
+
+  u64(four_digits(number / 10_000)) | (u64(four_digits(number % 10_000)) << 32)
 }
 
 const eight_zeros = word_of("00000000")
 
 inline fn write_short_number(edit out: [u8], at: Int, number: Short) -> Int {
+  claim is_written(old out, out, at, result, number_text(number))
+
   digits = eight_digits(number)
 
   // The last digit is written even if it's a zero.
   leading_zeros = ((digits ^ eight_zeros) | (u64(1) << 56)).trailing_zeros() / 8
+  proof leading_zeros_are_dropped(number, digits, leading_zeros)
   out.store_le64(at, digits >> (8 * leading_zeros))
   at + 8 - leading_zeros
 }
@@ -47,6 +70,8 @@ pub const seconds_per_day = 86_400
 
 // Writes a time such as 2026-03-01T09:30:00Z.
 pub inline fn write_time(edit out: [u8], at: Int, seconds: u32) -> Int {
+  claim is_written(old out, out, at, result, time_text(seconds))
+
   end = write_date(edit out, at, seconds)
   out.store_le64(end, clock_text(seconds % seconds_per_day))
   out[end + 8] = 'Z'
@@ -55,27 +80,35 @@ pub inline fn write_time(edit out: [u8], at: Int, seconds: u32) -> Int {
 
 // Writes the part of a time that's the same all day, such as 2026-03-01T.
 pub inline fn write_date(edit out: [u8], at: Int, seconds: u32) -> Int {
+  claim is_written(old out, out, at, result, date_text(seconds / 86_400))
+
   date = time.Date.from_day_number(seconds / seconds_per_day)
-  out.store_le32(at, four_digits[date.year])
-  out.store_le64(
-    at + 4,
-    month_and_day | (two_digits(date.month) << 8) | (two_digits(date.day) << 32),
-  )
+  out.store_le32(at, four_digits(date.year))
+  out.store_le64(at + 4, month_and_day(date.month, date.day))
+  proof unfold date_text(seconds / 86_400)
   at + 11
 }
 
-const month_and_day = word_of("-00-00T")
+inline fn month_and_day(month: Int, day: Int) -> u64 {
+  claim spells(result, ['-'] + last_two(month) + ['-'] + last_two(day) + ['T'])
 
-inline fn two_digits(number: Int) -> u64 { four_digits[number] >> 16 }
+  date_marks | (two_digits(month) << 8) | (two_digits(day) << 32)
+}
 
-const minute_texts: List<u64> =
-  List.filled_by(24 * 60, n => word_of("{(n / 60).zero_pad(2)}:{(n % 60).zero_pad(2)}:"))
+const date_marks = word_of("-00-00T")
+
+inline fn two_digits(number: Int) -> u64 {
+  claim spells(result, last_two(number))
+
+  four_digits(number) >> 16
+}
 
 // The text of a second of the day, such as 09:30:00.
 pub inline fn clock_text(second: u32) -> u64 {
   require second < seconds_per_day
+  claim spells(result, second_text(second))
 
-  minute_texts[second / 60] | (two_digits(second % 60) << 48)
+  hour_and_minute(second / 60) | (two_digits(second % 60) << 48)
 }
 
 // The same as write_time, for a message.
@@ -85,33 +118,28 @@ pub fn utc(seconds: u32) -> Text {
   text[..end].utf8_lossy()
 }
 
-// A comma and a whole number of degrees, for each that an i32 can hold, without and with a sign.
-type Degrees { text: u64, size: TextSize }
-type TextSize = u8 where it <= 5
-
-const degree_texts: List<Degrees> = List.filled_by(2 * 215, n => {
-  text = if n % 2 == 0 { ",{n / 2}" } else { ",-{n / 2}" }
-  Degrees { text: word_of(text), size: u8(text.size) }
-})
-
-const thousandths: List<u32> = List.filled_by(1000, n => u32(word_of(".{n.zero_pad(3)}")))
-
 // Writes a comma, and an angle with all seven of its decimal places, so nothing is rounded.
 pub inline fn write_degrees(edit out: [u8], at: Int, units: i32) -> Int {
+  claim is_written(old out, out, at, result, [','] + angle_text(units))
+
   distance = u32(Int(units).abs())
-  whole = degree_texts[2 * (distance / units_per_degree) + u32(units < 0)]
+  whole = whole_degrees(units < 0, distance / units_per_degree)
   out.store_le64(at, whole.text)
-  out.store_le32(at + whole.size, thousandths[distance / 10_000 % 1000])
-  out.store_le32(at + whole.size + 4, four_digits[distance % 10_000])
+  out.store_le32(at + whole.size, point_and_three_digits(distance / 10_000 % 1000))
+  out.store_le32(at + whole.size + 4, four_digits(distance % 10_000))
   at + whole.size + 8
 }
 
 pub inline fn write_number_cell(edit row: [u8], at: Int, number: Size) -> Int {
+  claim is_written(old row, row, at, result, number_text(number) + [','])
+
   end = write_number(edit row, at, number)
   write_text(edit row, end, ",")
 }
 
 pub inline fn write_text(edit row: [u8], at: Int, text: [u8]) -> Int {
+  claim is_written(old row, row, at, result, text)
+
   row[at..at + text.size].copy_from(text)
   at + text.size
 }

@@ -1,13 +1,11 @@
 // Writes the track's rows straight from the records' bytes. There are millions of them, so this
 // looks its digits up in tables, and copies what a row has in common with the one before.
-import ./cells {
-  clock_text, four_digits, row_room, seconds_per_day, word_of, write_date, write_degrees,
-  write_number,
-}
+import ./cells { clock_text, row_room, seconds_per_day, write_date, write_degrees, write_number }
 import ./like_rows { Layout, Pattern, group_room, lanes }
 import ./piece { Piece, buffer_size }
 import ./record { Record }
 import ./runs { Run, reread }
+import ./text_words { four_digits, word_of }
 
 // The most that a row takes besides its offset, its number and its count of missing records.
 const fixed_size = ",,2026-03-01T00:00:00Z,-90.0000000,-180.0000000,0\n".size
@@ -158,8 +156,8 @@ inline fn Prefix.write_record(edit self, edit row: [u8], record: Record) -> Layo
       and 0 <= sequence_digits < 10_000
       and 0 <= second < seconds_per_day {
     row[..prefix_room].copy_from(@text)
-    row.store_le32(@offset_column, four_digits[offset_digits])
-    row.store_le32(@sequence_column, four_digits[sequence_digits])
+    row.store_le32(@offset_column, four_digits(offset_digits))
+    row.store_le32(@sequence_column, four_digits(sequence_digits))
     row.store_le64(@size, clock_text(u32(second)))
   } else {
     @renew(offset, sequence, time)
