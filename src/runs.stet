@@ -3,8 +3,8 @@
 part proofs/runs
 
 import ./record {
-  Record, follows, is_chain, is_copy, is_record_at, is_stored, length_at, record_starts,
-  record_starts_split, sequence_at, time_at,
+  Record, follows, is_chain, is_copy, is_record_at, is_stored, latitude_at, length_at, longitude_at,
+  record_starts, record_starts_split, sequence_at, time_at,
 }
 
 // Valid records that lie end to end, each with the next number and a later time. They all start in
@@ -204,6 +204,9 @@ pub fn Run.records(self, bytes: [u8], base: Size) -> List<Record> {
 // of the memory.
 pub inline fn reread(bytes: [u8], at: Int, start: Size) -> Record {
   claim result.start == start
+    and result.sequence == sequence_at(bytes, at)
+    and result.time == time_at(bytes, at)
+  claim result.latitude == latitude_at(bytes, at) and result.longitude == longitude_at(bytes, at)
   claim every memory: List<u8> {
     if is_record_at(memory, start) and is_copy(bytes, memory, start - at) {
       is_stored(memory, result)

@@ -1,11 +1,19 @@
 // Writes the track's rows straight from the records' bytes. There are millions of them, so this
 // looks its digits up in tables, and copies what a row has in common with the one before.
-import ./cells { clock_text, row_room, seconds_per_day, write_date, write_degrees, write_number }
-import ./like_rows { Layout, Pattern, group_room, lanes }
+part proofs/track_rows
+
+import ./cells {
+  clock_text, is_written, row_room, seconds_per_day, write_date, write_degrees, write_number,
+}
+import ./like_rows { Layout, Pattern, can_be_model, fixes_at, group_room, lanes }
 import ./piece { Piece, buffer_size }
-import ./record { Record }
-import ./runs { Run, reread }
+import ./record { Record, number_at }
+import ./runs { Run, are_stored, member_fits, record_count, reread, starts_of }
 import ./text_words { four_digits, word_of }
+import ./wording {
+  Fix, date_text, fixes_in, last_number, missing_text, number_ends_in_four, number_ends_in_one,
+  number_text, second_text, track_row, track_text, track_texts_join,
+}
 
 // The most that a row takes besides its offset, its number and its count of missing records.
 const fixed_size = ",,2026-03-01T00:00:00Z,-90.0000000,-180.0000000,0\n".size
@@ -15,15 +23,17 @@ const max_count_size = "4294967295".size
 const scratch_size = 8192
 
 pub type TrackRows {
-  text: List<u8>,
+  pub readonly text: List<u8>,
   // The number of the last record, if this isn't the start of the track.
-  sequence: u32?,
+  pub readonly sequence: u32?,
   prefix: Prefix = Prefix {},
   offsets: List<u16> = [],
 }
 
 // Makes room for the rows of these runs, which come after the record with this number, if any.
 pub fn TrackRows.new(runs: [Run], sequence: u32?) -> TrackRows {
+  claim result.text.is_empty() and result.sequence == sequence
+
   var text = List<u8>()
   if runs.last() is some(last) {
     row_size = fixed_size + "{last.end()}{last.last_sequence()}".size
@@ -42,69 +52,142 @@ const pause = 64
 
 // Adds the rows of the track's next runs, which all start in this piece.
 pub simd fn TrackRows.add(edit self, runs: [Run], piece: Piece) {
-  bytes = piece.bytes[..buffer_size]
-  count = list_offsets(runs, piece, edit @offsets)
-  var scratch = [u8(0); scratch_size], size: Size = 0, next: Size = 0, was_short = false
-  var next_try = 0
-  while next < count {
-    if size > scratch_size - row_room {
-      @text.extend(scratch[..size])
-      size = 0
+  claim every memory: List<u8> {
+    if piece.is_of(memory) and are_stored(memory, runs) {
+      fixes = fixes_in(memory, starts_of(memory, runs))
+      @text == old @text + track_text(fixes, old @sequence)
+        and @sequence == last_number(fixes, old @sequence)
     }
+  }
 
-    at = @offsets[next]
+  count = list_offsets(runs, piece, edit @offsets)
+  prove every memory: List<u8> {
+    if piece.is_of(memory) and are_stored(memory, runs) {
+      fixes_at(piece.bytes, @offsets[..count], piece.base)
+        == fixes_in(memory, starts_of(memory, runs))
+    }
+  } by {
+    piece_has_the_fixes(memory, piece, @offsets[..count], starts_of(memory, runs))
+  }
+
+  @sequence = add_rows(edit @text, edit @prefix, piece, @offsets, count, @sequence)
+}
+
+// Adds the rows for the first `count` offsets, and returns the last one's number.
+inline fn add_rows(
+  edit text: List<u8>,
+  edit prefix: Prefix,
+  piece: Piece,
+  offsets: [u16],
+  count: Size,
+  before: u32?,
+) -> u32? {
+  proved require count <= offsets.size
+  spec fixes = fixes_at(piece.bytes, offsets[..count], piece.base)
+  claim text == old text + track_text(fixes, before) and result == last_number(fixes, before)
+
+  bytes = piece.bytes[..buffer_size]
+  var scratch = [u8(0); scratch_size], size: Size = 0, next: Size = 0, was_short = false
+  var next_try = 0, last = before
+  while next < count {
+    invariant next <= count and size <= scratch_size and last == last_number(fixes[..next], before)
+    invariant text + scratch[..size] == old text + track_text(fixes[..next], before)
+
+    make_room(edit text, scratch, edit size, row_room)
+    at = offsets[next]
     record = reread(bytes, at, piece.base + at)
+    prove Fix.of(record) == fixes[next]
+    spec pending = scratch[..size]
     edit row = scratch[size..size + row_room]
-    layout = @prefix.write_record(edit row, record)
-    size += write_missing(edit row, layout.longitude, @sequence, record.sequence)
-    @sequence = record.sequence
+    (layout, row_size) = prefix.write_row(edit row, record, last)
+    spec written = row[..row_size]
+    size += row_size
+    last = record.sequence
     next += 1
-    if next < next_try or next == count or record.start < 1000 or record.sequence < 1000 {
+    prove fixes[..next][..next - 1] == fixes[..next - 1]
+    if next < next_try or next == count or not can_be_model(record) {
+      prove scratch[..size] == pending + written
       continue
     }
 
     pattern = Pattern.of(row, layout, record, piece.base)
-    var sequence = record.sequence, written = lanes
+    prove scratch[..size] == pending + written
+    var sequence = record.sequence, fitting = lanes
     first = next
-    while written == lanes and next < count {
-      if size > scratch_size - group_room {
-        @text.extend(scratch[..size])
-        size = 0
-      }
+    while fitting == lanes and next < count {
+      invariant 0 < next <= count and size <= scratch_size and sequence == fixes[next - 1].sequence
+      invariant text + scratch[..size] == old text + track_text(fixes[..next], before)
 
+      make_room(edit text, scratch, edit size, group_room)
+      spec earlier = scratch[..size]
+      group = offsets[next..next + lanes]
       fitting = pattern.write_rows(
         bytes,
-        @offsets[next..next + lanes],
+        group,
+        count - next,
         sequence,
         edit scratch[size..size + group_room],
       )
-      written = min(fitting, count - next)
-      size += written * pattern.row_size
-      next += written
-      sequence = bytes.load_le32(Int(@offsets[next - 1]) + 3)
+      size += fitting * pattern.row_size
+      proof {
+        like = fixes[next..next + fitting]
+        prove fixes_at(bytes, group, piece.base)[..fitting] == like
+        prove scratch[..size] == earlier + track_text(like, Int(sequence))
+        prove fixes[..next + fitting] == fixes[..next] + like
+        track_texts_join(fixes[..next], like, before)
+      }
+
+      next += fitting
+      sequence = bytes.load_le32(Int(offsets[next - 1]) + 3)
     }
 
-    @sequence = sequence
+    last = sequence
     is_short = next - first < min_like_rows
     if is_short and was_short { next_try = next + pause }
     was_short = is_short
   }
 
-  @text.extend(scratch[..size])
+  text.extend(scratch[..size])
+  prove fixes[..next] == fixes
+  last
+}
+
+// Moves the scratch buffer's rows to the text, unless it has this much room after them.
+inline fn make_room(edit text: List<u8>, scratch: [u8; scratch_size], edit size: Size, room: Size) {
+  proved require size <= scratch_size
+  claim size <= scratch_size and text + scratch[..size] == old text + scratch[..old size]
+
+  if size > scratch_size - room {
+    text.extend(scratch[..size])
+    size = 0
+  }
 }
 
 // Lists where the runs' records are in the piece, and returns their count. There are `lanes` more
 // offsets after those, which mean nothing.
 inline fn list_offsets(runs: [Run], piece: Piece, edit offsets: List<u16>) -> Size {
-  bytes = piece.bytes[..buffer_size]
-  offsets.grow_to(runs.sum(run => Int(run.count)) + lanes, 0)
+  claim result <= offsets.size
+  claim every memory: List<u8> {
+    if piece.is_of(memory) and are_stored(memory, runs) {
+      are_offsets(piece, offsets[..result], starts_of(memory, runs))
+    }
+  }
+
+  offsets.grow_to(record_count(runs) + lanes, 0)
   var count: Size = 0
-  for run in runs {
-    var at = u16(run.start - piece.base)
-    for edit offset in offsets[count..count + run.count] {
-      bytes.prefetch(Int(at) + 512)
-      offset = at
-      at += bytes[Int(at) + 2]
+  for i, run in runs {
+    invariant count <= offsets.size
+    invariant every memory: List<u8> {
+      if piece.is_of(memory) and are_stored(memory, runs) {
+        are_offsets(piece, offsets[..count], starts_of(memory, runs[..i]))
+      }
+    }
+
+    spec before = offsets[..count]
+    list_run(run, piece, edit offsets[count..count + run.count])
+    prove offsets[..count + run.count] == before + offsets[count..count + run.count]
+    prove every memory: List<u8> {
+      starts_of(memory, runs[..i + 1]) == starts_of(memory, runs[..i]) + run.starts(memory)
     }
 
     count += run.count
@@ -113,10 +196,46 @@ inline fn list_offsets(runs: [Run], piece: Piece, edit offsets: List<u16>) -> Si
   count
 }
 
+inline fn list_run(run: Run, piece: Piece, edit offsets: [u16]) {
+  require run.end() <= piece.base + piece.filled
+  proved require offsets.size == run.count
+  claim every memory: List<u8> {
+    if piece.is_of(memory) and run.is_stored(memory) {
+      are_offsets(piece, offsets, run.starts(memory))
+    }
+  }
+
+  bytes = piece.bytes[..buffer_size]
+  var at = u16(run.start - piece.base)
+  for i in 0..offsets.size {
+    invariant every memory: List<u8> {
+      if piece.is_of(memory) and run.is_stored(memory) {
+        piece.base + at == run.start_of(memory, i)
+          and are_offsets(piece, offsets[..i], run.starts(memory)[..i])
+      }
+    }
+
+    prove every memory: List<u8> {
+      if piece.is_of(memory) and run.is_stored(memory) {
+        at + 23 <= piece.filled and run.start_of(memory, i + 1) == piece.base + at + bytes[at + 2]
+      }
+    } by {
+      member_fits(memory, run, i)
+    }
+
+    bytes.prefetch(Int(at) + 512)
+    offsets[i] = at
+    at += bytes[Int(at) + 2]
+  }
+}
+
 const none_missing = u32(word_of(",0\n"))
 
 // Ends a row with a comma and its count of missing records, and returns its size.
 inline fn write_missing(edit row: [u8], at: Int, before: u32?, sequence: u32) -> Int {
+  claim is_written(old row, row, at, result, [','] + missing_text(sequence, before) + ['\n'])
+
+  proof number_ends_in_one(0)
   row.store_le32(at, none_missing)
   if before == sequence -% 1 { return at + 3 }
 
@@ -142,31 +261,55 @@ type Prefix {
   // None of a day's times can be before this, so a new Prefix serves no row.
   midnight: Midnight = 1 << 32,
 }
+  claim if @midnight < 1 << 32 {
+    (offset, sequence) =
+      (number_text(@first_offset / 10_000), number_text(@first_sequence / 10_000))
+    @first_offset >= 10_000
+      and @first_offset % 10_000 == 0
+      and @first_sequence >= 10_000
+      and @first_sequence % 10_000 == 0
+      and @midnight % seconds_per_day == 0
+      and @offset_column == offset.size
+      and @sequence_column == @offset_column + 5 + sequence.size
+      and @size == @sequence_column + 16
+      and @text[..@offset_column] == offset
+      and @text[@offset_column + 4..@sequence_column] == [','] + sequence
+      and @text[@sequence_column + 4..@size] == [','] + date_text(@midnight / seconds_per_day)
+  }
 
 const prefix_room = 48
 type Column = u8 where it <= prefix_room
 type Midnight = Int where 0 <= it <= 1 << 32
 
+// Writes a record's row, and returns its layout and its size.
+inline fn Prefix.write_row(
+  edit self,
+  edit row: [u8],
+  record: Record,
+  before: u32?,
+) -> (Layout, Int) {
+  spec fix = Fix.of(record)
+  spec layout = result.0
+  claim 0 <= result.1 <= row.size and row[..result.1] == track_row(fix, before)
+  claim 0 <= layout.longitude < row.size and row[..layout.longitude + 1] == fix.text() + [',']
+  claim if can_be_model(record) { layout.is_of(fix) }
+
+  cells = @write_record(edit row, record)
+  (cells, write_missing(edit row, cells.longitude, before, record.sequence))
+}
+
 // Writes a row as far as the end of its longitude.
 inline fn Prefix.write_record(edit self, edit row: [u8], record: Record) -> Layout {
-  (offset, sequence, time) = (record.start, record.sequence, record.time)
-  (offset_digits, sequence_digits) = (offset - @first_offset, Int(sequence) - @first_sequence)
-  second = time - @midnight
-  if 0 <= offset_digits < 10_000
-      and 0 <= sequence_digits < 10_000
-      and 0 <= second < seconds_per_day {
-    row[..prefix_room].copy_from(@text)
-    row.store_le32(@offset_column, four_digits(offset_digits))
-    row.store_le32(@sequence_column, four_digits(sequence_digits))
-    row.store_le64(@size, clock_text(u32(second)))
-  } else {
-    @renew(offset, sequence, time)
-    row[..prefix_room].copy_from(@text)
-    row.store_le64(@size, clock_text(time % seconds_per_day))
-  }
+  claim 0 <= result.longitude <= row.size and row[..result.longitude] == Fix.of(record).text()
+  claim if can_be_model(record) { result.is_of(Fix.of(record)) }
 
+  second = @write_start(edit row, record.start, record.sequence, record.time)
+  spec start = row[..@size]
+  row.store_le64(@size, clock_text(second))
   row[Int(@size) + 8] = 'Z'
+  prove row[..@size + 9] == start + second_text(second) + ['Z']
   latitude = write_degrees(edit row, Int(@size) + 9, record.latitude)
+  proof unfold Fix.of(record).text()
   Layout {
     offset: Int(@offset_column) + 4,
     sequence: Int(@sequence_column) + 4,
@@ -176,16 +319,63 @@ inline fn Prefix.write_record(edit self, edit row: [u8], record: Record) -> Layo
   }
 }
 
+// Writes a row as far as its date, and returns its second of that day.
+inline fn Prefix.write_start(
+  edit self,
+  edit row: [u8],
+  offset: Size,
+  sequence: u32,
+  time: u32,
+) -> u32 {
+  claim result == time % seconds_per_day
+  claim @size <= row.size and row[..@size] == start_text(offset, sequence, time)
+  claim @has_columns_for(offset, sequence)
+
+  (offset_digits, sequence_digits) = (offset - @first_offset, Int(sequence) - @first_sequence)
+  second = time - @midnight
+  if 0 <= offset_digits < 10_000
+      and 0 <= sequence_digits < 10_000
+      and 0 <= second < seconds_per_day {
+    row[..prefix_room].copy_from(@text)
+    row.store_le32(@offset_column, four_digits(offset_digits))
+    row.store_le32(@sequence_column, four_digits(sequence_digits))
+    proof {
+      prove offset / 10_000 == @first_offset / 10_000 and offset % 10_000 == offset_digits
+      prove sequence / 10_000 == @first_sequence / 10_000 and sequence % 10_000 == sequence_digits
+      prove time / seconds_per_day == @midnight / seconds_per_day
+      number_ends_in_four(offset)
+      number_ends_in_four(sequence)
+      prove row[..@offset_column + 4] == number_text(offset)
+      prove row[@offset_column + 4..@sequence_column + 4] == [','] + number_text(sequence)
+      prove row[@sequence_column + 4..@size] == [','] + date_text(time / seconds_per_day)
+    }
+
+    return u32(second)
+  }
+
+  @renew(offset, sequence, time)
+  row[..prefix_room].copy_from(@text)
+  time % seconds_per_day
+}
+
 fn Prefix.renew(edit self, offset: Size, sequence: u32, time: u32) {
+  claim @text[..@size] == start_text(offset, sequence, time) and @has_columns_for(offset, sequence)
+
   offset_end = write_number(edit @text, 0, offset)
   @text[offset_end] = ','
   sequence_end = write_number(edit @text, offset_end + 1, sequence)
   @text[sequence_end] = ','
   @size = u8(write_date(edit @text, sequence_end + 1, time))
+  prove @text[..@size] == start_text(offset, sequence, time)
 
-  // A shorter number has no four digits to replace, so it serves no other row.
+  // A shorter number may have no four digits to replace, so it serves no other row.
   @midnight = 1 << 32
-  if offset < 1000 or sequence < 1000 { return }
+  if offset < 10_000 or sequence < 10_000 { return }
+  proof {
+    number_ends_in_four(offset)
+    number_ends_in_four(sequence)
+  }
+
   (@first_offset, @offset_column) = (offset - offset % 10_000, u8(offset_end - 4))
   (@first_sequence, @sequence_column) = (sequence - sequence % 10_000, u8(sequence_end - 4))
   @midnight = time - time % seconds_per_day

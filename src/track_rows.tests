@@ -22,22 +22,22 @@ fn compare_rows(bytes: [u8], base: Size, before: u32?) {
 }
 
 type Base = Int where 0 <= it <= 1 << 55
-data Fix { is_gap: Bool, delay: u16, latitude: Latitude, longitude: Longitude }
-type Fixes = List<Fix> where 1 <= it.size <= 20
+data Draw { is_gap: Bool, delay: u16, latitude: Latitude, longitude: Longitude }
+type Draws = List<Draw> where 1 <= it.size <= 20
 
 test "the rows are those of a plain writer" (
   base: Base,
   first_sequence: u32,
   first_time: u32,
-  fixes: Fixes,
+  draws: Draws,
   before: u32,
 ) {
   var bytes = List<u8>(), sequence: Int = first_sequence, time: Int = first_time
-  for fix in fixes {
+  for draw in draws {
     if sequence > 0xffff_ffff or time > 0xffff_ffff { break }
-    bytes.append(encode(sequence, time, [], fix.latitude, fix.longitude))
-    sequence += if fix.is_gap { 2 + Int(fix.delay) } else { 1 }
-    time += 1 + Int(fix.delay)
+    bytes.append(encode(sequence, time, [], draw.latitude, draw.longitude))
+    sequence += if draw.is_gap { 2 + Int(draw.delay) } else { 1 }
+    time += 1 + Int(draw.delay)
   }
 
   compare_rows(bytes, base, if before < first_sequence { before } else { none })

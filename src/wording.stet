@@ -1,5 +1,8 @@
-// The text of the tables' cells, for claims. None of this runs.
+// The text of the tables, for claims. None of this runs.
+part proofs/wording
+
 import time
+import ./record { Record, latitude_at, longitude_at, sequence_at, time_at }
 
 // The digit that's worth this much in a number, such as its hundreds.
 pub spec fn digit(number: Int, worth: Int) -> u8 {
@@ -72,45 +75,68 @@ pub spec fn fraction_text(fraction: Int) -> [u8] {
   last_three(fraction / 10_000) + last_four(fraction % 10_000)
 }
 
-pub proof fn number_ends_in_four(number: Int) {
-  require number >= 10_000
-  claim number_text(number) == number_text(number / 10_000) + last_four(number % 10_000)
+// What a row says of a record.
+pub spec data Fix { start: Int, sequence: Int, time: Int, latitude: Int, longitude: Int }
 
-  number_ends_in_one(number)
-  number_ends_in_one(number / 10)
-  number_ends_in_one(number / 100)
-  number_ends_in_one(number / 1000)
-  prove digit(number, 1) == digit(number % 10_000, 1)
-  prove digit(number / 10, 1) == digit(number % 10_000, 10)
-  prove digit(number / 100, 1) == digit(number % 10_000, 100)
-  prove digit(number / 1000, 1) == digit(number % 10_000, 1000)
+pub spec fn Fix.of(record: Record) -> Fix {
+  Fix {
+    start: record.start,
+    sequence: record.sequence,
+    time: record.time,
+    latitude: record.latitude,
+    longitude: record.longitude,
+  }
 }
 
-pub proof fn number_ends_in_one(number: Int) {
-  require number >= 0
-  claim number_text(number)
-    == if number < 10 { [digit(number, 1)] } else { number_text(number / 10) + [digit(number, 1)] }
+// What's stored at offset `at` of bytes that begin at offset `base` of the memory.
+pub spec fn Fix.at(bytes: [u8], at: Int, base: Int) -> Fix {
+  Fix {
+    start: base + at,
+    sequence: sequence_at(bytes, at),
+    time: time_at(bytes, at),
+    latitude: latitude_at(bytes, at),
+    longitude: longitude_at(bytes, at),
+  }
 }
 
-// A number below 10,000 is its four digits without the leading zeros.
-pub proof fn short_number_text(number: Int) {
-  require 0 <= number < 10_000
+// What's stored at these offsets of the memory.
+pub spec fn fixes_in(memory: [u8], starts: [Int]) -> [Fix] {
+  starts.map(start => Fix.at(memory, start, 0))
+}
 
-  spec four = last_four(number)
-  claim number_text(number)
-    == four[
-      if number < 10 { 3 } else if number < 100 { 2 } else if number < 1000 { 1 } else { 0 }..
-    ]
-  claim (four[0] == '0') == (number < 1000)
-  claim if number < 1000 { (four[1] == '0') == (number < 100) }
-  claim if number < 100 { (four[2] == '0') == (number < 10) }
-  claim if number < 10 { (four[3] == '0') == (number == 0) }
+pub spec fn Fix.text(self) -> [u8] {
+  opaque
 
-  number_ends_in_one(number)
-  number_ends_in_one(number / 10)
-  number_ends_in_one(number / 100)
-  number_ends_in_one(number / 1000)
-  prove digit(number / 10, 1) == digit(number, 10)
-  prove digit(number / 100, 1) == digit(number, 100)
-  prove digit(number / 1000, 1) == digit(number, 1000)
+  number_text(@start)
+    + [',']
+    + number_text(@sequence)
+    + [',']
+    + time_text(@time)
+    + [',']
+    + angle_text(@latitude)
+    + [',']
+    + angle_text(@longitude)
+}
+
+// A row of the track, after the record with the number `before`, if there is one. A track's numbers
+// rise, so its counts of missing records never wrap.
+pub spec fn track_row(fix: Fix, before: Int?) -> [u8] {
+  fix.text() + [','] + missing_text(fix.sequence, before) + ['\n']
+}
+
+pub spec fn missing_text(sequence: Int, before: Int?) -> [u8] {
+  last = before else return []
+  number_text((sequence - last - 1).floor_mod(1 << 32))
+}
+
+pub spec fn track_text(fixes: [Fix], before: Int?) -> [u8] {
+  decreases fixes.size
+
+  last = fixes.last() else return []
+  rest = fixes[..fixes.size - 1]
+  track_text(rest, before) + track_row(last, last_number(rest, before))
+}
+
+pub spec fn last_number(fixes: [Fix], before: Int?) -> Int? {
+  if fixes.last() is some(last) { last.sequence } else { before }
 }

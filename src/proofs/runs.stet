@@ -159,3 +159,15 @@ pub proof fn run_fits(memory: [u8], run: Run) {
   prove is_record_at(memory, run.start_of(memory, run.count - 1))
   if run.count > 1 { members_follow(memory, run, 0, run.count - 1) }
 }
+
+pub proof fn member_fits(memory: [u8], run: Run, i: Int) {
+  require run.is_stored(memory), 0 <= i < run.count
+
+  spec start = run.start_of(memory, i)
+  claim is_record_at(memory, start) and run.start <= start
+  claim start + length_at(memory, start) == run.start_of(memory, i + 1) <= run.end()
+
+  unfold run.is_stored(memory)
+  if i > 0 { members_follow(memory, run, 0, i) }
+  if i < run.count - 1 { members_follow(memory, run, i, run.count - 1) }
+}
