@@ -5,6 +5,7 @@ import io
 import ./piece { Piece, PieceSize, max_piece_size }
 import ./record { Record }
 import ./runs { Run }
+import ./scan { Span }
 
 type Source = file(io.File) | held(List<u8>)
 
@@ -46,6 +47,20 @@ pub fn Dump.open(path: Path?) -> Dump {
 }
 
 pub fn Dump.piece_count(self) -> Size { @size.ceil_div(@piece_size) }
+
+// A few parts for each core are in memory at once, so larger ones cost more than they save.
+const pieces_per_part = 4
+
+// Splits the memory into parts, whose rows are written side by side.
+pub fn Dump.parts(self) -> List<Span> {
+  claim (result.last()?.end else 0) == @size
+
+  size = pieces_per_part * @piece_size
+  List.filled_by(@size.ceil_div(size), i => Span {
+    start: i * size,
+    end: min((i + 1) * size, @size),
+  })
+}
 
 // Tells whether a piece reads the same as it did before. It can't be a CRC-32, which is the same
 // for any two valid records of one length.

@@ -10,6 +10,7 @@ import ./output { LostOutput }
 import ./salvage { Salvage, salvage }
 import ./summary { summary }
 import ./tables
+import ./track_table { print_track }
 
 // Recovers the track from a copy of a damaged collar's memory, and prints it as CSV. A summary and
 // a picture of the losses go to standard error.
@@ -26,7 +27,7 @@ fn print_table(options: Options) -> Salvage {
   dump = Dump.open(options.dump.path())
   found = salvage(dump)
   match options.show {
-    :track => tables.print_track(found, dump)
+    :track => _ = print_track(found, dump)
     :map => _ = print_map(found)
     :rejected => tables.print_rejected(found, dump)
   }

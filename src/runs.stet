@@ -122,6 +122,18 @@ pub spec fn goes_forward(track: [Run]) -> Bool {
   }
 }
 
+// How many runs of a track start before this offset.
+pub spec fn runs_before(track: [Run], offset: Int) -> Int {
+  opaque
+
+  claim 0 <= result <= track.size
+  claim if goes_forward(track) {
+    every i in 0..track.size { (i < result) == (track[i].start < offset) }
+  }
+
+  track.find_where(run => run.start >= offset) else track.size
+}
+
 // Whether this is one of the run's records, and not just one that lies among its bytes.
 pub spec fn Run.has(self, memory: [u8], record: Record) -> Bool {
   index = record.sequence - @sequence

@@ -8,8 +8,8 @@ import ./memory_map {
 }
 import ./record { is_chain, is_record_at, record_starts }
 import ./runs {
-  Run, are_stored, chain_goes_forward, goes_forward, lists_records, record_count, runs_make_a_chain,
-  starts_are_records, starts_of,
+  Run, are_stored, chain_goes_forward, goes_forward, lists_records, record_count, runs_before,
+  runs_make_a_chain, starts_are_records, starts_of,
 }
 import ./scan { Markers, Span, are_apart, find_landmarks, is_in_span }
 import ./survey { Survey, record_in, survey }
@@ -206,9 +206,7 @@ pub fn Salvage.map_sections(self, step: Size) -> List<Span> {
 // The index of the first run that starts at this offset or after it.
 pub fn Salvage.run_from(self, offset: Int) -> Size {
   claim result <= @track.size
-  claim if goes_forward(@track) {
-    every i in 0..@track.size { (i < result) == (@track[i].start < offset) }
-  }
+  claim if goes_forward(@track) { result == runs_before(@track, offset) }
 
   @track.partition_point(run => run.start < offset)
 }

@@ -7,16 +7,10 @@ import ./output { print }
 import ./record { Record }
 import ./salvage { Salvage }
 import ./scan { Span }
-import ./track_rows { TrackRows }
-
-pub fn print_track(found: Salvage, dump: Dump) {
-  print("offset,sequence,time,latitude,longitude,missing_before\n")
-  print_parts(parts_of(dump), part => track_rows(found, dump, part))
-}
 
 pub fn print_rejected(found: Salvage, dump: Dump) {
   print("offset,sequence,time,latitude,longitude,reason\n")
-  print_parts(parts_of(dump), part => rejected_rows(found, dump, part))
+  print_parts(dump.parts(), part => rejected_rows(found, dump, part))
 }
 
 inline fn print_parts(parts: [Span], rows_of: concurrent fn(Span) -> List<u8> fails io.Error) {
@@ -30,33 +24,6 @@ inline fn print_parts(parts: [Span], rows_of: concurrent fn(Span) -> List<u8> fa
       count += 1
     },
   )
-}
-
-// A few parts for each core are in memory at once, so larger ones cost more than they save.
-const pieces_per_part = 4
-
-fn parts_of(dump: Dump) -> List<Span> {
-  size = pieces_per_part * dump.piece_size
-  List.filled_by(dump.size.ceil_div(size), i => {
-    Span { start: i * size, end: min((i + 1) * size, dump.size) }
-  })
-}
-
-fn track_rows(found: Salvage, dump: Dump, part: Span) -> List<u8> {
-  first = found.run_from(part.start)
-  var runs = found.track[first..found.run_from(part.end)]
-  if runs.is_empty() { return [] }
-
-  before = found.track.get(first - 1).map(run => u32(run.last_sequence()))
-  var rows = TrackRows.new(runs, before), reader = Rereader.new(dump, found.fingerprints)
-  while runs.first() is some(next) {
-    reader.seek(next.start)
-    count = runs.partition_point(run => run.start < reader.piece.base + reader.piece.size)
-    rows.add(runs[..count], reader.piece)
-    runs = runs[count..]
-  }
-
-  rows.into_text()
 }
 
 fn rejected_rows(found: Salvage, dump: Dump, part: Span) -> List<u8> {
