@@ -1,11 +1,12 @@
 // Prints the map as CSV, which is written a section at a time on all cores.
 import cores
-import ./cells { add_row, row_room, write_number_cell, write_text, write_time }
+import ./cells { add_row, is_written, row_room, write_number_cell, write_text, write_time }
 import ./memory_map { Stretch, is_cut, is_map_of, maps_join }
 import ./output { Printed, Rows, print }
-import ./runs { Run }
+import ./runs { Run, goes_forward, runs_before }
 import ./salvage { Salvage }
 import ./scan { Span, are_apart }
+import ./wording { number_text, time_text }
 
 const runs_per_section = 512
 
@@ -14,6 +15,39 @@ pub spec fn has_map(printed: Printed<Stretch>, memory: [u8], track: [Run]) -> Bo
   opaque
 
   is_map_of(memory, track, printed.items, 0, printed.end)
+    and printed.text == map_text(printed.items, track)
+}
+
+spec fn map_text(map: [Stretch], track: [Run]) -> [u8] {
+  map.flat_map(stretch => stretch_row(stretch, track, runs_before(track, stretch.end)))
+}
+
+// `next` is the index of the first run after the stretch.
+spec fn stretch_row(stretch: Stretch, track: [Run], next: Int) -> [u8] {
+  opaque
+
+  place = number_text(stretch.start) + [','] + number_text(stretch.end - stretch.start) + [',']
+  match stretch.state {
+    :recovered => place + "recovered,,,,\n".bytes
+    :erased => place + "erased,".bytes + neighbors_text(track, next)
+    :damaged => place + "damaged,".bytes + neighbors_text(track, next)
+  }
+}
+
+spec fn neighbors_text(track: [Run], next: Int) -> [u8] {
+  before = if track.get(next - 1) is some(run) {
+    number_text(run.last_sequence()) + [','] + time_text(run.last_time)
+  } else {
+    [',']
+  }
+
+  after = if track.get(next) is some(run) {
+    number_text(run.sequence) + [','] + time_text(run.first_time)
+  } else {
+    [',']
+  }
+
+  before + [','] + after + ['\n']
 }
 
 // A loss has the number and the time of the recovered record on each side of it, if there is one.
@@ -75,6 +109,7 @@ spec fn are_map_rows(rows: Rows<Stretch>, memory: [u8], track: [Run]) -> Bool {
   opaque
 
   is_map_of(memory, track, rows.items, rows.part.start, rows.part.end)
+    and rows.text == map_text(rows.items, track)
 }
 
 fn map_rows(found: Salvage, section: Span) -> Rows<Stretch> {
@@ -90,16 +125,28 @@ fn map_rows(found: Salvage, section: Span) -> Rows<Stretch> {
   stretches = found.map_of(section)
   var text = List<u8>(), next = found.run_from(section.start)
   text.reserve_exact(stretches.size * row_room / 2)
-  for stretch in stretches {
-    while next < track.size and track[next].start < stretch.end { next += 1 }
+  for i, stretch in stretches {
+    invariant if goes_forward(track) {
+      next == runs_before(track, if i == 0 { section.start } else { stretches[i - 1].end })
+        and text == map_text(stretches[..i], track)
+    }
+
+    while next < track.size and track[next].start < stretch.end {
+      invariant if goes_forward(track) { next <= runs_before(track, stretch.end) }
+
+      next += 1
+    }
+
+    prove if goes_forward(track) { next == runs_before(track, stretch.end) }
     add_row(edit text, (edit row) => write_stretch(edit row, stretch, track, next))
   }
 
   Rows { part: section, items: proof_only(stretches), text }
 }
 
-// `next` is the index of the first run after the stretch.
 inline fn write_stretch(edit row: [u8], stretch: Stretch, track: [Run], next: Size) -> Int {
+  claim 0 <= result <= row.size and row[..result] == stretch_row(stretch, track, next)
+
   var end = write_number_cell(edit row, 0, stretch.start)
   end = write_number_cell(edit row, end, stretch.size())
   match stretch.state {
@@ -108,6 +155,13 @@ inline fn write_stretch(edit row: [u8], stretch: Stretch, track: [Run], next: Si
     :damaged => end = write_text(edit row, end, "damaged,")
   }
 
+  write_neighbors(edit row, end, track, next)
+}
+
+inline fn write_neighbors(edit row: [u8], at: Int, track: [Run], next: Size) -> Int {
+  claim is_written(old row, row, at, result, neighbors_text(track, next))
+
+  var end = at
   if track.get(next - 1) is some(run) {
     end = write_number_cell(edit row, end, run.last_sequence())
     end = write_time(edit row, end, run.last_time)

@@ -3,8 +3,8 @@ import cores
 import ./draft { Contest, Draft, find_contests }
 import ./dump { Dump, Fingerprint, Rereader }
 import ./memory_map {
-  Stretch, erased_from, is_cut, is_map_of, join_up, lists_erased, lists_start_at_cuts, is_in_track,
-  map_section, sections_of,
+  Stretch, covers_once, erased_from, is_cut, is_map_of, join_up, lists_erased, lists_start_at_cuts,
+  is_in_track, map_section, sections_of,
 }
 import ./record { is_chain, is_record_at, record_starts }
 import ./runs {
@@ -223,6 +223,7 @@ fn Salvage.erased_from(self, offset: Int) -> Size {
 
 pub fn Salvage.map_of(self, section: Span) -> List<Stretch> {
   proved require are_apart(@erased)
+  claim covers_once(result, section.start, section.end)
   claim every memory: List<u8> {
     if @is_of(memory) and is_cut(@track, @erased, section.start) {
       is_map_of(memory, @track, result, section.start, section.end)
