@@ -104,6 +104,7 @@ pub fn Rereader.new(dump: Dump, fingerprints: [Fingerprint]) -> Rereader {
 // Moves to the piece that has this offset of the memory.
 pub inline fn Rereader.seek(edit self, offset: Size) {
   claim identical(@dump, old @dump)
+  claim if succeeds { @piece.base <= offset }
   claim every memory: List<u8> {
     if succeeds and @dump.holds(memory) and (old self).is_of(memory) { @piece.is_of(memory) }
   }
@@ -115,6 +116,7 @@ pub inline fn Rereader.seek(edit self, offset: Size) {
 
 fn Rereader.load(edit self, index: Size) {
   claim identical(@dump, old @dump)
+  claim if succeeds { @piece.base == index * @dump.piece_size }
   claim every memory: List<u8> {
     if succeeds and @dump.holds(memory) { @piece.is_of(memory) }
   }

@@ -7,9 +7,9 @@ import io
 import ./dump { Dump }
 import ./map_table { print_map }
 import ./output { LostOutput }
+import ./rejected_table { print_rejected }
 import ./salvage { Salvage, salvage }
 import ./summary { summary }
-import ./tables
 import ./track_table { print_track }
 
 // Recovers the track from a copy of a damaged collar's memory, and prints it as CSV. A summary and
@@ -29,7 +29,7 @@ fn print_table(options: Options) -> Salvage {
   match options.show {
     :track => _ = print_track(found, dump)
     :map => _ = print_map(found)
-    :rejected => tables.print_rejected(found, dump)
+    :rejected => _ = print_rejected(found, dump)
   }
 
   found

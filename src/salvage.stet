@@ -6,13 +6,14 @@ import ./memory_map {
   Stretch, covers_once, erased_from, is_cut, is_map_of, join_up, lists_erased, lists_start_at_cuts,
   is_in_track, map_section, sections_of,
 }
-import ./record { is_chain, is_record_at, record_starts }
+import ./piece { Piece }
+import ./record { Record, is_chain, is_record_at, is_stored, record_starts }
 import ./runs {
-  Run, are_stored, chain_goes_forward, goes_forward, lists_records, record_count, runs_before,
-  runs_make_a_chain, starts_are_records, starts_of,
+  Run, are_stored, chain_goes_forward, goes_forward, lists_records, members_are_listed,
+  record_count, runs_before, runs_make_a_chain, starts_are_records, starts_of,
 }
-import ./scan { Markers, Span, are_apart, find_landmarks, is_in_span }
-import ./survey { Survey, record_in, survey }
+import ./scan { Span, are_apart, is_in_span }
+import ./survey { Survey, records_in, survey }
 import ./track {
   Correction, Entrants, Rejected, are_corrections, finish_track, rejected_from, settle,
 }
@@ -242,13 +243,60 @@ pub fn Salvage.map_of(self, section: Span) -> List<Stretch> {
   map_section(section, runs, erased)
 }
 
-// Finds the rejected records that start in the piece which has this offset.
-pub fn Salvage.rejected_near(self, offset: Size, edit reader: Rereader) -> List<Rejected> {
-  reader.seek(offset)
-  piece = reader.piece
-  var markers = Markers.new(), blanks = List<Span>()
-  find_landmarks(piece, edit markers, edit blanks)
-  candidates = markers.offsets().filter_map(at => record_in(piece, at))
-  runs = @track[@run_from(piece.base)..@run_from(piece.base + piece.size)]
-  rejected_from(candidates, runs.flat_map(run => run.records(piece.held(), piece.base)), @track)
+// Whether the listed records are stored in the memory, and each whole record that starts in this
+// range is either among them or in the track.
+pub spec fn lists_the_rest(
+  memory: [u8],
+  track: [Run],
+  listed: [Rejected],
+  from: Int,
+  to: Int,
+) -> Bool {
+  (every rejected in listed { is_stored(memory, rejected.record) }) and every start in from..to {
+    if is_record_at(memory, start) {
+      starts_of(memory, track).has(start)
+        or any rejected in listed { rejected.record.start == start }
+    }
+  }
+}
+
+// Finds the rejected records that start in a piece.
+pub fn Salvage.rejected_in(self, piece: Piece) -> List<Rejected> {
+  claim every memory: List<u8> {
+    if piece.is_of(memory) and @is_of(memory) {
+      lists_the_rest(memory, @track, result, piece.base, piece.base + piece.size)
+    }
+  }
+
+  rejected_from(records_in(piece), @recovered_in(piece), @track)
+}
+
+fn Salvage.recovered_in(self, piece: Piece) -> List<Record> {
+  claim every memory: List<u8> {
+    if piece.is_of(memory) and @is_of(memory) {
+      every record in result { starts_of(memory, @track).has(record.start) }
+    }
+  }
+
+  var records = List<Record>()
+  for i in @run_from(piece.base)..@run_from(piece.base + piece.size) {
+    invariant every memory: List<u8> {
+      if piece.is_of(memory) and @is_of(memory) {
+        every record in records { starts_of(memory, @track).has(record.start) }
+      }
+    }
+
+    members = @track[i].records(piece.held(), piece.base)
+    prove every memory: List<u8> {
+      if piece.is_of(memory) and @is_of(memory) {
+        every record in members { starts_of(memory, @track).has(record.start) }
+      }
+    } by {
+      members_are_listed(memory, @track, i, members)
+    }
+
+    records.extend(members)
+  }
+
+  records
 }

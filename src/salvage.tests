@@ -1,6 +1,5 @@
 import ./collar { blank, encode, hourly, spring, with_checksum }
 import ./plain
-import ./record { Record }
 
 fn whole_map(found: Salvage, step: Size = 2) -> List<Stretch> {
   found.map_sections(step).flat_map(section => found.map_of(section))
@@ -122,7 +121,8 @@ test "every whole record is either recovered or listed as rejected" (
   found = salvage(dump)
   var reader = Rereader.new(dump, found.fingerprints), listed = List<Rejected>()
   for base in 0..dump.size by dump.piece_size {
-    listed.append(found.rejected_near(base, edit reader))
+    reader.seek(base)
+    listed.append(found.rejected_in(reader.piece))
   }
 
   track = track_of(memory)

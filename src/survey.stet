@@ -2,8 +2,8 @@
 import cores
 import ./checking { Columns, add_valid_runs }
 import ./dump { Dump, Fingerprint }
-import ./piece { Piece }
-import ./record { Record, record_at }
+import ./piece { Piece, piece_decides }
+import ./record { Record, is_record_at, is_stored, record_at }
 import ./runs { Run, lists_records }
 import ./scan {
   Markers, Span, add_blank, are_apart, find_landmarks, is_blank_at, is_in_span, is_ready_for,
@@ -141,9 +141,53 @@ fn Part.add(
   }
 }
 
-// Returns the record that starts at this offset of the piece, if there's one that passes every
-// test.
-pub inline fn record_in(piece: Piece, at: u16) -> Record? {
+// Finds the whole records that start in a piece, one at a time.
+pub fn records_in(piece: Piece) -> List<Record> {
+  claim every memory: List<u8> {
+    if piece.is_of(memory) {
+      are_records_in(memory, result, piece.base, piece.base + piece.size)
+    }
+  }
+
+  var markers = Markers.new(), blanks = List<Span>()
+  find_landmarks(piece, edit markers, edit blanks)
+  offsets = markers.offsets()
+  records = offsets.filter_map(at => record_in(piece, at))
+  prove every memory: List<u8> {
+    every start in piece.base..piece.base + piece.size {
+      if piece.is_of(memory) and is_record_at(memory, start) {
+        any i in 0..offsets.size { offsets[i] == start - piece.base }
+      }
+    }
+  } by {
+    piece_decides(piece, memory, start - piece.base)
+  }
+
+  records
+}
+
+// Whether the records are stored in the memory, and include each one that starts in this range.
+pub spec fn are_records_in(memory: [u8], records: [Record], from: Int, to: Int) -> Bool {
+  (every record in records { is_stored(memory, record) }) and every start in from..to {
+    if is_record_at(memory, start) {
+      any record in records { record.start == start }
+    }
+  }
+}
+
+inline fn record_in(piece: Piece, at: u16) -> Record? {
+  claim every memory: List<u8> {
+    if piece.is_of(memory) and at < piece.size {
+      if result is some(found) {
+        found.start == piece.base + at and is_stored(memory, found)
+      } else {
+        not is_record_at(memory, piece.base + at)
+      }
+    }
+  } by {
+    piece_decides(piece, memory, at)
+  }
+
   record = try record_at(piece.held(), at)
   Record { ..record, start: piece.base + at }
 }

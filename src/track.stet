@@ -201,7 +201,13 @@ pub data Rejected { record: Record, reason: Reason }
 // The lists are in the order of the memory, and `recovered` has those of the candidates that are in
 // the track.
 pub fn rejected_from(candidates: [Record], recovered: [Record], track: [Run]) -> List<Rejected> {
-  var rejected = List<Rejected>(), next: Size = 0
+  claim every rejected in result { candidates.has(rejected.record) }
+  claim every record in candidates {
+    (any other in recovered { other.start == record.start })
+      or any rejected in result { rejected.record == record }
+  }
+
+  var listed = List<Rejected>(), next: Size = 0
   for record in candidates {
     if next < recovered.size and recovered[next].start == record.start {
       next += 1
@@ -210,8 +216,8 @@ pub fn rejected_from(candidates: [Record], recovered: [Record], track: [Run]) ->
 
     nearest = track.get(track.partition_point(run => run.end() <= record.start))
     overlaps = nearest is some(run) and run.start < record.end()
-    rejected.push(Rejected { record, reason: if overlaps { :overlap } else { :out_of_order } })
+    listed.push(Rejected { record, reason: if overlaps { :overlap } else { :out_of_order } })
   }
 
-  rejected
+  listed
 }

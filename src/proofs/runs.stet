@@ -171,3 +171,10 @@ pub proof fn member_fits(memory: [u8], run: Run, i: Int) {
   if i > 0 { members_follow(memory, run, 0, i) }
   if i < run.count - 1 { members_follow(memory, run, i, run.count - 1) }
 }
+
+pub proof fn members_are_listed(memory: [u8], runs: [Run], i: Int, members: [Record]) {
+  require 0 <= i < runs.size, runs[i].is_made_of(memory, members)
+  claim every record in members { starts_of(memory, runs).has(record.start) }
+
+  prove every k in 0..members.size { runs[i].starts(memory)[k] == members[k].start }
+}

@@ -1,0 +1,137 @@
+// Prints the rejected records as CSV, which is written in parts on all cores.
+import cores
+import ./cells { add_row, write_degrees, write_number_cell, write_text, write_time }
+import ./dump { Dump, Rereader }
+import ./output { Printed, Rows, print }
+import ./record { Record }
+import ./runs { Run }
+import ./salvage { Salvage, lists_the_rest }
+import ./scan { Span }
+import ./track { Rejected }
+import ./wording { Fix }
+
+// Whether these rows tell of stored records, and of all in this range that the track lacks.
+pub spec fn are_rejected(
+  memory: [u8],
+  track: [Run],
+  listed: [Rejected],
+  text: [u8],
+  from: Int,
+  to: Int,
+) -> Bool {
+  lists_the_rest(memory, track, listed, from, to) and text == rejected_text(listed)
+}
+
+spec fn rejected_text(listed: [Rejected]) -> [u8] {
+  listed.flat_map(
+    rejected => Fix.of(rejected.record).text() + [','] + rejected.reason.name.bytes + ['\n']
+  )
+}
+
+pub fn print_rejected(found: Salvage, dump: Dump) -> Printed<Rejected> {
+  claim never uses files except [files.read]
+  claim every memory: List<u8> {
+    if succeeds and dump.holds(memory) and found.is_of(memory) {
+      are_rejected(memory, found.track, result.items, result.text, 0, memory.size)
+    }
+  }
+
+  print("offset,sequence,time,latitude,longitude,reason\n")
+  print_parts(found, dump, dump.parts())
+}
+
+spec fn has_rejected(printed: Printed<Rejected>, memory: [u8], track: [Run]) -> Bool {
+  opaque
+
+  are_rejected(memory, track, printed.items, printed.text, 0, printed.end)
+}
+
+spec fn are_rejected_rows(rows: Rows<Rejected>, memory: [u8], track: [Run]) -> Bool {
+  opaque
+
+  are_rejected(memory, track, rows.items, rows.text, rows.part.start, rows.part.end)
+}
+
+fn print_parts(found: Salvage, dump: Dump, parts: [Span]) -> Printed<Rejected> {
+  claim if succeeds { result.end == (parts.last()?.end else 0) }
+  claim every memory: List<u8> {
+    if succeeds and dump.holds(memory) and found.is_of(memory) {
+      has_rejected(result, memory, found.track)
+    }
+  }
+
+  cores.fold(
+    parts,
+    :in_order,
+    Printed.new<Rejected>(),
+    part => rejected_rows(found, dump, part),
+    (edit printed, take rows) => add_part(edit printed, rows),
+  )
+}
+
+fn add_part(edit printed: Printed<Rejected>, rows: Rows<Rejected>) {
+  claim if succeeds { printed.end == rows.part.end }
+  claim every memory: List<u8> {
+    every track: List<Run> {
+      if succeeds
+          and has_rejected(old printed, memory, track)
+          and are_rejected_rows(rows, memory, track) {
+        has_rejected(printed, memory, track)
+      }
+    }
+  }
+
+  printed.add(rows)
+}
+
+fn rejected_rows(found: Salvage, dump: Dump, part: Span) -> Rows<Rejected> {
+  claim if succeeds { result.part == part }
+  claim every memory: List<u8> {
+    if succeeds and dump.holds(memory) and found.is_of(memory) {
+      are_rejected_rows(result, memory, found.track)
+    }
+  }
+
+  var text = List<u8>(), reader = Rereader.new(dump, found.fingerprints), at = part.start
+  spec var listed = List<Rejected>()
+  while at < part.end {
+    invariant identical(reader.dump, dump) and text == rejected_text(listed)
+    invariant every memory: List<u8> {
+      if dump.holds(memory) and found.is_of(memory) {
+        reader.is_of(memory) and lists_the_rest(memory, found.track, listed, part.start, at)
+      }
+    }
+
+    reader.seek(at)
+    in_piece = found.rejected_in(reader.piece)
+    add_rows(edit text, in_piece)
+    spec listed = listed + in_piece
+    at = reader.piece.base + reader.piece.size
+  }
+
+  Rows { part, items: proof_only(listed), text }
+}
+
+fn add_rows(edit text: List<u8>, listed: [Rejected]) {
+  claim text == old text + rejected_text(listed)
+
+  for i, rejected in listed {
+    invariant text == old text + rejected_text(listed[..i])
+
+    add_row(edit text, (edit row) => write_record(edit row, rejected.record))
+    text.extend(rejected.reason.name)
+    text.push('\n')
+  }
+}
+
+// Writes the record's five cells, with a comma after each.
+fn write_record(edit row: [u8], record: Record) -> Int {
+  claim 0 <= result <= row.size and row[..result] == Fix.of(record).text() + [',']
+
+  var end = write_number_cell(edit row, 0, record.start)
+  end = write_number_cell(edit row, end, record.sequence)
+  end = write_time(edit row, end, record.time)
+  end = write_degrees(edit row, end, record.latitude)
+  end = write_degrees(edit row, end, record.longitude)
+  write_text(edit row, end, ",")
+}
