@@ -23,7 +23,17 @@ type Table = track | map | rejected
 
 Options is cli.Cli { dump as "DUMP", show as "--show" }
 
+spec fn is_salvage_of(found: Salvage, dump: Dump) -> Bool {
+  last salvage(from) returned made and identical(from, dump) and identical(made, found)
+}
+
 fn print_table(options: Options) -> Salvage {
+  // Each table is printed from this dump's own salvage, as the tables' claims need.
+  claim before print_track(found, dump) { is_salvage_of(found, dump) }
+  claim before print_rejected(found, dump) { is_salvage_of(found, dump) }
+  claim before print_map(found) { last salvage returned made and identical(made, found) }
+  claim never uses Stdout except [print_track, print_map, print_rejected]
+
   dump = Dump.open(options.dump.path())
   found = salvage(dump)
   match options.show {

@@ -1,7 +1,8 @@
 // Accounts for each byte of the memory.
 part proofs/memory_map
 
-import ./runs { Run, are_stored, goes_forward, run_fits }
+import ./record { length_at }
+import ./runs { Run, are_stored, goes_forward, member_fits, run_fits, starts_of }
 import ./scan { Span, are_apart, is_blank_at, is_in_span, lists_blanks, min_erased }
 
 pub type State = recovered | erased | damaged
@@ -57,6 +58,20 @@ spec fn listed_state(track: [Run], erased: [Span], at: Int) -> State {
 
 pub spec fn is_in_track(track: [Run], at: Int) -> Bool {
   any run in track { run.start <= at < run.start + run.size }
+}
+
+// A run has no bytes but its records', so those are just the bytes that the map calls recovered.
+pub proof fn track_bytes_are_record_bytes(memory: [u8], track: [Run], at: Int) {
+  require are_stored(memory, track)
+  claim is_in_track(track, at)
+    == any start in starts_of(memory, track) { start <= at < start + length_at(memory, start) }
+
+  prove every run in track {
+    (run.start <= at < run.end())
+      == any start in run.starts(memory) { start <= at < start + length_at(memory, start) }
+  } by {
+    records_fill_the_run(memory, run, run.count, at)
+  }
 }
 
 // Whether this byte is one of eight in a row that are 0xFF and outside the track, or of fewer that

@@ -165,3 +165,19 @@ pub proof fn maps_join(
   require is_map_of(memory, track, earlier, 0, middle), is_map_of(memory, track, later, middle, end)
   claim is_map_of(memory, track, earlier + later, 0, end)
 }
+
+proof fn records_fill_the_run(memory: [u8], run: Run, count: Int, at: Int) {
+  require run.is_stored(memory), 0 <= count <= run.count
+  decreases count
+
+  spec starts = run.starts(memory)
+  claim run.start_of(memory, run.count) == run.end() by { unfold run.is_stored(memory) }
+  claim (run.start <= at < run.start_of(memory, count))
+    == any i in 0..count { starts[i] <= at < starts[i] + length_at(memory, starts[i]) }
+
+  if count > 0 {
+    records_fill_the_run(memory, run, count - 1, at)
+    member_fits(memory, run, count - 1)
+    prove starts[count - 1] == run.start_of(memory, count - 1)
+  }
+}
