@@ -1,6 +1,10 @@
 // These tests run the real main on a simulated machine.
 import server/scenarios { CommandResult, run_command, start_command, write_file }
 import ./collar { blank, hourly }
+import ./memory_map { State, Stretch }
+import ./mishaps { Events, memory_after }
+import ./plain
+import ./record { Record }
 
 // Runs a test's commands on a machine that has this memory in the file `dump`.
 fn with_dump(memory: [u8], scene: fn()) {
@@ -116,5 +120,82 @@ test "a reader that goes away ends the tool with 141" with scenarios {
     process = start_command("dump")
     process.close_output()
     expect process.wait_for_exit(1m) == 141
+  })
+}
+
+// The counts of records that are missing before each of the track's, apart from the first.
+fn gaps_in(track: [Record]) -> List<Int> {
+  List.filled_by(max(track.size - 1, 0), i => Int(track[i + 1].sequence) - track[i].sequence - 1)
+}
+
+fn expected_track(track: [Record]) -> Text {
+  var text = "offset,sequence,time,latitude,longitude,missing_before\n"
+  for i, record in track { text.add(plain.plain_row(record, gaps_in(track).get(i - 1))) }
+  text
+}
+
+fn expected_map(map: [Stretch], track: [Record]) -> Text {
+  var text = "offset,size,state,sequence_before,time_before,sequence_after,time_after\n"
+  for stretch in map {
+    text.add("{stretch.start},{stretch.end - stretch.start},{stretch.state.name}")
+    before = track.last_where(record => record.start < stretch.start)
+    after = track.first_where(record => record.start > stretch.start)
+    for neighbor in [before, after] {
+      if stretch.state != :recovered and neighbor is some(record) {
+        text.add(",{record.sequence},{plain.plain_time(record.time)}")
+      } else {
+        text.add(",,")
+      }
+    }
+
+    text.add("\n")
+  }
+
+  text
+}
+
+fn expected_rejected(rejected: [Record], track: [Record]) -> Text {
+  var text = "offset,sequence,time,latitude,longitude,reason\n"
+  for record in rejected {
+    overlaps = track.any(other => max(record.start, other.start) < min(record.end(), other.end()))
+    text.add("{plain.plain_cells(record)},{if overlaps { "overlap" } else { "out_of_order" }}\n")
+  }
+
+  text
+}
+
+fn expect_totals(text: Str, track: [Record], rejected: [Record], map: [Stretch]) {
+  if track.first() is some(first) and track.last() is some(last) {
+    (from, to) = (plain.plain_time(first.time), plain.plain_time(last.time))
+    missing = gaps_in(track).sum().with_noun("record", "records")
+    gaps = gaps_in(track).count(gap => gap > 0).with_noun("gap", "gaps")
+    expect text.starts_with(
+      "Recovered  {track.size.with_noun("record", "records")}, from {from} to {to}\nMissing    {missing}, in {gaps}\n"
+    )
+  }
+
+  expect text.contains("Rejected   {rejected.size.with_noun("record", "records")} ")
+    == (rejected.size > 0)
+  for state in State.all {
+    bytes =
+      map.filter(stretch => stretch.state == state).sum(stretch => stretch.end - stretch.start)
+    expect text.contains(" {bytes.with_commas()} {state.name}\n")
+  }
+}
+
+test "each table, the totals and the exit code are a plain version's" (events: Events)
+    with scenarios {
+  memory = memory_after(events)
+  candidates = plain.plain_candidates(memory)
+  track = plain.plain_track(candidates)
+  rejected = candidates.filter(record => not track.has(record))
+  map = plain.plain_map(memory, track)
+  with_dump(memory, () => {
+    outcome = run_command("dump")
+    expect outcome.exit_code == if track.is_empty() { 1 } else { 0 }
+    expect outcome.stdout == expected_track(track)
+    expect_totals(outcome.stderr, track, rejected, map)
+    expect run_command("dump --show map").stdout == expected_map(map, track)
+    expect run_command("dump --show rejected").stdout == expected_rejected(rejected, track)
   })
 }

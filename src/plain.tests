@@ -100,11 +100,15 @@ pub fn plain_track(candidates: [Record]) -> List<Record> {
 }
 
 pub fn plain_row(record: Record, missing: Int?) -> Text {
-  utc = "{Moment.from_seconds(record.time)}".replace(".000Z", "Z")
-  position = "{plain_degrees(record.latitude)},{plain_degrees(record.longitude)}"
-  count = missing.map(count => "{count}") else ""
-  "{record.start},{record.sequence},{utc},{position},{count}\n"
+  "{plain_cells(record)},{missing.map(count => "{count}") else ""}\n"
 }
+
+pub fn plain_cells(record: Record) -> Text {
+  position = "{plain_degrees(record.latitude)},{plain_degrees(record.longitude)}"
+  "{record.start},{record.sequence},{plain_time(record.time)},{position}"
+}
+
+pub fn plain_time(seconds: u32) -> Text { "{Moment.from_seconds(seconds)}".replace(".000Z", "Z") }
 
 fn plain_degrees(units: Int) -> Text {
   sign = if units < 0 { "-" } else { "" }

@@ -1,4 +1,5 @@
-import ./collar { blank, encode, hourly, spring, with_checksum }
+import ./collar { blank, encode, hourly, spring }
+import ./mishaps { Events, interlocked, memory_after }
 import ./plain
 
 fn whole_map(found: Salvage, step: Size = 2) -> List<Stretch> {
@@ -50,55 +51,11 @@ test "a record that lies in another's sensor readings isn't taken for part of th
   expect track_of(memory).map(record => record.start) == [0, 23, 69]
 }
 
-// Returns two records that both pass their checksums, where the second starts inside the first and
-// ends after it. The first one's checksum is among the second one's sensor readings.
-fn interlocked(first: Int, second: Int) -> List<u8> {
-  header = hourly(second, blank(4))[..19]
-  outer = hourly(first, header)
-  outer[..19] + with_checksum(copy outer[19..])
-}
-
 test "of two records that interlock, the neighbors' numbers pick one" {
   expect numbers_in(concat([hourly(1), interlocked(2, 9), hourly(3)])) == [1, 2, 3]
   expect numbers_in(concat([hourly(1), interlocked(9, 2), hourly(3)])) == [1, 2, 3]
   expect map_of(concat([hourly(1), interlocked(9, 2), hourly(3)]))
     == "23 recovered, 19 damaged, 50 recovered"
-}
-
-type Number = Int where 0 <= it < 8
-type Few = Int where 0 <= it < 24
-
-type Event =
-  | write(Number, Few)
-  | nest(Number, Number)
-  | interlock(Number, Number)
-  | tear(Few)
-  | skip(Few)
-  | noise(u8)
-  | flip(u16)
-  | erase(u16, Few)
-
-type Events = List<Event> where it.size <= 40
-
-fn memory_after(events: [Event]) -> List<u8> {
-  var memory = List<u8>()
-  for event in events {
-    match event {
-      :write(number, sensors) => memory.append(hourly(number, blank(sensors)))
-      :nest(outer, inner) => memory.append(hourly(outer, hourly(inner)))
-      :interlock(first, second) => memory.append(interlocked(first, second))
-      :tear(size) => memory.truncate(max(memory.size - size, 0))
-      :skip(size) => memory.append(blank(size))
-      :noise(byte) => memory.extend([0xc0, 0x1a, byte])
-      :flip(at) => if memory.size > 0 { memory[Int(at) % memory.size] ^= 0x10 }
-      :erase(at, size) => {
-        from = Int(at) % (memory.size + 1)
-        memory[from..min(from + size, memory.size)].fill(0xff)
-      }
-    }
-  }
-
-  memory
 }
 
 test "the track and the map are those of a plain scan" (events: Events, piece_size: u8) {

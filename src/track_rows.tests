@@ -82,3 +82,13 @@ test "every second of a day and every group of digits comes out right in like ro
     compare_rows(bytes.flatten(), 10_000, none)
   }
 }
+
+test "rows come out right as they cross into the last numbers and the last day" {
+  for (sequence, time) in [
+    (0xffff_ffff - 10_020, 0),
+    (10_000, 0xffff_ffff - 86_420),
+    (0xffff_ffff - 39, 0xffff_ffff - 39),
+  ] {
+    compare_rows(List.filled_by(40, i => encode(sequence + i, time + i)).flatten(), 10_000, none)
+  }
+}
