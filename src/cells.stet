@@ -9,8 +9,8 @@ import ./text_words {
   four_digits, hour_and_minute, point_and_three_digits, spells, whole_degrees, word_of,
 }
 import ./wording {
-  angle_text, date_text, digit, fraction_text, last_four, last_three, last_two, number_ends_in_four,
-  number_ends_in_one, number_text, second_text, short_number_text, time_text, whole_text,
+  angle_text, date_text, last_four, last_two, number_ends_in_four, number_ends_in_one, number_text,
+  second_text, short_number_text, time_text,
 }
 
 // Whether `out` has this text from `at` up to `end`, and is still the same before that.
@@ -85,7 +85,6 @@ pub inline fn write_date(edit out: [u8], at: Int, seconds: u32) -> Int {
   date = time.Date.from_day_number(seconds / seconds_per_day)
   out.store_le32(at, four_digits(date.year))
   out.store_le64(at + 4, month_and_day(date.month, date.day))
-  proof unfold date_text(seconds / 86_400)
   at + 11
 }
 

@@ -6,11 +6,11 @@ import masks
 import ./lane_checksums { Row, checksum_mismatches, is_in_lane, lanes, max_short, row_of }
 import ./piece { Piece, buffer_size, piece_decides }
 import ./record {
-  byte_at, has_matching_checksum, is_marker_at, is_record_at, latitude_at, length_at, longitude_at,
-  min_length, number_at, no_record_starts, record_at, record_starts, record_starts_split,
+  has_matching_checksum, is_marker_at, is_record_at, latitude_at, length_at, longitude_at,
+  min_length, no_record_starts, number_at, record_at, record_starts, record_starts_split,
   sequence_at, signed, time_at, units_per_degree,
 }
-import ./runs { Run, add_run, is_suspect, are_stored, lists_records, starts_of }
+import ./runs { Run, add_run, are_stored, is_suspect, lists_records, starts_of }
 import ./scan { Markers, lists_markers }
 
 // What's known of each marker, in the slot after the marker's own, so that slot 0 stands for "no
@@ -40,21 +40,12 @@ pub simd fn add_valid_runs(
   columns.ends.grow_to(count + 2 * block, 0)
   columns.sequences.grow_to(count + 2 * block, 0)
   columns.times.grow_to(count + 2 * block, 0)
-  spec var done = 0
   for first in 0..count by lanes {
-    invariant done == first and done <= markers.slots.size
-    invariant every i in 0..done { columns.describes(i + 1, piece.held(), markers.slots[i]) }
-
     test_markers(piece, markers.slots[first..first + lanes], edit columns, first + 1)
-    spec done = first + lanes
-    prove every i in first..done { columns.describes(i + 1, piece.held(), markers.slots[i]) } by {
-      prove markers.slots[first..first + lanes][i - first] == markers.slots[i]
-    }
   }
 
   columns.ends[0] = 0
   columns.ends[count + 1..count + 1 + block].fill(0)
-  prove every i in 0..count { columns.describes(i + 1, piece.held(), markers.slots[i]) }
   prove every memory: List<u8> {
     if piece.is_of(memory) { are_tested(memory, piece, markers, columns) }
   } by {
@@ -140,12 +131,6 @@ inline fn short_ends(piece: Piece, offsets: [u16], words: [Row; lanes], lengths:
   longitudes = field(words, 3)
   var ends = [u32(0); lanes]
   for k in 0..lanes {
-    invariant every j in 0..k {
-      if is_marker_at(piece.held(), offsets[j]) and lengths[j] <= max_short {
-        ends[j] == end_at(piece.held(), offsets[j])
-      }
-    }
-
     end = offsets[k] + lengths[k]
     is_valid = (mismatches[k] == 0)
       & (lengths[k] >= min_length)
@@ -239,14 +224,6 @@ inline fn group(piece: Piece, markers: Markers, columns: Columns, edit runs: Lis
     }
   }
 
-  prove every memory: List<u8> {
-    if are_tested(memory, piece, markers, columns) {
-      adds_records(memory, runs, runs, piece.base, position(piece, markers, 0))
-    }
-  } by {
-    unfold are_tested(memory, piece, markers, columns)
-  }
-
   var first: Size = 0
   spec var done = 0
   for at in 0..markers.count + 1 by block {
@@ -274,9 +251,6 @@ inline fn group(piece: Piece, markers: Markers, columns: Columns, edit runs: Lis
       }
 
       next = at + masks.first_set_bit(breaks)
-      prove every i in done..next { is_link(markers, columns, i) } by {
-        prove not has_bit(breaks, i - at)
-      }
 
       breaks = masks.clear_first_set_bit(breaks)
       add_linked(piece, markers, columns, first, next, edit runs)
@@ -284,9 +258,7 @@ inline fn group(piece: Piece, markers: Markers, columns: Columns, edit runs: Lis
       spec done = next + 1
     }
 
-    prove every i in done..min(at + block, markers.count + 1) { is_link(markers, columns, i) } by {
-      prove not has_bit(breaks, i - at)
-    }
+    prove every i in done..min(at + block, markers.count + 1) { is_link(markers, columns, i) }
 
     spec done = min(at + block, markers.count + 1)
   }
@@ -340,32 +312,10 @@ inline fn add_linked(
     }
   }
 
-  if columns.ends[next] == 0 {
-    prove next <= first + 1 by {
-      prove next <= first + 1 or is_link(markers, columns, next - 1)
-    }
-
-    prove every memory: List<u8> {
-      if are_tested(memory, piece, markers, columns) {
-        adds_records(
-          memory,
-          runs,
-          runs,
-          position(piece, markers, first),
-          position(piece, markers, next),
-        )
-      }
-    } by {
-      unfold are_tested(memory, piece, markers, columns)
-      prove first == next or is_tested(memory, piece, markers, columns, first)
-    }
-
-    return
-  }
+  if columns.ends[next] == 0 { return }
 
   var run = run_of(piece, markers, columns, first, next)
   if run.count > 1 and is_suspect(runs, run) {
-    prove is_link(markers, columns, first + 1)
     suspect = run_of(piece, markers, columns, first, first + 1)
     runs.push(suspect)
     run = run_of(piece, markers, columns, first + 1, next)

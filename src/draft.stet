@@ -19,9 +19,6 @@ pub fn Draft.of(take runs: List<Run>) -> Draft {
   var strays = List<Run>(), kept: Size = 0, next: Size = 0
   while next < runs.size {
     invariant are_among(runs, old runs) and are_among(strays, old runs)
-    invariant kept <= next
-      and runs.size == old runs.size
-      and (kept > 0 or next < runs.size or runs.is_empty())
     invariant if goes_forward(old runs) { kept == next and runs == old runs and strays.is_empty() }
 
     if kept == 0 or can_follow(runs[kept - 1], runs[next]) {

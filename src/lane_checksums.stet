@@ -121,7 +121,6 @@ inline fn last_words(words: [Row; lanes], lengths: Row) -> Row {
 
     if i == 14 and masks.bitmask_x16(k => lengths[k] > 56) == 0 { break }
     if i > 0 { register = after_words(register) }
-    prove every k in 0..lanes { register[k] == register_before(words, k, i) }
     if 4 * i + 4 >= min_length {
       for k in 0..lanes {
         last[k] = if lengths[k] > u32(4 * i) {

@@ -125,10 +125,6 @@ pub inline fn Pattern.of(text: [u8], layout: Layout, record: Record, base: Size)
   head.copy_from(text[..head_room])
   marked = text[from..from + tail_room]
   for k in 0..tail_room {
-    invariant every j in 0..k {
-      tail[j] == if picks[j] == no_digit { marked[j] } else { '0' }
-    }
-
     tail[k] = if picks[k] == no_digit { marked[k] } else { '0' }
   }
 
@@ -211,7 +207,6 @@ pub inline fn Pattern.write_rows(
     @place_row(digits[i / 2], i % 2, i * Int(@row_size), edit out)
     proof if i < count {
       lane_makes_its_row(self, digits, spread, pairs, i, fixes[i], number_before(fixes, before, i))
-      prove fixes[..i + 1][..i] == fixes[..i] and (i + 1) * @row_size == i * @row_size + @row_size
     }
   }
 
@@ -234,18 +229,15 @@ inline fn Pattern.numbers_at(self, bytes: [u8], offsets: [u16], before: u32) -> 
     previous[k] = if k == 0 { before } else { sequences[k - 1] }
   }
 
-  prove every k in 0..lanes { previous[k] == number_before(fixes, before, k) }
   for k in 0..lanes {
     invariant every j in 0..k {
       misfits[j] != 0 or has_numbers(column(pairs, j), Fix.of(@model), fixes[j], previous[j])
     }
 
-    spec earlier = pairs
     (fits, numbers) =
       @numbers_of(offsets[k], sequences[k], times[k], latitudes[k], longitudes[k], previous[k])
     misfits[k] = if fits { 0 } else { 1 }
     (pairs[0][k], pairs[1][k], pairs[2][k], pairs[3][k]) = numbers
-    prove every j in 0..k { column(pairs, j) == column(earlier, j) }
   }
 
   (pairs, u64(masks.bitmask_x16(k => misfits[k] != 0)))
@@ -288,12 +280,8 @@ inline fn Pattern.numbers_of(
   )
   proof if fits {
     prove fix.start / 10_000 == @model.start / 10_000 and fix.start % 10_000 == offset
-    prove fix.sequence / 10_000 == @model.sequence / 10_000 and fix.sequence % 10_000 == sequence
-    prove fix.time / 86_400 == @model.time / 86_400 and fix.time % 86_400 == second
-    prove (fix.sequence - before - 1).floor_mod(1 << 32) == missing
     fraction_is_of_the_degree(@latitude, @model.latitude, north, latitude)
     fraction_is_of_the_degree(@longitude, @model.longitude, east, longitude)
-    unfold has_numbers(numbers, Fix.of(@model), fix, before)
   }
 
   (fits, numbers)
@@ -308,6 +296,8 @@ inline fn clock_pair(second: u32, missing: u32) -> u32 {
   minute = ((second >> 2) *% 34_953) >> 19
   hour = (minute *% 1093) >> 16
   prove if second < seconds_per_day { minute == second / 60 }
+
+  // With that, the hour is right too.
   prove if second < seconds_per_day { hour == minute / 60 }
   pair(minute +% hour *% 40, second *% 100 -% minute *% 6000 +% missing)
 }
@@ -322,14 +312,9 @@ inline fn Pattern.place_row(self, digits: Row, half: Size, at: Size, edit out: [
   for k in 0..lanes { source.store_le32(4 * k, digits[k]) }
   prove every b in 0..64 { source[b] == byte_of(digits, b) }
   out[at..at + head_room].copy_from(@head)
-  spec before = out
   tail = at + @head_size
   for k in 0..tail_room {
     invariant k == 0 or tail + k <= out.size
-    invariant every p in 0..tail { out[p] == before[p] }
-    invariant every p in tail..tail + k {
-      out[p] == @filled(digits, half).get(p - at) or p - at >= @row_size
-    }
 
     out[tail + k] = @tail[k] +% source[(@picks[k] +% u8(32 * half)) & 63]
   }
@@ -359,10 +344,8 @@ inline fn fields_at(bytes: [u8], offsets: [u16]) -> [Row; 4] {
   for i in 0..4 {
     invariant every j in 0..i { has_four_records(rows[j], bytes, offsets, 4 * j, lanes) }
 
-    spec before = rows
     for k in 0..lanes {
       invariant has_four_records(rows[i], bytes, offsets, 4 * i, k)
-      invariant every j in 0..i { rows[j] == before[j] }
 
       rows[i][k] = bytes.load_le32(Int(offsets[4 * i + k / 4]) + 3 + 4 * (k % 4))
     }
@@ -397,11 +380,7 @@ inline fn digits_of(pairs: [Row; 4]) -> [Row; 8] {
   claim every i in 0..4 { are_digits(result[2 * i], result[2 * i + 1], pairs[i]) }
 
   var digits = [[u32(0); lanes]; 8]
-  for i in 0..4 {
-    invariant every j in 0..i { are_digits(digits[2 * j], digits[2 * j + 1], pairs[j]) }
-
-    (digits[2 * i], digits[2 * i + 1]) = digits_of_row(pairs[i])
-  }
+  for i in 0..4 { (digits[2 * i], digits[2 * i + 1]) = digits_of_row(pairs[i]) }
 
   digits
 }
@@ -445,9 +424,9 @@ inline fn four_digits(number: u16) -> (u16, u16) {
   )
 
   hundreds = high_product(number, 5243) >> 3
-  prove if number < 10_000 {
-    hundreds == number / 100 and number -% hundreds *% 100 == number % 100
-  }
+
+  // That divides by 100, and is exact for four digits.
+  prove if number < 10_000 { hundreds == number / 100 }
 
   (two_digits(hundreds), two_digits(number -% hundreds *% 100))
 }

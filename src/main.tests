@@ -169,9 +169,8 @@ fn expect_totals(text: Str, track: [Record], rejected: [Record], map: [Stretch])
     (from, to) = (plain.plain_time(first.time), plain.plain_time(last.time))
     missing = gaps_in(track).sum().with_noun("record", "records")
     gaps = gaps_in(track).count(gap => gap > 0).with_noun("gap", "gaps")
-    expect text.starts_with(
-      "Recovered  {track.size.with_noun("record", "records")}, from {from} to {to}\nMissing    {missing}, in {gaps}\n"
-    )
+    recovered = "{track.size.with_noun("record", "records")}, from {from} to {to}"
+    expect text.starts_with("Recovered  {recovered}\nMissing    {missing}, in {gaps}\n")
   }
 
   expect text.contains("Rejected   {rejected.size.with_noun("record", "records")} ")

@@ -1,7 +1,7 @@
 // Prints the map as CSV, which is written a section at a time on all cores.
 import cores
 import ./cells { add_row, is_written, row_room, write_number_cell, write_text, write_time }
-import ./memory_map { Stretch, is_cut, is_map_of, maps_join }
+import ./memory_map { Stretch, is_cut, is_map_of }
 import ./output { Printed, Rows, print }
 import ./runs { Run, goes_forward, runs_before }
 import ./salvage { Salvage }
@@ -94,15 +94,6 @@ fn add_section(edit printed: Printed<Stretch>, rows: Rows<Stretch>) {
   }
 
   printed.add(rows)
-  prove every memory: List<u8> {
-    every track: List<Run> {
-      if has_map(old printed, memory, track) and are_map_rows(rows, memory, track) {
-        has_map(printed, memory, track)
-      }
-    }
-  } by {
-    maps_join(memory, track, (old printed).items, rows.items, rows.part.start, rows.part.end)
-  }
 }
 
 spec fn are_map_rows(rows: Rows<Stretch>, memory: [u8], track: [Run]) -> Bool {
@@ -137,7 +128,6 @@ fn map_rows(found: Salvage, section: Span) -> Rows<Stretch> {
       next += 1
     }
 
-    prove if goes_forward(track) { next == runs_before(track, stretch.end) }
     add_row(edit text, (edit row) => write_stretch(edit row, stretch, track, next))
   }
 

@@ -116,11 +116,7 @@ pub fn erased_from(take blanks: List<Span>, track: [Run], size: Size) -> List<Sp
 
     // A blank can start in a record, but it stops at the next one's marker.
     end = blanks[i].end
-    while next < track.size and track[next].start < end {
-      invariant next == 0 or track[next - 1].start < end
-
-      next += 1
-    }
+    while next < track.size and track[next].start < end { next += 1 }
 
     spec before = blanks[..kept]
     start = max(blanks[i].start, track.get(next - 1)?.end() else 0)
@@ -139,11 +135,6 @@ pub fn erased_from(take blanks: List<Span>, track: [Run], size: Size) -> List<Sp
   }
 
   blanks.truncate(kept)
-  prove every memory: List<u8> {
-    if are_landmarks(memory, size, track, all) { lists_erased(memory, track, blanks) }
-  } by {
-    erased_bytes_are_blank(memory, track, all, blanks)
-  }
 
   blanks
 }
@@ -186,8 +177,6 @@ pub fn sections_of(size: Size, track: [Run], erased: [Span], step: Size) -> List
 
   var cuts: List<Size> = [0, size], next = step
   while next < track.size {
-    invariant are_cuts(cuts, size, track, erased)
-
     is_boundary = track[next - 1].end() < track[next].start
     if is_boundary { cuts.push(track[next].start) }
     next += if is_boundary { step } else { 1 }

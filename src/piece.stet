@@ -1,7 +1,5 @@
 // The memory is handled in pieces that fit a core's cache.
-import ./record {
-  is_record_at, latitude_at, length_at, longitude_at, number_at, sequence_at, time_at,
-}
+import ./record { is_record_at, latitude_at, length_at, longitude_at, sequence_at, time_at }
 
 pub const erased_byte: u8 = 0xff
 
@@ -54,15 +52,6 @@ pub proof fn piece_decides(piece: Piece, memory: [u8], at: Int) {
       and time_at(held, at) == time_at(memory, start)
       and latitude_at(held, at) == latitude_at(memory, start)
       and longitude_at(held, at) == longitude_at(memory, start)
-  }
-
-  length = length_at(memory, start)
-  unfold is_record_at(held, at)
-  unfold is_record_at(memory, start)
-  prove length_at(held, at) == length
-  prove every i in 0..held.size - 3 { number_at(held, i) == number_at(memory, piece.base + i) }
-  prove if 4 <= length <= held.size - at {
-    held[at..at + length - 4] == memory[start..start + length - 4]
   }
 }
 

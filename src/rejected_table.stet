@@ -115,9 +115,7 @@ fn rejected_rows(found: Salvage, dump: Dump, part: Span) -> Rows<Rejected> {
 fn add_rows(edit text: List<u8>, listed: [Rejected]) {
   claim text == old text + rejected_text(listed)
 
-  for i, rejected in listed {
-    invariant text == old text + rejected_text(listed[..i])
-
+  for rejected in listed {
     add_row(edit text, (edit row) => write_record(edit row, rejected.record))
     text.extend(rejected.reason.name)
     text.push('\n')

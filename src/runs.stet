@@ -4,7 +4,7 @@ part proofs/runs
 
 import ./record {
   Record, follows, is_chain, is_copy, is_record_at, is_stored, latitude_at, length_at, longitude_at,
-  record_starts, record_starts_split, sequence_at, time_at,
+  record_starts, sequence_at, time_at,
 }
 
 // Valid records that lie end to end, each with the next number and a later time. They all start in
@@ -199,11 +199,6 @@ pub fn Run.records(self, bytes: [u8], base: Size) -> List<Record> {
     }
 
     record = reread(bytes, start - base, start)
-    prove every memory: List<u8> {
-      if @is_stored(memory) and is_copy(bytes, memory, base) { @has(memory, record) }
-    } by {
-      unfold @is_stored(memory)
-    }
 
     records.push(record)
     start += record.length

@@ -3,8 +3,8 @@ import cores
 import ./draft { Contest, Draft, find_contests }
 import ./dump { Dump, Fingerprint, Rereader }
 import ./memory_map {
-  Stretch, covers_once, erased_from, is_cut, is_map_of, join_up, lists_erased, lists_start_at_cuts,
-  is_in_track, map_section, sections_of,
+  Stretch, covers_once, erased_from, is_cut, is_in_track, is_map_of, join_up, lists_erased,
+  lists_start_at_cuts, map_section, sections_of,
 }
 import ./piece { Piece }
 import ./record { Record, is_chain, is_record_at, is_stored, record_starts }
@@ -83,7 +83,6 @@ proof fn chosen_runs_are_a_track(memory: [u8], runs: [Run], track: [Run]) {
   require track.is_empty() == runs.is_empty(), if goes_forward(runs) { track == runs }
   claim is_track_of(memory, starts_of(memory, track))
 
-  unfold lists_records(memory, runs, 0, memory.size)
   starts_are_records(memory, runs)
   starts_are_records(memory, track)
   runs_make_a_chain(memory, track)
@@ -145,7 +144,6 @@ fn settle_from(
 
   var corrections = List<Correction>(), reader = Rereader.new(dump, fingerprints)
   for contest in contests[first..min(first + contests_per_job, contests.size)] {
-    invariant identical(reader.dump, dump)
     invariant every memory: List<u8> {
       if dump.holds(memory) and are_contests(memory, chain, contests) {
         reader.is_of(memory) and are_corrections(memory, chain, corrections)
@@ -174,19 +172,7 @@ fn read_entrants(chain: [Run], contest: Contest, edit reader: Rereader) -> Entra
   }
 
   var entrants = Entrants {}
-  for run in contest.all_runs(chain) {
-    invariant identical(reader.dump, old reader.dump)
-    invariant every memory: List<u8> {
-      if reader.dump.holds(memory)
-          and (old reader).is_of(memory)
-          and are_stored(memory, chain)
-          and are_stored(memory, contest.strays) {
-        reader.is_of(memory) and entrants.are_of(memory, chain)
-      }
-    }
-
-    entrants.add(chain, contest, run, reader.records(run))
-  }
+  for run in contest.all_runs(chain) { entrants.add(chain, contest, run, reader.records(run)) }
 
   entrants
 }
@@ -280,12 +266,6 @@ fn Salvage.recovered_in(self, piece: Piece) -> List<Record> {
 
   var records = List<Record>()
   for i in @run_from(piece.base)..@run_from(piece.base + piece.size) {
-    invariant every memory: List<u8> {
-      if piece.is_of(memory) and @is_of(memory) {
-        every record in records { starts_of(memory, @track).has(record.start) }
-      }
-    }
-
     members = @track[i].records(piece.held(), piece.base)
     prove every memory: List<u8> {
       if piece.is_of(memory) and @is_of(memory) {

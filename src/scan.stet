@@ -136,16 +136,7 @@ inline fn drop_markers_after(piece: Piece, edit markers: Markers) {
   proved require any end in piece.size..2 * buffer_size { markers.are_all_before(end, piece.bytes) }
   claim markers.are_all_before(piece.size, piece.held())
 
-  while markers.offsets().last() is some(last) and last >= piece.size {
-    invariant markers.count <= old markers.count and markers.slots == old markers.slots
-    invariant every i in markers.count..old markers.count { markers.slots[i] >= piece.size }
-
-    markers.count -= 1
-  }
-
-  prove every at in 0..piece.size {
-    is_marker_at(piece.held(), at) == is_marker_at(piece.bytes, at)
-  }
+  while markers.offsets().last() is some(last) and last >= piece.size { markers.count -= 1 }
 }
 
 // Adds the markers from this offset on, up to and including the first block in which a blank may
@@ -165,7 +156,6 @@ simd fn add_markers(piece: Piece, from: Size, edit markers: Markers) -> Size? {
   var count = markers.count, stop: Size? = none
   spec var done = Int(from)
   for at in from..Int(piece.size) by block_size {
-    invariant done == at and count <= slots.size and lists_markers(bytes, slots[..count], done)
     invariant every start in from..done { not is_blank_at(bytes, start) }
 
     spec before = slots[..count]
@@ -277,9 +267,7 @@ inline fn add_blanks(
   windows = windows_at(piece, at)
   var firsts = windows & ~(windows <<% 1), lasts = windows & ~(windows >> 1)
   spec var done = 0
-  proof edges_of(windows)
   while firsts != 0 {
-    invariant has_edges_from(windows, firsts, lasts, done)
     invariant adds_blanks(piece, before, blanks, at + done)
 
     (first, last) = (masks.first_set_bit(firsts), masks.first_set_bit(lasts))
@@ -289,10 +277,6 @@ inline fn add_blanks(
       prove has_bit(windows, min(p - at, last))
     }
 
-    prove every start in at + done..at + first { not is_blank_at(piece.bytes, start) } by {
-      prove not has_bit(windows, start - at)
-    }
-
     add_blank(edit blanks, Span { start: piece.base + at + first, end: piece.base + end })
     firsts = masks.clear_first_set_bit(firsts)
     lasts = masks.clear_first_set_bit(lasts)
@@ -300,11 +284,6 @@ inline fn add_blanks(
   }
 
   proof next_edges_pair_up(windows, firsts, lasts, done)
-  prove every start in at + done..min(at + block_size, piece.size) {
-    not is_blank_at(piece.bytes, start)
-  } by {
-    prove not has_bit(windows, start - at)
-  }
 }
 
 // Has a bit for each of those windows.

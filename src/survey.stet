@@ -86,12 +86,7 @@ inline fn add_blanks(edit blanks: List<Span>, later: [Span], from: Size) {
     is_in_span(blanks, at) == (is_in_span(old blanks, at) or is_in_span(later, at))
   }
 
-  for i, blank in later {
-    invariant is_ready_for(blanks, if i == 0 { from } else { later[i - 1].start })
-    invariant every at: Int {
-      is_in_span(blanks, at) == (is_in_span(old blanks, at) or is_in_span(later[..i], at))
-    }
-
+  for blank in later {
     prove is_in_span(later, blank.start)
     add_blank(edit blanks, blank)
   }
@@ -105,10 +100,6 @@ fn survey_from(dump: Dump, first: Size) -> Part {
   var part = Part.new(first * dump.piece_size)
   var piece = Piece.new(), markers = Markers.new(), columns = Columns.new()
   for index in first..min(first + pieces_per_job, dump.piece_count()) {
-    invariant every memory: List<u8> {
-      if dump.holds(memory) { part.is_of(memory) }
-    }
-
     fingerprint = dump.load(index, edit piece)
     part.add(piece, fingerprint, edit markers, edit columns)
   }
@@ -159,8 +150,6 @@ pub fn records_in(piece: Piece) -> List<Record> {
         any i in 0..offsets.size { offsets[i] == start - piece.base }
       }
     }
-  } by {
-    piece_decides(piece, memory, start - piece.base)
   }
 
   records

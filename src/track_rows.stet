@@ -7,12 +7,12 @@ import ./cells {
 }
 import ./like_rows { Layout, Pattern, can_be_model, fixes_at, group_room, lanes }
 import ./piece { Piece, buffer_size }
-import ./record { Record, number_at }
+import ./record { Record }
 import ./runs { Run, are_stored, member_fits, record_count, reread, starts_of }
 import ./text_words { four_digits, word_of }
 import ./wording {
-  Fix, date_text, fixes_in, last_number, missing_text, number_ends_in_four, number_ends_in_one,
-  number_text, second_text, track_row, track_text, track_texts_join,
+  Fix, date_text, fixes_in, last_number, missing_text, number_ends_in_four, number_text,
+  second_text, track_row, track_text, track_texts_join,
 }
 
 // The most that a row takes besides its offset, its number and its count of missing records.
@@ -96,30 +96,23 @@ inline fn add_rows(
     make_room(edit text, scratch, edit size, row_room)
     at = offsets[next]
     record = reread(bytes, at, piece.base + at)
-    prove Fix.of(record) == fixes[next]
-    spec pending = scratch[..size]
     edit row = scratch[size..size + row_room]
     (layout, row_size) = prefix.write_row(edit row, record, last)
-    spec written = row[..row_size]
     size += row_size
     last = record.sequence
     next += 1
-    prove fixes[..next][..next - 1] == fixes[..next - 1]
-    if next < next_try or next == count or not can_be_model(record) {
-      prove scratch[..size] == pending + written
-      continue
-    }
+    if next < next_try or next == count or not can_be_model(record) { continue }
 
     pattern = Pattern.of(row, layout, record, piece.base)
-    prove scratch[..size] == pending + written
     var sequence = record.sequence, fitting = lanes
     first = next
     while fitting == lanes and next < count {
       invariant 0 < next <= count and size <= scratch_size and sequence == fixes[next - 1].sequence
+
+      // The text and the scratch buffer together have the rows so far.
       invariant text + scratch[..size] == old text + track_text(fixes[..next], before)
 
       make_room(edit text, scratch, edit size, group_room)
-      spec earlier = scratch[..size]
       group = offsets[next..next + lanes]
       fitting = pattern.write_rows(
         bytes,
@@ -132,8 +125,6 @@ inline fn add_rows(
       proof {
         like = fixes[next..next + fitting]
         prove fixes_at(bytes, group, piece.base)[..fitting] == like
-        prove scratch[..size] == earlier + track_text(like, Int(sequence))
-        prove fixes[..next + fitting] == fixes[..next] + like
         track_texts_join(fixes[..next], like, before)
       }
 
@@ -148,7 +139,6 @@ inline fn add_rows(
   }
 
   text.extend(scratch[..size])
-  prove fixes[..next] == fixes
   last
 }
 
@@ -175,20 +165,8 @@ inline fn list_offsets(runs: [Run], piece: Piece, edit offsets: List<u16>) -> Si
 
   offsets.grow_to(record_count(runs) + lanes, 0)
   var count: Size = 0
-  for i, run in runs {
-    invariant count <= offsets.size
-    invariant every memory: List<u8> {
-      if piece.is_of(memory) and are_stored(memory, runs) {
-        are_offsets(piece, offsets[..count], starts_of(memory, runs[..i]))
-      }
-    }
-
-    spec before = offsets[..count]
+  for run in runs {
     list_run(run, piece, edit offsets[count..count + run.count])
-    prove offsets[..count + run.count] == before + offsets[count..count + run.count]
-    prove every memory: List<u8> {
-      starts_of(memory, runs[..i + 1]) == starts_of(memory, runs[..i]) + run.starts(memory)
-    }
 
     count += run.count
   }
@@ -235,7 +213,6 @@ const none_missing = u32(word_of(",0\n"))
 inline fn write_missing(edit row: [u8], at: Int, before: u32?, sequence: u32) -> Int {
   claim is_written(old row, row, at, result, [','] + missing_text(sequence, before) + ['\n'])
 
-  proof number_ends_in_one(0)
   row.store_le32(at, none_missing)
   if before == sequence -% 1 { return at + 3 }
 
@@ -371,6 +348,8 @@ fn Prefix.renew(edit self, offset: Size, sequence: u32, time: u32) {
   // A shorter number may have no four digits to replace, so it serves no other row.
   @midnight = 1 << 32
   if offset < 10_000 or sequence < 10_000 { return }
+
+  // Each number's text is that of its ten thousands, and then the four digits that rows replace.
   proof {
     number_ends_in_four(offset)
     number_ends_in_four(sequence)

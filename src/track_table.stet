@@ -4,7 +4,7 @@ part proofs/track_table
 import cores
 import ./dump { Dump, Rereader }
 import ./output { Printed, Rows, print }
-import ./runs { Run, are_stored, run_fits, runs_before, starts_are_records, starts_of }
+import ./runs { Run, are_stored, run_fits, runs_before, starts_of }
 import ./salvage { Salvage }
 import ./scan { Span }
 import ./track_rows { TrackRows }
@@ -95,7 +95,6 @@ fn track_rows(found: Salvage, dump: Dump, part: Span) -> Rows<Run> {
   var reader = Rereader.new(dump, found.fingerprints)
   var next = first
   while next < end {
-    invariant first <= next <= end and identical(reader.dump, dump)
     invariant every memory: List<u8> {
       if dump.holds(memory) and found.is_of(memory) {
         reader.is_of(memory)

@@ -8,7 +8,6 @@ proof fn number_ends_in_eight(number: Int) {
     == number_text(number / 100_000_000) + last_four(low / 10_000) + last_four(low % 10_000)
 
   number_ends_in_four(number)
-  number_ends_in_four(number / 10_000)
 }
 
 proof fn leading_zeros_are_dropped(number: Short, digits: u64, zeros: Int) {

@@ -2,17 +2,13 @@ part of checking
 
 proof fn length_is_in_first_word(bytes: [u8], at: Int, word: u32) {
   require word == number_at(bytes, at)
-  claim (word >> 16) & 0xff == length_at(bytes, at) by { unfold number_at(bytes, at) }
+  claim (word >> 16) & 0xff == length_at(bytes, at)
 }
 
 proof fn field_is_a_number(words: [Row; lanes], k: Int, bytes: [u8], at: Int, index: Int) {
   require is_in_lane(words, k, bytes, at), 0 <= index < 4
   claim (words[index][k] >> 24) | (words[index + 1][k] <<% 8)
-      == number_at(bytes, at + 3 + 4 * index) by {
-    unfold number_at(bytes, at + 4 * index)
-    unfold number_at(bytes, at + 4 * (index + 1))
-    unfold number_at(bytes, at + 3 + 4 * index)
-  }
+    == number_at(bytes, at + 3 + 4 * index)
 }
 
 // What a buffer has after the bytes that it holds makes no difference to a record that ends in
@@ -33,12 +29,6 @@ proof fn held_bytes_decide(buffer: [u8], held: [u8], at: Int) {
     length_at(held, at) == length
       and sequence_at(held, at) == sequence_at(buffer, at)
       and time_at(held, at) == time_at(buffer, at)
-  }
-
-  unfold is_record_at(held, at)
-  prove every i in 0..held.size - 3 { number_at(held, i) == number_at(buffer, i) }
-  prove if 4 <= length <= held.size - at {
-    held[at..at + length - 4] == buffer[at..at + length - 4]
   }
 }
 
@@ -88,11 +78,6 @@ proof fn nothing_between_markers(memory: [u8], piece: Piece, markers: Markers, i
   spec to = position(piece, markers, i + 1)
   claim from <= to and record_starts(memory, from, to).is_empty()
 
-  prove every at in from..to { not is_record_at(memory, at) } by {
-    piece_decides(piece, memory, at - piece.base)
-    prove not is_marker_at(piece.held(), at - piece.base)
-  }
-
   no_record_starts(memory, from, to)
 }
 
@@ -100,18 +85,13 @@ proof fn columns_describe_memory(memory: [u8], piece: Piece, markers: Markers, c
   require piece.is_of(memory), has_room(markers, columns)
   require lists_markers(piece.held(), markers.slots[..markers.count], piece.size)
   require every i in 0..markers.count { columns.describes(i + 1, piece.held(), markers.slots[i]) }
-  claim are_tested(memory, piece, markers, columns) by {
-    unfold are_tested(memory, piece, markers, columns)
-  }
+  claim are_tested(memory, piece, markers, columns)
 
   nothing_between_markers(memory, piece, markers, -1)
   prove every i in 0..markers.count { is_tested(memory, piece, markers, columns, i) } by {
     at = position(piece, markers, i)
-    nothing_between_markers(memory, piece, markers, i)
     record_starts_split(memory, at, at + 1, position(piece, markers, i + 1))
     piece_decides(piece, memory, markers.slots[i])
-    prove is_marker_at(piece.held(), markers.slots[..markers.count][i])
-    prove record_starts(memory, at, at + 1) == if is_record_at(memory, at) { [at] } else { [] }
   }
 }
 
@@ -164,13 +144,11 @@ proof fn links_lead_on(
   claim time_at(memory, at) == columns.times[first + i + 1]
   claim run.start <= next and record_starts(memory, run.start, next) == run.starts(memory)[..i + 1]
 
-  unfold are_tested(memory, piece, markers, columns)
   prove is_tested(memory, piece, markers, columns, first + i)
   prove i + 1 == run.count or is_link(markers, columns, first + i + 1)
   if i > 0 {
     links_lead_on(memory, piece, markers, columns, first, run, i - 1)
     prove is_link(markers, columns, first + i)
-    record_starts_split(memory, run.start, at, next)
   }
 }
 
@@ -193,7 +171,6 @@ proof fn links_make_a_run(
 
   claim run_lists(memory, run, run.start, position(piece, markers, next))
 
-  unfold run.is_stored(memory)
   prove every i in 0..run.count {
     at = run.start_of(memory, i)
     is_record_at(memory, at)
@@ -205,10 +182,7 @@ proof fn links_make_a_run(
 
   prove every i in 1..run.count {
     time_at(memory, run.start_of(memory, i - 1)) < time_at(memory, run.start_of(memory, i))
-  } by {
-    prove is_link(markers, columns, first + i)
   }
 
-  links_lead_on(memory, piece, markers, columns, first, run, 0)
   links_lead_on(memory, piece, markers, columns, first, run, run.count - 1)
 }

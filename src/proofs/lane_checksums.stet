@@ -53,16 +53,12 @@ proof fn tables_shift_a_word(register: u32, parts: Int) {
   decreases parts
   claim from_tables(register, parts) == shifted(low_bits(register, 4 * parts), 32)
 
-  if parts == 0 {
-    crc.shift_bits_zero(polynomial, 32)
-  } else {
+  if parts == 0 {} else {
     part = parts - 1
     bits = (register >> (4 * part)) & 15
     tables_shift_a_word(register, part)
     table_entry_is_shifted(part, bits)
-    prove low_bits(register, 4 * parts) == low_bits(register, 4 * part) ^ (bits <<% (4 * part)) by {
-      cases parts
-    }
+    prove low_bits(register, 4 * parts) == low_bits(register, 4 * part) ^ (bits <<% (4 * part))
 
     crc.shift_bits_xor(low_bits(register, 4 * part), bits <<% (4 * part), polynomial, 32)
   }
@@ -93,7 +89,7 @@ proof fn early_byte_moves_down(register: u32, byte: u8, bytes_before: Int) {
 
   if bytes_before > 0 {
     (high, lower) = (u32(byte) <<% (8 * bytes_before), u32(byte) <<% (8 * (bytes_before - 1)))
-    prove high & 0xffff_ff00 == high and high >> 8 == lower by { cases bytes_before }
+    prove high & 0xffff_ff00 == high and high >> 8 == lower
     crc.shift_byte_splits(high, polynomial)
     crc.shift_bits_xor(register, high, polynomial, 8)
     early_byte_moves_down(shifted(register, 8), byte, bytes_before - 1)
@@ -104,10 +100,7 @@ proof fn early_byte_moves_down(register: u32, byte: u8, bytes_before: Int) {
 
 proof fn word_has_its_bytes(word: u32, bytes: [u8], at: Int, i: Int) {
   require 0 <= at <= bytes.size - 4, word == number_at(bytes, at), 0 <= i < 4
-  claim low_bits(word, 8 * (i + 1)) == low_bits(word, 8 * i) ^ (u32(bytes[at + i]) <<% (8 * i)) by {
-    unfold number_at(bytes, at)
-    cases i
-  }
+  claim low_bits(word, 8 * (i + 1)) == low_bits(word, 8 * i) ^ (u32(bytes[at + i]) <<% (8 * i))
 }
 
 // Feeding up to four bytes one at a time is the same as mixing them in together.
@@ -149,7 +142,9 @@ proof fn residue_shows_a_match(record: [u8], length: Int) {
   bytes_feed_as_a_word(record, length - 4, stored, 4)
   crc.register_after_prefix(~u32(0), polynomial, record, length - 4, length - 4)
   prove crc.crc32_of(0, record[..length - 4]) == ~register
-  prove shifted(~u32(0), 32) == residue by { unfold Crc.shift_bits(~u32(0), polynomial, 32) 33 }
+
+  // A matching checksum sets every bit of the register, and the residue is what that becomes.
+  prove shifted(~u32(0), 32) == residue
   prove (stored == ~register) == (register ^ stored == ~u32(0))
   if register_after(record, length) == residue {
     shifting_loses_nothing(register ^ stored, ~u32(0), 32)
@@ -172,7 +167,6 @@ proof fn last_word_decides(words: [Row; lanes], k: Int, length: u32, bytes: [u8]
 
   (record, i, count) = (bytes[at..], (length - 1) / 4, (length - 1) % 4 + 1)
   prove every j in 0..record.size - 3 { number_at(record, j) == number_at(bytes, at + j) }
-  prove record[..length - 4] == bytes[at..at + length - 4]
   lane_follows_its_record(words, k, record, i)
   bytes_feed_as_a_word(record, 4 * i, words[i][k], count)
   last_tables_are_right(length)

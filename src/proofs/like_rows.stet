@@ -74,7 +74,6 @@ proof fn layout_is_spaced(fix: Fix, layout: Layout) {
 
   number_ends_in_four(fix.start)
   number_ends_in_four(fix.sequence)
-  unfold fix.text()
 }
 
 proof fn row_has_its_bytes(fix: Fix, layout: Layout, p: Int) {
@@ -82,9 +81,6 @@ proof fn row_has_its_bytes(fix: Fix, layout: Layout, p: Int) {
   claim fix.text().size == layout.longitude and (fix.text() + [','])[p] == row_byte(fix, layout, p)
 
   number_ends_in_four(fix.start)
-  number_ends_in_four(fix.sequence)
-  unfold fix.text()
-  unfold row_byte(fix, layout, p)
 }
 
 // Where one of a number's four digits comes out among a record's 32.
@@ -190,9 +186,9 @@ proof fn fraction_is_of_the_degree(degree: Degree, model: i32, bits: u32, fracti
   require fraction == degree.fraction(bits), fraction < units_per_degree
   claim has_same_degree(signed(bits), model) and fraction_part(signed(bits)) == fraction
 
-  prove (bits >= 1 << 31) == (model < 0) by { cases model < 0 }
+  prove (bits >= 1 << 31) == (model < 0)
   prove fraction == (bits ^ degree.sign) -% degree.sign -% degree.distance
-  prove signed(bits).abs() == degree.distance + fraction by { cases model < 0 }
+  prove signed(bits).abs() == degree.distance + fraction
 }
 
 spec fn has_four_records(row: Row, bytes: [u8], offsets: [u16], first: Int, count: Int) -> Bool {
@@ -313,8 +309,6 @@ proof fn number_has_its_digits(
   prove are_digits(spread[2 * n], spread[2 * n + 1], pairs[n])
   prove row[8 * (i % 2) + 2 * n] == spread[2 * n][i]
     and row[8 * (i % 2) + (2 * n + 1)] == spread[2 * n + 1][i]
-  prove byte_of(row, at) == byte_of(spread[2 * n], 2 * j)
-  prove byte_of(row, at + 1) == byte_of(spread[2 * n], 2 * j + 1)
   prove byte_of(row, at + 4) == byte_of(spread[2 * n + 1], 2 * j)
   prove byte_of(row, at + 5) == byte_of(spread[2 * n + 1], 2 * j + 1)
 }
@@ -376,12 +370,6 @@ proof fn unmarked_place_is_the_same(
 ) {
   require has_numbers(pairs, model, fix, before), is_spaced(layout), pick_at(layout, p) == no_digit
   claim row_byte(fix, layout, p) == row_byte(model, layout, p)
-
-  unfold has_numbers(pairs, model, fix, before)
-  unfold row_byte(fix, layout, p)
-  unfold row_byte(model, layout, p)
-  unfold second_text(fix.time % 86_400)
-  unfold second_text(model.time % 86_400)
 }
 
 proof fn like_row_has_the_layout(pairs: Pairs, model: Fix, fix: Fix, before: Int, layout: Layout) {
@@ -391,12 +379,6 @@ proof fn like_row_has_the_layout(pairs: Pairs, model: Fix, fix: Fix, before: Int
     model.sequence >= 10_000
   claim fix.start >= 10_000 and fix.sequence >= 10_000 and fix.time >= 0 and layout.is_of(fix)
   claim (fix.sequence - before - 1).floor_mod(1 << 32) < 10
-
-  unfold has_numbers(pairs, model, fix, before)
-  number_ends_in_four(model.start)
-  number_ends_in_four(model.sequence)
-  number_ends_in_four(fix.start)
-  number_ends_in_four(fix.sequence)
 }
 
 proof fn lane_has_its_digits(
@@ -412,7 +394,6 @@ proof fn lane_has_its_digits(
   require has_numbers(column(pairs, i), model, fix, before)
   claim has_digits(digits[i / 2], i % 2, fix, (fix.sequence - before - 1).floor_mod(1 << 32))
 
-  unfold has_numbers(column(pairs, i), model, fix, before)
   number_has_its_digits(digits, spread, pairs, i, :offset)
   number_has_its_digits(digits, spread, pairs, i, :sequence)
   number_has_its_digits(digits, spread, pairs, i, :hour_and_minute)

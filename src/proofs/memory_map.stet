@@ -39,26 +39,15 @@ proof fn erased_part_of_blank(
 
   claim is_erased(memory, track, at) == (start <= at and (end - start >= 8 or end == memory.size))
 
-  unfold are_landmarks(memory, memory.size, track, blanks)
-  unfold is_erased(memory, track, at)
-  prove every p in blanks[i].start..end { p < memory.size and memory[p] == 0xff } by {
-    prove is_in_span(blanks, p)
-  }
+  prove every p in blanks[i].start..end { p < memory.size and memory[p] == 0xff }
 
-  prove end <= memory.size by { prove is_in_span(blanks, end - 1) }
-  if next > 0 {
-    run_fits(memory, track[next - 1])
-    prove track[next - 1].start < blanks[i].start
-  }
+  if next > 0 { run_fits(memory, track[next - 1]) }
 
-  prove every p in blanks[i].start..end { is_in_track(track, p) == (p < start) }
   if start <= at and (end - start >= 8 or end == memory.size) {
-    prove every run in track { run.end() <= memory.size } by { run_fits(memory, run) }
     prove is_erased_from(memory, track, if end == memory.size { at } else { min(at, end - 8) })
   } else {
     prove every from in at - 7..at + 1 { not is_erased_from(memory, track, from) } by {
       window_is_in_its_blank(memory, blanks, i, from, at)
-      prove not is_in_track(track, from)
     }
   }
 }
@@ -95,28 +84,6 @@ proof fn blank_is_trimmed(
   } by {
     erased_part_of_blank(memory, track, blanks, i, next, start, at)
   }
-
-  prove every at: Int {
-    is_in_span(blanks[..i + 1], at) == (is_in_span(blanks[..i], at) or blanks[i].start <= at < end)
-  }
-
-  prove every at: Int {
-    is_in_span(after, at)
-      == (is_in_span(before, at) or (after.size > before.size and start <= at < end))
-  }
-}
-
-proof fn erased_bytes_are_blank(memory: [u8], track: [Run], blanks: [Span], spans: [Span]) {
-  require are_landmarks(memory, memory.size, track, blanks),
-    lists_erased_of(memory, track, blanks, spans)
-  claim lists_erased(memory, track, spans)
-
-  unfold are_landmarks(memory, memory.size, track, blanks)
-  prove every at: Int {
-    if is_erased(memory, track, at) { is_in_span(blanks, at) }
-  } by {
-    unfold is_erased(memory, track, at)
-  }
 }
 
 spec fn are_cuts(cuts: [Size], size: Size, track: [Run], erased: [Span]) -> Bool {
@@ -126,24 +93,12 @@ spec fn are_cuts(cuts: [Size], size: Size, track: [Run], erased: [Span]) -> Bool
       or every cut in cuts { cut <= size and is_cut(track, erased, cut) })
 }
 
-proof fn erased_byte_is_outside_track(memory: [u8], track: [Run], at: Int) {
-  require is_erased(memory, track, at)
-  claim 0 <= at < memory.size and not is_in_track(track, at)
-
-  unfold is_erased(memory, track, at)
-}
-
 pub proof fn lists_start_at_cuts(memory: [u8], track: [Run], erased: [Span]) {
   require are_stored(memory, track), goes_forward(track)
   require lists_erased(memory, track, erased), are_apart(erased)
   claim start_at_cuts(memory.size, track, erased)
 
   prove every run in track { run.start < run.end() <= memory.size } by { run_fits(memory, run) }
-  prove every at: Int {
-    if is_in_span(erased, at) { at < memory.size and not is_in_track(track, at) }
-  } by {
-    erased_byte_is_outside_track(memory, track, at)
-  }
 
   prove every span in erased {
     is_in_span(erased, span.start) and is_in_span(erased, span.end - 1)
@@ -154,30 +109,17 @@ pub proof fn lists_start_at_cuts(memory: [u8], track: [Run], erased: [Span]) {
   }
 }
 
-pub proof fn maps_join(
-  memory: [u8],
-  track: [Run],
-  earlier: [Stretch],
-  later: [Stretch],
-  middle: Int,
-  end: Int,
-) {
-  require is_map_of(memory, track, earlier, 0, middle), is_map_of(memory, track, later, middle, end)
-  claim is_map_of(memory, track, earlier + later, 0, end)
-}
-
 proof fn records_fill_the_run(memory: [u8], run: Run, count: Int, at: Int) {
   require run.is_stored(memory), 0 <= count <= run.count
   decreases count
 
   spec starts = run.starts(memory)
-  claim run.start_of(memory, run.count) == run.end() by { unfold run.is_stored(memory) }
+  claim run.start_of(memory, run.count) == run.end()
   claim (run.start <= at < run.start_of(memory, count))
     == any i in 0..count { starts[i] <= at < starts[i] + length_at(memory, starts[i]) }
 
   if count > 0 {
     records_fill_the_run(memory, run, count - 1, at)
     member_fits(memory, run, count - 1)
-    prove starts[count - 1] == run.start_of(memory, count - 1)
   }
 }

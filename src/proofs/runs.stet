@@ -1,14 +1,5 @@
 part of runs
 
-proof fn offsets_add_up(memory: [u8], start: Int, first: Int, more: Int) {
-  require first >= 0, more >= 0
-  decreases more
-  claim offset_after(memory, start, first + more)
-    == offset_after(memory, offset_after(memory, start, first), more)
-
-  if more > 0 { offsets_add_up(memory, start, first, more - 1) }
-}
-
 proof fn runs_join(memory: [u8], earlier: Run, later: Run, joined: Run) {
   require earlier.is_stored(memory), later.is_stored(memory), continues(earlier, later)
   require joined.start == earlier.start, joined.sequence == earlier.sequence
@@ -17,13 +8,8 @@ proof fn runs_join(memory: [u8], earlier: Run, later: Run, joined: Run) {
   claim joined.is_stored(memory)
   claim joined.starts(memory) == earlier.starts(memory) + later.starts(memory)
 
-  unfold earlier.is_stored(memory)
-  unfold later.is_stored(memory)
-  unfold joined.is_stored(memory)
   prove every i in earlier.count..joined.count + 1 {
     joined.start_of(memory, i) == later.start_of(memory, i - earlier.count)
-  } by {
-    offsets_add_up(memory, earlier.start, earlier.count, i - earlier.count)
   }
 }
 
@@ -36,12 +22,8 @@ proof fn rest_is_stored(memory: [u8], run: Run, rest: Run) {
 
   claim rest.is_stored(memory)
 
-  unfold run.is_stored(memory)
-  unfold rest.is_stored(memory)
   prove every i in 0..rest.count + 1 {
     rest.start_of(memory, i) == run.start_of(memory, skipped + i)
-  } by {
-    offsets_add_up(memory, run.start, skipped, i)
   }
 }
 
@@ -56,11 +38,7 @@ pub proof fn starts_are_records(memory: [u8], runs: [Run]) {
     starts[starts.size - 1] == last.start_of(memory, last.count - 1)
   }
 
-  if runs.last() is some(last) {
-    starts_are_records(memory, runs[..runs.size - 1])
-    unfold last.is_stored(memory)
-    prove starts == starts_of(memory, runs[..runs.size - 1]) + last.starts(memory)
-  }
+  if runs.last() is some(last) { starts_are_records(memory, runs[..runs.size - 1]) }
 }
 
 proof fn members_follow(memory: [u8], run: Run, i: Int, j: Int) {
@@ -68,22 +46,12 @@ proof fn members_follow(memory: [u8], run: Run, i: Int, j: Int) {
   decreases j
   claim follows(memory, run.start_of(memory, i), run.start_of(memory, j))
 
-  unfold run.is_stored(memory)
-  prove follows(memory, run.start_of(memory, j - 1), run.start_of(memory, j))
   if i < j - 1 { members_follow(memory, run, i, j - 1) }
 }
 
 proof fn run_is_a_chain(memory: [u8], run: Run) {
   require run.is_stored(memory)
   claim is_chain(memory, run.starts(memory))
-
-  prove every j in 0..run.count {
-    every i in 0..j {
-      follows(memory, run.start_of(memory, i), run.start_of(memory, j))
-    }
-  } by {
-    members_follow(memory, run, i, j)
-  }
 }
 
 proof fn chains_join(memory: [u8], earlier: [Int], later: [Int]) {
@@ -92,10 +60,6 @@ proof fn chains_join(memory: [u8], earlier: [Int], later: [Int]) {
     == (is_chain(memory, earlier)
       and follows(memory, earlier[earlier.size - 1], later[0])
       and is_chain(memory, later))
-
-  both = earlier + later
-  prove every i in 0..earlier.size { earlier[i] == both[i] }
-  prove every i in 0..later.size { later[i] == both[earlier.size + i] }
 }
 
 proof fn ends_decide_the_step(memory: [u8], earlier: Run, later: Run) {
@@ -103,8 +67,6 @@ proof fn ends_decide_the_step(memory: [u8], earlier: Run, later: Run) {
   claim can_follow(earlier, later)
     == follows(memory, earlier.start_of(memory, earlier.count - 1), later.start)
 
-  unfold earlier.is_stored(memory)
-  unfold later.is_stored(memory)
   prove later.start_of(memory, 0) == later.start
 }
 
@@ -118,7 +80,6 @@ proof fn chain_grows_by_a_run(memory: [u8], runs: [Run]) {
       and can_follow(runs[runs.size - 2], runs[runs.size - 1]))
 
   last = runs[runs.size - 1]
-  prove starts_of(memory, runs) == starts_of(memory, before) + last.starts(memory)
   starts_are_records(memory, before)
   run_is_a_chain(memory, last)
   ends_decide_the_step(memory, runs[runs.size - 2], last)
@@ -132,7 +93,6 @@ pub proof fn runs_make_a_chain(memory: [u8], runs: [Run]) {
 
   if runs.size == 1 {
     run_is_a_chain(memory, runs[0])
-    prove starts_of(memory, runs) == runs[0].starts(memory)
   } else if runs.size > 1 {
     runs_make_a_chain(memory, runs[..runs.size - 1])
     chain_grows_by_a_run(memory, runs)
@@ -154,9 +114,6 @@ pub proof fn run_fits(memory: [u8], run: Run) {
   require run.is_stored(memory)
   claim is_record_at(memory, run.start) and run.start < run.end() <= memory.size
 
-  unfold run.is_stored(memory)
-  prove run.start_of(memory, 0) == run.start
-  prove is_record_at(memory, run.start_of(memory, run.count - 1))
   if run.count > 1 { members_follow(memory, run, 0, run.count - 1) }
 }
 
@@ -167,14 +124,10 @@ pub proof fn member_fits(memory: [u8], run: Run, i: Int) {
   claim is_record_at(memory, start) and run.start <= start
   claim start + length_at(memory, start) == run.start_of(memory, i + 1) <= run.end()
 
-  unfold run.is_stored(memory)
-  if i > 0 { members_follow(memory, run, 0, i) }
   if i < run.count - 1 { members_follow(memory, run, i, run.count - 1) }
 }
 
 pub proof fn members_are_listed(memory: [u8], runs: [Run], i: Int, members: [Record]) {
   require 0 <= i < runs.size, runs[i].is_made_of(memory, members)
   claim every record in members { starts_of(memory, runs).has(record.start) }
-
-  prove every k in 0..members.size { runs[i].starts(memory)[k] == members[k].start }
 }

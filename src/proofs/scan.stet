@@ -71,10 +71,6 @@ spec fn has_edges_from(mask: u64, firsts: u64, lasts: u64, from: Int) -> Bool {
     })
 }
 
-proof fn edges_of(mask: u64) {
-  claim has_edges_from(mask, mask & ~(mask <<% 1), mask & ~(mask >> 1), 0)
-}
-
 proof fn next_edges_pair_up(mask: u64, firsts: u64, lasts: u64, from: Int) {
   require has_edges_from(mask, firsts, lasts, from)
 

@@ -11,14 +11,6 @@ spec fn are_offsets(piece: Piece, offsets: [u16], starts: [Int]) -> Bool {
 proof fn piece_has_the_fixes(memory: [u8], piece: Piece, offsets: [u16], starts: [Int]) {
   require piece.is_of(memory), are_offsets(piece, offsets, starts)
   claim fixes_at(piece.bytes, offsets, piece.base) == fixes_in(memory, starts)
-
-  prove every at in 0..piece.filled - 3 {
-    number_at(piece.bytes, at) == number_at(memory, piece.base + at)
-  }
-
-  prove every i in 0..offsets.size {
-    Fix.at(piece.bytes, offsets[i], piece.base) == Fix.at(memory, starts[i], 0)
-  }
 }
 
 // A row as far as its date.

@@ -31,9 +31,6 @@ proof fn runs_end_with_a_number(memory: [u8], track: [Run], first: Int, end: Int
   require are_stored(memory, track), 0 <= first <= end <= track.size
   claim last_number(fixes_of(memory, track[first..end]), number_before(track, first))
     == number_before(track, end)
-
-  starts_are_records(memory, track[first..end])
-  if first < end { unfold track[end - 1].is_stored(memory) }
 }
 
 proof fn run_texts_join(memory: [u8], track: [Run], first: Int, middle: Int, end: Int) {
@@ -42,7 +39,6 @@ proof fn run_texts_join(memory: [u8], track: [Run], first: Int, middle: Int, end
     == runs_text(memory, track, first, middle) + runs_text(memory, track, middle, end)
 
   (earlier, later) = (fixes_of(memory, track[first..middle]), fixes_of(memory, track[middle..end]))
-  prove track[first..end] == track[first..middle] + track[middle..end]
   prove fixes_of(memory, track[first..end]) == earlier + later
   runs_end_with_a_number(memory, track, first, middle)
   track_texts_join(earlier, later, number_before(track, first))

@@ -4,14 +4,9 @@ pub proof fn number_ends_in_four(number: Int) {
   require number >= 10_000
   claim number_text(number) == number_text(number / 10_000) + last_four(number % 10_000)
 
-  number_ends_in_one(number)
   number_ends_in_one(number / 10)
   number_ends_in_one(number / 100)
   number_ends_in_one(number / 1000)
-  prove digit(number, 1) == digit(number % 10_000, 1)
-  prove digit(number / 10, 1) == digit(number % 10_000, 10)
-  prove digit(number / 100, 1) == digit(number % 10_000, 100)
-  prove digit(number / 1000, 1) == digit(number % 10_000, 1000)
 }
 
 pub proof fn number_ends_in_one(number: Int) {
@@ -33,14 +28,6 @@ pub proof fn short_number_text(number: Int) {
   claim if number < 1000 { (four[1] == '0') == (number < 100) }
   claim if number < 100 { (four[2] == '0') == (number < 10) }
   claim if number < 10 { (four[3] == '0') == (number == 0) }
-
-  number_ends_in_one(number)
-  number_ends_in_one(number / 10)
-  number_ends_in_one(number / 100)
-  number_ends_in_one(number / 1000)
-  prove digit(number / 10, 1) == digit(number, 10)
-  prove digit(number / 100, 1) == digit(number, 100)
-  prove digit(number / 1000, 1) == digit(number, 1000)
 }
 
 pub proof fn track_texts_join(earlier: [Fix], later: [Fix], before: Int?) {
@@ -51,7 +38,5 @@ pub proof fn track_texts_join(earlier: [Fix], later: [Fix], before: Int?) {
   if later.size > 0 {
     rest = later[..later.size - 1]
     track_texts_join(earlier, rest, before)
-    prove (earlier + later)[..earlier.size + rest.size] == earlier + rest
-    prove last_number(earlier + rest, before) == last_number(rest, last_number(earlier, before))
   }
 }
