@@ -64,6 +64,7 @@ pub fn print_map(found: Salvage) -> Printed<Stretch> {
 }
 
 fn print_sections(found: Salvage, sections: [Span]) -> Printed<Stretch> {
+  claim never uses Stdout except [Printed.add]
   proved require are_apart(found.erased)
   claim if succeeds { result.end == (sections.last()?.end else 0) }
   claim every memory: List<u8> {

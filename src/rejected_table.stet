@@ -53,6 +53,7 @@ spec fn are_rejected_rows(rows: Rows<Rejected>, memory: [u8], track: [Run]) -> B
 }
 
 fn print_parts(found: Salvage, dump: Dump, parts: [Span]) -> Printed<Rejected> {
+  claim never uses Stdout except [Printed.add]
   claim if succeeds { result.end == (parts.last()?.end else 0) }
   claim every memory: List<u8> {
     if succeeds and dump.holds(memory) and found.is_of(memory) {

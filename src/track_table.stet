@@ -32,6 +32,7 @@ pub fn print_track(found: Salvage, dump: Dump) -> Printed<Run> {
 }
 
 fn print_parts(found: Salvage, dump: Dump, parts: [Span]) -> Printed<Run> {
+  claim never uses Stdout except [Printed.add]
   claim if succeeds { result.end == (parts.last()?.end else 0) }
   claim every memory: List<u8> {
     if succeeds and dump.holds(memory) and found.is_of(memory) {
