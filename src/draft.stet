@@ -76,24 +76,22 @@ pub fn Contest.runs_in(self, chain: [Run]) -> [Run] {
   chain[(@before?.run else 0)..(@after?.run else (chain.size - 1)) + 1]
 }
 
-// Those runs and the strays, in the order of the memory.
-pub fn Contest.all_runs(self, chain: [Run]) -> List<Run> {
-  claim every run in result { chain.has(run) or @strays.has(run) }
+// How many of a contest's runs of each kind have been passed.
+pub data Progress { drafted: Size = 0, strays: Size = 0 }
 
-  drafted = @runs_in(chain)
-  var runs = List<Run>(), next: Size = 0
-  runs.reserve_exact(drafted.size + @strays.size)
-  for stray in @strays {
-    while next < drafted.size and drafted[next].start < stray.start {
-      runs.push(drafted[next])
-      next += 1
-    }
+// Steps through those runs and the strays, in the order of the memory.
+pub inline fn Contest.next_run(self, chain: [Run], edit passed: Progress) -> Run? {
+  claim if result is some(run) { chain.has(run) or @strays.has(run) }
 
-    runs.push(stray)
+  stray = @strays.get(passed.strays)
+  if @runs_in(chain).get(passed.drafted) is some(run)
+      and (stray is not some(rival) or run.start < rival.start) {
+    passed.drafted += 1
+    return run
   }
 
-  runs.extend(drafted[next..])
-  runs
+  passed.strays += Int(stray is not none)
+  stray
 }
 
 // Outside these contests, the draft's chain is the best one. They're in the order of the memory.

@@ -1,6 +1,6 @@
 // The whole job, from a dump to its track and its map.
 import cores
-import ./draft { Contest, Draft, find_contests }
+import ./draft { Contest, Draft, Progress, find_contests }
 import ./dump { Dump, Fingerprint, Rereader }
 import ./memory_map {
   Stretch, covers_once, erased_from, is_cut, is_in_track, is_map_of, join_up, lists_erased,
@@ -171,8 +171,10 @@ fn read_entrants(chain: [Run], contest: Contest, edit reader: Rereader) -> Entra
     }
   }
 
-  var entrants = Entrants {}
-  for run in contest.all_runs(chain) { entrants.add(chain, contest, run, reader.records(run)) }
+  var entrants = Entrants {}, passed = Progress {}
+  while contest.next_run(chain, edit passed) is some(run) {
+    entrants.add(chain, contest, run, reader.records(run))
+  }
 
   entrants
 }

@@ -1,5 +1,5 @@
 import random
-import ./draft { Draft, find_contests }
+import ./draft { Draft, Progress, find_contests }
 import ./grouping { runs_of }
 import ./piece { max_piece_size }
 import ./plain
@@ -10,8 +10,8 @@ fn choose_track(candidates: [Record]) -> List<Record> {
 
 fn track_from(draft: Draft, candidates: [Record]) -> List<Record> {
   corrections = find_contests(draft.chain, draft.strays).filter_map(contest => {
-    var entrants = Entrants {}
-    for run in contest.all_runs(draft.chain) {
+    var entrants = Entrants {}, passed = Progress {}
+    while contest.next_run(draft.chain, edit passed) is some(run) {
       entrants.add(draft.chain, contest, run, members(candidates, run))
     }
 
