@@ -57,11 +57,11 @@ A file is read twice, in pieces, on all cores, so it mustn't change meanwhile. I
 held in memory instead.
 
 1. The first reading tests every marker, and keeps just the ends of each run of consecutive records
-   (src/survey.stet, scan.stet and checking.stet).
+   (src/survey.stet, scan.stet, checking.stet and lane_checksums.stet).
 2. A quick draft of the chain leaves a few places where another chain could be as good
    (src/draft.stet). Only those get the full search (src/track.stet and search.stet).
-3. The second reading prints the records (src/track_rows.stet and like_rows.stet). The map doesn't
-   need it.
+3. The second reading prints the records (src/track_table.stet, track_rows.stet and like_rows.stet).
+   The map doesn't need it.
 
 Where much of a memory is in conflict, as in one that's shuffled or has two deployments with the
 same numbers, much of it gets the full search, on one core. That takes up to 3 s and 170 MB for each
@@ -92,28 +92,53 @@ then to the one that lies earlier in the memory, comparing from the last record 
 
 ## What's proved, and what isn't
 
-The track is held as runs of records that lie end to end, with consecutive numbers.
+A *whole record* has the marker, a length that fits, a checksum that matches and a position on the
+globe. The claims are about the code that the command runs, vector code included. Start with those
+on `salvage`, `print_track`, `print_map` and `print_rejected`. The longer lemmas are in src/proofs/.
 
-Proved:
-- Given the runs and the erased stretches in a section of the memory, that section's map has each of
-  its bytes exactly once, and calls it recovered just if it's in one of those runs.
-- The plain record reader accepts every valid record at an offset, and nothing else, and can't
-  crash. It reads the rejected records and tests those over 64 bytes. Shorter ones are tested by
-  vector code, which isn't proved.
+Proved, for any memory:
+- **No position is invented.** Each record of the track is a whole record that's stored in the
+  memory at its offset, and is one of the candidates.
+- **Every whole record is found.** The candidates are just what a plain scan of every offset finds.
+  Each is either in the track or has a row in the `rejected` table. If they all form a chain, the
+  track has them all.
+- **No two records of the track overlap,** their numbers rise, and each step in number takes at
+  least a second. The track is held as runs of records that lie end to end. This is proved outright
+  within a run, and between runs it rests on a check, which is below.
+- **The whole map has each byte exactly once,** in order. A byte is recovered just if it's in a
+  record of the track, and is erased or damaged just as "The map" above says.
+- **The rows have the right digits.** The track's rows are those of its records, each once and in
+  order, with the stored values and the count of missing records. The map's rows spell its stretches
+  and their neighbors, and each rejected row spells a stored record.
+- The plain record reader accepts every whole record at an offset, and nothing else, and can't crash.
 
-Checked on every run:
-- No two runs of the track overlap, and their numbers and times rise. The program would stop rather
-  than print a track that broke this, and it's proved that no track skips the check.
-- A piece of the dump that's read again has the same CRC-64 as when its records were tested.
+Where those proofs stop:
+- They suppose that a file which is read in pieces stays as it is, so that every read agrees with
+  one memory. That's the file's bytes up to the size that it had when it was opened.
+- They're about runs that finish. A crash, a failure or an endless loop wouldn't break them.
+- They start from the opened dump, and end where a table's rows are handed to standard output, a
+  part at a time and in order. They rely on the standard library's claims, as for CRC-32 and dates.
+
+Checked on every run. The program stops rather than go on if one of these is false, and for the
+first two it's proved that no track skips the check:
+- Each run of the track can follow the one before.
+- The track has at least as many records as the quick draft. With that, it's proved that the track
+  is empty only if the memory has no whole record.
+- The parts that the cores scan and print come back in order, with none left out.
+- A piece of the dump that's read again has the same CRC-64 as when its records were tested. A
+  change to bytes that aren't read again isn't noticed.
+
+The runtime enforces that the program can't write any file.
 
 Only tested:
-- That each record of the track is stored in the memory at its offset, with a checksum that matches,
-  so that no position is invented, and that the records within a run are in order. The vector code
-  that tests and groups them is compared with a plain scan.
-- That the vector scan misses no marker, that erased and damaged bytes are told apart correctly, and
-  that the map's sections get the right runs and join up. All are compared with a plain scan.
-- That the track is the best chain. It's compared with a search of all chains on small inputs, with
-  one full search on larger ones, and with the records that really survived in a simulated 64 MiB
-  collar.
-- The list of rejected records, the counts of missing ones, and the text of the tables and summary.
-- That the rest of the program doesn't crash or stall, on generated and hostile memories.
+- That the track is the best chain, where some whole records conflict. A bug there could move a
+  good record to the `rejected` table. The track is compared with a search of all chains on small
+  inputs, with one full search on larger ones, and with the records that really survived in a
+  simulated 64 MiB collar.
+- That the `rejected` table is in order, has no record twice or from the track, and gives the right
+  reasons, and that no two neighbors in the map have the same state.
+- The headings, the summary and the exit codes. The tables, the totals and the exit code are
+  compared with a plain version's, on generated memories.
+- Opening the dump, and that one which changes between the readings gives exit code 2 and no row
+  from the changed bytes (test/changing.py).
+- That the program doesn't crash or stall, on generated and hostile memories.
