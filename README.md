@@ -110,7 +110,8 @@ Proved, for any memory:
 - **The rows have the right digits.** The track's rows are those of its records, each once and in
   order, with the stored values and the count of missing records. The map's rows spell its stretches
   and their neighbors, and each rejected row spells a stored record.
-- The plain record reader accepts every whole record at an offset, and nothing else, and can't crash.
+- The plain record reader accepts every whole record at an offset, and nothing else, and can't
+  crash.
 
 Where those proofs stop:
 - They suppose that a file which is read in pieces stays as it is, so that every read agrees with
