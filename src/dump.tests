@@ -32,3 +32,10 @@ test "a file that's cut short after it was opened isn't taken for a whole one" {
   io.open_to_write("dump").resize(dump.size - 1)
   expect salvage(dump) fails io.Error { reason: :changed, .. }
 }
+
+test "a file that's written to before its first reading ends isn't salvaged" {
+  dump = Dump.open("dump")
+  Fs.time += 1_000_000_000
+  io.open_to_write("dump").write_at(each(0, dump.size), hourly(0))
+  expect salvage(dump) fails io.Error { reason: :changed, .. }
+}
