@@ -22,14 +22,16 @@ SPEC.md leaves these open. Each has the answer that the program uses today.
 4. Every byte is counted once, as recovered, erased or damaged, just as a plain scan would count it.
 5. The track only goes forward, in sequence number and in time, and no such chain has more records.
 6. No memory is too damaged to be read, and the dump is never changed.
+7. The output tells of the dump as it was at one moment, and never mixes its old and new bytes.
 
 ## Other rules
 - A record with a good checksum but a position that's off the globe isn't a record. Its bytes are a
   loss, and it isn't listed as rejected.
 - Records are counted as missing only between two recovered ones, by their sequence numbers. Nothing
   says how many came before the first or after the last, so the first row's count is blank.
-- A large dump is read twice, so it has to stay as it is until the command ends. If bytes that are
-  read again have changed, or the file was cut short, the command stops with exit code 2, before it
-  prints any record from them. Bytes that are added to its end meanwhile are left out.
+- A dump of more than 256 KiB is read twice, so it has to stay as it is until the command ends. If
+  its size or its time of modification changes during the first reading, the command stops with exit
+  code 2 and prints no table. After that, it stops just if bytes that it reads again have changed,
+  and before it prints any record from them. A smaller dump that changes is read again.
 - A position is never judged by how far the animal would have had to move.
 - The picture has at most 256 cells of equal size, and a single lost byte changes its cell.

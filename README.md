@@ -126,8 +126,10 @@ first two it's proved that no track skips the check:
 - The track has at least as many records as the quick draft. With that, it's proved that the track
   is empty only if the memory has no whole record.
 - The parts that the cores scan and print come back in order, with none left out.
-- A piece of the dump that's read again has the same CRC-64 as when its records were tested. A
-  change to bytes that aren't read again isn't noticed.
+- The dump has the same size and time of modification after its first reading as when it was opened.
+  That misses a write which leaves both alone, as one through a mapping may, or one within the same
+  tick of the disk's clock as the write before it.
+- A piece of the dump that's read again has the same CRC-64 as when its records were tested.
 
 The runtime enforces that the program can't write any file.
 
@@ -140,6 +142,6 @@ Only tested:
   reasons, and that no two neighbors in the map have the same state.
 - The headings, the summary and the exit codes. The tables, the totals and the exit code are
   compared with a plain version's, on generated memories.
-- Opening the dump, and that one which changes between the readings gives exit code 2 and no row
-  from the changed bytes (test/changing.py).
+- Opening the dump, and that one which changes, at any step of a run, gives the output for its old
+  bytes or its new ones, or else exit code 2 and no row from the changed bytes.
 - That the program doesn't crash or stall, on generated and hostile memories.

@@ -7,7 +7,7 @@ import ./record { Record }
 import ./runs { Run }
 import ./scan { Span }
 
-type Source = file(io.File) | held(List<u8>)
+type Source = file(io.File, when_opened: io.Stat) | held(List<u8>)
 
 pub type Dump { source: Source, pub readonly size: Size, pub readonly piece_size: PieceSize }
 
@@ -16,7 +16,7 @@ pub type Dump { source: Source, pub readonly size: Size, pub readonly piece_size
 pub spec fn Dump.holds(self, memory: [u8]) -> Bool {
   memory.size == @size and match @source {
     :held(bytes) => bytes == memory
-    :file(file) => io.holds(file.name, memory)
+    :file(file, _) => io.holds(file.name, memory)
   }
 }
 
@@ -39,11 +39,16 @@ pub fn Dump.open(path: Path?) -> Dump {
   }
 
   stat = file.stat()
-  if stat.kind != :file or stat.size <= max_size_read_whole {
-    return Dump.of(file.into_reader().read_all())
-  }
+  if stat.kind != :file or stat.size <= max_size_read_whole { return Dump.of(file.read_all()) }
 
-  Dump { source: :file(file), size: stat.size, piece_size: max_piece_size }
+  Dump { source: :file(file, stat), size: stat.size, piece_size: max_piece_size }
+}
+
+// Goes by the file's size and its time of modification, so it covers every piece without a read.
+pub fn Dump.fail_if_changed(self) {
+  if @source is :file(file, when_opened) and file.stat() != when_opened {
+    fail file.error(:changed)
+  }
 }
 
 pub fn Dump.piece_count(self) -> Size { @size.ceil_div(@piece_size) }
@@ -78,7 +83,7 @@ pub fn Dump.load(self, index: Size, edit piece: Piece) -> Fingerprint {
   base = index * @piece_size
   piece.load(base, @piece_size, @size, (edit into) => match @source {
     :held(memory) => into.copy_from(memory[base..base + into.size])
-    :file(file) => if file.read_at(base, edit into) < into.size { fail file.error(:changed) }
+    :file(file, _) => if file.read_at(base, edit into) < into.size { fail file.error(:changed) }
   })
 
   crc.crc64(0, piece.held())
@@ -123,7 +128,7 @@ fn Rereader.load(edit self, index: Size) {
 
   @loaded = none
   if @dump.load(index, edit @piece) != @fingerprints[index] {
-    :file(file) = @dump.source else panic("only a file can change")
+    :file(file, _) = @dump.source else panic("only a file can change")
     fail file.error(:changed)
   }
 
