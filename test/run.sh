@@ -49,6 +49,10 @@ if [ -c /dev/full ]; then
   expect_text err 'the output is incomplete'
 fi
 
+expect_exit 2 sh -c '"$PROGRAM" dump 1<> dump'
+expect_text err 'is the dump itself'
+cmp "$sample" dump
+
 expect_exit 2 "$PROGRAM" missing
 expect_text err 'no such file or folder'
 
