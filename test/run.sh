@@ -49,9 +49,25 @@ if [ -c /dev/full ]; then
   expect_text err 'the output is incomplete'
 fi
 
+# However a dump is named, and whichever stream leads to it, it stays as it was.
+ln -s original link
+for source in dump large; do
+  for name in original link '- < original'; do
+    for redirection in '>> original' '1<> link' '2>> original' '2<> original' '>> original 2>&1'; do
+      cp $source original
+      sh -c "\"\$PROGRAM\" $name $redirection" > out 2> err && code=0 || code=$?
+      cmp -s $source original || { echo "$name $redirection changed the dump"; exit 1; }
+      [ "$code" = 2 ] && [ ! -s out ] || { echo "$name $redirection wasn't refused"; exit 1; }
+    done
+  done
+done
+
 expect_exit 2 sh -c '"$PROGRAM" dump 1<> dump'
 expect_text err 'is the dump itself'
 cmp "$sample" dump
+
+# What's written to a stream isn't read back from it, so one may be both.
+expect_exit 1 sh -c '"$PROGRAM" /dev/null > /dev/null'
 
 expect_exit 2 "$PROGRAM" missing
 expect_text err 'no such file or folder'
