@@ -39,7 +39,8 @@ The track goes to standard output as CSV, and this summary goes to standard erro
 
 It exits with 0 if it recovered any record, 1 if it found none, 2 for a wrong command line or a dump
 that can't be read or that changes, and 3 if the output couldn't be written. It has no permission to
-write a file, so it can't change the dump.
+write a file. It also exits with 2 if standard output or standard error is redirected to the dump,
+and writes nothing there. But a shell's `>` empties the file before any program can stop it.
 
 The sample is from a simulation: `python3 test/collar.py 16384 3 > tmp/wolf.bin`.
 
@@ -131,7 +132,7 @@ first two it's proved that no track skips the check:
   tick of the disk's clock as the write before it.
 - A piece of the dump that's read again has the same CRC-64 as when its records were tested.
 
-The runtime enforces that the program can't write any file.
+The runtime enforces that the program can't open any file to write it.
 
 Only tested:
 - That the track is the best chain, where some whole records conflict. A bug there could move a
@@ -144,4 +145,5 @@ Only tested:
   compared with a plain version's, on generated memories.
 - Opening the dump, and that one which changes, at any step of a run, gives the output for its old
   bytes or its new ones, or else exit code 2 and no row from the changed bytes.
+- That nothing is printed into the dump (test/run.sh).
 - That the program doesn't crash or stall, on generated and hostile memories.

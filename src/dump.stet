@@ -2,6 +2,7 @@
 // which is quicker than finding room for them all.
 import crc
 import io
+import ./output { fail_if_printed_to }
 import ./piece { Piece, PieceSize, max_piece_size }
 import ./record { Record }
 import ./runs { Run }
@@ -39,6 +40,7 @@ pub fn Dump.open(path: Path?) -> Dump {
   }
 
   stat = file.stat()
+  fail_if_printed_to(stat)
   if stat.kind != :file or stat.size <= max_size_read_whole { return Dump.of(file.read_all()) }
 
   Dump { source: :file(file, stat), size: stat.size, piece_size: max_piece_size }

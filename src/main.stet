@@ -6,7 +6,7 @@ import cli
 import io
 import ./dump { Dump }
 import ./map_table { print_map }
-import ./output { LostOutput }
+import ./output { IntoDump, LostOutput }
 import ./rejected_table { print_rejected }
 import ./salvage { Salvage, salvage }
 import ./summary { summary }
@@ -50,6 +50,8 @@ fn main() -> u8 {
   found = print_table(options) catch e {
     return match e {
       io.Error(cause) => io.report(2, "collar-salvage: {cause}")
+      IntoDump(:standard_output) => io.report(2, "collar-salvage: the output is the dump itself")
+      IntoDump(:standard_error) => 2  // Even a message would change the dump.
       // A reader that goes away, as `head` does, ends the tool as it would end a C program.
       LostOutput(lost) if lost.cause.reason == :closed => 141
       LostOutput(lost) => io.report(3, "collar-salvage: the output is incomplete: {lost.cause}")

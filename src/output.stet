@@ -5,6 +5,22 @@ import ./scan { Span }
 // Standard output couldn't be written. Any other failure is in reading the dump.
 pub data LostOutput { cause: io.Error }
 
+// Printing to this stream would change the dump.
+pub type IntoDump = standard_output | standard_error
+
+// The limits keep the program from writing a file, but not from printing to one that it's handed.
+pub fn fail_if_printed_to(dump: io.Stat) {
+  if dump.kind is not :file | :block_device { return }
+  if leads_to("/dev/stderr", dump) { fail IntoDump.standard_error }
+  if leads_to("/dev/stdout", dump) { fail IntoDump.standard_output }
+}
+
+fn leads_to(stream: Path, file: io.Stat) -> Bool {
+  // A system that can't say where a stream leads is no reason to refuse a dump.
+  target = io.stat(stream) catch _ { return false }
+  target is some(found) and found.is_same_file(file)
+}
+
 pub fn print(text: [u8]) {
   claim if succeeds { io.printed() == text }
 
