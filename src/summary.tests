@@ -35,3 +35,11 @@ test "one lost byte shows, however large its cell" {
 test "the last cell may be short" {
   expect rows([(256, :erased), (257, :damaged)])[2] == "      256  X"
 }
+
+test "the picture's rows and its key line up, however large the memory" (size: Size) {
+  found = Salvage { size: max(size, 1), track: [], erased: [], candidates: 0, fingerprints: [] }
+  cell_size = found.size.ceil_div(256)
+  lines = picture(cells_of(found, cell_size), cell_size)
+  key = lines[lines.size - 1]
+  for row in lines[1..lines.size - 1] { expect row.find('X') == key.find('=') }
+}
