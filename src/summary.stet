@@ -104,12 +104,14 @@ inline fn spread(start: Int, end: Int, cell_size: Size, edit cell: Size, add: fn
 }
 
 fn picture(cells: [Cell], cell_size: Size) -> List<Text> {
+  last_offset = (cells.size - 1).round_down(picture_columns) * cell_size
+  width = max(indent.size, "{last_offset}  ".size)
   var lines: List<Text> = [""]
   for first in 0..cells.size by picture_columns {
     row = cells[first..min(first + picture_columns, cells.size)]
-    lines.push("{"{first * cell_size}".pad_start(9)}  {row.map(cell => cell.symbol()).join("")}")
+    lines.push("{first * cell_size}  ".pad_start(width) + row.map(cell => cell.symbol()).join(""))
   }
 
-  lines.push("{indent}= recovered  . erased  - both  x some damage  X mostly damaged")
+  lines.push(" ".repeat(width) + "= recovered  . erased  - both  x some damage  X mostly damaged")
   lines
 }
