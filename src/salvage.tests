@@ -1,3 +1,4 @@
+import random
 import ./collar { blank, encode, hourly, spring }
 import ./mishaps { Events, interlocked, memory_after }
 import ./plain
@@ -67,6 +68,37 @@ test "the track and the map are those of a plain scan" (events: Events, piece_si
   for step in [1, 3, 1000] {
     expect whole_map(found, step) == plain.plain_map(memory, track)
   }
+}
+
+// Each group has a stray just before a record. Either fits the chain, so the draft keeps the stray,
+// but only the record has an unbroken step. Also returns the numbers of the right track.
+fn with_misleading_strays(groups: Size, edit rng: random.Rng) -> (List<u8>, List<u32>) {
+  var memory = List<u8>(), numbers = List<u32>(), number: u32 = 0
+  for _ in 0..groups {
+    last = 4 + rng.below(4)
+    for i in 0..=last {
+      if i == last { memory.append(hourly(number + 1)) }
+      memory.append(hourly(number, blank(rng.below(8))))
+      numbers.push(number)
+      number += 1
+    }
+
+    number += 2
+  }
+
+  (memory, numbers)
+}
+
+test "every contest is settled, whichever job and pieces it falls in" (seed: u64, piece_size: u16) {
+  var rng = random.new(seed)
+  groups = rng.below(4 * contests_per_job)
+  (memory, numbers) = with_misleading_strays(groups, edit rng)
+  dump = Dump.of(memory, Int(piece_size) % 2000 + 100)
+  Draft { chain, strays } = Draft.of(survey(dump).runs)
+  expect find_contests(chain, strays).size == groups
+
+  track = salvage(dump).track.flat_map(run => run.records(memory, 0))
+  expect track.map(record => record.sequence) == numbers
 }
 
 test "every whole record is either recovered or listed as rejected" (
