@@ -34,6 +34,13 @@ fn print_table(options: Options) -> Salvage {
   claim before print_map(found) { last salvage returned made and identical(made, found) }
   claim never uses Stdout except [print_track, print_map, print_rejected]
 
+  // The table that was asked for is printed once, and no other.
+  claim if succeeds {
+    print_track.calls.size == Int(options.show == :track)
+      and print_map.calls.size == Int(options.show == :map)
+      and print_rejected.calls.size == Int(options.show == :rejected)
+  }
+
   dump = Dump.open(options.dump.path())
   found = salvage(dump)
   match options.show {
@@ -46,6 +53,10 @@ fn print_table(options: Options) -> Salvage {
 }
 
 fn main() -> u8 {
+  claim never uses Stdout except [print_table, cli.read, cli.report]
+  claim print_table.calls.size <= 1
+  claim if result <= 1 { print_table returned _ or cli.read failed _ }
+
   options = cli.read<Options>("collar-salvage") catch e { return cli.report(e) }
   found = print_table(options) catch e {
     return match e {

@@ -1,5 +1,6 @@
 // Prints the map as CSV, which is written a section at a time on all cores.
 import cores
+import io
 import ./cells { add_row, is_written, row_room, write_number_cell, write_text, write_time }
 import ./memory_map { Stretch, is_cut, is_map_of }
 import ./output { Printed, Rows, print }
@@ -53,18 +54,28 @@ spec fn neighbors_text(track: [Run], next: Int) -> [u8] {
 // A loss has the number and the time of the recovered record on each side of it, if there is one.
 pub fn print_map(found: Salvage) -> Printed<Stretch> {
   proved require are_apart(found.erased)
+  claim never uses Stdout except [print_heading, print_sections]
+  claim before print_sections { print_heading returned _ }
+  claim if succeeds {
+    print_heading.calls.size == 1 and print_sections.calls.size == 1
+  }
+
   claim every memory: List<u8> {
     if succeeds and found.is_of(memory) {
       result.end == memory.size and has_map(result, memory, found.track)
     }
   }
 
-  print("offset,size,state,sequence_before,time_before,sequence_after,time_after\n")
+  print_heading()
   print_sections(found, found.map_sections(runs_per_section))
 }
 
+fn print_heading() {
+  print("offset,size,state,sequence_before,time_before,sequence_after,time_after\n")
+}
+
 fn print_sections(found: Salvage, sections: [Span]) -> Printed<Stretch> {
-  claim never uses Stdout except [Printed.add]
+  claim never uses Stdout except [add_section]
   proved require are_apart(found.erased)
   claim if succeeds { result.end == (sections.last()?.end else 0) }
   claim every memory: List<u8> {
@@ -85,6 +96,7 @@ fn print_sections(found: Salvage, sections: [Span]) -> Printed<Stretch> {
 }
 
 fn add_section(edit printed: Printed<Stretch>, rows: Rows<Stretch>) {
+  claim if succeeds { io.printed() == rows.text }
   claim if succeeds { printed.end == rows.part.end }
   claim every memory: List<u8> {
     every track: List<Run> {

@@ -30,8 +30,9 @@ pub fn print(text: [u8]) {
 // The rows for a part of the memory, and the things that they list.
 pub data Rows<T> { part: Span, items: ProofOnly<List<T>>, text: List<u8> }
 
-// The rows that have been printed, which are those for the memory before offset `end`.
-pub type Printed<T> {
+// The rows that have been printed, which are those for the memory before offset `end`. It's unique,
+// so that no rows can be printed by way of a copy.
+pub unique type Printed<T> {
   pub readonly end: Size = 0,
   pub readonly items: ProofOnly<List<T>> = proof_only([]),
   pub readonly text: ProofOnly<List<u8>> = proof_only([]),

@@ -1,5 +1,6 @@
 // Prints the rejected records as CSV, which is written in parts on all cores.
 import cores
+import io
 import ./cells { add_row, write_degrees, write_number_cell, write_text, write_time }
 import ./dump { Dump, Rereader }
 import ./output { Printed, Rows, print }
@@ -30,13 +31,19 @@ spec fn rejected_text(listed: [Rejected]) -> [u8] {
 
 pub fn print_rejected(found: Salvage, dump: Dump) -> Printed<Rejected> {
   claim never uses files except [files.read]
+  claim never uses Stdout except [print_heading, print_parts]
+  claim before print_parts { print_heading returned _ }
+  claim if succeeds {
+    print_heading.calls.size == 1 and print_parts.calls.size == 1
+  }
+
   claim every memory: List<u8> {
     if succeeds and dump.holds(memory) and found.is_of(memory) {
       are_rejected(memory, found.track, result.items, result.text, 0, memory.size)
     }
   }
 
-  print("offset,sequence,time,latitude,longitude,reason\n")
+  print_heading()
   print_parts(found, dump, dump.parts())
 }
 
@@ -52,8 +59,10 @@ spec fn are_rejected_rows(rows: Rows<Rejected>, memory: [u8], track: [Run]) -> B
   are_rejected(memory, track, rows.items, rows.text, rows.part.start, rows.part.end)
 }
 
+fn print_heading() { print("offset,sequence,time,latitude,longitude,reason\n") }
+
 fn print_parts(found: Salvage, dump: Dump, parts: [Span]) -> Printed<Rejected> {
-  claim never uses Stdout except [Printed.add]
+  claim never uses Stdout except [add_part]
   claim if succeeds { result.end == (parts.last()?.end else 0) }
   claim every memory: List<u8> {
     if succeeds and dump.holds(memory) and found.is_of(memory) {
@@ -71,6 +80,7 @@ fn print_parts(found: Salvage, dump: Dump, parts: [Span]) -> Printed<Rejected> {
 }
 
 fn add_part(edit printed: Printed<Rejected>, rows: Rows<Rejected>) {
+  claim if succeeds { io.printed() == rows.text }
   claim if succeeds { printed.end == rows.part.end }
   claim every memory: List<u8> {
     every track: List<Run> {

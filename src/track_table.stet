@@ -2,6 +2,7 @@
 part proofs/track_table
 
 import cores
+import io
 import ./dump { Dump, Rereader }
 import ./output { Printed, Rows, print }
 import ./runs { Run, are_stored, run_fits, runs_before, starts_of }
@@ -14,13 +15,19 @@ import ./wording { Fix, fixes_in, last_number, track_text, track_texts_join }
 // memory has for them.
 pub fn print_track(found: Salvage, dump: Dump) -> Printed<Run> {
   claim never uses files except [files.read]
+  claim never uses Stdout except [print_heading, print_parts]
+  claim before print_parts { print_heading returned _ }
+  claim if succeeds {
+    print_heading.calls.size == 1 and print_parts.calls.size == 1
+  }
+
   claim every memory: List<u8> {
     if succeeds and dump.holds(memory) and found.is_of(memory) {
       result.text == track_text(fixes_in(memory, starts_of(memory, found.track)), none)
     }
   }
 
-  print("offset,sequence,time,latitude,longitude,missing_before\n")
+  print_heading()
   printed = print_parts(found, dump, dump.parts())
   prove every memory: List<u8> {
     if found.is_of(memory) { runs_before(found.track, memory.size) == found.track.size }
@@ -31,8 +38,12 @@ pub fn print_track(found: Salvage, dump: Dump) -> Printed<Run> {
   printed
 }
 
+fn print_heading() {
+  print("offset,sequence,time,latitude,longitude,missing_before\n")
+}
+
 fn print_parts(found: Salvage, dump: Dump, parts: [Span]) -> Printed<Run> {
-  claim never uses Stdout except [Printed.add]
+  claim never uses Stdout except [add_part]
   claim if succeeds { result.end == (parts.last()?.end else 0) }
   claim every memory: List<u8> {
     if succeeds and dump.holds(memory) and found.is_of(memory) {
@@ -50,6 +61,7 @@ fn print_parts(found: Salvage, dump: Dump, parts: [Span]) -> Printed<Run> {
 }
 
 fn add_part(edit printed: Printed<Run>, rows: Rows<Run>) {
+  claim if succeeds { io.printed() == rows.text }
   claim if succeeds { printed.end == rows.part.end }
   claim every memory: List<u8> {
     every track: List<Run> {
