@@ -111,6 +111,8 @@ Proved, for any memory:
 - **The rows have the right digits.** The track's rows are those of its records, each once and in
   order, with the stored values and the count of missing records. The map's rows spell its stretches
   and their neighbors, and each rejected row spells a stored record.
+- **The opened dump has all of the input,** from a file or standard input. A run that succeeds
+  prints the table that was asked for once, after one heading.
 - The plain record reader accepts every whole record at an offset, and nothing else, and can't
   crash.
 
@@ -118,8 +120,8 @@ Where those proofs stop:
 - They suppose that a file which is read in pieces stays as it is, so that every read agrees with
   one memory. That's the file's bytes up to the size that it had when it was opened.
 - They're about runs that finish. A crash, a failure or an endless loop wouldn't break them.
-- They start from the opened dump, and end where a table's rows are handed to standard output, a
-  part at a time and in order. They rely on the standard library's claims, as for CRC-32 and dates.
+- They end where a table's rows are handed to standard output, a part at a time and in order.
+- They rely on the standard library's claims, as for CRC-32 and dates.
 
 Checked on every run. The program stops rather than go on if one of these is false, and for the
 first two it's proved that no track skips the check:
@@ -141,9 +143,10 @@ Only tested:
   simulated 64 MiB collar.
 - That the `rejected` table is in order, has no record twice or from the track, and gives the right
   reasons, and that no two neighbors in the map have the same state.
-- The headings, the summary and the exit codes. The tables, the totals and the exit code are
-  compared with a plain version's, on generated memories.
-- Opening the dump, and that one which changes, at any step of a run, gives the output for its old
-  bytes or its new ones, or else exit code 2 and no row from the changed bytes.
+- The text of the headings, the summary and the exit codes. The tables, the totals and the exit code
+  are compared with a plain version's, on generated memories.
+- That the dump which is opened is the one on the command line.
+- That a dump which changes, at any step of a run, gives the output for its old bytes or its new
+  ones, or else exit code 2 and no row from the changed bytes.
 - That nothing is printed into the dump (test/run.sh).
 - That the program doesn't crash or stall, on generated and hostile memories.

@@ -31,8 +31,25 @@ pub fn Dump.of(take memory: List<u8>, piece_size: PieceSize = max_piece_size) ->
 // A file that a driver makes up may not have the size that it reports, and those are small.
 const max_size_read_whole = 256 * 1024
 
+// Whether this is the memory in the named file, or else on standard input.
+spec fn is_input(path: Path?, memory: [u8]) -> Bool {
+  if path is some(name) {
+    io.holds(name.display(), memory)
+  } else {
+    (any io.open_stdin() returned opened { opened is some(file) and io.holds(file.name, memory) })
+      or any io.read_stdin(_) returned bytes { bytes == memory }
+  }
+}
+
 // Opens a file, or standard input if there's no path. What can be read only once is read whole.
 pub fn Dump.open(path: Path?) -> Dump {
+  claim never uses files except [files.read]
+
+  // The dump has all of the input, and nothing else.
+  claim every memory: List<u8> {
+    if succeeds and is_input(path, memory) { result.holds(memory) }
+  }
+
   file = if path is some(name) {
     io.open(name)
   } else {
@@ -43,7 +60,8 @@ pub fn Dump.open(path: Path?) -> Dump {
   fail_if_printed_to(stat)
   if stat.kind != :file or stat.size <= max_size_read_whole { return Dump.of(file.read_all()) }
 
-  Dump { source: :file(file, stat), size: stat.size, piece_size: max_piece_size }
+  size = file.size()
+  Dump { source: :file(file, stat), size, piece_size: max_piece_size }
 }
 
 // Goes by the file's size and its time of modification, so it covers every piece without a read.
