@@ -10,6 +10,9 @@ SPEC.md leaves these open. Each has the answer that the program uses today.
   layout has no deployment id. One that fits the chain, such as before its start, joins the track.
 - **Which chain is the most consistent?** Taken as the one with the most records, and of those, the
   one in which the most records carry the very next sequence number.
+- **Can a collar write two records in one second?** Taken as no: each step in number needs a second.
+  If one does, nearly all of such a burst is listed as rejected: of 100 records at two a second, 2
+  make the track. The alternative is to ask only that the time doesn't fall.
 - **What are the bytes of a record that passes its checksum but doesn't fit the chain?** There are
   only three states, so they're treated like any other bytes outside the track: damaged, as a rule.
 - **How many 0xFF bytes make an erased stretch?** Taken as eight, since data has shorter runs by
@@ -20,7 +23,8 @@ SPEC.md leaves these open. Each has the answer that the program uses today.
 2. Every recovered record passes its checksum.
 3. Every position in the track is one that's stored in the memory. A gap stays a gap.
 4. Every byte is counted once, as recovered, erased or damaged, just as a plain scan would count it.
-5. The track only goes forward, in sequence number and in time, and no such chain has more records.
+5. The track only goes forward, by at least a second for each step in sequence number, and no such
+   chain has more records.
 6. No memory is too damaged to be read, and the dump is never changed.
 7. The output tells of the dump as it was at one moment, and never mixes its old and new bytes.
 
@@ -33,5 +37,6 @@ SPEC.md leaves these open. Each has the answer that the program uses today.
   its size or its time of modification changes during the first reading, the command stops with exit
   code 2 and prints no table. After that, it stops just if bytes that it reads again have changed,
   and before it prints any record from them. A smaller dump that changes is read again.
+- If standard error is redirected to the dump, the command exits with 2 and gives no message.
 - A position is never judged by how far the animal would have had to move.
 - The picture has at most 256 cells of equal size, and a single lost byte changes its cell.

@@ -65,8 +65,8 @@ held in memory instead.
    The map doesn't need it.
 
 Where much of a memory is in conflict, as in one that's shuffled or has two deployments with the
-same numbers, much of it gets the full search, on one core. That takes up to 3 s and 170 MB for each
-million records.
+same numbers, much of it gets the full search, on one core. A million such records take up to 3 s
+and 180 MB, and four million up to 17 s and 690 MB.
 
 ## The memory
 
@@ -131,7 +131,7 @@ first two it's proved that no track skips the check:
 - The parts that the cores scan and print come back in order, with none left out.
 - The dump has the same size and time of modification after its first reading as when it was opened.
   That misses a write which leaves both alone, as one through a mapping may, or one within the same
-  tick of the disk's clock as the write before it.
+  tick of the disk's clock as the write before it. A device is read once, with no such check.
 - A piece of the dump that's read again has the same CRC-64 as when its records were tested.
 
 The runtime enforces that the program can't open any file to write it.
@@ -145,7 +145,7 @@ Only tested:
   reasons, and that no two neighbors in the map have the same state.
 - The text of the headings, the summary and the exit codes. The tables, the totals and the exit code
   are compared with a plain version's, on generated memories.
-- That the dump which is opened is the one on the command line.
+- That the dump and the table are the ones on the command line.
 - That a dump which changes, at any step of a run, gives the output for its old bytes or its new
   ones, or else exit code 2 and no row from the changed bytes.
 - That nothing is printed into the dump (test/run.sh).
