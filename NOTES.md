@@ -1,42 +1,42 @@
 # Notes
 
 ## Open questions
-SPEC.md leaves these open. Each has the answer that the program uses today.
-
-- **Does a collar write its memory as a ring, or restart its numbering or its clock?** Taken as no:
-  it writes once, from the first byte on. If one does, only one part of its memory makes the track.
-  The other records are counted and listed as rejected, with their positions, so none goes unseen.
-- **Can a record from an earlier deployment be told from this one's?** Only by its order, as the
-  layout has no deployment id. One that fits the chain, such as before its start, joins the track.
-- **Which chain is the most consistent?** Taken as the one with the most records, and of those, the
-  one in which the most records carry the very next sequence number.
-- **Can a collar write two records in one second?** Taken as no: each step in number needs a second.
-  If one does, nearly all of such a burst is listed as rejected: of 100 records at two a second, 2
-  make the track. The alternative is to ask only that the time doesn't fall.
-- **What are the bytes of a record that passes its checksum but doesn't fit the chain?** There are
-  only three states, so they're treated like any other bytes outside the track: damaged, as a rule.
-- **How many 0xFF bytes make an erased stretch?** Taken as eight, since data has shorter runs by
-  chance. A shorter run at the very end of the memory counts too, as a full collar may leave one.
+None.
 
 ## Rules that must always hold
-1. No two recovered records share a byte.
+1. No two recovered records share a byte, whatever their legs.
 2. Every recovered record passes its checksum.
 3. Every position in the track is one that's stored in the memory. A gap stays a gap.
 4. Every byte is counted once, as recovered, erased or damaged, just as a plain scan would count it.
-5. The track only goes forward, by at least a second for each step in sequence number, and no such
-   chain has more records.
+5. Without `--legs`, the track only goes forward, by at least a second for each step in sequence
+   number, and no such chain has more records. With it, each leg goes forward in that way.
 6. No memory is too damaged to be read, and the dump is never changed.
 7. The output tells of the dump as it was at one moment, and never mixes its old and new bytes.
+8. The animal is never in two places at once: every row of the track is later than the one before,
+   across legs too.
+9. `--legs` never recovers fewer records than the same command without it.
 
 ## Other rules
+- A collar never writes two records in one second, and never splits one across the memory's end.
+- The layout can't identify a deployment, so an old record that fits the track or a leg joins it.
 - A record with a good checksum but a position that's off the globe isn't a record. Its bytes are a
   loss, and it isn't listed as rejected.
+- A rejected record's bytes are treated like any others outside the track: damaged, as a rule.
+- With `--legs`, shared bytes go to the single chain's records, and then to the record that starts
+  first. From those that are kept, the track is the rows with rising times and the highest score: 1
+  for each row, less `--leg-cost` for each leg after the first.
 - Records are counted as missing only between two recovered ones, by their sequence numbers. Nothing
-  says how many came before the first or after the last, so the first row's count is blank.
+  says how many came before the first, after the last or at a restart, so the count is blank in the
+  first row and at a restart. It's counted across a wrap, where it belongs to the later leg.
+- With `--legs`, a loss's neighbors in the map are the nearest recovered records in the memory, so
+  the one before it may be the later in time.
+- With `--hex`, a line may end in LF, CR LF or CR. A byte-order mark isn't hex, and a text with no
+  digits is an empty memory.
 - A dump of more than 256 KiB is read twice, so it has to stay as it is until the command ends. If
   its size or its time of modification changes during the first reading, the command stops with exit
   code 2 and prints no table. After that, it stops just if bytes that it reads again have changed,
-  and before it prints any record from them. A smaller dump that changes is read again.
+  and before it prints any record from them. A smaller dump, or a hex one, is read whole, and is
+  read again if it changes meanwhile.
 - If standard error is redirected to the dump, the command exits with 2 and gives no message.
 - A position is never judged by how far the animal would have had to move.
 - The picture has at most 256 cells of equal size, and a single lost byte changes its cell.
