@@ -37,6 +37,10 @@ The track goes to standard output as CSV, and this summary goes to standard erro
 | `map` | stretch of memory | offset, size, state, and for a loss, the sequence and time of the recovered record on each side |
 | `rejected` | whole record that isn't in the track | offset, sequence, time, latitude, longitude, and the reason: `overlap` if it shares bytes with a recovered record, or else `out_of_order` |
 
+With `--hex`, the dump is text, as when it's pasted into a report. It has two hex digits for each
+byte, in either case, with any spaces, tabs and line ends between bytes. Offsets and sizes still
+count the memory's bytes. Anything else, or half a byte, is refused with its line and column.
+
 It exits with 0 if it recovered any record, 1 if it found none, 2 for a wrong command line or a dump
 that can't be read or that changes, and 3 if the output couldn't be written. It has no permission to
 write a file. It also exits with 2 if standard output or standard error is redirected to the dump,

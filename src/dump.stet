@@ -2,6 +2,7 @@
 // which is quicker than finding room for them all.
 import crc
 import io
+import ./hex { from_hex, is_hex, is_hex_of }
 import ./output { fail_if_printed_to }
 import ./piece { Piece, PieceSize, max_piece_size }
 import ./record { Record }
@@ -62,6 +63,28 @@ pub fn Dump.open(path: Path?) -> Dump {
 
   size = file.size()
   Dump { source: :file(file, stat), size, piece_size: max_piece_size }
+}
+
+// Likewise for a memory that's written in hex, which is always read whole.
+pub fn Dump.open_hex(path: Path?) -> Dump {
+  claim never uses files except [files.read]
+  claim every text: List<u8> {
+    if succeeds and is_input(path, text) {
+      is_hex(text)
+        and result.source is :held(memory)
+        and is_hex_of(text, memory)
+        and result.holds(memory)
+    }
+  }
+
+  file = if path is some(name) {
+    io.open(name)
+  } else {
+    io.open_stdin() else return Dump.of(from_hex(io.read_stdin()))
+  }
+
+  fail_if_printed_to(file.stat())
+  Dump.of(from_hex(file.read_all()))
 }
 
 // Goes by the file's size and its time of modification, so it covers every piece without a read.

@@ -1,10 +1,11 @@
-// collar-salvage [--show TABLE] DUMP
+// collar-salvage [--show TABLE] [--hex] DUMP
 //
 // Reads a copy of a collar's memory, and prints one table of what it holds, with a summary on
 // standard error.
 import cli
 import io
 import ./dump { Dump }
+import ./hex { NotHex }
 import ./map_table { print_map }
 import ./output { IntoDump, LostOutput }
 import ./rejected_table { print_rejected }
@@ -17,6 +18,7 @@ import ./track_table { print_track }
 data Options {
   dump: cli.FileOrDash,  // the copy of the memory, or - for standard input
   show: Table = :track,  // the table to print
+  hex: Bool,             // the dump is text, with two hex digits for each byte
 }
 
 type Table = track | map | rejected
@@ -41,7 +43,8 @@ fn print_table(options: Options) -> Salvage {
       and print_rejected.calls.size == Int(options.show == :rejected)
   }
 
-  dump = Dump.open(options.dump.path())
+  path = options.dump.path()
+  dump = if options.hex { Dump.open_hex(path) } else { Dump.open(path) }
   found = salvage(dump)
   match options.show {
     :track => _ = print_track(found, dump)
@@ -61,6 +64,8 @@ fn main() -> u8 {
   found = print_table(options) catch e {
     return match e {
       io.Error(cause) => io.report(2, "collar-salvage: {cause}")
+      NotHex(at) =>
+        io.report(2, "collar-salvage: line {at.line}, column {at.column}: expected a hex digit")
       IntoDump(:standard_output) => io.report(2, "collar-salvage: the output is the dump itself")
       IntoDump(:standard_error) => 2  // Even a message would change the dump.
       // A reader that goes away, as `head` does, ends the tool as it would end a C program.

@@ -1,4 +1,5 @@
 // These tests run the real main on a simulated machine.
+import codec
 import sim
 import server/scenarios { CommandResult, run_command, start_command, write_file }
 import ./collar { blank, hourly }
@@ -113,6 +114,51 @@ test "a dump that can't be read, or a wrong command line, exits with 2" with sce
       == CommandResult { exit_code: 2, stderr: "collar-salvage: \"x\": no such file or folder\n" }
     expect run_command("").exit_code == 2
     expect run_command("--help").stdout.contains("usage")
+  })
+}
+
+test "a hex dump's offsets count the memory's bytes" with scenarios {
+  with_dump([], () => {
+    pasted = """
+      C0 1A 17 01 00 00 00 90 8F A3 69 A8 2B A8 24 F8 3D 0A A7 1D C8 D5 3A
+      C0 1A 17 02 00 00 00 A0 9D A3 69 90 2F A8 24 10 3A 0A A7 68 24 4D 45
+      C0 1A 17 03 00 00 00 B0 AB A3 69 78 33 A8 24 28 36 0A A7 1E 38 2C EB
+      C0 1A 17 04 00 00 00 C0 B9
+      C0 1A 17 01 00 00 00 30 1C A4 69 B8 52 A8 24 E8 16 0A A7 64 AA 40 81
+      C0 1A 17 02 00 00 00 40 2A A4 69 A0 56 A8 24 00 13 0A A7 8C BB 0C 02
+      C0 1A 17 04 00 00 00 60 46 A4 69 70 5E A8 24 30 0B 0A A7 7D 3F 8E C4
+      C0 1A 17 05 00 00 00 70 54 A4 69 58 62 A8 24 48 07 0A A7 C8 F9 A5 72
+      C0 1A 17 06 00 00 00 80 62 A4 69 40 66 A8 24 60 03 0A A7 F1 03 A1 E6
+
+      """
+    expected = """
+      offset,sequence,time,latitude,longitude,missing_before
+      0,1,2026-03-01T01:00:00Z,61.5001000,-149.2501000,
+      23,2,2026-03-01T02:00:00Z,61.5002000,-149.2502000,0
+      46,3,2026-03-01T03:00:00Z,61.5003000,-149.2503000,0
+      124,4,2026-03-01T14:00:00Z,61.5014000,-149.2514000,0
+      147,5,2026-03-01T15:00:00Z,61.5015000,-149.2515000,0
+      170,6,2026-03-01T16:00:00Z,61.5016000,-149.2516000,0
+
+      """
+    outcome = run_command("--hex -", input: pasted.replace("\n", "\r\n"))
+    expect outcome.exit_code == 0 and outcome.stdout == expected
+  })
+}
+
+test "a hex dump gives all that its bytes do" (events: Events, show: Table) with scenarios {
+  memory = memory_after(events)
+  with_dump(memory, () => {
+    write_file("text", codec.hex(memory))
+    expect run_command("text --hex --show {show.name}") == run_command("dump --show {show.name}")
+  })
+}
+
+test "a dump that isn't hex exits with 2, and prints no table" with scenarios {
+  with_dump([], () => {
+    input = "c01a1701000000908fa369a82ba824f83d0aa71dc8d53a\nf f\n"
+    stderr = "collar-salvage: line 2, column 2: expected a hex digit\n"
+    expect run_command("--hex -", input) == CommandResult { exit_code: 2, stderr }
   })
 }
 

@@ -29,6 +29,14 @@ mv out from_file
 expect_exit 0 "$PROGRAM" - < dump
 cmp from_file out
 
+od -An -v -tx1 dump > text
+expect_exit 0 "$PROGRAM" --hex text
+cmp from_file out
+expect_exit 0 "$PROGRAM" --hex - < text
+cmp from_file out
+expect_exit 2 "$PROGRAM" --hex dump
+expect_text err hex
+
 # A large file is read in pieces, by name or as standard input, and a pipe is read whole.
 for _ in $(seq 200); do cat dump; done > large
 for show in track map rejected; do
@@ -51,11 +59,12 @@ fi
 
 # However a dump is named, and whichever stream leads to it, it stays as it was.
 ln -s original link
-for source in dump large; do
+for source in dump large text; do
+  [ $source = text ] && format=--hex || format=
   for name in original link '- < original'; do
     for redirection in '>> original' '1<> link' '2>> original' '2<> original' '>> original 2>&1'; do
       cp $source original
-      sh -c "\"\$PROGRAM\" $name $redirection" > out 2> err && code=0 || code=$?
+      sh -c "\"\$PROGRAM\" $format $name $redirection" > out 2> err && code=0 || code=$?
       cmp -s $source original || { echo "$name $redirection changed the dump"; exit 1; }
       [ "$code" = 2 ] && [ ! -s out ] || { echo "$name $redirection wasn't refused"; exit 1; }
     done
