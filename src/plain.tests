@@ -99,6 +99,49 @@ pub fn plain_track(candidates: [Record]) -> List<Record> {
   chains.max_by(chain => rank(chain)) else panic("the empty chain is always there")
 }
 
+// Splits rows into legs.
+pub fn plain_legs(rows: [Record]) -> List<List<Record>> {
+  var legs = List<List<Record>>()
+  for i, row in rows {
+    if i == 0 or not is_chain_step(rows[i - 1], row) { legs.push([]) }
+    legs[legs.size - 1].push(row)
+  }
+
+  legs
+}
+
+// The better rows have the greater rank: by score, fewer legs, unbroken steps and lower offsets.
+fn legs_rank(rows: [Record], leg_cost: Int) -> (Int, Int, Int, List<Int>) {
+  legs = plain_legs(rows)
+  score = rows.size - leg_cost * max(legs.size - 1, 0)
+  (score, -legs.size, legs.sum(leg => rank(leg).1), rows.reversed().map(row => -row.start))
+}
+
+fn is_later(rows: [Record], record: Record) -> Bool {
+  rows.last() is not some(last) or last.time < record.time
+}
+
+// Tries every choice of rows whose times rise.
+pub fn rows_by_brute_force(kept: [Record], leg_cost: Int) -> List<Record> {
+  var choices: List<List<Record>> = [[]]
+  for record in kept.sorted_by(record => record.time) {
+    for rows in choices.filter(rows => is_later(rows, record)) { choices.push(rows + [record]) }
+  }
+
+  choices.max_by(rows => legs_rank(rows, leg_cost)) else panic("the empty choice is always there")
+}
+
+// Tries every pair, and so can take more records.
+pub fn plain_rows(kept: [Record], leg_cost: Int) -> List<Record> {
+  var choices: List<List<Record>> = [[]]
+  for record in kept.sorted_by(record => record.time) {
+    longer = choices.filter(rows => is_later(rows, record)).map(rows => rows + [record])
+    choices.push(longer.max_by(rows => legs_rank(rows, leg_cost)) else panic("one row is a choice"))
+  }
+
+  choices.max_by(rows => legs_rank(rows, leg_cost)) else panic("the empty choice is always there")
+}
+
 pub fn plain_row(record: Record, missing: Int?) -> Text {
   "{plain_cells(record)},{missing.map(count => "{count}") else ""}\n"
 }

@@ -1,0 +1,92 @@
+import random
+import ./plain
+import ./search
+
+fn candidate(start: Int, sequence: Int, time: Int) -> Record {
+  Record { start, length: 24, sequence: u32(sequence), time: u32(time), latitude: 0, longitude: 0 }
+}
+
+// Takes each record's number and time, and lays them end to end.
+fn laid_out(records: [(Int, Int)]) -> List<Record> {
+  List.filled_by(records.size, i => candidate(24 * i, records[i].0, records[i].1))
+}
+
+fn chosen(candidates: [Record], leg_cost: Int) -> List<Record> {
+  best_rows(candidates, leg_cost).map(index => candidates[index])
+}
+
+test "a leg has to earn more than it costs" {
+  wrapped = laid_out([(4, 40), (5, 50), (1, 10), (2, 20), (3, 30)])
+  expect best_rows(wrapped, 1) == [2, 3, 4, 0, 1]
+  expect best_rows(wrapped, 2) == [2, 3, 4]
+  expect best_rows([], 0) == []
+}
+
+test "no two rows have the same time, even when legs are free" {
+  expect best_rows(laid_out([(1, 10), (2, 20), (1, 20), (2, 30)]), 0) == [0, 1, 3]
+  expect best_rows(laid_out([(1, 0), (1, 0), (2, 0)]), 0) == [0]
+}
+
+test "a step to the next number counts only within a leg" {
+  expect best_rows(laid_out([(9, 20), (2, 20), (1, 10)]), 0) == [2, 0]
+}
+
+test "the greatest numbers and times fit" {
+  last = 0xffff_ffff
+  extremes = laid_out([(last, 0), (0, last), (0, 1), (last - 2, last - 1)])
+  expect best_rows(extremes, 0) == [0, 2, 3, 1]
+  expect best_rows(extremes, each(1_000_000_000, prohibitive_cost)) == [2, 3]
+}
+
+// With so few values, records often repeat and tie.
+type Few = Int where 0 <= it < 8
+type Draws = List<(Few, Few)> where it.size <= 10
+
+test "it chooses the best of all rows whose times rise" (draws: Draws) {
+  kept = laid_out(draws.map(((sequence, delay)) => (sequence, sequence + delay)))
+  for leg_cost in 0..4 {
+    best = plain.rows_by_brute_force(kept, leg_cost)
+    expect chosen(kept, leg_cost) == best
+    expect plain.plain_rows(kept, leg_cost) == best
+  }
+}
+
+// A collar that loses records, writes strays, restarts, sets its clock back and wraps around. The
+// records may overlap if `step` is less than their length.
+fn eventful_life(edit rng: random.Rng, count: Int, step: Int) -> List<Record> {
+  var records = List<(Int, Int)>(), sequence = rng.below(40), time = 100_000
+  (rarity, pace) = (8 << rng.below(5), 1 + rng.below(4))
+  while records.size < count {
+    match rng.below(rarity) {
+      0 => sequence = rng.below(3)
+      1 => time -= rng.below(20 * pace)
+      2 => records.push((rng.below(sequence + 10), time + rng.below(100) - 70))
+      3 => (sequence, time) = (sequence + 300, time + 300)
+      4 | 5 => (sequence, time) = (sequence + 1, time + rng.below(3))
+      else => {}
+    }
+
+    (sequence, time) = (sequence + 1, time + 1 + rng.below(pace))
+    records.push((sequence, time))
+  }
+
+  if rng.below(2) == 0 { records.rotate_left(rng.below(records.size + 1)) }
+  var start = 0
+  records.map(((number, seconds)) => {
+    start += if rng.below(rarity) == 0 { step } else { 24 }
+    candidate(start, number, seconds)
+  })
+}
+
+test "it agrees with the plain version on a longer life" (seed: u64) {
+  var rng = random.new(seed)
+  kept = eventful_life(edit rng, rng.below(70), 24)
+  leg_cost = [0, 1, 2, 5, 10, 1_000_000_000][rng.below(6)]
+  expect chosen(kept, leg_cost) == plain.plain_rows(kept, leg_cost)
+}
+
+test "at a prohibitive cost it finds the single best chain, even among overlaps" (seed: u64) {
+  var rng = random.new(seed)
+  candidates = eventful_life(edit rng, rng.below(1000), 12)
+  expect best_rows(candidates, prohibitive_cost) == search.best_chain(candidates)
+}
