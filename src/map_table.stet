@@ -4,7 +4,7 @@ import io
 import ./cells { add_row, is_written, row_room, write_number_cell, write_text, write_time }
 import ./memory_map { Stretch, is_cut, is_map_of }
 import ./output { Printed, Rows, print }
-import ./runs { Run, goes_forward, runs_before }
+import ./runs { Run, lie_in_order, runs_before }
 import ./salvage { Salvage }
 import ./scan { Span, are_apart }
 import ./wording { number_text, time_text }
@@ -130,13 +130,13 @@ fn map_rows(found: Salvage, section: Span) -> Rows<Stretch> {
   var text = List<u8>(), next = found.run_from(section.start)
   text.reserve_exact(stretches.size * row_room / 2)
   for i, stretch in stretches {
-    invariant if goes_forward(track) {
+    invariant if lie_in_order(track) {
       next == runs_before(track, if i == 0 { section.start } else { stretches[i - 1].end })
         and text == map_text(stretches[..i], track)
     }
 
     while next < track.size and track[next].start < stretch.end {
-      invariant if goes_forward(track) { next <= runs_before(track, stretch.end) }
+      invariant if lie_in_order(track) { next <= runs_before(track, stretch.end) }
 
       next += 1
     }

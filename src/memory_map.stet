@@ -2,7 +2,7 @@
 part proofs/memory_map
 
 import ./record { length_at }
-import ./runs { Run, are_stored, goes_forward, member_fits, run_fits, starts_of }
+import ./runs { Run, are_stored, lie_in_order, member_fits, run_fits, starts_of }
 import ./scan { Span, are_apart, is_blank_at, is_in_span, lists_blanks, min_erased }
 
 pub type State = recovered | erased | damaged
@@ -93,7 +93,7 @@ pub spec fn lists_erased(memory: [u8], track: [Run], spans: [Span]) -> Bool {
 
 // Returns what's left of the blanks outside the track, where that's enough to count as erased.
 pub fn erased_from(take blanks: List<Span>, track: [Run], size: Size) -> List<Span> {
-  proved require are_apart(blanks) and goes_forward(track)
+  proved require are_apart(blanks) and lie_in_order(track)
   claim are_apart(result)
   claim every memory: List<u8> {
     if are_landmarks(memory, size, track, old blanks) { lists_erased(memory, track, result) }

@@ -109,6 +109,13 @@ pub inline fn can_follow(earlier: Run, later: Run) -> Bool {
   earlier.end() <= later.start and 1 <= steps <= Int(later.first_time) - earlier.last_time
 }
 
+// Each run is wholly before each later one in the memory.
+pub spec fn lie_in_order(track: [Run]) -> Bool {
+  every j in 0..track.size {
+    every i in 0..j { track[i].start + track[i].size <= track[j].start }
+  }
+}
+
 // Each run is wholly before each later one, and has lower numbers, and each step in number
 // takes at least a second.
 pub spec fn goes_forward(track: [Run]) -> Bool {
@@ -127,7 +134,7 @@ pub spec fn runs_before(track: [Run], offset: Int) -> Int {
   opaque
 
   claim 0 <= result <= track.size
-  claim if goes_forward(track) {
+  claim if lie_in_order(track) {
     every i in 0..track.size { (i < result) == (track[i].start < offset) }
   }
 

@@ -9,8 +9,8 @@ import ./memory_map {
 import ./piece { Piece }
 import ./record { Record, is_chain, is_record_at, is_stored, record_starts }
 import ./runs {
-  Run, are_stored, chain_goes_forward, goes_forward, lists_records, members_are_listed,
-  record_count, runs_before, runs_make_a_chain, starts_are_records, starts_of,
+  Run, are_stored, chain_goes_forward, goes_forward, lie_in_order, lists_records,
+  members_are_listed, record_count, runs_before, runs_make_a_chain, starts_are_records, starts_of,
 }
 import ./scan { Span, are_apart, is_in_span }
 import ./survey { Survey, records_in, survey }
@@ -46,7 +46,7 @@ pub spec fn is_track_of(memory: [u8], track: [Int]) -> Bool {
 pub spec fn Salvage.is_of(self, memory: [u8]) -> Bool {
   @size == memory.size
     and are_stored(memory, @track)
-    and goes_forward(@track)
+    and lie_in_order(@track)
     and lists_erased(memory, @track, @erased)
     and are_apart(@erased)
 }
@@ -195,7 +195,7 @@ pub fn Salvage.map_sections(self, step: Size) -> List<Span> {
 // The index of the first run that starts at this offset or after it.
 pub fn Salvage.run_from(self, offset: Int) -> Size {
   claim result <= @track.size
-  claim if goes_forward(@track) { result == runs_before(@track, offset) }
+  claim if lie_in_order(@track) { result == runs_before(@track, offset) }
 
   @track.partition_point(run => run.start < offset)
 }
@@ -221,7 +221,7 @@ pub fn Salvage.map_of(self, section: Span) -> List<Stretch> {
 
   runs = @track[@run_from(section.start)..@run_from(section.end)]
   erased = @erased[@erased_from(section.start)..@erased_from(section.end)]
-  prove if goes_forward(@track) and is_cut(@track, @erased, section.start) {
+  prove if lie_in_order(@track) and is_cut(@track, @erased, section.start) {
     every at in section.start..section.end {
       is_in_track(runs, at) == is_in_track(@track, at)
         and is_in_span(erased, at) == is_in_span(@erased, at)

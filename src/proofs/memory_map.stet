@@ -28,7 +28,7 @@ proof fn erased_part_of_blank(
   start: Int,
   at: Int,
 ) {
-  require are_landmarks(memory, memory.size, track, blanks), are_apart(blanks), goes_forward(track)
+  require are_landmarks(memory, memory.size, track, blanks), are_apart(blanks), lie_in_order(track)
   require 0 <= i < blanks.size, 0 <= next <= track.size
 
   spec end = blanks[i].end
@@ -62,7 +62,7 @@ proof fn blank_is_trimmed(
   before: [Span],
   after: [Span],
 ) {
-  require are_landmarks(memory, memory.size, track, blanks), are_apart(blanks), goes_forward(track)
+  require are_landmarks(memory, memory.size, track, blanks), are_apart(blanks), lie_in_order(track)
   require 0 <= i < blanks.size, 0 <= next <= track.size
 
   spec end = blanks[i].end
@@ -94,7 +94,7 @@ spec fn are_cuts(cuts: [Size], size: Size, track: [Run], erased: [Span]) -> Bool
 }
 
 pub proof fn lists_start_at_cuts(memory: [u8], track: [Run], erased: [Span]) {
-  require are_stored(memory, track), goes_forward(track)
+  require are_stored(memory, track), lie_in_order(track)
   require lists_erased(memory, track, erased), are_apart(erased)
   claim start_at_cuts(memory.size, track, erased)
 
