@@ -99,6 +99,20 @@ pub fn plain_track(candidates: [Record]) -> List<Record> {
   chains.max_by(chain => rank(chain)) else panic("the empty chain is always there")
 }
 
+pub fn share_bytes(a: Record, b: Record) -> Bool {
+  max(a.start, b.start) < min(a.start + a.length, b.start + b.length)
+}
+
+// The records that legs are chosen from.
+pub fn plain_kept(candidates: [Record]) -> List<Record> {
+  var kept = plain_track(candidates)
+  for record in candidates {
+    if not kept.any(other => share_bytes(record, other)) { kept.push(record) }
+  }
+
+  kept.sorted_by(record => record.start)
+}
+
 // Splits rows into legs.
 pub fn plain_legs(rows: [Record]) -> List<List<Record>> {
   var legs = List<List<Record>>()

@@ -2,11 +2,13 @@
 import cores
 import ./draft { Contest, Draft, Progress, find_contests }
 import ./dump { Dump, Fingerprint, Rereader }
+import ./leg_search { best_rows }
+import ./legs { LegCost, Legs, without_overlaps }
 import ./memory_map {
   Stretch, covers_once, erased_from, is_cut, is_in_track, is_map_of, join_up, lists_erased,
   lists_start_at_cuts, map_section, sections_of,
 }
-import ./piece { Piece }
+import ./piece { Piece, PieceSize }
 import ./record { Record, is_chain, is_record_at, is_stored, record_starts }
 import ./runs {
   Run, are_stored, chain_goes_forward, goes_forward, lie_in_order, lists_records,
@@ -15,13 +17,16 @@ import ./runs {
 import ./scan { Span, are_apart, is_in_span }
 import ./survey { Survey, records_in, survey }
 import ./track {
-  Correction, Entrants, Rejected, are_corrections, finish_track, rejected_from, settle,
+  Correction, Entrants, Rejected, are_corrections, finish_track, rejected_from, runs_at, settle,
 }
 
 // Every byte that's neither in the track nor erased is damaged.
 pub data Salvage {
   size: Size,
+  // The recovered records, in the order of the memory.
   track: List<Run>,
+  // The same records in order of time, if legs were asked for.
+  legs: Legs? = none,
   erased: List<Span>,
   // How many records pass their tests, in the track or not.
   candidates: Int,
@@ -177,6 +182,70 @@ fn read_entrants(chain: [Run], contest: Contest, edit reader: Rereader) -> Entra
   }
 
   entrants
+}
+
+// Whether the rows are stored in the memory, and are just the records of the track's runs.
+pub spec fn are_rows_of(memory: [u8], rows: [Record], track: [Run]) -> Bool {
+  starts = starts_of(memory, track)
+  rows.size == starts.size
+    and (every row in rows { is_stored(memory, row) and starts.has(row.start) })
+    and (every start in starts {
+      any row in rows { row.start == start }
+    })
+}
+
+// Recovers several chains. Unlike `salvage`, it holds all of the candidates at once.
+pub fn salvage_legs(dump: Dump, leg_cost: LegCost) -> Salvage {
+  claim never uses files except [files.read]
+  claim if succeeds { lie_in_order(result.track) and are_apart(result.erased) }
+  claim every memory: List<u8> {
+    if succeeds and dump.holds(memory) {
+      result.is_of(memory)
+        and result.legs is some(legs)
+        and are_rows_of(memory, legs.rows, result.track)
+        and result.candidates == record_starts(memory, 0, memory.size).size
+    }
+  }
+
+  Survey { runs, blanks, fingerprints } = survey(dump)
+  kept = without_overlaps(read_records(runs, dump, fingerprints))
+  chosen = best_rows(kept, leg_cost)
+  track = track_of_rows(kept, chosen, dump.piece_size)
+  Salvage {
+    size: dump.size,
+    erased: erased_from(blanks, track, dump.size),
+    track,
+    legs: Legs.of(chosen.map(index => kept[index])),
+    candidates: record_count(runs),
+    fingerprints,
+  }
+}
+
+fn read_records(runs: [Run], dump: Dump, fingerprints: [Fingerprint]) -> List<Record> {
+  claim every memory: List<u8> {
+    if succeeds and dump.holds(memory) and are_stored(memory, runs) {
+      every record in result { is_stored(memory, record) }
+    }
+  }
+
+  var records = List<Record>(), reader = Rereader.new(dump, fingerprints)
+  records.reserve_exact(record_count(runs))
+  for run in runs { records.extend(reader.records(run)) }
+  records
+}
+
+// Groups the chosen records in the order of the memory, and checks that none overlap.
+fn track_of_rows(kept: [Record], chosen: [Size], piece_size: PieceSize) -> List<Run> {
+  claim lie_in_order(result)
+
+  var indexes = copy chosen
+  indexes.sort_by_int(index => index)
+  track = runs_at(kept, indexes, piece_size)
+  for i in 1..track.size {
+    if track[i - 1].end() > track[i].start { panic("records that share bytes were kept") }
+  }
+
+  track
 }
 
 pub fn Salvage.map_sections(self, step: Size) -> List<Span> {

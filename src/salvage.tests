@@ -130,3 +130,26 @@ test "any bytes at all can be mapped" (memory: List<u8>) {
   found = salvage(Dump.of(memory))
   expect whole_map(found) == plain.plain_map(memory, track_of(memory))
 }
+
+fn rows_of(found: Salvage) -> List<Record> { found.legs?.rows else panic("legs were asked for") }
+
+test "the legs and their map are those of a plain version" (events: Events, piece_size: u8) {
+  memory = memory_after(events)
+  kept = plain.plain_kept(plain.plain_candidates(memory))
+  for leg_cost in 0..3 {
+    found = salvage_legs(Dump.of(memory, Int(piece_size) + 1), leg_cost)
+    rows = rows_of(found)
+    expect rows == plain.plain_rows(kept, leg_cost)
+    expect found.track.flat_map(run => run.records(memory, 0)) == rows.sorted_by(row => row.start)
+    expect whole_map(found) == plain.plain_map(memory, rows)
+  }
+}
+
+test "legs never recover fewer records, and at the highest cost are the single chain" (
+  events: Events,
+  leg_cost: u8,
+) {
+  memory = memory_after(events)
+  expect rows_of(salvage_legs(Dump.of(memory), leg_cost % 12)).size >= track_of(memory).size
+  expect rows_of(salvage_legs(Dump.of(memory), 1_000_000_000)) == track_of(memory)
+}

@@ -88,7 +88,7 @@ fn candidates_between(before: Record?, take records: List<Record>, after: Record
 }
 
 // Groups the candidates that have these indexes.
-fn runs_at(candidates: [Record], indexes: [Size], piece_size: PieceSize) -> List<Run> {
+pub fn runs_at(candidates: [Record], indexes: [Size], piece_size: PieceSize) -> List<Run> {
   claim every memory: List<u8> {
     if every record in candidates { is_stored(memory, record) } { are_stored(memory, result) }
   }

@@ -1,0 +1,79 @@
+// A collar's life as several chains, which are called legs, in order of time.
+import ./leg_search { best_rows, prohibitive_cost }
+import ./record { Record }
+import ./runs { Run, can_follow }
+
+pub type LegCost = Int where 0 <= it <= 1_000_000_000
+pub const default_leg_cost: LegCost = 10
+
+// The rows of the track, and the index of each leg's first one.
+pub type Legs { pub readonly rows: List<Record>, pub readonly firsts: List<Size> }
+  // The animal is never in two places at once.
+  claim every i in 1..@rows.size { @rows[i - 1].time < @rows[i].time }
+  claim @firsts == range_list(0, @rows.size).filter(i => begins_leg(@rows, i))
+
+// A row goes on with a leg if it's further on in the memory than the row before, and its number
+// could be that row's successor.
+pub spec fn begins_leg(rows: [Record], i: Int) -> Bool {
+  not (0 < i < rows.size
+    and rows[i - 1].start + rows[i - 1].length <= rows[i].start
+    and 1 <= rows[i].sequence - rows[i - 1].sequence <= rows[i].time - rows[i - 1].time)
+}
+
+// The search only proposes the rows, so their order is checked here.
+pub fn Legs.of(take rows: List<Record>) -> Legs {
+  claim result.rows == old rows
+
+  var firsts = List<Size>()
+  for i, row in rows {
+    before = rows.get(i - 1)
+    if before is some(last) and last.time >= row.time {
+      panic("the search proposed rows whose times don't rise")
+    }
+
+    if before is not some(last) or not can_follow(Run.of(last), Run.of(row)) { firsts.push(i) }
+  }
+
+  Legs { rows, firsts }
+}
+
+// How many records the collar wrote just before this row. Nothing says how many came before the
+// first row, or were lost at a restart.
+pub fn Legs.missing_before(self, index: Size) -> Int? {
+  before = try @rows.get(index - 1)
+  steps = Int(@rows[index].sequence) - before.sequence
+  if 1 <= steps <= Int(@rows[index].time) - before.time { steps - 1 } else { none }
+}
+
+// Settles shared bytes. It keeps the single best chain's records, and then each other candidate
+// that overlaps none that's kept. The candidates are in the order of the memory.
+pub fn without_overlaps(take candidates: List<Record>) -> List<Record> {
+  claim every record in result { (old candidates).has(record) }
+
+  var has_overlaps = false
+  for i in 1..candidates.size {
+    has_overlaps |= candidates[i - 1].end() > candidates[i].start
+  }
+
+  if not has_overlaps { return candidates }
+
+  // This is the chain that `salvage` chooses, whose own search is slow when two halves of a memory
+  // are in conflict, as they are after a wrap or a restart.
+  chain = best_rows(candidates, prohibitive_cost)
+  var kept: Size = 0, next: Size = 0
+  for i in 0..candidates.size {
+    record = candidates[i]
+    if chain.get(next) == i {
+      next += 1
+    } else if (kept > 0 and record.start < candidates[kept - 1].end())
+        or (chain.get(next) is some(index) and candidates[index].start < record.end()) {
+      continue
+    }
+
+    candidates[kept] = record
+    kept += 1
+  }
+
+  candidates.truncate(kept)
+  candidates
+}
