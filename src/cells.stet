@@ -4,13 +4,13 @@
 part proofs/cells
 
 import time
-import ./record { units_per_degree }
+import ./record { Record, units_per_degree }
 import ./text_words {
   four_digits, hour_and_minute, point_and_three_digits, spells, whole_degrees, word_of,
 }
 import ./wording {
-  angle_text, date_text, last_four, last_two, number_ends_in_four, number_ends_in_one, number_text,
-  second_text, short_number_text, time_text,
+  Fix, angle_text, date_text, last_four, last_two, number_ends_in_four, number_ends_in_one,
+  number_text, second_text, short_number_text, time_text,
 }
 
 // Whether `out` has this text from `at` up to `end`, and is still the same before that.
@@ -141,6 +141,18 @@ pub inline fn write_text(edit row: [u8], at: Int, text: [u8]) -> Int {
 
   row[at..at + text.size].copy_from(text)
   at + text.size
+}
+
+// Writes the record's five cells, with a comma after each.
+pub fn write_record(edit row: [u8], record: Record) -> Int {
+  claim 0 <= result <= row.size and row[..result] == Fix.of(record).text() + [',']
+
+  var end = write_number_cell(edit row, 0, record.start)
+  end = write_number_cell(edit row, end, record.sequence)
+  end = write_time(edit row, end, record.time)
+  end = write_degrees(edit row, end, record.latitude)
+  end = write_degrees(edit row, end, record.longitude)
+  write_text(edit row, end, ",")
 }
 
 // The most that a row of any table can take, with what's scribbled after it.

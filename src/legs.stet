@@ -37,9 +37,30 @@ pub fn Legs.of(take rows: List<Record>) -> Legs {
   Legs { rows, firsts }
 }
 
-// How many records the collar wrote just before this row. Nothing says how many came before the
-// first row, or were lost at a restart.
+// The number of a row's leg, counting from 1.
+pub spec fn leg_of(rows: [Record], i: Int) -> Int {
+  range_list(0, i + 1).count(j => begins_leg(rows, j))
+}
+
+pub fn Legs.leg_at(self, index: Size) -> Size {
+  require index < @rows.size
+  claim result == leg_of(@rows, index)
+
+  @firsts.partition_point(first => first <= index)
+}
+
+// How many records the collar wrote just before a row. Nothing says how many came before the first
+// row, or were lost at a restart.
+pub spec fn missing_of(rows: [Record], i: Int) -> Int? {
+  if not (0 < i < rows.size) { return none }
+  missing = rows[i].sequence - rows[i - 1].sequence - 1
+  if 0 <= missing < rows[i].time - rows[i - 1].time { missing } else { none }
+}
+
 pub fn Legs.missing_before(self, index: Size) -> Int? {
+  require index < @rows.size
+  claim result == missing_of(@rows, index)
+
   before = try @rows.get(index - 1)
   steps = Int(@rows[index].sequence) - before.sequence
   if 1 <= steps <= Int(@rows[index].time) - before.time { steps - 1 } else { none }

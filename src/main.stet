@@ -1,4 +1,4 @@
-// collar-salvage [--show TABLE] [--hex] DUMP
+// collar-salvage [--show TABLE] [--legs] [--leg-cost N] [--hex] DUMP
 //
 // Reads a copy of a collar's memory, and prints one table of what it holds, with a summary on
 // standard error.
@@ -6,10 +6,12 @@ import cli
 import io
 import ./dump { Dump }
 import ./hex { NotHex }
+import ./legs { LegCost, Legs, default_leg_cost }
+import ./legs_track_table { print_legs_track }
 import ./map_table { print_map }
 import ./output { IntoDump, LostOutput }
 import ./rejected_table { print_rejected }
-import ./salvage { Salvage, salvage }
+import ./salvage { Salvage, salvage, salvage_legs }
 import ./summary { summary }
 import ./track_table { print_track }
 
@@ -18,35 +20,68 @@ import ./track_table { print_track }
 data Options {
   dump: cli.FileOrDash,  // the copy of the memory, or - for standard input
   show: Table = :track,  // the table to print
-  hex: Bool,             // the dump is text, with two hex digits for each byte
+  legs: Bool,  // recover several chains, for a memory that has wrapped, restarted or been reused
+  leg_cost: LegCost?,  // what each leg after the first costs, in records (10), which implies --legs
+  hex: Bool,  // the dump is text, with two hex digits for each byte
 }
 
 type Table = track | map | rejected
 
 Options is cli.Cli { dump as "DUMP", show as "--show" }
 
+// What a leg costs, if legs were asked for.
+fn Options.cost_of_legs(self) -> LegCost? {
+  if @leg_cost is none and @legs { default_leg_cost } else { @leg_cost }
+}
+
 spec fn is_salvage_of(found: Salvage, dump: Dump) -> Bool {
-  last salvage(from) returned made and identical(from, dump) and identical(made, found)
+  (last salvage(from) returned made and identical(from, dump) and identical(made, found))
+    or (last salvage_legs(from, _) returned made
+      and identical(from, dump)
+      and identical(made, found))
+}
+
+spec fn is_salvage(found: Salvage) -> Bool {
+  (last salvage returned made and identical(made, found))
+    or (last salvage_legs returned made and identical(made, found))
+}
+
+spec fn are_salvaged(legs: Legs) -> Bool {
+  last salvage_legs returned made and identical(made.legs, legs)
 }
 
 fn print_table(options: Options) -> Salvage {
+  spec has_legs = options.legs or options.leg_cost is not none
+
+  // The dump is salvaged as legs just if they were asked for.
+  claim if has_legs { salvage never called } else { salvage_legs never called }
+  claim before salvage_legs(_, cost) { cost == (options.leg_cost else 10) }
+
   // Each table is printed from this dump's own salvage, as the tables' claims need.
   claim before print_track(found, dump) { is_salvage_of(found, dump) }
   claim before print_rejected(found, dump) { is_salvage_of(found, dump) }
-  claim before print_map(found) { last salvage returned made and identical(made, found) }
-  claim never uses Stdout except [print_track, print_map, print_rejected]
+  claim before print_map(found) { is_salvage(found) }
+  claim before print_legs_track(legs) { are_salvaged(legs) }
+  claim never uses Stdout except [print_track, print_legs_track, print_map, print_rejected]
 
   // The table that was asked for is printed once, and no other.
   claim if succeeds {
-    print_track.calls.size == Int(options.show == :track)
+    print_track.calls.size == Int(options.show == :track and not has_legs)
+      and print_legs_track.calls.size == Int(options.show == :track and has_legs)
       and print_map.calls.size == Int(options.show == :map)
       and print_rejected.calls.size == Int(options.show == :rejected)
   }
 
   path = options.dump.path()
   dump = if options.hex { Dump.open_hex(path) } else { Dump.open(path) }
-  found = salvage(dump)
+  found = if options.cost_of_legs() is some(cost) {
+    salvage_legs(dump, cost)
+  } else {
+    salvage(dump)
+  }
+
   match options.show {
+    :track if found.legs is some(legs) => _ = print_legs_track(legs)
     :track => _ = print_track(found, dump)
     :map => _ = print_map(found)
     :rejected => _ = print_rejected(found, dump)

@@ -4,7 +4,8 @@ import sim
 import server/scenarios { CommandResult, run_command, start_command, write_file }
 import ./collar { blank, hourly }
 import ./memory_map { State, Stretch }
-import ./mishaps { Events, memory_after }
+import ./mishaps { Events, Number, memory_after }
+import ./pasted
 import ./plain
 import ./record { Record }
 
@@ -158,7 +159,116 @@ test "a dump that isn't hex exits with 2, and prints no table" with scenarios {
   with_dump([], () => {
     input = "c01a1701000000908fa369a82ba824f83d0aa71dc8d53a\nf f\n"
     stderr = "collar-salvage: line 2, column 2: expected a hex digit\n"
-    expect run_command("--hex -", input) == CommandResult { exit_code: 2, stderr }
+    expect run_command("--hex {each("", "--legs")} -", input)
+      == CommandResult { exit_code: 2, stderr }
+  })
+}
+
+test "a memory that has wrapped gives both legs, in order of time" with scenarios {
+  with_dump(pasted.ring, () => {
+    expected = """
+      offset,sequence,time,latitude,longitude,missing_before,leg
+      261,1,2026-03-01T01:00:00Z,61.5001000,-149.2501000,,1
+      284,2,2026-03-01T02:00:00Z,61.5002000,-149.2502000,0,1
+      307,3,2026-03-01T03:00:00Z,61.5003000,-149.2503000,0,1
+      330,4,2026-03-01T04:00:00Z,61.5004000,-149.2504000,0,1
+      353,5,2026-03-01T05:00:00Z,61.5005000,-149.2505000,0,1
+      376,6,2026-03-01T06:00:00Z,61.5006000,-149.2506000,0,1
+      399,7,2026-03-01T07:00:00Z,61.5007000,-149.2507000,0,1
+      422,8,2026-03-01T08:00:00Z,61.5008000,-149.2508000,0,1
+      445,9,2026-03-01T09:00:00Z,61.5009000,-149.2509000,0,1
+      468,10,2026-03-01T10:00:00Z,61.5010000,-149.2510000,0,1
+      491,11,2026-03-01T11:00:00Z,61.5011000,-149.2511000,0,1
+      514,12,2026-03-01T12:00:00Z,61.5012000,-149.2512000,0,1
+      0,15,2026-03-01T15:00:00Z,61.5015000,-149.2515000,2,2
+      23,16,2026-03-01T16:00:00Z,61.5016000,-149.2516000,0,2
+      46,17,2026-03-01T17:00:00Z,61.5017000,-149.2517000,0,2
+      69,18,2026-03-01T18:00:00Z,61.5018000,-149.2518000,0,2
+      92,19,2026-03-01T19:00:00Z,61.5019000,-149.2519000,0,2
+      115,20,2026-03-01T20:00:00Z,61.5020000,-149.2520000,0,2
+      138,21,2026-03-01T21:00:00Z,61.5021000,-149.2521000,0,2
+      161,22,2026-03-01T22:00:00Z,61.5022000,-149.2522000,0,2
+      184,23,2026-03-01T23:00:00Z,61.5023000,-149.2523000,0,2
+      207,24,2026-03-02T00:00:00Z,61.5024000,-149.2524000,0,2
+      230,25,2026-03-02T01:00:00Z,61.5025000,-149.2525000,0,2
+
+      """
+    expect table_from("dump --hex --legs") == expected
+  })
+}
+
+test "nothing is counted as missing at a restart" with scenarios {
+  with_dump(pasted.reboot, () => {
+    expected = """
+      offset,sequence,time,latitude,longitude,missing_before,leg
+      0,1,2026-03-01T01:00:00Z,61.5001000,-149.2501000,,1
+      23,2,2026-03-01T02:00:00Z,61.5002000,-149.2502000,0,1
+      46,3,2026-03-01T03:00:00Z,61.5003000,-149.2503000,0,1
+      78,1,2026-03-01T11:00:00Z,61.5011000,-149.2511000,,2
+      101,2,2026-03-01T12:00:00Z,61.5012000,-149.2512000,0,2
+      124,4,2026-03-01T14:00:00Z,61.5014000,-149.2514000,1,2
+      147,5,2026-03-01T15:00:00Z,61.5015000,-149.2515000,0,2
+      170,6,2026-03-01T16:00:00Z,61.5016000,-149.2516000,0,2
+
+      """
+    expect table_from("dump --hex --leg-cost 1") == expected
+  })
+}
+
+test "a loss's neighbors are the nearest in the memory, whatever their legs" with scenarios {
+  with_dump(pasted.reused, () => {
+    expected = """
+      offset,size,state,sequence_before,time_before,sequence_after,time_after
+      0,46,recovered,,,,
+      46,8,erased,10,2027-03-01T10:00:00Z,3,2027-03-01T03:00:00Z
+      54,115,recovered,,,,
+      169,5,damaged,5,2026-03-01T05:00:00Z,5,2027-03-01T05:00:00Z
+      174,46,recovered,,,,
+      220,3,erased,7,2027-03-01T07:00:00Z,,
+
+      """
+    expect table_from("dump --hex --leg-cost 1 --show map") == expected
+  })
+}
+
+test "records that are in no leg are rejected, with the reason" with scenarios {
+  with_dump(pasted.nested, () => {
+    expected = """
+      offset,sequence,time,latitude,longitude,reason
+      19,20,2026-03-01T20:00:00Z,61.5020000,-149.2520000,overlap
+      111,50,2026-03-01T00:00:00Z,61.5000000,-149.2500000,overlap
+      138,2,2026-03-01T02:00:00Z,61.5002000,-149.2502000,out_of_order
+
+      """
+    expect table_from("dump --hex --leg-cost 0 --show rejected") == expected
+  })
+}
+
+test "the summary covers all legs" with scenarios {
+  with_dump(pasted.reused, () => {
+    expected = """
+      Recovered  9 records, from 2026-03-01T02:00:00Z to 2027-03-01T10:00:00Z
+      Legs       3
+      Missing    3 records, in 3 gaps
+      Memory     223 bytes
+                 207 recovered
+      """
+    expect run_command("dump --hex --leg-cost 1").stderr.starts_with(expected)
+  })
+}
+
+test "a leg costs a whole number from 0 to a billion" with scenarios {
+  with_dump(hourly(1), () => {
+    for cost in ["0", "1000000000"] {
+      expect table_from("dump --leg-cost {cost}").ends_with(",,1\n")
+    }
+
+    for cost in [
+      "-1", "1000000001", "99999999999999999999", "1.5", "1e3", "0x10", "1_0", "ten", "''", "",
+    ] {
+      outcome = run_command("dump --leg-cost {cost}")
+      expect outcome.exit_code == 2 and outcome.stdout == ""
+    }
   })
 }
 
@@ -184,7 +294,7 @@ test "whenever a dump changes, the output is that of its old or its new bytes, o
     else => concat([hourly(1), middle])
   }
 
-  command = "dump --show {each(Table.all).name}"
+  command = "dump --show {each(Table.all).name} {each("", "--leg-cost 0")}"
   with_dump(before, () => {
     of_before = run_command(command)
     operation = each(1..=file_operations)
@@ -205,14 +315,32 @@ test "whenever a dump changes, the output is that of its old or its new bytes, o
   })
 }
 
-// The counts of records that are missing before each of the track's, apart from the first.
-fn gaps_in(track: [Record]) -> List<Int> {
-  List.filled_by(max(track.size - 1, 0), i => Int(track[i + 1].sequence) - track[i].sequence - 1)
+// The count of records that are missing before each row, where it's known.
+fn gaps_in(track: [Record]) -> List<Int?> {
+  List.filled_by(track.size, i => {
+    before = try track.get(i - 1)
+    higher_by = Int(track[i].sequence) - before.sequence
+    if higher_by > 0 and Int(before.time) + higher_by <= track[i].time {
+      higher_by - 1
+    } else {
+      none
+    }
+  })
 }
 
 fn expected_track(track: [Record]) -> Text {
   var text = "offset,sequence,time,latitude,longitude,missing_before\n"
-  for i, record in track { text.add(plain.plain_row(record, gaps_in(track).get(i - 1))) }
+  for i, gap in gaps_in(track) { text.add(plain.plain_row(track[i], gap)) }
+  text
+}
+
+fn expected_legs_track(rows: [Record]) -> Text {
+  var text = "offset,sequence,time,latitude,longitude,missing_before,leg\n"
+  for i, gap in gaps_in(rows) {
+    leg = plain.plain_legs(rows[..i + 1]).size
+    text.add(plain.plain_row(rows[i], gap).replace("\n", ",{leg}\n"))
+  }
+
   text
 }
 
@@ -246,13 +374,20 @@ fn expected_rejected(rejected: [Record], track: [Record]) -> Text {
   text
 }
 
-fn expect_totals(text: Str, track: [Record], rejected: [Record], map: [Stretch]) {
+fn expect_totals(
+  text: Str,
+  track: [Record],
+  rejected: [Record],
+  map: [Stretch],
+  legs_line: Str = "",
+) {
   if track.first() is some(first) and track.last() is some(last) {
     (from, to) = (plain.plain_time(first.time), plain.plain_time(last.time))
-    missing = gaps_in(track).sum().with_noun("record", "records")
-    gaps = gaps_in(track).count(gap => gap > 0).with_noun("gap", "gaps")
+    known = gaps_in(track).filter_map(gap => gap)
+    missing = known.sum().with_noun("record", "records")
+    gaps = known.count(gap => gap > 0).with_noun("gap", "gaps")
     recovered = "{track.size.with_noun("record", "records")}, from {from} to {to}"
-    expect text.starts_with("Recovered  {recovered}\nMissing    {missing}, in {gaps}\n")
+    expect text.starts_with("Recovered  {recovered}\n{legs_line}Missing    {missing}, in {gaps}\n")
   }
 
   expect text.contains("Rejected   {rejected.size.with_noun("record", "records")} ")
@@ -278,5 +413,27 @@ test "each table, the totals and the exit code are a plain version's" (events: E
     expect_totals(outcome.stderr, track, rejected, map)
     expect run_command("dump --show map").stdout == expected_map(map, track)
     expect run_command("dump --show rejected").stdout == expected_rejected(rejected, track)
+  })
+}
+
+test "with legs, each table, the totals and the exit code are a plain version's" (
+  events: Events,
+  leg_cost: Number,
+) with scenarios {
+  memory = memory_after(events)
+  candidates = plain.plain_candidates(memory)
+  rows = plain.plain_rows(plain.plain_kept(candidates), leg_cost / 3)
+  rejected = candidates.filter(record => not rows.has(record))
+  map = plain.plain_map(memory, rows)
+  command = "dump --leg-cost {leg_cost / 3}"
+  with_dump(memory, () => {
+    outcome = run_command(command)
+    expect outcome.exit_code == if rows.is_empty() { 1 } else { 0 }
+    expect outcome.stdout == expected_legs_track(rows)
+    expect_totals(outcome.stderr, rows, rejected, map, "Legs       {plain.plain_legs(rows).size}\n")
+    expect outcome.stderr.contains("Legs") == not rows.is_empty()
+    expect run_command("{command} --show map").stdout
+      == expected_map(map, rows.sorted_by(row => row.start))
+    expect run_command("{command} --show rejected").stdout == expected_rejected(rejected, rows)
   })
 }

@@ -1,10 +1,9 @@
 // Prints the rejected records as CSV, which is written in parts on all cores.
 import cores
 import io
-import ./cells { add_row, write_degrees, write_number_cell, write_text, write_time }
+import ./cells { add_row, write_record }
 import ./dump { Dump, Rereader }
 import ./output { Printed, Rows, print }
-import ./record { Record }
 import ./runs { Run }
 import ./salvage { Salvage, lists_the_rest }
 import ./scan { Span }
@@ -131,16 +130,4 @@ fn add_rows(edit text: List<u8>, listed: [Rejected]) {
     text.extend(rejected.reason.name)
     text.push('\n')
   }
-}
-
-// Writes the record's five cells, with a comma after each.
-fn write_record(edit row: [u8], record: Record) -> Int {
-  claim 0 <= result <= row.size and row[..result] == Fix.of(record).text() + [',']
-
-  var end = write_number_cell(edit row, 0, record.start)
-  end = write_number_cell(edit row, end, record.sequence)
-  end = write_time(edit row, end, record.time)
-  end = write_degrees(edit row, end, record.latitude)
-  end = write_degrees(edit row, end, record.longitude)
-  write_text(edit row, end, ",")
 }

@@ -1,6 +1,8 @@
 // What a person reads first: the totals, and a picture of where the losses are.
 import ./cells { utc }
+import ./legs { Legs }
 import ./memory_map { State }
+import ./runs { Run }
 import ./salvage { Salvage }
 import ./track { missing_between }
 
@@ -23,23 +25,58 @@ pub fn summary(found: Salvage) -> Text {
   lines.join("\n")
 }
 
-fn track_lines(found: Salvage) -> List<Text> {
-  track = found.track
-  if track.is_empty() { return ["Recovered  no records"] }
+type Totals { count: Int, first_time: u32, last_time: u32, missing: Int = 0, gaps: Int = 0 }
 
-  var count: Int = track[0].count, missing = 0, gaps = 0
-  for i in 1..track.size {
-    count += track[i].count
-    skipped = missing_between(track[i - 1], track[i])
-    missing += skipped
-    gaps += Int(skipped > 0)
+fn Totals.add_missing(edit self, count: Int) {
+  @missing += count
+  @gaps += Int(count > 0)
+}
+
+fn chain_totals(track: [Run]) -> Totals {
+  (first, last) = (track[0], track[track.size - 1])
+  var totals = Totals {
+    count: first.count,
+    first_time: first.first_time,
+    last_time: last.last_time,
   }
 
-  (first, last) = (track[0], track[track.size - 1])
+  for i in 1..track.size {
+    totals.count += track[i].count
+    totals.add_missing(missing_between(track[i - 1], track[i]))
+  }
+
+  totals
+}
+
+fn legs_totals(legs: Legs) -> Totals {
+  rows = legs.rows
+  var totals = Totals {
+    count: rows.size,
+    first_time: rows[0].time,
+    last_time: rows[rows.size - 1].time,
+  }
+
+  for i in 0..rows.size {
+    if legs.missing_before(i) is some(count) { totals.add_missing(count) }
+  }
+
+  totals
+}
+
+fn track_lines(found: Salvage) -> List<Text> {
+  if found.track.is_empty() { return ["Recovered  no records"] }
+
+  Totals { count, first_time, last_time, missing, gaps } = if found.legs is some(legs) {
+    legs_totals(legs)
+  } else {
+    chain_totals(found.track)
+  }
+
   var lines: List<Text> = [
-    "Recovered  {records(count)}, from {utc(first.first_time)} to {utc(last.last_time)}",
-    "Missing    {records(missing)}, in {gaps.with_noun("gap", "gaps")}",
+    "Recovered  {records(count)}, from {utc(first_time)} to {utc(last_time)}",
   ]
+  if found.legs is some(legs) { lines.push("Legs       {legs.firsts.size.with_commas()}") }
+  lines.push("Missing    {records(missing)}, in {gaps.with_noun("gap", "gaps")}")
   if found.candidates > count {
     lines.push(
       "Rejected   {records(found.candidates - count)} with a good checksum (--show rejected)"

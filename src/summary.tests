@@ -1,4 +1,3 @@
-import ./runs { Run }
 import ./scan { Span }
 
 fn rows(ends: [(Int, State)]) -> List<Text> {
