@@ -7,6 +7,7 @@ import io
 import ./dump { Dump }
 import ./hex { NotHex }
 import ./legs { LegCost, Legs, default_leg_cost }
+import ./legs_table { print_legs }
 import ./legs_track_table { print_legs_track }
 import ./map_table { print_map }
 import ./output { IntoDump, LostOutput }
@@ -25,13 +26,13 @@ data Options {
   hex: Bool,  // the dump is text, with two hex digits for each byte
 }
 
-type Table = track | map | rejected
+type Table = track | map | rejected | legs
 
 Options is cli.Cli { dump as "DUMP", show as "--show" }
 
 // What a leg costs, if legs were asked for.
 fn Options.cost_of_legs(self) -> LegCost? {
-  if @leg_cost is none and @legs { default_leg_cost } else { @leg_cost }
+  if @leg_cost is none and (@legs or @show == :legs) { default_leg_cost } else { @leg_cost }
 }
 
 spec fn is_salvage_of(found: Salvage, dump: Dump) -> Bool {
@@ -51,7 +52,7 @@ spec fn are_salvaged(legs: Legs) -> Bool {
 }
 
 fn print_table(options: Options) -> Salvage {
-  spec has_legs = options.legs or options.leg_cost is not none
+  spec has_legs = options.legs or options.leg_cost is not none or options.show == :legs
 
   // The dump is salvaged as legs just if they were asked for.
   claim if has_legs { salvage never called } else { salvage_legs never called }
@@ -62,7 +63,14 @@ fn print_table(options: Options) -> Salvage {
   claim before print_rejected(found, dump) { is_salvage_of(found, dump) }
   claim before print_map(found) { is_salvage(found) }
   claim before print_legs_track(legs) { are_salvaged(legs) }
-  claim never uses Stdout except [print_track, print_legs_track, print_map, print_rejected]
+  claim before print_legs(legs) { are_salvaged(legs) }
+  claim never uses Stdout except [
+    print_track,
+    print_legs_track,
+    print_map,
+    print_rejected,
+    print_legs,
+  ]
 
   // The table that was asked for is printed once, and no other.
   claim if succeeds {
@@ -70,6 +78,7 @@ fn print_table(options: Options) -> Salvage {
       and print_legs_track.calls.size == Int(options.show == :track and has_legs)
       and print_map.calls.size == Int(options.show == :map)
       and print_rejected.calls.size == Int(options.show == :rejected)
+      and print_legs.calls.size == Int(options.show == :legs)
   }
 
   path = options.dump.path()
@@ -85,6 +94,7 @@ fn print_table(options: Options) -> Salvage {
     :track => _ = print_track(found, dump)
     :map => _ = print_map(found)
     :rejected => _ = print_rejected(found, dump)
+    :legs => print_legs(found.legs else panic("--show legs implies --legs"))
   }
 
   found

@@ -244,6 +244,38 @@ test "records that are in no leg are rejected, with the reason" with scenarios {
   })
 }
 
+test "a wrap of just ten records doesn't pay for its leg" with scenarios {
+  with_dump(pasted.ring.lines().filter(line => not line.starts_with("c01a1719")).join("\n"), () => {
+    expected = """
+      leg,begins,records,missing,first_offset,first_sequence,first_time,last_offset,last_sequence,last_time
+      1,,12,0,238,1,2026-03-01T01:00:00Z,491,12,2026-03-01T12:00:00Z
+
+      """
+    expect table_from("dump --hex --show legs") == expected
+  })
+}
+
+test "each leg has a row, which says how it begins" with scenarios {
+  with_dump(pasted.reused, () => {
+    expected = """
+      leg,begins,records,missing,first_offset,first_sequence,first_time,last_offset,last_sequence,last_time
+      1,,3,1,100,2,2026-03-01T02:00:00Z,146,5,2026-03-01T05:00:00Z
+      2,restart,4,1,54,3,2027-03-01T03:00:00Z,197,7,2027-03-01T07:00:00Z
+      3,wrap,2,1,0,9,2027-03-01T09:00:00Z,23,10,2027-03-01T10:00:00Z
+
+      """
+    expect table_from("dump --hex --leg-cost 1 --show legs") == expected
+  })
+}
+
+test "with no records there are no legs, and the exit code is 1" with scenarios {
+  with_dump(blank(9), () => {
+    outcome = run_command("dump --show legs")
+    expect outcome.exit_code == 1 and outcome.stdout == legs_heading
+    expect outcome.stderr == run_command("dump").stderr
+  })
+}
+
 test "the summary covers all legs" with scenarios {
   with_dump(pasted.reused, () => {
     expected = """
@@ -344,6 +376,26 @@ fn expected_legs_track(rows: [Record]) -> Text {
   text
 }
 
+const legs_heading = "leg,begins,records,missing,first_offset,first_sequence,first_time,"
+  + "last_offset,last_sequence,last_time\n"
+
+fn expected_legs(rows: [Record]) -> Text {
+  var text = copy legs_heading, done = 0
+  for i, leg in plain.plain_legs(rows) {
+    gaps = copy gaps_in(rows)[done..done + leg.size]
+    begins = if gaps[0] is not none { "wrap" } else if i > 0 { "restart" } else { "" }
+    text.add("{i + 1},{begins},{leg.size},{gaps.filter_map(gap => gap).sum()}")
+    for row in [leg[0], leg[leg.size - 1]] {
+      text.add(",{row.start},{row.sequence},{plain.plain_time(row.time)}")
+    }
+
+    text.add("\n")
+    done += leg.size
+  }
+
+  text
+}
+
 fn expected_map(map: [Stretch], track: [Record]) -> Text {
   var text = "offset,size,state,sequence_before,time_before,sequence_after,time_after\n"
   for stretch in map {
@@ -432,6 +484,7 @@ test "with legs, each table, the totals and the exit code are a plain version's"
     expect outcome.stdout == expected_legs_track(rows)
     expect_totals(outcome.stderr, rows, rejected, map, "Legs       {plain.plain_legs(rows).size}\n")
     expect outcome.stderr.contains("Legs") == not rows.is_empty()
+    expect run_command("{command} --show legs").stdout == expected_legs(rows)
     expect run_command("{command} --show map").stdout
       == expected_map(map, rows.sorted_by(row => row.start))
     expect run_command("{command} --show rejected").stdout == expected_rejected(rejected, rows)
