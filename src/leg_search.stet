@@ -5,8 +5,7 @@
 import ./record { Record }
 import ./strands { Path, Paths, extra_leg_worth, point_worth }
 
-// No track has more rows than this, so a second leg could never pay for itself.
-pub const prohibitive_cost = 1 << 32
+const max_batch_size = 64
 
 // A strand's next candidate.
 type Turn { time: u32, strand: Size, index: Size }
@@ -14,50 +13,57 @@ type Turn { time: u32, strand: Size, index: Size }
 fn is_sooner(a: Turn, b: Turn) -> Bool { a.time < b.time }
 
 // Returns the indexes of the best rows, in order of time. The candidates are in the order of the
-// memory. If any overlap, only a prohibitive cost keeps them out of the same track.
+// memory, and none overlap.
 pub fn best_rows(candidates: [Record], leg_cost: Int) -> List<Size> {
   var paths = Paths.new(candidates), turns = Heap<Turn>()
   for i, strand in paths.strands {
-    turns.push(
-      Turn { time: candidates[strand.first].time, strand: i, index: strand.first },
-      is_sooner,
-    )
+    turn = Turn { time: candidates[strand.first].time, strand: i, index: strand.first }
+    turns.push(turn, is_sooner)
   }
 
-  // The row before each candidate on its best path. A path's first row has its own index.
-  var before = List.filled(candidates.size, Size(0))
-  var leader = Path { worth: 0, last: 0 }, earlier_leader = leader, now: u32 = 0
+  // The best path so far, and the best of those that end before the time `now`.
+  var leader = Path { worth: 0, last: 0 }, earlier_leader = leader, now = -1
   new_leg_worth = extra_leg_worth - point_worth * leg_cost
-  while turns.peek() is some(turn) {
+  while turns.pop(is_sooner) is some(turn) {
     Turn { time, strand, index } = turn
-    if time > now { (now, earlier_leader) = (time, leader) }
+    end = paths.strands[strand].end
 
-    var rival = Path { worth: 0, last: index }
-    rival.improve(Path { ..earlier_leader, worth: earlier_leader.worth + new_leg_worth })
-    extended = paths.extend(strand, index, rival)
-    before[index] = extended.last
-    leader.improve(Path { worth: extended.worth + point_worth, last: index })
+    // In a batch that has its span of time to itself, only the first could gain from a new leg.
+    var last = index
+    if time > now {
+      earlier_leader = leader
+      next_turn = turns.peek().map(next => Int(next.time)) else (1 << 32)
+      while last + 1 < min(end, index + max_batch_size) and candidates[last + 1].time < next_turn {
+        last += 1
+      }
+    }
 
-    if index + 1 < paths.strands[strand].end {
-      turns.replace_first(
-        Turn { time: candidates[index + 1].time, strand, index: index + 1 },
-        is_sooner,
-      )
-    } else {
-      turns.pop(is_sooner)
+    paths.offer(index, Path { ..earlier_leader, worth: earlier_leader.worth + new_leg_worth })
+    paths.extend(strand, index, last)
+    leader.improve(paths.ending_at(last))
+    now = candidates[last].time
+    if last + 1 < end {
+      turns.push(Turn { time: candidates[last + 1].time, strand, index: last + 1 }, is_sooner)
     }
   }
 
-  if candidates.is_empty() { [] } else { path_to(leader.last, before) }
+  paths.rows_of(leader)
 }
 
-fn path_to(last: Size, before: [Size]) -> List<Size> {
-  var indexes: List<Size> = [last], index = last
-  while before[index] != index {
-    index = before[index]
-    indexes.push(index)
+// Likewise for rows that are all in one leg. These candidates may overlap, and they're taken in the
+// order of the memory, which makes for fuller batches.
+pub fn best_single_leg(candidates: [Record]) -> List<Size> {
+  var paths = Paths.new(candidates), leader = Path { worth: 0, last: 0 }
+  var order = List.filled_by(paths.strands.size, i => i)
+  order.sort_by_int(i => paths.strands[i].first)
+  for i in order {
+    strand = paths.strands[i]
+    for first in strand.first..strand.end by max_batch_size {
+      paths.extend(i, first, min(first + max_batch_size, strand.end) - 1)
+    }
+
+    leader.improve(paths.ending_at(strand.end - 1))
   }
 
-  indexes.reverse()
-  indexes
+  paths.rows_of(leader)
 }

@@ -35,7 +35,7 @@ test "the greatest numbers and times fit" {
   last = 0xffff_ffff
   extremes = laid_out([(last, 0), (0, last), (0, 1), (last - 2, last - 1)])
   expect best_rows(extremes, 0) == [0, 2, 3, 1]
-  expect best_rows(extremes, each(1_000_000_000, prohibitive_cost)) == [2, 3]
+  expect best_rows(extremes, 1_000_000_000) == [2, 3] and best_single_leg(extremes) == [2, 3]
 }
 
 // With so few values, records often repeat and tie.
@@ -53,9 +53,9 @@ test "it chooses the best of all rows whose times rise" (draws: Draws) {
 
 // A collar that loses records, writes strays, restarts, sets its clock back and wraps around. The
 // records may overlap if `step` is less than their length.
-fn eventful_life(edit rng: random.Rng, count: Int, step: Int) -> List<Record> {
+fn eventful_life(edit rng: random.Rng, count: Int, step: Int, rarities: Int = 5) -> List<Record> {
   var records = List<(Int, Int)>(), sequence = rng.below(40), time = 100_000
-  (rarity, pace) = (8 << rng.below(5), 1 + rng.below(4))
+  (rarity, pace) = (8 << rng.below(rarities), 1 + rng.below(4))
   while records.size < count {
     match rng.below(rarity) {
       0 => sequence = rng.below(3)
@@ -85,8 +85,51 @@ test "it agrees with the plain version on a longer life" (seed: u64) {
   expect chosen(kept, leg_cost) == plain.plain_rows(kept, leg_cost)
 }
 
-test "at a prohibitive cost it finds the single best chain, even among overlaps" (seed: u64) {
+test "the best single leg is the best chain, even among overlaps" (seed: u64) {
   var rng = random.new(seed)
   candidates = eventful_life(edit rng, rng.below(1000), 12)
-  expect best_rows(candidates, prohibitive_cost) == search.best_chain(candidates)
+  expect best_single_leg(candidates) == search.best_chain(candidates)
+}
+
+// Like plain_rows, but it keeps only each path's rank and last step, so it can take long lives.
+fn rows_by_pairs(kept: [Record], leg_cost: Int) -> List<Record> {
+  by_time = kept.sorted_by(record => record.time)
+  var ranks = List<(Int, Int, Int)>(), befores = List<Int>()
+  for record in by_time {
+    var best = ((1, -1, 0), 0), before = -1
+    for i, (score, legs, steps) in ranks {
+      last = by_time[i]
+      if last.time == record.time { break }
+      rank = if plain.is_chain_step(last, record) {
+        (score + 1, legs, steps + Int(last.sequence + 1 == record.sequence))
+      } else {
+        (score + 1 - leg_cost, legs - 1, steps)
+      }
+
+      if (rank, -Int(last.start)) > best { (best, before) = ((rank, -Int(last.start)), i) }
+    }
+
+    ranks.push(best.0)
+    befores.push(before)
+  }
+
+  var rows = List<Record>()
+  var at = List.filled_by(kept.size, i => i).max_by(i => (ranks[i], -by_time[i].start)) else -1
+  while at >= 0 {
+    rows.push(by_time[at])
+    at = befores[at]
+  }
+
+  rows.reversed()
+}
+
+test "batches and long strands don't change the answer" (seed: u64) {
+  var rng = random.new(seed)
+  kept = eventful_life(edit rng, rng.below(5 * max_batch_size), 24, rarities: 7)
+  leg_cost = [0, 1, 10, 70, 1_000_000_000][rng.below(5)]
+  expect chosen(kept, leg_cost) == rows_by_pairs(kept, leg_cost)
+
+  long = eventful_life(edit rng, 3000, 24, rarities: 11)
+  best = search.best_chain(long)
+  expect best_rows(long, 1_000_000_000) == best and best_single_leg(long) == best
 }

@@ -59,7 +59,7 @@ pub fn plain_map(memory: [u8], track: [Record]) -> List<Stretch> {
   stretches
 }
 
-fn is_chain_step(a: Record, b: Record) -> Bool {
+pub fn is_chain_step(a: Record, b: Record) -> Bool {
   a.start + a.length <= b.start
     and a.sequence < b.sequence
     and Int(a.time) + b.sequence <= Int(b.time) + a.sequence

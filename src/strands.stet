@@ -27,15 +27,24 @@ pub fn Path.improve(edit self, other: Path) {
 // The candidates from index `first` up to `end`.
 pub data Strand { first: Size, end: Size }
 
-// A stale record can often be followed by good ones, but would make their strand's bounds useless.
-const max_step_in_strand = 256
+// These only affect the speed. A long strand has loose bounds, and so has one that leaps, as from a
+// stale record to the good ones after it.
+const max_strand_size = 1024
+const max_leap_in_number = 256
+const max_leap_in_time = 86_400
+
+inline fn follows(earlier: Record, later: Record) -> Bool {
+  can_follow(Run.of(earlier), Run.of(later))
+}
 
 fn strands_of(candidates: [Record]) -> List<Strand> {
   var strands = List<Strand>(), first: Size = 0
   for i, record in candidates {
     is_last = candidates.get(i + 1) is not some(next)
-      or not can_follow(Run.of(record), Run.of(next))
-      or next.sequence - record.sequence > max_step_in_strand
+      or not follows(record, next)
+      or next.sequence - record.sequence > max_leap_in_number
+      or next.time - record.time > max_leap_in_time
+      or i + 1 - first == max_strand_size
     if is_last {
       strands.push(Strand { first, end: i + 1 })
       first = i + 1
@@ -73,7 +82,7 @@ type Bounds {
   slack: Int = 1 << 32,
   // The most that one is worth, and the most by which one is above par for its last number.
   worth: i128 = 0,
-  lead: i128 = i128.min_value(),
+  lead: i128 = -par(1 << 32),
 }
 
 fn Bounds.widen(edit self, other: Bounds) {
@@ -84,14 +93,30 @@ fn Bounds.widen(edit self, other: Bounds) {
   @lead = max(@lead, other.lead)
 }
 
-// No path in these bounds is better than this, for the candidate that has this index to follow.
-inline fn Bounds.limit(self, index: Size, record: Record) -> Path {
-  if @index >= index or @sequence >= record.sequence or @slack > slack_of(record) {
-    return Path { worth: -1, last: 0 }
-  }
+// Candidates of one strand that get their paths together, since most rivals are of no use to any.
+type Batch {
+  first: Size,
+  last: Size,
+  // What the last one can follow includes all that the others can.
+  sequence: Int,
+  slack: Int,
+  // The worst of the paths that they follow so far, outright and against par.
+  weakest: Path = Path { worth: 0, last: 0 },
+  least_lead: Path = Path { worth: 0, last: 0 },
+}
 
-  worth = min(@worth, @lead + par(Int(record.sequence) - 1))
-  Path { worth: worth + unbroken_step_worth, last: @index }
+// This is false only if no path in these bounds is better for any of the batch.
+inline fn Bounds.may_help(self, batch: Batch) -> Bool {
+  @index < batch.first
+    and @sequence < batch.sequence
+    and @slack <= batch.slack
+    and Path { worth: @worth + unbroken_step_worth, last: @index }.beats(batch.weakest)
+    and Path { worth: @lead + unbroken_step_worth, last: @index }.beats(batch.least_lead)
+}
+
+// Roughly, the best that the batch could get from these bounds.
+inline fn Bounds.promise(self, batch: Batch) -> Path {
+  Path { worth: min(@worth, @lead + par(batch.sequence - 1)), last: @index }
 }
 
 // The branch of the tree that has the strands from `from` up to `to`.
@@ -111,11 +136,10 @@ fn Branch.slot(self) -> Size {
 pub type Paths {
   candidates: [Record],
   pub readonly strands: List<Strand>,
+  // The path that each one follows. A path's first row follows an empty one, with its own index.
   worths: List<i128>,
+  lasts: List<Size>,
   tree: List<Bounds>,
-  // The paths that end in this strand go into the tree together, when another strand is extended.
-  open_strand: Size = 0,
-  open_bounds: Bounds = Bounds {},
 }
 
 // The candidates are in the order of the memory.
@@ -123,65 +147,129 @@ pub fn Paths.new(candidates: [Record]) -> Paths {
   var strands = strands_of(candidates)
   arrange(edit strands, candidates, 0)
   tree = List.filled(2 * strands.size, Bounds {})
-  Paths { candidates, strands, worths: List.filled(candidates.size, i128(0)), tree }
+  worths = List.filled(candidates.size, i128(0))
+  Paths { candidates, strands, worths, lasts: List.filled_by(candidates.size, i => i), tree }
 }
 
-fn Paths.root(self) -> Branch { Branch { from: 0, to: @strands.size } }
-
-// Gives a strand's next candidate its path, by adding it to `rival` or to a better path that it can
-// follow, and returns that. The candidates have to come in order of time.
-pub fn Paths.extend(edit self, strand: Size, index: Size, rival: Path) -> Path {
-  if strand != @open_strand { @open(strand) }
-
-  record = @candidates[index]
-  var best = rival
-  if index > @strands[strand].first { best.improve(@step_from(index - 1, record)) }
-  if @tree[@root().slot()].limit(index, record).beats(best) { @search(@root(), index, edit best) }
-
-  worth = best.worth + point_worth
-  @worths[index] = worth
-  (sequence, slack) = (Int(record.sequence), slack_of(record))
-  @open_bounds.widen(Bounds { index, sequence, slack, worth, lead: worth - par(sequence) })
-  best
+inline fn Paths.followed_by(self, index: Size) -> Path {
+  Path { worth: @worths[index], last: @lasts[index] }
 }
 
-fn Paths.open(edit self, strand: Size) {
-  var branch = @root()
-  loop {
-    @tree[branch.slot()].widen(@open_bounds)
-    if branch.is_leaf() { break }
-    branch = if @open_strand < branch.middle() { branch.lower() } else { branch.upper() }
+pub inline fn Paths.ending_at(self, index: Size) -> Path {
+  Path { worth: @worths[index] + point_worth, last: index }
+}
+
+// The indexes of a path's rows, in order.
+pub fn Paths.rows_of(self, path: Path) -> List<Size> {
+  if path.worth == 0 { return [] }
+
+  var indexes: List<Size> = [path.last], index = path.last
+  while @lasts[index] != index {
+    index = @lasts[index]
+    indexes.push(index)
   }
 
-  (@open_strand, @open_bounds) = (strand, Bounds {})
+  indexes.reverse()
+  indexes
 }
 
-// The path that ends at this index, with what it earns for its step to this record.
-fn Paths.step_from(self, last: Size, record: Record) -> Path {
-  is_unbroken = Int(@candidates[last].sequence) + 1 == record.sequence
-  Path { worth: @worths[last] + if is_unbroken { unbroken_step_worth } else { 0 }, last }
+// Has a candidate follow this path, unless it has a better one.
+pub inline fn Paths.offer(edit self, index: Size, path: Path) {
+  if path.beats(@followed_by(index)) { (@worths[index], @lasts[index]) = (path.worth, path.last) }
 }
 
-fn Paths.search(self, branch: Branch, index: Size, edit best: Path) {
-  record = @candidates[index]
-  if branch.is_leaf() {
-    strand = @strands[branch.from]
-    count = @candidates[strand.first..strand.end].partition_point(
-      earlier => can_follow(Run.of(earlier), Run.of(record))
-    )
-    if count > 0 { best.improve(@step_from(strand.first + count - 1, record)) }
+// Likewise for a step within a leg.
+inline fn Paths.offer_step(edit self, from: Size, to: Size) {
+  var path = @ending_at(from)
+  if Int(@candidates[from].sequence) + 1 == @candidates[to].sequence {
+    path.worth += unbroken_step_worth
+  }
+
+  @offer(to, path)
+}
+
+// Gives their best paths to a strand's next candidates, from `first` to `last`. Any candidate of
+// another strand that they can follow has to have its own already.
+pub fn Paths.extend(edit self, strand: Size, first: Size, last: Size) {
+  if first > @strands[strand].first { @offer_step(first - 1, first) }
+
+  record = @candidates[last]
+  var batch = Batch { first, last, sequence: record.sequence, slack: slack_of(record) }
+  @link(edit batch)
+  var branch = Branch { from: 0, to: @strands.size }
+  @search(branch, edit batch)
+
+  start = @candidates[first]
+  var bounds = Bounds {
+    index: first,
+    sequence: start.sequence,
+    slack: slack_of(start),
+    worth: @ending_at(last).worth,
+  }
+
+  for i in first..=last {
+    bounds.lead = max(bounds.lead, @ending_at(i).worth - par(@candidates[i].sequence))
+  }
+
+  loop {
+    @tree[branch.slot()].widen(bounds)
+    if branch.is_leaf() { break }
+    branch = if strand < branch.middle() { branch.lower() } else { branch.upper() }
+  }
+}
+
+// Offers each of the batch the step from the one before, and notes what a rival has to beat.
+fn Paths.link(edit self, edit batch: Batch) {
+  batch.weakest = @followed_by(batch.first)
+  for i in batch.first..=batch.last {
+    if i > batch.first { @offer_step(i - 1, i) }
+    lead = Path { worth: @worths[i] - par(Int(@candidates[i].sequence) - 1), last: @lasts[i] }
+    if i == batch.first or batch.least_lead.beats(lead) { batch.least_lead = lead }
+  }
+}
+
+// Offers the batch each strand in this part of the tree that may help it.
+fn Paths.search(edit self, from: Branch, edit batch: Batch) {
+  var branch = from
+  if not @tree[branch.slot()].may_help(batch) { return }
+  while not branch.is_leaf() {
+    (lower, upper) = (@tree[branch.lower().slot()], @tree[branch.upper().slot()])
+    match (lower.may_help(batch), upper.may_help(batch)) {
+      (false, false) => return
+      (true, false) => branch = branch.lower()
+      (false, true) => branch = branch.upper()
+      (true, true) => {
+        // The likelier half goes first, since what it finds usually rules out the other.
+        is_upper_likelier = upper.promise(batch).beats(lower.promise(batch))
+        @search(if is_upper_likelier { branch.upper() } else { branch.lower() }, edit batch)
+        branch = if is_upper_likelier { branch.lower() } else { branch.upper() }
+        if not @tree[branch.slot()].may_help(batch) { return }
+      }
+    }
+  }
+
+  @offer_strand(@strands[branch.from], edit batch)
+}
+
+// Offers each of the batch the step from the last of this strand that it can follow.
+fn Paths.offer_strand(edit self, strand: Strand, edit batch: Batch) {
+  if strand.first <= batch.first < strand.end { return }
+
+  end = @end_of_followed(strand.first, strand.end, batch.last)
+  if end == strand.first or @ending_at(end - 1).worth + unbroken_step_worth < batch.weakest.worth {
     return
   }
 
-  // The likelier half goes first, since what it finds usually rules out the other.
-  (lower, upper) = (branch.lower(), branch.upper())
-  lower_limit = @tree[lower.slot()].limit(index, record)
-  upper_limit = @tree[upper.slot()].limit(index, record)
-  if lower_limit.beats(upper_limit) {
-    if lower_limit.beats(best) { @search(lower, index, edit best) }
-    if upper_limit.beats(best) { @search(upper, index, edit best) }
-  } else {
-    if upper_limit.beats(best) { @search(upper, index, edit best) }
-    if lower_limit.beats(best) { @search(lower, index, edit best) }
+  var next = @end_of_followed(strand.first, end, batch.first)
+  for i in batch.first..=batch.last {
+    while next < end and follows(@candidates[next], @candidates[i]) { next += 1 }
+    if next > strand.first { @offer_step(next - 1, i) }
   }
+
+  @link(edit batch)
+}
+
+// Where the candidates end that this one can follow, within a part of a strand.
+fn Paths.end_of_followed(self, first: Size, end: Size, index: Size) -> Size {
+  first + @candidates[first..end].partition_point(earlier => follows(earlier, @candidates[index]))
 }
