@@ -1,0 +1,64 @@
+#!/usr/bin/env python3
+"""Runs the built program on a full 256 MiB of the shortest records, which has restarted halfway,
+and then on the same after it has wrapped. Each takes seconds at most."""
+import os
+import subprocess
+import sys
+import time
+
+sys.dont_write_bytecode = True
+from collar import SPRING, encode
+
+SIZE = 256 << 20
+PER_LEG = SIZE // 46 - 1
+
+
+def seconds_of(leg, number):
+    return SPRING + 10 * (leg * PER_LEG + number)
+
+
+def written(leg):
+    """The last record has a stale one in its sensor readings, so there are shared bytes to settle."""
+    memory = bytearray()
+    for number in range(1, PER_LEG):
+        memory += encode(number, seconds_of(leg, number))
+    return memory + encode(PER_LEG, seconds_of(leg, PER_LEG), sensors=encode(7, 7))
+
+
+first_leg = written(0)
+memory = first_leg + written(1)
+
+
+def cells(leg, number, turn):
+    offset = (leg * len(first_leg) + 23 * (number - 1) - turn) % len(memory)
+    return f"{offset},{number},{time.strftime('%Y-%m-%dT%H:%M:%SZ', time.gmtime(seconds_of(leg, number)))}"
+
+
+def check(name, turn, legs):
+    """The memory starts `turn` bytes into what was written."""
+    with open("legs_dump", "wb") as file:
+        file.write((memory[turn:] + memory[:turn]).ljust(SIZE, b"\xff"))
+
+    start = time.monotonic()
+    command = [os.environ["PROGRAM"], "legs_dump"]
+    run = subprocess.run(command + ["--show", "legs"], capture_output=True, text=True, check=True, timeout=60)
+    print(f"{name}: {time.monotonic() - start:.2f} s")
+    assert run.stdout.splitlines()[1:] == [
+        f"{i},{begins},{last - first + 1},0,{cells(leg, first, turn)},{cells(leg, last, turn)}"
+        for i, (begins, leg, first, last) in enumerate(legs, 1)
+    ], (name, run.stdout)
+
+    rows, tail = 0, b""
+    with subprocess.Popen(command + ["--legs"], stdout=subprocess.PIPE, stderr=subprocess.DEVNULL) as process:
+        while chunk := process.stdout.read(1 << 20):
+            rows, tail = rows + chunk.count(b"\n"), (tail + chunk)[-100:]
+    assert process.returncode == 0 and rows == 1 + 2 * PER_LEG, (name, rows)
+    assert tail.decode().endswith(f"\n{cells(1, PER_LEG, turn)},0.0000000,0.0000000,0,{len(legs)}\n"), tail
+
+
+check("restarted", 0, [("", 0, 1, PER_LEG), ("restart", 1, 1, PER_LEG)])
+check(
+    "restarted and wrapped",
+    len(first_leg) + 23 * 8000,
+    [("", 0, 1, PER_LEG), ("restart", 1, 1, 8000), ("wrap", 1, 8001, PER_LEG)],
+)
