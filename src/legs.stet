@@ -9,7 +9,9 @@ pub const default_leg_cost: LegCost = 10
 // The rows of the track, and the index of each leg's first one.
 pub type Legs { pub readonly rows: List<Record>, pub readonly firsts: List<Size> }
   // The animal is never in two places at once.
-  claim every i in 1..@rows.size { @rows[i - 1].time < @rows[i].time }
+  claim every j in 0..@rows.size {
+    every i in 0..j { @rows[i].time < @rows[j].time }
+  }
   claim @firsts == range_list(0, @rows.size).filter(i => begins_leg(@rows, i))
 
 // A row goes on with a leg if it's further on in the memory than the row before, and its number
@@ -46,7 +48,20 @@ pub fn Legs.leg_at(self, index: Size) -> Size {
   require index < @rows.size
   claim result == leg_of(@rows, index)
 
+  proof firsts_count_legs(@rows, @rows.size, index)
   @firsts.partition_point(first => first <= index)
+}
+
+proof fn firsts_count_legs(rows: [Record], size: Int, index: Int) {
+  require 0 <= size, 0 <= index
+  decreases size
+
+  spec firsts = range_list(0, size).filter(i => begins_leg(rows, i))
+  spec legs = leg_of(rows, min(index, size - 1))
+  claim legs <= firsts.size and (size > index + 1 or legs == firsts.size)
+  claim every k in 0..firsts.size { firsts[k] < size and (firsts[k] <= index) == (k < legs) }
+
+  if size > 0 { firsts_count_legs(rows, size - 1, index) }
 }
 
 // How many records the collar wrote just before a row. Nothing says how many came before the first

@@ -22,6 +22,18 @@ spec fn rows_text(rows: [Record], from: Int, to: Int) -> [u8] {
   range_list(from, to).flat_map(i => row_text(rows, i))
 }
 
+spec fn has_rows(printed: Printed<Record>, all: [Record]) -> Bool {
+  opaque
+
+  printed.text == rows_text(all, 0, printed.end)
+}
+
+spec fn are_rows(rows: Rows<Record>, all: [Record]) -> Bool {
+  opaque
+
+  rows.part.start <= rows.part.end and rows.text == rows_text(all, rows.part.start, rows.part.end)
+}
+
 // Each row is printed once and in order, with its count of missing records and its leg.
 pub fn print_legs_track(legs: Legs) -> Printed<Record> {
   claim never uses Stdout except [print_heading, print_parts]
@@ -49,7 +61,7 @@ fn print_heading() {
 fn print_parts(legs: Legs, parts: [Span]) -> Printed<Record> {
   claim never uses Stdout except [add_part]
   claim if succeeds { result.end == (parts.last()?.end else 0) }
-  claim if succeeds { result.text == rows_text(legs.rows, 0, result.end) }
+  claim if succeeds { has_rows(result, legs.rows) }
 
   cores.fold(
     parts,
@@ -62,12 +74,30 @@ fn print_parts(legs: Legs, parts: [Span]) -> Printed<Record> {
 
 fn add_part(edit printed: Printed<Record>, rows: Rows<Record>) {
   claim if succeeds { io.printed() == rows.text }
+  claim if succeeds { printed.end == rows.part.end }
+  claim every all: List<Record> {
+    if succeeds and has_rows(old printed, all) and are_rows(rows, all) { has_rows(printed, all) }
+  }
 
   printed.add(rows)
+  prove every all: List<Record> {
+    if has_rows(old printed, all) and are_rows(rows, all) { has_rows(printed, all) }
+  } by {
+    rows_texts_join(all, rows.part.start, rows.part.end)
+  }
+}
+
+proof fn rows_texts_join(rows: [Record], middle: Int, to: Int) {
+  require 0 <= middle <= to
+  decreases to - middle
+  claim rows_text(rows, 0, to) == rows_text(rows, 0, middle) + rows_text(rows, middle, to)
+
+  if middle < to { rows_texts_join(rows, middle, to - 1) }
 }
 
 fn track_rows(legs: Legs, part: Span) -> Rows<Record> {
-  claim result.part == part and result.text == rows_text(legs.rows, part.start, part.end)
+  require part.start <= part.end <= legs.rows.size
+  claim result.part == part and are_rows(result, legs.rows)
 
   var text = List<u8>()
   for i in part.start..part.end {

@@ -12,7 +12,8 @@ import ./piece { Piece, PieceSize }
 import ./record { Record, is_chain, is_record_at, is_stored, record_starts }
 import ./runs {
   Run, are_stored, chain_goes_forward, goes_forward, lie_in_order, lists_records,
-  members_are_listed, record_count, runs_before, runs_make_a_chain, starts_are_records, starts_of,
+  members_are_listed, record_count, records_are_apart, runs_before, runs_make_a_chain,
+  starts_are_records, starts_of,
 }
 import ./scan { Span, are_apart, is_in_span }
 import ./survey { Survey, records_in, survey }
@@ -59,6 +60,7 @@ pub spec fn Salvage.is_of(self, memory: [u8]) -> Bool {
 pub fn salvage(dump: Dump) -> Salvage {
   claim never uses files except [files.read]
   claim if succeeds { goes_forward(result.track) and are_apart(result.erased) }
+  claim if succeeds { result.legs is none }
   claim every memory: List<u8> {
     if succeeds and dump.holds(memory) {
       result.is_of(memory)
@@ -187,22 +189,31 @@ fn read_entrants(chain: [Run], contest: Contest, edit reader: Rereader) -> Entra
 // Whether the rows are stored in the memory, and are just the records of the track's runs.
 pub spec fn are_rows_of(memory: [u8], rows: [Record], track: [Run]) -> Bool {
   starts = starts_of(memory, track)
-  rows.size == starts.size
-    and (every row in rows { is_stored(memory, row) and starts.has(row.start) })
+  (every row in rows { is_stored(memory, row) and starts.has(row.start) })
     and (every start in starts {
       any row in rows { row.start == start }
     })
+}
+
+pub spec fn share_no_byte(rows: [Record]) -> Bool {
+  every j in 0..rows.size {
+    every i in 0..j {
+      rows[i].end() <= rows[j].start or rows[j].end() <= rows[i].start
+    }
+  }
 }
 
 // Recovers several chains. Unlike `salvage`, it holds all of the candidates at once.
 pub fn salvage_legs(dump: Dump, leg_cost: LegCost) -> Salvage {
   claim never uses files except [files.read]
   claim if succeeds { lie_in_order(result.track) and are_apart(result.erased) }
+  claim if succeeds { result.legs is not none }
   claim every memory: List<u8> {
     if succeeds and dump.holds(memory) {
       result.is_of(memory)
         and result.legs is some(legs)
         and are_rows_of(memory, legs.rows, result.track)
+        and share_no_byte(legs.rows)
         and result.candidates == record_starts(memory, 0, memory.size).size
     }
   }
@@ -211,13 +222,29 @@ pub fn salvage_legs(dump: Dump, leg_cost: LegCost) -> Salvage {
   kept = without_overlaps(read_records(runs, dump, fingerprints))
   chosen = best_rows(kept, leg_cost)
   track = track_of_rows(kept, chosen, dump.piece_size)
-  Salvage {
-    size: dump.size,
-    erased: erased_from(blanks, track, dump.size),
-    track,
-    legs: Legs.of(chosen.map(index => kept[index])),
-    candidates: record_count(runs),
-    fingerprints,
+  legs = Legs.of(chosen.map(index => kept[index]))
+  prove every memory: List<u8> {
+    if dump.holds(memory) { share_no_byte(legs.rows) }
+  } by {
+    rows_share_no_byte(memory, legs, track)
+  }
+
+  erased = erased_from(blanks, track, dump.size)
+  Salvage { size: dump.size, track, legs, erased, candidates: record_count(runs), fingerprints }
+}
+
+proof fn rows_share_no_byte(memory: [u8], legs: Legs, track: [Run]) {
+  require are_stored(memory, track), lie_in_order(track), are_rows_of(memory, legs.rows, track)
+  claim share_no_byte(legs.rows)
+
+  prove every j in 0..legs.rows.size {
+    every i in 0..j {
+      legs.rows[i].end() <= legs.rows[j].start or legs.rows[j].end() <= legs.rows[i].start
+    }
+  } by {
+    prove legs.rows[i].start != legs.rows[j].start
+    records_are_apart(memory, track, legs.rows[i].start, legs.rows[j].start)
+    records_are_apart(memory, track, legs.rows[j].start, legs.rows[i].start)
   }
 }
 
@@ -230,13 +257,28 @@ fn read_records(runs: [Run], dump: Dump, fingerprints: [Fingerprint]) -> List<Re
 
   var records = List<Record>(), reader = Rereader.new(dump, fingerprints)
   records.reserve_exact(record_count(runs))
-  for run in runs { records.extend(reader.records(run)) }
+  for run in runs {
+    invariant every memory: List<u8> {
+      if dump.holds(memory) and are_stored(memory, runs) {
+        reader.is_of(memory) and every record in records { is_stored(memory, record) }
+      }
+    }
+
+    records.extend(reader.records(run))
+  }
+
   records
 }
 
 // Groups the chosen records in the order of the memory, and checks that none overlap.
 fn track_of_rows(kept: [Record], chosen: [Size], piece_size: PieceSize) -> List<Run> {
+  require every index in chosen { index < kept.size }
   claim lie_in_order(result)
+  claim every memory: List<u8> {
+    if every record in kept { is_stored(memory, record) } {
+      are_stored(memory, result) and are_rows_of(memory, chosen.map(index => kept[index]), result)
+    }
+  }
 
   var indexes = copy chosen
   indexes.sort_by_int(index => index)

@@ -2,7 +2,7 @@
 import ./draft { Contest }
 import ./piece { PieceSize }
 import ./record { Record, is_stored }
-import ./runs { Run, add_run, are_stored, can_follow, goes_forward, record_count }
+import ./runs { Run, add_run, are_stored, can_follow, goes_forward, record_count, starts_of }
 import ./search
 
 // How many records the collar wrote between two neighbors in the track.
@@ -90,7 +90,11 @@ fn candidates_between(before: Record?, take records: List<Record>, after: Record
 // Groups the candidates that have these indexes.
 pub fn runs_at(candidates: [Record], indexes: [Size], piece_size: PieceSize) -> List<Run> {
   claim every memory: List<u8> {
-    if every record in candidates { is_stored(memory, record) } { are_stored(memory, result) }
+    if every record in candidates { is_stored(memory, record) } {
+      are_stored(memory, result)
+        and starts_of(memory, result)
+          == indexes.map(index => Int(candidates.get(index)?.start else 0))
+    }
   }
 
   var runs = List<Run>()

@@ -131,3 +131,17 @@ pub proof fn members_are_listed(memory: [u8], runs: [Run], i: Int, members: [Rec
   require 0 <= i < runs.size, runs[i].is_made_of(memory, members)
   claim every record in members { starts_of(memory, runs).has(record.start) }
 }
+
+pub proof fn records_are_apart(memory: [u8], runs: [Run], a: Int, b: Int) {
+  require are_stored(memory, runs), lie_in_order(runs)
+  require starts_of(memory, runs).has(a), starts_of(memory, runs).has(b)
+  claim if a < b { a + length_at(memory, a) <= b }
+
+  i = runs.find_where(run => run.starts(memory).has(a)) else return
+  j = runs.find_where(run => run.starts(memory).has(b)) else return
+  m = runs[i].starts(memory).find(a) else return
+  n = runs[j].starts(memory).find(b) else return
+  member_fits(memory, runs[i], m)
+  member_fits(memory, runs[j], n)
+  if i == j and m != n { members_follow(memory, runs[i], min(m, n), max(m, n)) }
+}
