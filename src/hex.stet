@@ -41,7 +41,6 @@ pub fn from_hex(text: [u8]) -> List<u8> {
     if at + 1 == text.size { fail not_hex_at(text, at + 1) }
     low = digit_values[text[at + 1]]
     if low >= 16 { fail not_hex_at(text, at + 1) }
-    prove digits_in(text[..at + 2]) == digits_in(text[..at]) + [text[at], text[at + 1]]
     prove high == digit_of(text[at]) and low == digit_of(text[at + 1])
     memory.push(16 * high + low)
     at += 2

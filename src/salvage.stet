@@ -242,9 +242,7 @@ proof fn rows_share_no_byte(memory: [u8], legs: Legs, track: [Run]) {
       legs.rows[i].end() <= legs.rows[j].start or legs.rows[j].end() <= legs.rows[i].start
     }
   } by {
-    prove legs.rows[i].start != legs.rows[j].start
     records_are_apart(memory, track, legs.rows[i].start, legs.rows[j].start)
-    records_are_apart(memory, track, legs.rows[j].start, legs.rows[i].start)
   }
 }
 
