@@ -15,7 +15,7 @@ fn is_sooner(a: Turn, b: Turn) -> Bool { a.time < b.time }
 // Returns the indexes of the best rows, in order of time. The candidates are in the order of the
 // memory, and none overlap.
 pub fn best_rows(candidates: [Record], leg_cost: Int) -> List<Size> {
-  var paths = Paths.new(candidates), turns = Heap<Turn>()
+  var paths = Paths.new(candidates, [:slack, :sequence, :offset]), turns = Heap<Turn>()
   for i, strand in paths.strands {
     turn = Turn { time: candidates[strand.first].time, strand: i, index: strand.first }
     turns.push(turn, is_sooner)
@@ -51,9 +51,9 @@ pub fn best_rows(candidates: [Record], leg_cost: Int) -> List<Size> {
 }
 
 // Likewise for rows that are all in one leg. These candidates may overlap, and they're taken in the
-// order of the memory, which makes for fuller batches.
+// order of the memory, which makes for fuller batches, and a tree that needn't split on offsets.
 pub fn best_single_leg(candidates: [Record]) -> List<Size> {
-  var paths = Paths.new(candidates), leader = Path { worth: 0, last: 0 }
+  var paths = Paths.new(candidates, [:slack, :sequence]), leader = Path { worth: 0, last: 0 }
   var order = List.filled_by(paths.strands.size, i => i)
   order.sort_by_int(i => paths.strands[i].first)
   for i in order {

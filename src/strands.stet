@@ -54,21 +54,25 @@ fn strands_of(candidates: [Record]) -> List<Strand> {
   strands
 }
 
+// A record's time minus its number, which never falls along a chain.
 fn slack_of(record: Record) -> Int { Int(record.time) - record.sequence }
 
+// The three ways in which a record has to be later than one that it follows.
+pub type Axis = offset | sequence | slack
+
 // Puts strands that are near one another side by side, by halving them on each axis in turn.
-fn arrange(edit strands: [Strand], candidates: [Record], axis: Int) {
+fn arrange(edit strands: [Strand], candidates: [Record], axes: [Axis], depth: Size) {
   if strands.size <= 2 { return }
 
-  middle = strands.size / 2
+  (middle, axis) = (strands.size / 2, axes[depth % axes.size])
   sorted.select_nth(edit strands, middle, (a, b) => match axis {
-    0 => a.first < b.first
-    1 => candidates[a.first].sequence < candidates[b.first].sequence
-    else => slack_of(candidates[a.first]) < slack_of(candidates[b.first])
+    :offset => a.first < b.first
+    :sequence => candidates[a.first].sequence < candidates[b.first].sequence
+    :slack => slack_of(candidates[a.first]) < slack_of(candidates[b.first])
   })
 
-  arrange(edit strands[..middle], candidates, (axis + 1) % 3)
-  arrange(edit strands[middle..], candidates, (axis + 1) % 3)
+  arrange(edit strands[..middle], candidates, axes, depth + 1)
+  arrange(edit strands[middle..], candidates, axes, depth + 1)
 }
 
 // What a path would gain from a row for each number up to this one.
@@ -142,10 +146,10 @@ pub type Paths {
   tree: List<Bounds>,
 }
 
-// The candidates are in the order of the memory.
-pub fn Paths.new(candidates: [Record]) -> Paths {
+// The candidates are in the order of the memory. The choice of axes only affects the speed.
+pub fn Paths.new(candidates: [Record], axes: [Axis]) -> Paths {
   var strands = strands_of(candidates)
-  arrange(edit strands, candidates, 0)
+  arrange(edit strands, candidates, axes, 0)
   tree = List.filled(2 * strands.size, Bounds {})
   worths = List.filled(candidates.size, i128(0))
   Paths { candidates, strands, worths, lasts: List.filled_by(candidates.size, i => i), tree }
