@@ -268,6 +268,14 @@ test "each leg has a row, which says how it begins" with scenarios {
   })
 }
 
+test "thousands of legs are each listed once" with scenarios {
+  memory = List.filled_by(2100, i => hourly(2100 - i)).flatten()
+  with_dump(memory, () => {
+    rows = table_from("dump --show legs --leg-cost 0").lines()[1..]
+    expect rows.map(row => row.cut(',').0.to_int()) == List.filled_by(2100, i => some(i + 1))
+  })
+}
+
 test "with no records there are no legs, and the exit code is 1" with scenarios {
   with_dump(blank(9), () => {
     outcome = run_command("dump --show legs")
