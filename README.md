@@ -4,7 +4,7 @@ Recovers the track from a copy of a damaged animal collar's memory, with a map o
 
 Vector comparisons find every record marker and every erased stretch. Each marker is tested for a
 length that fits and a checksum that matches, and the most consistent chain of those that pass
-becomes the track.
+becomes the track. With `--legs`, several chains do.
 
 ## Running it
 
@@ -36,17 +36,45 @@ The track goes to standard output as CSV, and this summary goes to standard erro
 | `track` | recovered record | offset, sequence, time, latitude, longitude, and how many records are missing just before it |
 | `map` | stretch of memory | offset, size, state, and for a loss, the sequence and time of the recovered record on each side |
 | `rejected` | whole record that isn't in the track | offset, sequence, time, latitude, longitude, and the reason: `overlap` if it shares bytes with a recovered record, or else `out_of_order` |
+| `legs` | leg | its number, how it begins, its counts of records and of missing ones, and the offset, sequence and time of its first and last records |
 
 With `--hex`, the dump is text, as when it's pasted into a report. It has two hex digits for each
 byte, in either case, with any spaces, tabs and line ends between bytes. Offsets and sizes still
 count the memory's bytes. Anything else, or half a byte, is refused with its line and column.
 
 It exits with 0 if it recovered any record, 1 if it found none, 2 for a wrong command line or a dump
-that can't be read or that changes, and 3 if the output couldn't be written. It has no permission to
-write a file. It also exits with 2 if standard output or standard error is redirected to the dump,
-and writes nothing there. But a shell's `>` empties the file before any program can stop it.
+that can't be read, isn't hex or changes, and 3 if the output couldn't be written. It has no
+permission to write a file. It also exits with 2 if standard output or standard error is redirected
+to the dump, and writes nothing there. But a shell's `>` empties the file before any program can
+stop it.
 
 The sample is from a simulation: `python3 test/collar.py 16384 3 > tmp/wolf.bin`.
+
+## Legs
+
+Try `--legs` when the summary has many rejected records, or the track ends too early or is from the
+wrong year. The collar may have wrapped around its memory, rebooted and counted from 1 again, or
+been redeployed over old records. One chain can hold only a part of such a life, so `--legs`
+recovers several, in order of time:
+
+    tmp/collar-salvage --legs dump.bin > tmp/track.csv
+    tmp/collar-salvage --show legs dump.bin
+
+- The track gains a last column, `leg`, which counts from 1, and the summary gains a line, `Legs`.
+- A later leg begins with a `wrap` if its first number is higher than the row before's, by no more
+  than the seconds between them. Missing records are counted across that. Otherwise it begins with a
+  `restart`, and the count is blank.
+- The map, the picture and the `rejected` table count every leg's records as recovered, and stay in
+  order of offset. A loss's neighbors are the nearest recovered records in the memory.
+- Each leg after the first costs 10 records, so that a few strays make no leg. `--leg-cost N` sets
+  that, from 0 to 1000000000. Lower it to find short legs. It and `--show legs` each imply `--legs`.
+
+The limits:
+- The layout can't identify a deployment. An old record that fits a leg joins it, and a redeployment
+  can look like a wrap, with a count of missing records that means nothing.
+- Where a clock covers the same time twice, some good records stay rejected.
+- A collar is taken never to write two records in one second, or to split one across the memory's
+  end. A position that's off the globe is a plain loss.
 
 ## Speed
 
@@ -72,6 +100,21 @@ Where much of a memory is in conflict, as in one that's shuffled or has two depl
 same numbers, much of it gets the full search, on one core. A million such records take up to 3 s
 and 180 MB, and four million up to 17 s and 690 MB.
 
+`--legs` holds every whole record in memory, and has a search of its own, on one core
+(src/leg_search.stet and strands.stet). These times are for a full 256 MiB of the shortest records,
+11.7 million of them, which take about 650 MB. They were taken on a busy machine, and halve on a
+quiet one.
+
+| The memory | Time |
+|-|-|
+| Wrapped or restarted | 2 s |
+| The same or with twenty restarts, and with 2% of its records torn and 170,000 stale ones, most inside others | 4 to 6 s |
+| That damage, with a clock that covers the same time twice | 12 s |
+| That damage, with a thousand restarts | 19 s |
+
+A million shuffled records can take half a minute, if some overlap or a leg's cost is very high.
+`--hex` holds the whole text in memory, and takes about a second more for 256 MiB.
+
 ## The memory
 
 Erased memory reads as 0xFF. A record may start at any offset, and its numbers are little-endian.
@@ -92,6 +135,13 @@ sequence number, and is later by at least a second for each step in number. The 
 with the most records. A tie goes to the one in which more records carry the very next number, and
 then to the one that lies earlier in the memory, comparing from the last record back.
 
+**The legs.** Shared bytes are settled first. That chain's records are kept, and then, in order of
+offset, each other whole record that overlaps none that's kept. The track is a choice of those whose
+times strictly rise, and a new leg begins at each row that can't follow the one before. Each row
+scores 1, each leg after the first has its cost, and the highest score wins. A tie goes to fewer
+legs, then to more steps to the very next number within legs, and then to lower offsets, comparing
+from the last row back.
+
 **The map.** A byte is *recovered* if it's in a record of the track. Outside those records, a run of
 0xFF is *erased* if it has eight bytes or more, or ends the memory. Every other byte is *damaged*.
 
@@ -99,24 +149,30 @@ then to the one that lies earlier in the memory, comparing from the last record 
 
 A *whole record* has the marker, a length that fits, a checksum that matches and a position on the
 globe. The claims are about the code that the command runs, vector code included. Start with those
-on `salvage`, `print_track`, `print_map` and `print_rejected`. The longer lemmas are in src/proofs/.
+on `salvage`, `salvage_legs`, `print_track`, `print_legs_track`, `print_map` and `print_rejected`.
+The longer lemmas are in src/proofs/.
 
-Proved, for any memory:
+Proved, for any memory, with or without `--legs` unless it says otherwise:
 - **No position is invented.** Each record of the track is a whole record that's stored in the
   memory at its offset, and is one of the candidates.
 - **Every whole record is found.** The candidates are just what a plain scan of every offset finds.
-  Each is either in the track or has a row in the `rejected` table. If they all form a chain, the
-  track has them all.
-- **No two records of the track overlap,** their numbers rise, and each step in number takes at
-  least a second. The track is held as runs of records that lie end to end. This is proved outright
-  within a run, and between runs it rests on a check, which is below.
+  Each is either in the track or has a row in the `rejected` table. Without `--legs`, if they all
+  form a chain, the track has them all.
+- **No two records of the track overlap.** Without `--legs`, their numbers rise, and each step in
+  number takes at least a second. The track is held as runs of records that lie end to end. This is
+  proved outright within a run, and between runs it rests on a check, which is below.
+- **With `--legs`, the rows are just the records that the map calls recovered,** and a leg begins
+  just where a row can't follow the one before.
 - **The whole map has each byte exactly once,** in order. A byte is recovered just if it's in a
   record of the track, and is erased or damaged just as "The map" above says.
 - **The rows have the right digits.** The track's rows are those of its records, each once and in
-  order, with the stored values and the count of missing records. The map's rows spell its stretches
-  and their neighbors, and each rejected row spells a stored record.
-- **The opened dump has all of the input,** from a file or standard input. A run that succeeds
-  prints the table that was asked for once, after one heading.
+  order, with the stored values, the count of missing records and any leg. The map's rows spell its
+  stretches and their neighbors, and each rejected row spells a stored record.
+- **The opened dump has all of the input,** from a file or standard input. With `--hex`, a text is
+  accepted just if it's pairs of digits with spacing between them, and the memory is what they
+  spell.
+- **A run that succeeds prints the table that was asked for once,** and after one heading, though
+  for the `legs` table the heading is only tested.
 - The plain record reader accepts every whole record at an offset, and nothing else, and can't
   crash.
 
@@ -128,10 +184,11 @@ Where those proofs stop:
 - They rely on the standard library's claims, as for CRC-32 and dates.
 
 Checked on every run. The program stops rather than go on if one of these is false, and for the
-first two it's proved that no track skips the check:
-- Each run of the track can follow the one before.
-- The track has at least as many records as the quick draft. With that, it's proved that the track
-  is empty only if the memory has no whole record.
+first three it's proved that no track skips the check:
+- With `--legs`, every row is later than the one before, and no two runs of the track share a byte.
+- Without it, each run of the track can follow the one before.
+- Without it, the track has at least as many records as the quick draft. With that, it's proved that
+  the track is empty only if the memory has no whole record.
 - The parts that the cores scan and print come back in order, with none left out.
 - The dump has the same size and time of modification after its first reading as when it was opened.
   That misses a write which leaves both alone, as one through a mapping may, or one within the same
@@ -145,10 +202,13 @@ Only tested:
   good record to the `rejected` table. The track is compared with a search of all chains on small
   inputs, with one full search on larger ones, and with the records that really survived in a
   simulated 64 MiB collar.
+- That `--legs` settles shared bytes by the rule, chooses the best rows, and so never recovers fewer
+  records. Its rows are compared with a search of all choices on small inputs, with a search of all
+  pairs on larger ones, and with what was written in a full 256 MiB.
 - That the `rejected` table is in order, has no record twice or from the track, and gives the right
   reasons, and that no two neighbors in the map have the same state.
-- The text of the headings, the summary and the exit codes. The tables, the totals and the exit code
-  are compared with a plain version's, on generated memories.
+- The `legs` table, the text of the headings, the summary and the exit codes. The tables, the totals
+  and the exit code are compared with a plain version's, on generated memories.
 - That the dump and the table are the ones on the command line.
 - That a dump which changes, at any step of a run, gives the output for its old bytes or its new
   ones, or else exit code 2 and no row from the changed bytes.
