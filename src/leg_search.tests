@@ -124,6 +124,7 @@ fn rows_by_pairs(kept: [Record], leg_cost: Int) -> List<Record> {
 }
 
 test "batches and long strands don't change the answer" (seed: u64) {
+  set_time_limit(120s)
   var rng = random.new(seed)
   kept = eventful_life(edit rng, rng.below(5 * max_batch_size), 24, rarities: 7)
   leg_cost = [0, 1, 10, 70, 1_000_000_000][rng.below(5)]

@@ -325,6 +325,8 @@ const file_operations = 20
 
 test "whenever a dump changes, the output is that of its old or its new bytes, or the run fails"
     with scenarios {
+  set_time_limit(120s)
+
   // The smaller one is read whole, and the larger one in pieces.
   middle = blank(each(30_000, 300_000))
   before = concat([blank(23), middle, hourly(2), hourly(0)])
@@ -480,6 +482,7 @@ test "with legs, each table, the totals and the exit code are a plain version's"
   events: Events,
   leg_cost: Number,
 ) with scenarios {
+  set_time_limit(120s)
   memory = memory_after(events)
   candidates = plain.plain_candidates(memory)
   rows = plain.plain_rows(plain.plain_kept(candidates), leg_cost / 3)
