@@ -1,12 +1,18 @@
 # Notes
 
 ## Open questions
-None.
+- **What should `--every` print in a gap?** Its ticket gives each tick the nearest record, however
+  far off that is. That would fill a lost week with copies of two fixes, against rule 3 and SPEC.md.
+  So a tick in a gap has a row with just its time. "Other rules" says which ticks those are.
+- **Should `--every` repeat fixes when N is shorter than the collar's schedule?** The layout can't
+  tell a slow schedule from a collar that fell silent, so today both are gaps: hourly fixes with
+  `--every 900` give three empty rows in four.
 
 ## Rules that must always hold
 1. No two recovered records share a byte, whatever their legs.
 2. Every recovered record passes its checksum.
-3. Every position in the track is one that's stored in the memory. A gap stays a gap.
+3. Every position in the track is one that's stored in the memory. A gap stays a gap, with
+   `--every` too.
 4. Every byte is counted once, as recovered, erased or damaged, just as a plain scan would count it.
 5. Without `--legs`, the track only goes forward, by at least a second for each step in sequence
    number, and no such chain has more records. With it, each leg goes forward in that way.
@@ -15,6 +21,8 @@ None.
 8. The animal is never in two places at once: every row of the track is later than the one before,
    across legs too.
 9. `--legs` never recovers fewer records than the same command without it.
+10. With `--every`, the rows' times are ticks, in rising order, and none comes twice. A recovered
+    record that's exactly on a tick gives that tick's row.
 
 ## Other rules
 - A collar never writes two records in one second, and never splits one across the memory's end.
@@ -30,6 +38,10 @@ None.
   first row and at a restart. It's counted across a wrap, where it belongs to the later leg.
 - With `--legs`, a loss's neighbors in the map are the nearest recovered records in the memory, so
   the one before it may be the later in time.
+- With `--every N`, a tick is in a gap if no recovered record is within N/2 seconds of it. The one
+  exception is a tick between two records with consecutive numbers that are at most 1.5 N apart.
+  Those are one step apart, to the nearest step, so nothing is absent there.
+- A tick can be later than any time that a record can hold, which ends in 2106.
 - With `--hex`, a line may end in LF, CR LF or CR. A byte-order mark isn't hex, and a text with no
   digits is an empty memory.
 - A dump of more than 256 KiB is read twice, so it has to stay as it is until the command ends. If
