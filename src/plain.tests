@@ -156,6 +156,34 @@ pub fn plain_rows(kept: [Record], leg_cost: Int) -> List<Record> {
   choices.max_by(rows => legs_rank(rows, leg_cost)) else panic("the empty choice is always there")
 }
 
+fn tick_nearest(time: Int, step: Int) -> Int {
+  below = time - time % step
+  if time - below <= below + step - time { below } else { below + step }
+}
+
+// Each tick, with the index of its record unless it's in a gap. It tries every record for each.
+pub fn plain_ticks(track: [Record], step: Int) -> List<(Int, Int?)> {
+  var rows = List<(Int, Int?)>()
+  times = track.map(record => Int(record.time))
+  (some(earliest), some(latest)) = (times.min(), times.max()) else return rows
+
+  var tick = tick_nearest(earliest, step)
+  while tick <= tick_nearest(latest, step) {
+    var has_record = times.any(time => 2 * (time - tick).abs() <= step)
+    for i in 1..track.size {
+      has_record |= times[i - 1] < tick < times[i]
+        and Int(track[i - 1].sequence) + 1 == track[i].sequence
+        and times[i] - times[i - 1] <= step + step / 2
+    }
+
+    nearest = times.find_min_by(time => ((time - tick).abs(), time))
+    rows.push((tick, if has_record { nearest } else { none }))
+    tick += step
+  }
+
+  rows
+}
+
 pub fn plain_row(record: Record, missing: Int?) -> Text {
   "{plain_cells(record)},{missing.map(count => "{count}") else ""}\n"
 }
