@@ -68,18 +68,21 @@ inline fn write_short_number(edit out: [u8], at: Int, number: Short) -> Int {
 
 pub const seconds_per_day = 86_400
 
+// Seconds since 1970. A record's time fits 32 bits, but the tick that's nearest to it may not.
+pub type Seconds = Int where 0 <= it < 1 << 33
+
 // Writes a time such as 2026-03-01T09:30:00Z.
-pub inline fn write_time(edit out: [u8], at: Int, seconds: u32) -> Int {
+pub inline fn write_time(edit out: [u8], at: Int, seconds: Seconds) -> Int {
   claim is_written(old out, out, at, result, time_text(seconds))
 
   end = write_date(edit out, at, seconds)
-  out.store_le64(end, clock_text(seconds % seconds_per_day))
+  out.store_le64(end, clock_text(u32(seconds % seconds_per_day)))
   out[end + 8] = 'Z'
   end + 9
 }
 
 // Writes the part of a time that's the same all day, such as 2026-03-01T.
-pub inline fn write_date(edit out: [u8], at: Int, seconds: u32) -> Int {
+pub inline fn write_date(edit out: [u8], at: Int, seconds: Seconds) -> Int {
   claim is_written(old out, out, at, result, date_text(seconds / 86_400))
 
   date = time.Date.from_day_number(seconds / seconds_per_day)
@@ -111,7 +114,7 @@ pub inline fn clock_text(second: u32) -> u64 {
 }
 
 // The same as write_time, for a message.
-pub fn utc(seconds: u32) -> Text {
+pub fn utc(seconds: Seconds) -> Text {
   var text = [u8(0); 32]
   end = write_time(edit text, 0, seconds)
   text[..end].utf8_lossy()

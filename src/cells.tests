@@ -32,9 +32,10 @@ test degrees {
 }
 
 test utc {
-  0           => "1970-01-01T00:00:00Z"
-  951_868_799 => "2000-02-29T23:59:59Z"
-  0xffff_ffff => "2106-02-07T06:28:15Z"
+  0             => "1970-01-01T00:00:00Z"
+  951_868_799   => "2000-02-29T23:59:59Z"
+  0xffff_ffff   => "2106-02-07T06:28:15Z"
+  0x1_0000_0000 => "2106-02-07T06:28:16Z"
 }
 
 test "an angle is printed exactly" (units: i32) {
@@ -42,6 +43,6 @@ test "an angle is printed exactly" (units: i32) {
   expect degrees(units).cut('.').1?.size == 7
 }
 
-test "a time reads back the same" (seconds: u32) {
+test "a time reads back the same" (seconds: Seconds) {
   expect time.parse(utc(seconds)) == Moment.from_seconds(seconds)
 }
