@@ -1,4 +1,4 @@
-// collar-salvage [--show TABLE] [--legs] [--leg-cost N] [--hex] DUMP
+// collar-salvage [--show TABLE] [--legs] [--leg-cost N] [--every N] [--hex] DUMP
 //
 // Reads a copy of a collar's memory, and prints one table of what it holds, with a summary on
 // standard error.
@@ -14,6 +14,8 @@ import ./output { IntoDump, LostOutput }
 import ./rejected_table { print_rejected }
 import ./salvage { Salvage, salvage, salvage_legs }
 import ./summary { summary }
+import ./ticks { Step }
+import ./ticks_table { print_ticks }
 import ./track_table { print_track }
 
 // Recovers the track from a copy of a damaged collar's memory, and prints it as CSV. A summary and
@@ -23,12 +25,13 @@ data Options {
   show: Table = :track,  // the table to print
   legs: Bool,  // recover several chains, for a memory that has wrapped, restarted or been reused
   leg_cost: LegCost?,  // what each leg after the first costs, in records (10), which implies --legs
+  step: Step?,  // give the track a row every N seconds, which is empty in a gap
   hex: Bool,  // the dump is text, with two hex digits for each byte
 }
 
 type Table = track | map | rejected | legs
 
-Options is cli.Cli { dump as "DUMP", show as "--show" }
+Options is cli.Cli { dump as "DUMP", show as "--show", step as "--every N" }
 
 // What a leg costs, if legs were asked for.
 fn Options.cost_of_legs(self) -> LegCost? {
@@ -60,6 +63,10 @@ fn print_table(options: Options) -> Salvage {
 
   // Each table is printed from this dump's own salvage, as the tables' claims need.
   claim before print_track(found, dump) { is_salvage_of(found, dump) }
+  claim before print_ticks(found, dump, step) {
+    is_salvage_of(found, dump) and options.step == step
+  }
+
   claim before print_rejected(found, dump) { is_salvage_of(found, dump) }
   claim before print_map(found) { is_salvage(found) }
   claim before print_legs_track(legs) { are_salvaged(legs) }
@@ -67,15 +74,18 @@ fn print_table(options: Options) -> Salvage {
   claim never uses Stdout except [
     print_track,
     print_legs_track,
+    print_ticks,
     print_map,
     print_rejected,
     print_legs,
   ]
 
   // The table that was asked for is printed once, and no other.
+  spec lists_records = options.show == :track and options.step is none
   claim if succeeds {
-    print_track.calls.size == Int(options.show == :track and not has_legs)
-      and print_legs_track.calls.size == Int(options.show == :track and has_legs)
+    print_track.calls.size == Int(lists_records and not has_legs)
+      and print_legs_track.calls.size == Int(lists_records and has_legs)
+      and print_ticks.calls.size == Int(options.show == :track and options.step is not none)
       and print_map.calls.size == Int(options.show == :map)
       and print_rejected.calls.size == Int(options.show == :rejected)
       and print_legs.calls.size == Int(options.show == :legs)
@@ -90,6 +100,7 @@ fn print_table(options: Options) -> Salvage {
   }
 
   match options.show {
+    :track if options.step is some(step) => _ = print_ticks(found, dump, step)
     :track if found.legs is some(legs) => _ = print_legs_track(legs)
     :track => _ = print_track(found, dump)
     :map => _ = print_map(found)

@@ -2,7 +2,7 @@
 import codec
 import sim
 import server/scenarios { CommandResult, run_command, start_command, write_file }
-import ./collar { blank, hourly }
+import ./collar { blank, encode, hourly }
 import ./memory_map { State, Stretch }
 import ./mishaps { Events, Number, memory_after }
 import ./pasted
@@ -312,6 +312,187 @@ test "a leg costs a whole number from 0 to a billion" with scenarios {
   })
 }
 
+const ticks_heading = "time,latitude,longitude,offset,sequence,seconds_off"
+
+test "each tick has the nearest fix, and how far off that is" with scenarios {
+  text = """
+    c01a1701000000978fa369a82ba824043c0aa7bae23f83
+    c01a1702000000a09da369902fa82428360aa7420dc879
+    c01a1703000000a4aba3697833a8244c300aa77bf2fb54
+    c01a1704000000e9b9a3696037a824702a0aa728ae0901
+    ffffffffffffffff
+
+    """
+  expected = """
+    time,latitude,longitude,offset,sequence,seconds_off
+    2026-03-01T01:00:00Z,61.5001000,-149.2501500,0,1,7
+    2026-03-01T02:00:00Z,61.5002000,-149.2503000,23,2,0
+    2026-03-01T03:00:00Z,61.5003000,-149.2504500,46,3,-12
+    2026-03-01T04:00:00Z,61.5004000,-149.2506000,69,4,41
+
+    """
+  with_dump(text, () => { expect table_from("dump --hex --every 3600") == expected })
+}
+
+test "a track is thinned to its ticks" with scenarios {
+  text = """
+    c01a1714000000118ca369e075a824b0cc09a75f1f328c
+    c01a1715000000998fa369c879a824d4c609a7c4079389
+    c01a17160000001693a369b07da824f8c009a7a9d77773
+    c01a1717000000b696a3699881a8241cbb09a7f2264a5c
+    c01a1718000000279aa3698085a82440b509a7e18e94ff
+    c01a17190000009c9da3696889a82464af09a776bdcfd4
+    c01a171a0000002ca1a369508da82488a909a75267da91
+    c01a171b000000aba4a3693891a824aca309a7e52c0ddb
+    c01a171c00000041a8a3692095a824d09d09a7ed7441da
+    c01a171d000000beaba3690899a824f49709a7305c2614
+    c01a171e0000003aafa369f09ca824189209a7ecd3220a
+
+    """
+  expected = """
+    time,latitude,longitude,offset,sequence,seconds_off
+    2026-03-01T01:00:00Z,61.5021000,-149.2531500,23,21,9
+    2026-03-01T02:00:00Z,61.5025000,-149.2537500,115,25,-4
+    2026-03-01T03:00:00Z,61.5029000,-149.2543500,207,29,14
+
+    """
+  with_dump(text, () => { expect table_from("dump --hex --every 3600") == expected })
+}
+
+test "a fix that's halfway goes to the earlier tick, and a tick to the earlier fix" with scenarios {
+  text = """
+    c01a17010000000485a369a82ba824043c0aa7d2ead17a
+    c01a17020000000c8ca369902fa82428360aa7d0ef4c6b
+    c01a17030000001493a3697833a8244c300aa7c601bcb2
+    c01a17040000001c9aa3696037a824702a0aa7fade59c2
+    c01a170500000024a1a369483ba82494240aa73b2befcb
+    c01a1706000000a8a4a369303fa824b81e0aa71ccf5fbe
+
+    """
+  expected = """
+    time,latitude,longitude,offset,sequence,seconds_off
+    2026-03-01T00:00:00Z,61.5001000,-149.2501500,0,1,900
+    2026-03-01T01:00:00Z,61.5002000,-149.2503000,23,2,-900
+    2026-03-01T02:00:00Z,61.5004000,-149.2506000,69,4,-900
+
+    """
+  with_dump(text, () => { expect table_from("dump --hex --every 3600") == expected })
+}
+
+test "the ticks run through all legs, and name them" with scenarios {
+  text = """
+    c01a17060000001a93a369303fa824b81e0aa7f856db27
+    c01a17070000009f96a3691843a824dc180aa781ac12b1
+    c01a1708000000249aa3690047a82400130aa7db43580b
+    c01a1709000000a99da369e84aa824240d0aa7c040697a
+    ffffffffffffffff
+    c01a17010000008181a369a82ba824043c0aa7a0816c32
+    c01a17020000000685a369902fa82428360aa7343936fa
+    c01a17030000008b88a3697833a8244c300aa7245f2021
+    c01a1704000000108ca3696037a824702a0aa7f39d1081
+    c01a1705000000958fa369483ba82494240aa7619a4ef0
+
+    """
+  expected = """
+    time,latitude,longitude,offset,sequence,seconds_off,leg
+    2026-03-01T00:00:00Z,61.5001000,-149.2501500,100,1,1,1
+    2026-03-01T00:30:00Z,61.5003000,-149.2504500,146,3,3,1
+    2026-03-01T01:00:00Z,61.5005000,-149.2507500,192,5,5,1
+    2026-03-01T01:30:00Z,61.5007000,-149.2510500,23,7,7,2
+    2026-03-01T02:00:00Z,61.5009000,-149.2513500,69,9,9,2
+
+    """
+  with_dump(text, () => {
+    expect table_from("dump --hex --every 1800 --leg-cost 1") == expected
+  })
+}
+
+test "a rejected record gives no tick its row" with scenarios {
+  text = """
+    c01a170b000000a48fa369b852a8246c010aa79eb151c3
+    c01a170c000000cd9da369a056a82490fb09a72f601679
+    c01a1703000000a09da3697833a8244c300aa75b482297
+    c01a170d000000a6aba369885aa824b4f509a713be9c86
+
+    """
+  expected = """
+    time,latitude,longitude,offset,sequence,seconds_off
+    2026-03-01T01:00:00Z,61.5011000,-149.2516500,0,11,20
+    2026-03-01T02:00:00Z,61.5012000,-149.2518000,23,12,45
+    2026-03-01T03:00:00Z,61.5013000,-149.2519500,69,13,-10
+
+    """
+  with_dump(text, () => { expect table_from("dump --hex --every 3600") == expected })
+}
+
+test "the map is the same with ticks" with scenarios {
+  text = """
+    c01a1701000000978fa369a82ba824043c0aa7bae23f83
+    c01a1702000000a09da369902fa82428360aa7420dc879
+    c01a1703000000a4aba3697833a8244c300aa77bf2fb54
+    ffffffffffffffff
+
+    """
+  expected = """
+    offset,size,state,sequence_before,time_before,sequence_after,time_after
+    0,69,recovered,,,,
+    69,8,erased,3,2026-03-01T02:59:48Z,,
+
+    """
+  with_dump(text, () => {
+    expect table_from("dump --hex --every 7200 --show map") == expected
+  })
+}
+
+test "with no records there are no ticks, and the exit code is 1" with scenarios {
+  with_dump("ffffffffffffffffffffffffffffffff\n", () => {
+    outcome = run_command("dump --hex --every 60")
+    expect outcome.exit_code == 1 and outcome.stdout == "{ticks_heading}\n"
+    expect run_command("dump --hex --every 60 --legs").stdout == "{ticks_heading},leg\n"
+  })
+}
+
+test "a step is a whole number from 1 to a billion" with scenarios {
+  with_dump("c01a1701000000908fa369a82ba824043c0aa7350ba7f7\n", () => {
+    expect table_from("dump --hex --every 1").ends_with(",0,1,0\n")
+    expect table_from("dump --hex --every 1000000000").ends_with(",0,1,-227673200\n")
+    for step in ["0", "-1", "1000000001", "99999999999999999999", "1.5", "1e3", "1h", "''", ""] {
+      outcome = run_command("dump --hex --show {each("track", "map")} --every {step}")
+      expect outcome.exit_code == 2 and outcome.stdout == "" and outcome.stderr.contains("every")
+    }
+  })
+}
+
+test "a tick in a gap has a row with no position" with scenarios {
+  with_dump(damaged_memory(), () => {
+    expected = """
+      time,latitude,longitude,offset,sequence,seconds_off
+      2026-03-01T01:00:00Z,61.5000000,-149.2500000,1,1,0
+      2026-03-01T02:00:00Z,,,,,
+      2026-03-01T03:00:00Z,61.5000000,-149.2500000,34,3,0
+      2026-03-01T04:00:00Z,,,,,
+      2026-03-01T05:00:00Z,61.5000000,-149.2500000,80,5,0
+      2026-03-01T06:00:00Z,61.5000000,-149.2500000,103,6,0
+
+      """
+    expect table_from("dump --every 3600") == expected
+  })
+}
+
+test "the year between two deployments stays empty" with scenarios {
+  with_dump(pasted.reused, () => {
+    rows = table_from("dump --hex --leg-cost 1 --every 3600").lines()[1..]
+    expect rows.size == 365 * 24 + 9 and rows.count(row => not row.ends_with("Z,,,,,,")) == 9
+  })
+}
+
+test "a tick after the last second that a record can hold is printed right" with scenarios {
+  with_dump(encode(1, 0xffff_ffff), () => {
+    expect table_from("dump --every 100")
+      == "{ticks_heading}\n2106-02-07T06:28:20Z,61.5000000,-149.2500000,0,1,-5\n"
+  })
+}
+
 test "a reader that goes away ends the tool with 141" with scenarios {
   with_dump(hourly(1), () => {
     process = start_command("dump")
@@ -336,7 +517,8 @@ test "whenever a dump changes, the output is that of its old or its new bytes, o
     else => concat([hourly(1), middle])
   }
 
-  command = "dump --show {each(Table.all).name} {each("", "--leg-cost 0")}"
+  tables = Table.all.map(kind => "--show {kind.name}") + ["--every 3600"]
+  command = "dump {each(tables)} {each("", "--leg-cost 0")}"
   with_dump(before, () => {
     of_before = run_command(command)
     operation = each(1..=file_operations)
@@ -499,5 +681,56 @@ test "with legs, each table, the totals and the exit code are a plain version's"
     expect run_command("{command} --show map").stdout
       == expected_map(map, rows.sorted_by(row => row.start))
     expect run_command("{command} --show rejected").stdout == expected_rejected(rejected, rows)
+  })
+}
+
+fn expected_ticks(track: [Record], step: Int, has_legs: Bool) -> Text {
+  var text = "{ticks_heading}{if has_legs { ",leg" } else { "" }}\n"
+  for (tick, index) in plain.plain_ticks(track, step) {
+    var cells = List.filled(6, Text())
+    if index is some(i) {
+      record = track[i]
+      cells = [
+        plain.plain_degrees(record.latitude),
+        plain.plain_degrees(record.longitude),
+        "{record.start}",
+        "{record.sequence}",
+        "{record.time - tick}",
+        "{plain.plain_legs(track[..i + 1]).size}",
+      ]
+    }
+
+    text.add("{plain.plain_time(tick)},{cells[..5 + Int(has_legs)].join(",")}\n")
+  }
+
+  text
+}
+
+// From a sixth of the time between the generated records to three times that.
+type NearAnHour = Int where 600 <= it <= 10_800
+
+test "the ticks' rows are a plain version's, and nothing else changes" (
+  events: Events,
+  step: NearAnHour,
+  has_legs: Bool,
+  show: Table,
+) with scenarios {
+  set_time_limit(120s)
+  memory = memory_after(events)
+  candidates = plain.plain_candidates(memory)
+  (track, options) = if has_legs {
+    (plain.plain_rows(plain.plain_kept(candidates), 0), "--leg-cost 0")
+  } else {
+    (plain.plain_track(candidates), "")
+  }
+
+  with_dump(memory, () => {
+    stdout = expected_ticks(track, step, has_legs)
+    expect run_command("dump {options} --every {step}")
+      == CommandResult { ..run_command("dump {options}"), stdout }
+    if show != :track {
+      other = "dump {options} --show {show.name}"
+      expect run_command("{other} --every {step}") == run_command(other)
+    }
   })
 }

@@ -193,9 +193,9 @@ pub fn plain_cells(record: Record) -> Text {
   "{record.start},{record.sequence},{plain_time(record.time)},{position}"
 }
 
-pub fn plain_time(seconds: u32) -> Text { "{Moment.from_seconds(seconds)}".replace(".000Z", "Z") }
+pub fn plain_time(seconds: Int) -> Text { "{Moment.from_seconds(seconds)}".replace(".000Z", "Z") }
 
-fn plain_degrees(units: Int) -> Text {
+pub fn plain_degrees(units: Int) -> Text {
   sign = if units < 0 { "-" } else { "" }
   "{sign}{units.abs() / 10_000_000}.{(units.abs() % 10_000_000).zero_pad(7)}"
 }

@@ -246,6 +246,11 @@ proof fn rows_share_no_byte(memory: [u8], legs: Legs, track: [Run]) {
   }
 }
 
+// Reads the track's records again, in the order of the memory.
+pub fn Salvage.records(self, dump: Dump) -> List<Record> {
+  read_records(@track, dump, @fingerprints)
+}
+
 fn read_records(runs: [Run], dump: Dump, fingerprints: [Fingerprint]) -> List<Record> {
   claim every memory: List<u8> {
     if succeeds and dump.holds(memory) and are_stored(memory, runs) {
