@@ -1,5 +1,6 @@
 #!/usr/bin/env python3
 """Runs the built program on a simulated collar's 64 MiB, and compares it with what really survived."""
+import bisect
 import os
 import re
 import subprocess
@@ -14,8 +15,8 @@ with open("dump", "wb") as file:
     file.write(memory)
 
 
-def table(name):
-    command = [os.environ["PROGRAM"], "dump", "--show", name]
+def table(name, *options):
+    command = [os.environ["PROGRAM"], "dump", "--show", name, *options]
     return subprocess.run(command, capture_output=True, text=True, check=True).stdout.splitlines()[1:]
 
 
@@ -26,6 +27,20 @@ for line, (at, _, sequence, seconds, latitude, longitude) in zip(table("track"),
     expected = f"{at},{sequence},{utc},{latitude / 1e7:.7f},{longitude / 1e7:.7f},{missing}"
     assert line == expected, (line, expected)
     previous = sequence
+
+# The collar takes a fix about every 915 s, so one step thins its track, and its fixes drift past the other.
+times = [seconds for _, _, _, seconds, _, _ in survivors]
+for step in [3600, 900]:
+    first, last = (min(t - t % step, t + -t % step, key=lambda tick: abs(tick - t)) for t in (times[0], times[-1]))
+    for line, tick in zip(table("track", "--every", str(step)), range(first, last + 1, step), strict=True):
+        after = bisect.bisect(times, tick)
+        around = survivors[max(after - 1, 0):after + 1]
+        at, _, sequence, seconds, latitude, longitude = min(around, key=lambda fix: abs(fix[3] - tick))
+        is_bridged = around[-1][2] - around[0][2] == 1 and around[-1][3] - around[0][3] <= 1.5 * step
+        cells = f"{latitude / 1e7:.7f},{longitude / 1e7:.7f},{at},{sequence},{seconds - tick}"
+        utc = time.strftime("%Y-%m-%dT%H:%M:%SZ", time.gmtime(tick))
+        expected = f"{utc},{cells if abs(seconds - tick) <= step / 2 or is_bridged else ',,,,'}"
+        assert line == expected, (step, line, expected)
 
 # One letter for each byte: recovered, erased or damaged.
 states, outside = bytearray(b"d" * len(memory)), bytearray(memory)

@@ -1,6 +1,7 @@
 #!/usr/bin/env python3
 """Runs the built program on a full 256 MiB of the shortest records, which has restarted halfway,
-and then on the same after it has wrapped. Each takes seconds at most."""
+and then on the same after it has wrapped. It also thins each to hourly rows. Each takes seconds
+at most."""
 import os
 import subprocess
 import sys
@@ -54,6 +55,19 @@ def check(name, turn, legs):
             rows, tail = rows + chunk.count(b"\n"), (tail + chunk)[-100:]
     assert process.returncode == 0 and rows == 1 + 2 * PER_LEG, (name, rows)
     assert tail.decode().endswith(f"\n{cells(1, PER_LEG, turn)},0.0000000,0.0000000,0,{len(legs)}\n"), tail
+
+    # A fix comes every ten seconds, so each tick but the first and the last is exactly on one.
+    start = time.monotonic()
+    run = subprocess.run(command + ["--legs", "--every", "3600"], capture_output=True, text=True, check=True, timeout=60)
+    print(f"{name}, hourly: {time.monotonic() - start:.2f} s")
+    hourly = run.stdout.splitlines()[1:]
+    assert len(hourly) == 1 + round(2 * PER_LEG / 360), (name, len(hourly))
+    for hour, row in enumerate(hourly):
+        count = min(max(360 * hour, 1), 2 * PER_LEG)
+        leg, number = (count - 1) // PER_LEG, (count - 1) % PER_LEG + 1
+        offset = cells(leg, number, turn).split(",")[0]
+        listed = next(i for i, (_, its, first, last) in enumerate(legs, 1) if its == leg and first <= number <= last)
+        assert row.endswith(f"Z,0.0000000,0.0000000,{offset},{number},{10 * count - 3600 * hour},{listed}"), row
 
 
 check("restarted", 0, [("", 0, 1, PER_LEG), ("restart", 1, 1, PER_LEG)])

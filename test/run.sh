@@ -39,7 +39,7 @@ expect_text err hex
 
 # A large file is read in pieces, by name or as standard input, and a pipe is read whole.
 for _ in $(seq 200); do cat dump; done > large
-for show in track map rejected legs "track --legs"; do
+for show in track map rejected legs "track --legs" "track --every 3600"; do
   expect_exit 0 "$PROGRAM" large --show $show
   "$PROGRAM" - --show $show < large 2> /dev/null | cmp out -
   cat large | "$PROGRAM" - --show $show 2> /dev/null | cmp out -
