@@ -12,6 +12,7 @@ import ./legs_track_table { print_legs_track }
 import ./map_table { print_map }
 import ./output { IntoDump, LostOutput }
 import ./rejected_table { print_rejected }
+import ./runs { goes_forward }
 import ./salvage { Salvage, salvage, salvage_legs }
 import ./summary { summary }
 import ./ticks { Step }
@@ -67,6 +68,7 @@ fn print_table(options: Options) -> Salvage {
     is_salvage_of(found, dump) and options.step == step
   }
 
+  claim before print_ticks(found, _, _) { found.legs is not none or goes_forward(found.track) }
   claim before print_rejected(found, dump) { is_salvage_of(found, dump) }
   claim before print_map(found) { is_salvage(found) }
   claim before print_legs_track(legs) { are_salvaged(legs) }

@@ -114,6 +114,12 @@ pub spec fn follows(memory: [u8], earlier: Int, later: Int) -> Bool {
     and 1 <= steps <= time_at(memory, later) - time_at(memory, earlier)
 }
 
+pub spec fn times_rise(records: [Record]) -> Bool {
+  every j in 0..records.size {
+    every i in 0..j { records[i].time < records[j].time }
+  }
+}
+
 // Whether the memory has exactly this record.
 pub spec fn is_stored(memory: [u8], record: Record) -> Bool {
   at = record.start

@@ -9,7 +9,7 @@ import ./memory_map {
   lists_start_at_cuts, map_section, sections_of,
 }
 import ./piece { Piece, PieceSize }
-import ./record { Record, is_chain, is_record_at, is_stored, record_starts }
+import ./record { Record, is_chain, is_record_at, is_stored, record_starts, times_rise }
 import ./runs {
   Run, are_stored, chain_goes_forward, goes_forward, lie_in_order, lists_records,
   members_are_listed, record_count, records_are_apart, runs_before, runs_make_a_chain,
@@ -246,24 +246,49 @@ proof fn rows_share_no_byte(memory: [u8], legs: Legs, track: [Run]) {
   }
 }
 
+// Whether these are just the runs' records, in the same order.
+pub spec fn are_records_of(memory: [u8], records: [Record], runs: [Run]) -> Bool {
+  (every record in records { is_stored(memory, record) })
+    and records.map(record => Int(record.start)) == starts_of(memory, runs)
+}
+
 // Reads the track's records again, in the order of the memory.
 pub fn Salvage.records(self, dump: Dump) -> List<Record> {
+  claim every memory: List<u8> {
+    if succeeds and dump.holds(memory) and @is_of(memory) { are_records_of(memory, result, @track) }
+  }
+
+  claim every memory: List<u8> {
+    if succeeds and dump.holds(memory) and @is_of(memory) and goes_forward(@track) {
+      times_rise(result)
+    }
+  } by {
+    chain_times_rise(memory, result, @track)
+  }
+
   read_records(@track, dump, @fingerprints)
+}
+
+proof fn chain_times_rise(memory: [u8], records: [Record], track: [Run]) {
+  require are_stored(memory, track), goes_forward(track), are_records_of(memory, records, track)
+  claim times_rise(records)
+
+  runs_make_a_chain(memory, track)
 }
 
 fn read_records(runs: [Run], dump: Dump, fingerprints: [Fingerprint]) -> List<Record> {
   claim every memory: List<u8> {
     if succeeds and dump.holds(memory) and are_stored(memory, runs) {
-      every record in result { is_stored(memory, record) }
+      are_records_of(memory, result, runs)
     }
   }
 
   var records = List<Record>(), reader = Rereader.new(dump, fingerprints)
   records.reserve_exact(record_count(runs))
-  for run in runs {
+  for i, run in runs {
     invariant every memory: List<u8> {
       if dump.holds(memory) and are_stored(memory, runs) {
-        reader.is_of(memory) and every record in records { is_stored(memory, record) }
+        reader.is_of(memory) and are_records_of(memory, records, runs[..i])
       }
     }
 
