@@ -50,6 +50,33 @@ stop it.
 
 The sample is from a simulation: `python3 test/collar.py 16384 3 > tmp/wolf.bin`.
 
+## Regular times
+
+To compare two animals, or thin a track for a map, `--every N` gives the track a row every N
+seconds, for N from 1 to 1000000000:
+
+    tmp/collar-salvage --every 3600 samples/wolf.bin
+
+    time,latitude,longitude,offset,sequence,seconds_off
+    ...
+    2026-03-04T04:00:00Z,61.5205084,-149.1978562,9126,1299,-248
+    2026-03-04T05:00:00Z,,,,,
+    2026-03-04T06:00:00Z,,,,,
+    2026-03-04T07:00:00Z,61.5181740,-149.2147688,9476,1311,-133
+
+- A *tick* is a whole multiple of N seconds since 1970, so every collar has the same ones. The rows
+  go from the tick nearest the earliest recovered record to the tick nearest the latest.
+- `time` is the tick, and the next four cells are the nearest recovered record's. `seconds_off` is
+  that record's time less the tick. A tie goes to the earlier tick, or the earlier record.
+- **A gap stays a gap.** A tick with no record within N/2 seconds has a row with only its time. The
+  exception is a tick between records with consecutive numbers that are at most 1.5 N apart, as when
+  fixes come about halfway between ticks.
+- So an N that's much shorter than the collar's schedule adds empty rows, and no positions. To
+  compare two collars, use the slower one's schedule.
+- With `--legs`, all legs count, and a last column, `leg`, gives the record's.
+
+The summary, the picture and the other tables are the same with it as without.
+
 ## Legs
 
 Try `--legs` when the summary has many rejected records, or the track ends too early or is from the
@@ -115,6 +142,10 @@ quiet one.
 A million shuffled records can take half a minute, if some overlap or a leg's cost is very high.
 `--hex` holds the whole text in memory, and takes about a second more for 256 MiB.
 
+`--every` holds the track's records in memory. Thinning the load above to hourly rows takes 0.15 s
+and 150 MB, or 1 s and 350 MB with `--legs`. Every tick has a row, so `--every 1` takes 11 s to
+print that load's fifteen years.
+
 ## The memory
 
 Erased memory reads as 0xFF. A record may start at any offset, and its numbers are little-endian.
@@ -149,8 +180,8 @@ from the last row back.
 
 A *whole record* has the marker, a length that fits, a checksum that matches and a position on the
 globe. The claims are about the code that the command runs, vector code included. Start with those
-on `salvage`, `salvage_legs`, `print_track`, `print_legs_track`, `print_map` and `print_rejected`.
-The longer lemmas are in src/proofs/.
+on `salvage`, `salvage_legs`, `print_track`, `print_legs_track`, `print_ticks`, `print_map` and
+`print_rejected`. The longer lemmas are in src/proofs/.
 
 Proved, for any memory, with or without `--legs` unless it says otherwise:
 - **No position is invented.** Each record of the track is a whole record that's stored in the
@@ -165,9 +196,15 @@ Proved, for any memory, with or without `--legs` unless it says otherwise:
   just where a row can't follow the one before.
 - **The whole map has each byte exactly once,** in order. A byte is recovered just if it's in a
   record of the track, and is erased or damaged just as "The map" above says.
-- **The rows have the right digits.** The track's rows are those of its records, each once and in
-  order, with the stored values, the count of missing records and any leg. The map's rows spell its
-  stretches and their neighbors, and each rejected row spells a stored record.
+- **The rows have the right digits.** Without `--every`, the track's rows are those of its records,
+  each once and in order, with the stored values, the count of missing records and any leg. The
+  map's rows spell its stretches and their neighbors, and each rejected row spells a stored record.
+- **With `--every`, each tick has one row,** in rising order, from the tick nearest the earliest
+  recovered record to the tick nearest the latest. A row is empty just if its tick is in a gap, as
+  "Regular times" says. Otherwise it spells the nearest recovered record, how far off that is, and
+  any leg. A record that's exactly on a tick gives that tick's row.
+- **`--every` moves no fix by more than three quarters of N,** and none by more than N/2 unless the
+  next record in that direction has the adjoining number.
 - **The opened dump has all of the input,** from a file or standard input. With `--hex`, a text is
   accepted just if it's pairs of digits with spacing between them, and the memory is what they
   spell.
@@ -209,6 +246,7 @@ Only tested:
   reasons, and that no two neighbors in the map have the same state.
 - The `legs` table, the text of the headings, the summary and the exit codes. The tables, the totals
   and the exit code are compared with a plain version's, on generated memories.
+- That `--every` leaves the summary and the other tables as they are.
 - That the dump and the table are the ones on the command line.
 - That a dump which changes, at any step of a run, gives the output for its old bytes or its new
   ones, or else exit code 2 and no row from the changed bytes.
