@@ -81,6 +81,7 @@ pub spec fn shown_at(records: [Record], tick: Int, step: Int) -> Int? {
 // are in order of time.
 pub fn record_for(records: [Record], tick: Int, step: Step) -> Size? {
   claim if times_rise(records) { result == shown_at(records, tick, step) }
+  claim if times_rise(records) { (result is none) == is_in_gap(records, tick, step) }
 
   // A record that's exactly on the tick is the one.
   claim every i in 0..records.size {
