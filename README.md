@@ -144,7 +144,8 @@ A million shuffled records can take half a minute, if some overlap or a leg's co
 
 `--every` holds the track's records in memory. Thinning the load above to hourly rows takes 0.15 s
 and 150 MB, or 1 s and 350 MB with `--legs`. Every tick has a row, so `--every 1` takes 11 s to
-print that load's fifteen years.
+print that load's fifteen years. The time to recover the records is the same as without it, so a
+full memory that has restarted takes about 15 s to thin, or under 2 s with `--legs`.
 
 ## The memory
 
