@@ -180,76 +180,77 @@ from the last row back.
 ## What's proved, and what isn't
 
 A *whole record* has the marker, a length that fits, a checksum that matches and a position on the
-globe. The claims are about the code that the command runs, vector code included. Start with those
-on `salvage`, `salvage_legs`, `print_track`, `print_legs_track`, `print_ticks`, `print_map` and
-`print_rejected`. The longer lemmas are in src/proofs/.
+globe. A stale record from an earlier deployment is whole too.
 
 Proved, for any memory, with or without `--legs` unless it says otherwise:
 - **No position is invented.** Each record of the track is a whole record that's stored in the
-  memory at its offset, and is one of the candidates.
-- **Every whole record is found.** The candidates are just what a plain scan of every offset finds.
-  Each is either in the track or has a row in the `rejected` table. Without `--legs`, if they all
-  form a chain, the track has them all.
-- **No two records of the track overlap.** Without `--legs`, their numbers rise, and each step in
-  number takes at least a second. The track is held as runs of records that lie end to end. This is
-  proved outright within a run, and between runs it rests on a check, which is below.
-- **With `--legs`, the rows are just the records that the map calls recovered,** and a leg begins
-  just where a row can't follow the one before.
+  memory at its offset.
+- **Every whole record is found,** just as by a plain scan of every offset. Each is either in the
+  track or has a row in the `rejected` table.
+- **Without `--legs`, if all the whole records form one chain, the track has them all.**
 - **The whole map has each byte exactly once,** in order. A byte is recovered just if it's in a
   record of the track, and is erased or damaged just as "The map" above says.
 - **The rows have the right digits.** Without `--every`, the track's rows are those of its records,
   each once and in order, with the stored values, the count of missing records and any leg. The
-  map's rows spell its stretches and their neighbors, and each rejected row spells a stored record.
+  map's rows give its stretches and their neighbors, and each rejected row gives a stored record.
+- **With `--legs`, a leg begins just where a row can't follow the one before.**
 - **With `--every`, each tick has one row,** in rising order, from the tick nearest the earliest
   recovered record to the tick nearest the latest. A row is empty just if its tick is in a gap, as
-  "Regular times" says. Otherwise it spells the nearest recovered record, how far off that is, and
+  "Regular times" says. Otherwise it gives the nearest recovered record, how far off that is, and
   any leg. A record that's exactly on a tick gives that tick's row.
-- **`--every` moves no fix by more than three quarters of N,** and none by more than N/2 unless the
-  next record in that direction has the adjoining number.
-- **The opened dump has all of the input,** from a file or standard input. With `--hex`, a text is
-  accepted just if it's pairs of digits with spacing between them, and the memory is what they
-  spell.
-- **A run that succeeds prints the table that was asked for once,** and after one heading, though
-  for the `legs` table the heading is only tested.
-- The plain record reader accepts every whole record at an offset, and nothing else, and can't
-  crash.
-
-Where those proofs stop:
-- They suppose that a file which is read in pieces stays as it is, so that every read agrees with
-  one memory. That's the file's bytes up to the size that it had when it was opened.
-- They're about runs that finish. A crash, a failure or an endless loop wouldn't break them.
-- They end where a table's rows are handed to standard output, a part at a time and in order.
-- They rely on the standard library's claims, as for CRC-32 and dates.
+- **With `--every`, no fix is more than three quarters of N from its row's tick.** It's more than
+  N/2 away only if the tick lies between two records with consecutive numbers.
+- **All of the input is read,** from a file or standard input. With `--hex`, a text is accepted
+  just if it's pairs of digits with spacing between them, and the memory is what they spell.
+- **A run that succeeds prints the table that was asked for once,** after one heading. The `legs`
+  table's heading and rows are only tested.
 
 Checked on every run. The program stops rather than go on if one of these is false, and for the
 first three it's proved that no track skips the check:
-- With `--legs`, every row is later than the one before, and no two runs of the track share a byte.
-- Without it, each run of the track can follow the one before.
-- Without it, the track has at least as many records as the quick draft. With that, it's proved that
-  the track is empty only if the memory has no whole record.
+- **No two records of the track overlap.**
+- **The track only goes forward.** Every row is later than the one before. Without `--legs`, the
+  numbers rise too, and each step in number takes at least a second.
+- Without `--legs`, the track has at least as many records as a quick first guess at it. So it's
+  empty only if the memory has no whole record.
 - The parts that the cores scan and print come back in order, with none left out.
 - The dump has the same size and time of modification after its first reading as when it was opened.
   That misses a write which leaves both alone, as one through a mapping may, or one within the same
   tick of the disk's clock as the write before it. A device is read once, with no such check.
 - A piece of the dump that's read again has the same CRC-64 as when its records were tested.
 
-The runtime enforces that the program can't open any file to write it.
-
 Only tested:
-- That the track is the best chain, where some whole records conflict. A bug there could move a
-  good record to the `rejected` table. The track is compared with a search of all chains on small
-  inputs, with one full search on larger ones, and with the records that really survived in a
-  simulated 64 MiB collar.
-- That `--legs` settles shared bytes by the rule, chooses the best rows, and so never recovers fewer
-  records. Its rows are compared with a search of all choices on small inputs, with a search of all
-  pairs on larger ones, and with what was written in a full 256 MiB.
+- **That the track has the right records,** whenever `--legs` is used or any two whole records
+  conflict. One stale record is enough for that. A bug here could reject any number of good records,
+  or put a stale one in the track, and break no proof.
+  - The chain is compared with a search of all chains on small inputs, with one full search on
+    larger ones, and with the records that really survived in a simulated 64 MiB collar.
+  - The legs are compared with a search of all choices on small inputs, with a search of all pairs
+    on larger ones, and with what was written in a full 256 MiB. That `--legs` settles shared bytes
+    by the rule, and never recovers fewer records, is only tested too.
 - That the `rejected` table is in order, has no record twice or from the track, and gives the right
   reasons, and that no two neighbors in the map have the same state.
 - The `legs` table, the text of the headings, the summary and the exit codes. The tables, the totals
   and the exit code are compared with a plain version's, on generated memories.
 - That `--every` leaves the summary and the other tables as they are.
-- That the dump and the table are the ones on the command line.
+- That the dump, the table and the options are the ones on the command line.
 - That a dump which changes, at any step of a run, gives the output for its old bytes or its new
   ones, or else exit code 2 and no row from the changed bytes.
-- That nothing is printed into the dump (test/run.sh).
-- That the program doesn't crash or stall, on generated and hostile memories.
+- That the program doesn't crash, on generated and hostile memories.
+
+Tested, but with known bugs, which are in REVIEWS.md:
+- That the program doesn't stall. `--legs` can take minutes on a collar that reboots often.
+- That nothing is printed into the dump. The program can't open a file to write it, but output
+  that's redirected to the dump does reach it if the command line is wrong, or the dump is given as
+  `- <> dump`. Nor can it tell which file is behind a pipe.
+- The line and column of an error in a hex dump. They're wrong if its lines end in CR alone.
+
+Where the proofs stop:
+- They suppose that the dump's file stays as it is during the run.
+- They're about runs that finish. A crash, a failure or an endless loop wouldn't break them. Only
+  the plain record reader, src/record.stet, is proved never to crash.
+- They end where a table's rows are handed to standard output, a part at a time and in order.
+- They rely on the standard library's claims, as for CRC-32 and dates.
+
+The claims are about the code that the command runs, vector code included. To read them, start with
+those on `salvage`, `salvage_legs`, `print_track`, `print_legs_track`, `print_ticks`, `print_map`
+and `print_rejected`. The longer lemmas are in src/proofs/.
