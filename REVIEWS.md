@@ -82,3 +82,104 @@ README.md or NOTES.md gives the rule behind each of these. All exit with 0.
   Only those that often reset their numbers or their clock took over 6 s, and only with legs.
 - A dump that's replaced, cut short or overwritten during a run, one of over 4 GiB, a link, a named
   pipe, a name that isn't UTF-8, closed streams, and odd values for `--every`.
+
+## 2027-01-07, a second look
+
+The code is the same as in the review above, whose bugs still stand.
+
+### Bugs, worst first
+
+**1. `--legs` takes minutes on a collar with an unsteady clock, which never reboots.** It's like
+bug 1 above, but the numbers here count up without a break, so check a cure against both. This
+writes COUNT fixes, one a second, each stamped up to two seconds late. If NESTED is 1, the fifth has
+one stale record in its sensor readings.
+
+    cat > tmp/jitter.py <<'END'
+    import random, sys
+    from collar import SPRING, encode
+    random.seed(1)
+    for i in range(int(sys.argv[1])):
+        sensors = encode(7, 7) if sys.argv[2] == "1" and i == 4 else b""
+        sys.stdout.buffer.write(encode(1 + i, SPRING + i + random.randrange(3), sensors=sensors))
+    END
+    PYTHONPATH=test python3 tmp/jitter.py 700000 1 > tmp/dump.bin
+    tmp/main --legs tmp/dump.bin > /dev/null
+
+| COUNT NESTED | Size | With `--legs` | Without |
+|-|-|-|-|
+| 350000 1 | 8 MB | 38 s | 0.5 s |
+| 700000 1 | 16 MB | 159 s | 0.9 s |
+| 700000 0 | 16 MB | 0.7 s | 0.9 s |
+
+It should take about a second, as it does without the stale record, which doesn't even change the
+count of recovered records. README.md says to try `--legs` when many records are rejected, as two
+thirds are here, and allows half a minute for a million shuffled ones. Some of these stamps share a
+second, which a sound collar's never do. Slower schedules with like jitter took under 2 s.
+
+**2. A hex dump that's being overwritten can give a mix of old and new records, and exit with 0.**
+The old dump here has every fix at latitude 1, and the new one at 2. One plain write puts the new
+over the old as the command starts. It depends on timing, so five copies run at once, for 3 minutes.
+
+    cat > tmp/overwrite.py <<'END'
+    import itertools, os, subprocess, sys, threading, time
+    from collar import SPRING, encode
+    name = f"tmp/{sys.argv[1]}.hex"
+    old, new = (b"".join(encode(i, SPRING + i, degrees * 10**7) for i in range(200000)).hex().encode()
+                for degrees in (1, 2))
+    file = os.open(name, os.O_RDWR | os.O_CREAT)
+    for run in range(1000):
+        os.pwrite(file, old, 0)
+        time.sleep(0.02)
+        writer = threading.Timer(run % 10 / 2000, os.pwrite, (file, new, 0))
+        writer.start()
+        done = subprocess.run(["tmp/main", "--hex", name], capture_output=True)
+        writer.join()
+        latitudes = (float(row.split(b",")[3]) for row in done.stdout.splitlines()[1:])
+        stretches = [latitude for latitude, _ in itertools.groupby(latitudes)]
+        if len(stretches) > 1: print(done.returncode, stretches)
+    END
+    for n in a b c d e; do PYTHONPATH=test python3 tmp/overwrite.py $n & done | sort | uniq -c
+
+Each run should give the old track, the new one, or exit code 2. That's rule 7 in NOTES.md, which
+also says that a hex dump "is read again if it changes meanwhile". But 63 of 5,000 runs gave a mix,
+with exit code 0. In 37 of them the track went new, old, new, which the file never held at any
+moment. The write isn't one of the two kinds that README.md says are missed: it uses no mapping,
+and comes 20 ms after the one before. A 253 KB binary dump gave a mix once in 1,000 runs, and a
+4.6 MB one never did. A user would seldom meet this.
+
+### For the owner to decide
+
+README.md or NOTES.md gives the rule behind each of these.
+
+- **Without `--legs`, a reboot can hide lost days behind "0 missing".** With 100 hourly fixes, a
+  reboot and 200 more, the track joins the first life's number 100 to the second's 101, four days
+  later. That row's `missing_before` is 0, and the summary says `Missing 0 records, in 0 gaps`. It
+  counts 100 as rejected, but doesn't suggest `--legs`, which recovers all 300.
+- **A clock that's set back by one second ends the chain, if fixes come every second.** A day of
+  them, set back each hour, gives 3,600 records of 86,400, with none "missing". `--legs` gives
+  86,377, and calls it 24 legs.
+- **On a large memory, scattered strays do make a leg.** On `bench/load.py 256`, which has one
+  deployment, `--legs` makes a first leg of 226 stale records from all over the memory. The track
+  then starts four months early, and `Missing` goes from 326,954 to 5,225,112.
+- **A dump in the wrong form looks like a ruined collar.** Hex text without `--hex`, a gzipped dump
+  and `od -An -x -v` with `--hex` each give `Recovered no records` and exit code 1, with no hint.
+  Addresses in a hex dump are read as memory: `od -Ax -tx1 -v -w64` of the sample gives 234 of its
+  433 records, at wrong offsets, and exit code 0.
+- **The two gaps that README.md names in guarding the dump are real.** When a 23 MB dump was zeroed
+  through a mapping, 29 of 60 runs printed a map that was neither the old nor the new, and exited
+  with 0. `cat d | tmp/main - >> d` adds the track to the dump, and exits with 0.
+
+### Tried, with no bug found
+
+- 2,443 larger dumps, of 300 to 16,000 records, against a separate search of all pairs, without legs
+  and at costs from 0 to the highest, on 1 to 7 cores. All four tables, the picture and the exit
+  code matched. They had swapped, copied and erased pages, wraps, reboots, nested records, steps
+  around 256 numbers and one day, and positions at the poles and the date line.
+- Times for 46 kinds of 32 MiB memory, each with and without one nested record, such as two banks,
+  pages in reverse, retried writes and drifting clocks. Only bug 1 and frequent reboots took over
+  13 s. Of 15 full 256 MiB memories, the worst took 28 s and 1.6 GB, or 35 s and 2.5 GB with legs.
+- The track, the map, the rejected table, `--legs` and `--every` on a 20 MB dump under valgrind,
+  which hides AVX-512. They were the same as with it.
+- Standard input that's a socket, a terminal, non-blocking, partly read or a pipe of 4.4 GB, and a
+  full memory in hex. Non-blocking output, a limit on its size, a hard link to the dump, signals and
+  pauses during a run, and odd file names and options.
