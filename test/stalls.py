@@ -1,0 +1,51 @@
+#!/usr/bin/env python3
+"""Runs the built program with legs on memories whose records have many rivals that are about as
+good. Each takes a few seconds at most, where a search that tried those in turn takes minutes."""
+import os
+import random
+import resource
+import subprocess
+import sys
+
+sys.dont_write_bytecode = True
+from collar import SPRING, encode
+
+# Of processor time, which other work on the machine doesn't use up.
+MAX_SECONDS = 20
+
+
+def write(numbers_and_times, is_nested):
+    """If it's nested, the fifth record has a stale one inside, so there are shared bytes to settle."""
+    with open("stalls_dump", "wb") as file:
+        for i, (number, seconds) in enumerate(numbers_and_times):
+            file.write(encode(number, SPRING + seconds, sensors=encode(7, 7) if is_nested and i == 4 else b""))
+
+
+def rows_from(name, *options):
+    def limit():
+        resource.setrlimit(resource.RLIMIT_CPU, (MAX_SECONDS, MAX_SECONDS))
+
+    run = subprocess.run([os.environ["PROGRAM"], "stalls_dump", *options], capture_output=True, preexec_fn=limit)
+    assert run.returncode == 0, f"{name}, {' '.join(options)}: stalled or failed, with {run.returncode}"
+    return run.stdout.splitlines()[1:]
+
+
+def check_reboots(count, period, is_nested, leg_sizes):
+    write(((1 + i % period, 60 * i) for i in range(count)), is_nested)
+    legs = rows_from(f"a reboot after every {period}", "--show", "legs")
+    assert [int(leg.split(b",")[2]) for leg in legs] == leg_sizes, period
+
+
+def check_late_stamps(count):
+    tracks = []
+    for is_nested in [False, True]:
+        rng = random.Random(1)
+        write(((1 + i, i + rng.randrange(3)) for i in range(count)), is_nested)
+        tracks.append([row.partition(b",")[2] for row in rows_from("late stamps", "--legs")])
+    assert tracks[0] == tracks[1], "a stale record changed the track"
+
+
+check_reboots(160_000, 8, False, [8])
+check_reboots(700_000, 100, True, [100] * 7000)
+check_reboots(11_600_000, 1440, True, [1440] * 8055 + [800])
+check_late_stamps(350_000)
