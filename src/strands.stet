@@ -195,6 +195,14 @@ inline fn Paths.offer_step(edit self, from: Size, to: Size) {
 // Gives their best paths to a strand's next candidates, from `first` to `last`. Any candidate of
 // another strand that they can follow has to have its own already.
 pub fn Paths.extend(edit self, strand: Size, first: Size, last: Size) {
+  // A strand's first goes by itself. Until it has its path, nearly any rival would look better for
+  // the rest, and if it can follow none, a tie would too.
+  if first == @strands[strand].first and last > first {
+    @extend(strand, first, first)
+    @extend(strand, first + 1, last)
+    return
+  }
+
   if first > @strands[strand].first { @offer_step(first - 1, first) }
 
   record = @candidates[last]
