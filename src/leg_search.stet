@@ -1,9 +1,31 @@
 // Searches for the rows with the highest score, in any number of legs.
 //
-// It takes the candidates in order of time. The best path to each one starts there, or continues a
-// leg, or pays for a new leg after the best of all the paths that end earlier.
+// A tree of strands is much the quickest way on most memories, but on some it tries nearly every
+// pair of records. So its work is limited, and then a search that always takes n log² n steps at
+// most starts afresh. The two give the same rows.
 import ./record { Record }
+import ./search { best_chain }
 import ./strands { Path, Paths, extra_leg_worth, point_worth }
+import ./time_search { rows_by_halves }
+
+// For each candidate, these are about what the other search would cost.
+const max_work_for_legs = 128
+const max_work_for_one_leg = 32
+
+// Returns the indexes of the best rows, in order of time. The candidates are in the order of the
+// memory, and none overlap.
+pub fn best_rows(candidates: [Record], leg_cost: Int) -> List<Size> {
+  new_leg_worth = worth_of_new_leg(leg_cost)
+  rows_by_tree(candidates, new_leg_worth, max_work_for_legs * candidates.size)
+    else rows_by_halves(candidates, new_leg_worth)
+}
+
+// Likewise for rows that are all in one leg. These candidates may overlap.
+pub fn best_single_leg(candidates: [Record]) -> List<Size> {
+  single_leg_by_tree(candidates, max_work_for_one_leg * candidates.size) else best_chain(candidates)
+}
+
+fn worth_of_new_leg(leg_cost: Int) -> i128 { extra_leg_worth - point_worth * leg_cost }
 
 const max_batch_size = 64
 
@@ -12,9 +34,9 @@ type Turn { time: u32, strand: Size, index: Size }
 
 fn is_sooner(a: Turn, b: Turn) -> Bool { a.time < b.time }
 
-// Returns the indexes of the best rows, in order of time. The candidates are in the order of the
-// memory, and none overlap.
-pub fn best_rows(candidates: [Record], leg_cost: Int) -> List<Size> {
+// Takes the candidates in order of time. The best path to each one starts there, or continues a
+// leg, or pays for a new leg after the best of all the paths that end earlier.
+fn rows_by_tree(candidates: [Record], new_leg_worth: i128, max_work: Int) -> List<Size>? {
   var paths = Paths.new(candidates, [:slack, :sequence, :offset]), turns = Heap<Turn>()
   for i, strand in paths.strands {
     turn = Turn { time: candidates[strand.first].time, strand: i, index: strand.first }
@@ -23,7 +45,6 @@ pub fn best_rows(candidates: [Record], leg_cost: Int) -> List<Size> {
 
   // The best path so far, and the best of those that end before the time `now`.
   var leader = Path { worth: 0, last: 0 }, earlier_leader = leader, now = -1
-  new_leg_worth = extra_leg_worth - point_worth * leg_cost
   while turns.pop(is_sooner) is some(turn) {
     Turn { time, strand, index } = turn
     end = paths.strands[strand].end
@@ -38,8 +59,10 @@ pub fn best_rows(candidates: [Record], leg_cost: Int) -> List<Size> {
       }
     }
 
-    paths.offer(index, Path { ..earlier_leader, worth: earlier_leader.worth + new_leg_worth })
+    paths.offer(index, earlier_leader.plus(new_leg_worth))
     paths.extend(strand, index, last)
+    if paths.work > max_work { return none }
+
     leader.improve(paths.ending_at(last))
     now = candidates[last].time
     if last + 1 < end {
@@ -50,9 +73,9 @@ pub fn best_rows(candidates: [Record], leg_cost: Int) -> List<Size> {
   paths.rows_of(leader)
 }
 
-// Likewise for rows that are all in one leg. These candidates may overlap, and they're taken in the
-// order of the memory, which makes for fuller batches, and a tree that needn't split on offsets.
-pub fn best_single_leg(candidates: [Record]) -> List<Size> {
+// Takes the candidates in the order of the memory, which makes for fuller batches, and a tree that
+// needn't split on offsets.
+fn single_leg_by_tree(candidates: [Record], max_work: Int) -> List<Size>? {
   var paths = Paths.new(candidates, [:slack, :sequence]), leader = Path { worth: 0, last: 0 }
   var order = List.filled_by(paths.strands.size, i => i)
   order.sort_by_int(i => paths.strands[i].first)
@@ -60,6 +83,7 @@ pub fn best_single_leg(candidates: [Record]) -> List<Size> {
     strand = paths.strands[i]
     for first in strand.first..strand.end by max_batch_size {
       paths.extend(i, first, min(first + max_batch_size, strand.end) - 1)
+      if paths.work > max_work { return none }
     }
 
     leader.improve(paths.ending_at(strand.end - 1))

@@ -1,6 +1,5 @@
 import random
 import ./plain
-import ./search
 
 fn candidate(start: Int, sequence: Int, time: Int) -> Record {
   Record { start, length: 24, sequence: u32(sequence), time: u32(time), latitude: 0, longitude: 0 }
@@ -11,31 +10,41 @@ fn laid_out(records: [(Int, Int)]) -> List<Record> {
   List.filled_by(records.size, i => candidate(24 * i, records[i].0, records[i].1))
 }
 
+const unlimited = Int.max_value()
+
+// The best rows, which each of the searches has to give.
+fn agreed_rows(candidates: [Record], leg_cost: Int) -> List<Size> {
+  rows = best_rows(candidates, leg_cost)
+  expect rows_by_tree(candidates, worth_of_new_leg(leg_cost), unlimited) == rows
+  expect rows_by_halves(candidates, worth_of_new_leg(leg_cost)) == rows
+  rows
+}
+
 fn chosen(candidates: [Record], leg_cost: Int) -> List<Record> {
-  best_rows(candidates, leg_cost).map(index => candidates[index])
+  agreed_rows(candidates, leg_cost).map(index => candidates[index])
 }
 
 test "a leg has to earn more than it costs" {
   wrapped = laid_out([(4, 40), (5, 50), (1, 10), (2, 20), (3, 30)])
-  expect best_rows(wrapped, 1) == [2, 3, 4, 0, 1]
-  expect best_rows(wrapped, 2) == [2, 3, 4]
-  expect best_rows([], 0) == []
+  expect agreed_rows(wrapped, 1) == [2, 3, 4, 0, 1]
+  expect agreed_rows(wrapped, 2) == [2, 3, 4]
+  expect agreed_rows([], 0) == []
 }
 
 test "no two rows have the same time, even when legs are free" {
-  expect best_rows(laid_out([(1, 10), (2, 20), (1, 20), (2, 30)]), 0) == [0, 1, 3]
-  expect best_rows(laid_out([(1, 0), (1, 0), (2, 0)]), 0) == [0]
+  expect agreed_rows(laid_out([(1, 10), (2, 20), (1, 20), (2, 30)]), 0) == [0, 1, 3]
+  expect agreed_rows(laid_out([(1, 0), (1, 0), (2, 0)]), 0) == [0]
 }
 
 test "a step to the next number counts only within a leg" {
-  expect best_rows(laid_out([(9, 20), (2, 20), (1, 10)]), 0) == [2, 0]
+  expect agreed_rows(laid_out([(9, 20), (2, 20), (1, 10)]), 0) == [2, 0]
 }
 
 test "the greatest numbers and times fit" {
   last = 0xffff_ffff
   extremes = laid_out([(last, 0), (0, last), (0, 1), (last - 2, last - 1)])
-  expect best_rows(extremes, 0) == [0, 2, 3, 1]
-  expect best_rows(extremes, 1_000_000_000) == [2, 3] and best_single_leg(extremes) == [2, 3]
+  expect agreed_rows(extremes, 0) == [0, 2, 3, 1]
+  expect agreed_rows(extremes, 1_000_000_000) == [2, 3] and best_single_leg(extremes) == [2, 3]
 }
 
 // With so few values, records often repeat and tie.
@@ -88,7 +97,8 @@ test "it agrees with the plain version on a longer life" (seed: u64) {
 test "the best single leg is the best chain, even among overlaps" (seed: u64) {
   var rng = random.new(seed)
   candidates = eventful_life(edit rng, rng.below(1000), 12)
-  expect best_single_leg(candidates) == search.best_chain(candidates)
+  best = best_chain(candidates)
+  expect best_single_leg(candidates) == best and single_leg_by_tree(candidates, unlimited) == best
 }
 
 // Like plain_rows, but it keeps only each path's rank and last step, so it can take long lives.
@@ -131,6 +141,24 @@ test "batches and long strands don't change the answer" (seed: u64) {
   expect chosen(kept, leg_cost) == rows_by_pairs(kept, leg_cost)
 
   long = eventful_life(edit rng, 3000, 24, rarities: 11)
-  best = search.best_chain(long)
-  expect best_rows(long, 1_000_000_000) == best and best_single_leg(long) == best
+  best = best_chain(long)
+  expect agreed_rows(long, 1_000_000_000) == best and best_single_leg(long) == best
+  expect single_leg_by_tree(long, unlimited) == best
+}
+
+test "the tree does little work for a collar that often reboots" {
+  period = each(8, 100, 1440)
+  candidates = laid_out(List.filled_by(300 * period, i => (1 + i % period, 60 * i)))
+  max_work = 8 * candidates.size
+  expect single_leg_by_tree(candidates, max_work) == List.filled_by(period, i => i)
+  expect rows_by_tree(candidates, worth_of_new_leg(10), max_work) is not none
+}
+
+test "where the tree gives up, the rows are still the best" {
+  set_time_limit(120s)
+  var rng = random.new(1)
+  late = laid_out(List.filled_by(100_000, i => (i, i + rng.below(10))))
+  expect single_leg_by_tree(late, max_work_for_one_leg * late.size) is none
+  expect rows_by_tree(late, worth_of_new_leg(1_000_000), max_work_for_legs * late.size) is none
+  expect best_rows(late, 1_000_000) == best_single_leg(late)
 }

@@ -2,7 +2,7 @@
 //
 // A strand is a stretch of the candidates in which each can follow the one before. Any other record
 // can follow just some first part of a strand, and the last of those has the best path. The strands
-// are the leaves of a k-d tree, whose bounds rule out nearly all of them for any one record.
+// are the leaves of a k-d tree, whose bounds usually rule out nearly all of them for a record.
 import sorted
 import ./record { Record }
 import ./runs { Run, can_follow }
@@ -11,7 +11,7 @@ import ./runs { Run, can_follow }
 // Times have 32 bits, so there are fewer than 2^32 of each, and one number can hold all three.
 pub const point_worth = i128(1 << 34) * (1 << 34)
 pub const extra_leg_worth = -i128(1 << 34)
-const unbroken_step_worth = i128(1)
+pub const unbroken_step_worth = i128(1)
 
 // A choice of rows, which is known by its last one, as an index into the candidates.
 pub data Path { worth: i128, last: Size }
@@ -23,6 +23,8 @@ pub fn Path.beats(self, other: Path) -> Bool {
 pub fn Path.improve(edit self, other: Path) {
   if other.beats(self) { self = other }
 }
+
+pub fn Path.plus(self, worth: i128) -> Path { Path { ..self, worth: @worth + worth } }
 
 // The candidates from index `first` up to `end`.
 pub data Strand { first: Size, end: Size }
@@ -144,6 +146,8 @@ pub type Paths {
   worths: List<i128>,
   lasts: List<Size>,
   tree: List<Bounds>,
+  // The work so far, in forks that were passed and records that were offered a strand.
+  pub readonly work: Int = 0,
 }
 
 // The candidates are in the order of the memory. The choice of axes only affects the speed.
@@ -245,6 +249,7 @@ fn Paths.search(edit self, from: Branch, edit batch: Batch) {
   var branch = from
   if not @tree[branch.slot()].may_help(batch) { return }
   while not branch.is_leaf() {
+    @work += 1
     (lower, upper) = (@tree[branch.lower().slot()], @tree[branch.upper().slot()])
     match (lower.may_help(batch), upper.may_help(batch)) {
       (false, false) => return
@@ -272,6 +277,7 @@ fn Paths.offer_strand(edit self, strand: Strand, edit batch: Batch) {
     return
   }
 
+  @work += batch.last - batch.first
   var next = @end_of_followed(strand.first, end, batch.first)
   for i in batch.first..=batch.last {
     while next < end and follows(@candidates[next], @candidates[i]) { next += 1 }
