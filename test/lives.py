@@ -1,0 +1,34 @@
+#!/usr/bin/env python3
+"""Runs the built program with legs on drawn memories, none of which may make it stall."""
+import random
+import sys
+
+sys.dont_write_bytecode = True
+from timed import rows_from, write
+
+
+def drawn_life(rng, count):
+    """A collar with any mix of faults that repeat, in its numbers, its clock and its memory."""
+    period, clock_period = (rng.choice([count, int(2 ** rng.uniform(1, 12))]) for _ in range(2))
+    step, pace, lateness = rng.choice([1, 1, 2]), rng.choice([1, 2, 60]), rng.choice([1, 3, 10])
+    losses, page = rng.choice([0, 0.02]), rng.choice([count, count // 2, 64])
+    pages = [range(first, first + page) for first in range(0, count, page)]
+    rng.shuffle(pages)
+    return [
+        (1 + step * (i % period), pace * (i % clock_period) + i // clock_period + rng.randrange(lateness))
+        for indexes in pages
+        for i in indexes
+        if rng.random() >= losses
+    ]
+
+
+def check_life(seed):
+    rng, name = random.Random(seed), f"life {seed}"
+    write(drawn_life(rng, 300_000), is_nested=seed % 2 == 0)
+    chain = rows_from(name)
+    assert len(rows_from(name, "--leg-cost", str(rng.choice([1, 10, 1000])))) >= len(chain), name
+    assert rows_from(name, "--leg-cost", "1000000000") == [row + b",1" for row in chain], name
+
+
+for seed in range(16):
+    check_life(seed)
