@@ -71,6 +71,13 @@ for source in dump large text; do
   done
 done
 
+# Nor does it matter whether the command line is right, or how standard input was opened.
+for rest in '--every 1h d 2>> d' '--show tracks d 2<> d' '--help d >> d' '- <> d >> d' '--bogus - < d 2>> d'; do
+  cp dump d
+  expect_exit 2 sh -c "\"\$PROGRAM\" $rest"
+  cmp -s dump d || { echo "$rest changed the dump"; exit 1; }
+done
+
 expect_exit 2 sh -c '"$PROGRAM" dump 1<> dump'
 expect_text err 'is the dump itself'
 cmp "$sample" dump
