@@ -1,0 +1,48 @@
+#!/usr/bin/env python3
+"""Runs the built program with every mix of options, a way to name the dump, and a redirection."""
+import itertools
+import os
+import pathlib
+import subprocess
+
+SAMPLE = (pathlib.Path(__file__).parent / "../samples/wolf.bin").read_bytes()
+dump = pathlib.Path("d")
+dump.write_bytes(SAMPLE)
+os.symlink("d", "link")
+os.link("d", "a=b")
+
+RIGHT = ["{}", "{} --show map", "--legs --every 60 {}", "--hex {}", "-- {}"]
+WRONG = ["--bogus {}", "{} --every 1h", "--leg-cost {}", "--dump={}", "{} other", "'' --x= --=y -x=y {} -- --x=y"]
+HELP = ["--help {}", "{} -h"]
+
+# Each is an argument, and any redirection of standard input.
+NAMES = [("d", ""), ("link", ""), ("a=b", ""), ("/dev/stdin", "< d"), ("-", "< d"), ("-", "<> d"), ("-", "0>> d")]
+INTO_DUMP = [">> d", "1<> link", "2>> d", "2<> d", ">> d 2>&1", ">> other 2>> d", ">> d 2>> other"]
+
+
+def run(line, first=""):
+    done = subprocess.run(f'{{ {first} "$PROGRAM" {line}', shell=True, stdin=subprocess.DEVNULL, capture_output=True)
+    assert dump.read_bytes() == SAMPLE, f"{first} {line} changed the dump"
+    return done
+
+
+for options, (name, source) in itertools.product(RIGHT + WRONG + HELP, NAMES):
+    # The shell may have read some of standard input already.
+    for first, redirection in itertools.product(["", "read -r _;"], INTO_DUMP):
+        line = f"{options.format(name)} {redirection}; }} {source}"
+        done = run(line, first)
+        assert done.returncode == 2 and done.stdout == b"", (first, line, done)
+
+    # A file that the command line doesn't name takes output as a pipe does.
+    piped = run(f"{options.format(name)}; }} {source}")
+    assert run(f"{options.format(name)} > out 2> err; }} {source}").returncode == piped.returncode
+    assert (pathlib.Path("out").read_bytes(), pathlib.Path("err").read_bytes()) == (piped.stdout, piped.stderr)
+    if options in WRONG:
+        assert piped.returncode == 2 and piped.stderr.count(b"collar-salvage: ") == 1 and b"denied" not in piped.stderr, piped
+    if options in HELP:
+        assert piped.returncode == 0 and b"usage" in piped.stdout and piped.stderr == b"", piped
+
+# With a right command line, an option's value isn't the dump, and nor is an unused standard input.
+assert run("d --show map > map; }").returncode == 0
+assert run("d >> other; } < other").returncode == 0
+assert run("--help >> other; } < other").returncode == 0
