@@ -3,7 +3,6 @@
 import crc
 import io
 import ./hex { from_hex, is_hex, is_hex_of }
-import ./output { fail_if_printed_to }
 import ./piece { Piece, PieceSize, max_piece_size }
 import ./record { Record }
 import ./runs { Run }
@@ -58,7 +57,6 @@ pub fn Dump.open(path: Path?) -> Dump {
   }
 
   stat = file.stat()
-  fail_if_printed_to(stat)
   if stat.kind != :file or stat.size <= max_size_read_whole { return Dump.of(file.read_all()) }
 
   size = file.size()
@@ -83,7 +81,6 @@ pub fn Dump.open_hex(path: Path?) -> Dump {
     io.open_stdin() else return Dump.of(from_hex(io.read_stdin()))
   }
 
-  fail_if_printed_to(file.stat())
   Dump.of(from_hex(file.read_all()))
 }
 

@@ -4,13 +4,14 @@
 // standard error.
 import cli
 import io
+import system { Setting }
 import ./dump { Dump }
 import ./hex { NotHex }
 import ./legs { LegCost, Legs, default_leg_cost }
 import ./legs_table { print_legs }
 import ./legs_track_table { print_legs_track }
 import ./map_table { print_map }
-import ./output { IntoDump, LostOutput }
+import ./output { IntoDump, LostOutput, fail_if_printed_to }
 import ./rejected_table { print_rejected }
 import ./runs { goes_forward }
 import ./salvage { Salvage, salvage, salvage_legs }
@@ -113,19 +114,52 @@ fn print_table(options: Options) -> Salvage {
   found
 }
 
+// Any of these could be the dump, when the command line can't say which. None is standard input.
+fn named_paths() -> List<Path?> {
+  names = Env.args() + Env.args().filter_map(value_of)
+  names.map(name => if name == "-" { none } else { "{name}" })
+}
+
+// The VALUE in --NAME=VALUE.
+fn value_of(argument: Setting) -> Setting? {
+  parts = (try argument.after_prefix("--")).split_settings("=")
+  var value = try parts.get(1)
+  for part in parts[2..] { value = "{value}={part}" }
+  value
+}
+
+fn refuse(stream: IntoDump) -> u8 {
+  claim result == 2
+  claim if stream == :standard_error { io.report never called }
+
+  match stream {
+    :standard_output => io.report(2, "collar-salvage: the output is the dump itself")
+    :standard_error => 2  // Even a message would change the dump.
+  }
+}
+
 fn main() -> u8 {
   claim never uses Stdout except [print_table, cli.read, cli.report]
+  claim never uses files except [print_table, fail_if_printed_to]
   claim print_table.calls.size <= 1
   claim if result <= 1 { print_table returned _ or cli.read failed _ }
 
-  options = cli.read<Options>("collar-salvage") catch e { return cli.report(e) }
+  // Nothing but a refusal is printed until both streams are known to lead elsewhere.
+  claim before cli.read<Options>(prints_help: prints) { not prints }
+  claim before cli.report { fail_if_printed_to returned _ }
+  claim before print_table { fail_if_printed_to returned _ }
+
+  options = cli.read<Options>("collar-salvage", prints_help: false) catch e {
+    fail_if_printed_to(named_paths()) catch stream { return refuse(stream) }
+    return cli.report(e)
+  }
+
+  fail_if_printed_to([options.dump.path()]) catch stream { return refuse(stream) }
   found = print_table(options) catch e {
     return match e {
       io.Error(cause) => io.report(2, "collar-salvage: {cause}")
       NotHex(at) =>
         io.report(2, "collar-salvage: line {at.line}, column {at.column}: expected a hex digit")
-      IntoDump(:standard_output) => io.report(2, "collar-salvage: the output is the dump itself")
-      IntoDump(:standard_error) => 2  // Even a message would change the dump.
       // A reader that goes away, as `head` does, ends the tool as it would end a C program.
       LostOutput(lost) if lost.cause.reason == :closed => 141
       LostOutput(lost) => io.report(3, "collar-salvage: the output is incomplete: {lost.cause}")

@@ -9,16 +9,21 @@ pub data LostOutput { cause: io.Error }
 pub type IntoDump = standard_output | standard_error
 
 // The limits keep the program from writing a file, but not from printing to one that it's handed.
-pub fn fail_if_printed_to(dump: io.Stat) {
-  if dump.kind is not :file | :block_device { return }
-  if leads_to("/dev/stderr", dump) { fail IntoDump.standard_error }
-  if leads_to("/dev/stdout", dump) { fail IntoDump.standard_output }
+// A dump with no path is on standard input.
+pub fn fail_if_printed_to(dumps: [Path?]) {
+  files = dumps.filter_map(stat_of)
+  if leads_to_any("/dev/stderr", files) { fail IntoDump.standard_error }
+  if leads_to_any("/dev/stdout", files) { fail IntoDump.standard_output }
 }
 
-fn leads_to(stream: Path, file: io.Stat) -> Bool {
-  // A system that can't say where a stream leads is no reason to refuse a dump.
-  target = io.stat(stream) catch _ { return false }
-  target is some(found) and found.is_same_file(file)
+fn leads_to_any(stream: Path, files: [io.Stat]) -> Bool {
+  target = stat_of(stream) else return false
+  target.kind is :file | :block_device and files.any(file => file.is_same_file(target))
+}
+
+// A system that can't say where a name leads is no reason to refuse a dump.
+fn stat_of(path: Path?) -> io.Stat? {
+  io.stat(path else "/dev/stdin") catch _ { none }
 }
 
 pub fn print(text: [u8]) {
