@@ -297,6 +297,62 @@ test "the summary covers all legs" with scenarios {
   })
 }
 
+const try_legs = "Try        --legs, if the collar may have wrapped, rebooted or been reused\n"
+const try_lower_cost = "Try        a lower --leg-cost, if a short leg may be missing\n"
+
+test "the summary points to legs when a reboot has cost the track some hours" with scenarios {
+  text = """
+    c01a17010000008081a369c027a824e0410aa7d9315368
+    c01a1702000000908fa3690c2ca824243f0aa75879bb97
+    c01a1703000000a09da3695830a824683c0aa79df1f679
+    c01a1701000000b0aba369a434a824ac390aa7f126fe91
+    c01a1702000000c0b9a369f038a824f0360aa7920eadf6
+    c01a1703000000d0c7a3693c3da82434340aa7eadb137d
+    c01a1704000000e0d5a3698841a82478310aa7fd2f24cc
+    c01a1705000000f0e3a369d445a824bc2e0aa7498d18b6
+
+    """
+  expected = """
+    offset,sequence,time,latitude,longitude,missing_before
+    0,1,2026-03-01T00:00:00Z,61.5000000,-149.2500000,
+    23,2,2026-03-01T01:00:00Z,61.5001100,-149.2500700,0
+    46,3,2026-03-01T02:00:00Z,61.5002200,-149.2501400,0
+    138,4,2026-03-01T06:00:00Z,61.5006600,-149.2504200,0
+    161,5,2026-03-01T07:00:00Z,61.5007700,-149.2504900,0
+
+    """
+  with_dump(text, () => {
+    outcome = run_command("dump --hex")
+    expect outcome.exit_code == 0 and outcome.stdout == expected
+    expect outcome.stderr.contains("(--show rejected)\n{try_legs}Memory")
+  })
+}
+
+test "the summary points to the cost when a short wrap is dropped" with scenarios {
+  text = """
+    c01a1707000000e0d5a3698841a82478310aa70f9bece5
+    c01a1708000000f0e3a369d445a824bc2e0aa710cf52bf
+    c01a1703000000a09da3695830a824683c0aa79df1f679
+    c01a1704000000b0aba369a434a824ac390aa7e7fba7eb
+    c01a1705000000c0b9a369f038a824f0360aa7e7f6540b
+    c01a1706000000d0c7a3693c3da82434340aa7fc064a07
+
+    """
+  expected = """
+    offset,sequence,time,latitude,longitude,missing_before,leg
+    46,3,2026-03-01T02:00:00Z,61.5002200,-149.2501400,,1
+    69,4,2026-03-01T03:00:00Z,61.5003300,-149.2502100,0,1
+    92,5,2026-03-01T04:00:00Z,61.5004400,-149.2502800,0,1
+    115,6,2026-03-01T05:00:00Z,61.5005500,-149.2503500,0,1
+
+    """
+  with_dump(text, () => {
+    outcome = run_command("dump --hex --legs")
+    expect outcome.exit_code == 0 and outcome.stdout == expected
+    expect outcome.stderr.contains("(--show rejected)\n{try_lower_cost}Memory")
+  })
+}
+
 test "a leg costs a whole number from 0 to a billion" with scenarios {
   with_dump(hourly(1), () => {
     for cost in ["0", "1000000000"] {
