@@ -740,6 +740,25 @@ test "with legs, each table, the totals and the exit code are a plain version's"
   })
 }
 
+test "advice follows the count of rejected records, unless legs are already free" (
+  events: Events,
+  show: Table,
+) with scenarios {
+  set_time_limit(120s)
+  (options, advice) = each(
+    ("", if show == :legs { try_lower_cost } else { try_legs }),
+    ("--legs", try_lower_cost),
+    ("--leg-cost 1 --every 3600", try_lower_cost),
+    ("--legs --leg-cost 0", ""),
+  )
+  with_dump(memory_after(events), () => {
+    text = run_command("dump --show {show.name} {options}").stderr
+    has_rejected = text.contains("Rejected")
+    expect text.contains("(--show rejected)\n{advice}Memory") == has_rejected
+    expect text.count("Try") == Int(has_rejected and advice != "")
+  })
+}
+
 fn expected_ticks(track: [Record], step: Int, has_legs: Bool) -> Text {
   var text = "{ticks_heading}{if has_legs { ",leg" } else { "" }}\n"
   for (tick, index) in plain.plain_ticks(track, step) {
