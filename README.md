@@ -16,6 +16,7 @@ The track goes to standard output as CSV, and this summary goes to standard erro
     Recovered  433 records, from 2026-03-01T00:15:07Z to 2026-03-06T00:25:13Z
     Missing    41 records, in 15 gaps
     Rejected   6 records with a good checksum (--show rejected)
+    Try        --legs, if the collar may have wrapped, rebooted or been reused
     Memory     16,384 bytes
                13,377 recovered
                 2,329 erased

@@ -166,6 +166,6 @@ fn main() -> u8 {
     }
   }
 
-  io.print_error(summary(found))
+  io.print_error(summary(found, options.cost_of_legs()))
   if found.track.is_empty() { 1 } else { 0 }
 }

@@ -77,6 +77,7 @@ test "each table comes with the summary" with scenarios {
       Recovered  4 records, from 2026-03-01T01:00:00Z to 2026-03-01T06:00:00Z
       Missing    2 records, in 2 gaps
       Rejected   1 record with a good checksum (--show rejected)
+      Try        --legs, if the collar may have wrapped, rebooted or been reused
       Memory     149 bytes
                   92 recovered
                   23 erased
