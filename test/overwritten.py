@@ -4,6 +4,7 @@
 A run has to tell of bytes that the file held at one moment, or exit with 2. It's a race, so a bug
 may get through one run of this script, but a right program always passes."""
 import itertools
+import mmap
 import os
 import subprocess
 import sys
@@ -34,6 +35,46 @@ def check_one_plain_write(name):
         assert (done.returncode, stretches) in [(0, [1]), (0, [2]), (0, [2, 1]), (2, [])], (done.returncode, stretches)
 
 
+def check_endless_write(count, spell, command, column):
+    """A writer goes round and round a mapping, which leaves the file's time alone. Each round puts
+    up the numbers by one, so at any moment they're as many rounds on, or from some point one less."""
+    def record(i, rounds):
+        return spell(encode(i * 10**6 + rounds, SPRING + 2 * 10**6 * i))
+
+    def keep_writing():
+        for rounds in itertools.count(1):
+            for i in range(count):
+                memory[i * len(page):i * len(page) + len(new)] = (new := record(i, rounds))
+            if is_over.is_set():
+                return
+
+    page = spell(b"\xff" * 4096)
+    with open("mapped", "w+b", buffering=0) as file:
+        file.write(b"".join(record(i, 0) + page[len(record(i, 0)):] for i in range(count)))
+        memory, is_over = mmap.mmap(file.fileno(), 0), threading.Event()
+    writer = threading.Thread(target=keep_writing, daemon=True)
+    writer.start()
+    for _ in range(20):
+        done = subprocess.run(command, shell=True, capture_output=True)
+        if done.returncode == 2:
+            assert b"changed" in done.stderr, (command, done.stderr)
+            continue
+        cells = (row.split(b",")[column] for row in done.stdout.splitlines()[1:])
+        rounds = [n for n, _ in itertools.groupby(int(cell) % 10**6 for cell in cells if cell)]
+        assert done.returncode == 0 and rounds in ([rounds[0]], [rounds[0], rounds[0] - 1]), (command, count, rounds)
+    is_over.set()
+    writer.join()
+
+
 if __name__ == "__main__":
+    # The smaller is read whole, and the larger in pieces. Standard input may be read as a stream.
+    for count, (spell, form), source, (table, column) in itertools.product(
+        [60, 1000],
+        [(bytes, ""), (lambda data: data.hex().encode(), "--hex")],
+        ["mapped", "- < mapped", "- <> mapped"],
+        [("track", 1), ("map", 3)],
+    ):
+        check_endless_write(count, spell, f'"$PROGRAM" {form} --show {table} {source}', column)
+
     with ProcessPoolExecutor(5) as pool:
         list(pool.map(check_one_plain_write, "abcde"))
