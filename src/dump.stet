@@ -3,6 +3,7 @@
 import crc
 import io
 import ./hex { from_hex, is_hex, is_hex_of }
+import ./output { stat_of }
 import ./piece { Piece, PieceSize, max_piece_size }
 import ./record { Record }
 import ./runs { Run }
@@ -53,11 +54,11 @@ pub fn Dump.open(path: Path?) -> Dump {
   file = if path is some(name) {
     io.open(name)
   } else {
-    io.open_stdin() else return Dump.of(io.read_stdin())
+    io.open_stdin() else return Dump.of(read_stdin())
   }
 
   stat = file.stat()
-  if stat.kind != :file or stat.size <= max_size_read_whole { return Dump.of(file.read_all()) }
+  if stat.kind != :file or stat.size <= max_size_read_whole { return Dump.of(read_whole(file)) }
 
   size = file.size()
   Dump { source: :file(file, stat), size, piece_size: max_piece_size }
@@ -78,10 +79,50 @@ pub fn Dump.open_hex(path: Path?) -> Dump {
   file = if path is some(name) {
     io.open(name)
   } else {
-    io.open_stdin() else return Dump.of(from_hex(io.read_stdin()))
+    io.open_stdin() else return Dump.of(from_hex(read_stdin()))
   }
 
-  Dump.of(from_hex(file.read_all()))
+  Dump.of(from_hex(read_whole(file)))
+}
+
+fn read_whole(file: io.File) -> List<u8> {
+  before = file.stat()
+  bytes = file.read_all()
+  if before.kind == :file { confirm(bytes, file, before) }
+  bytes
+}
+
+// Standard input has to be read in order if it's partly read or open for writing, even from a file.
+fn read_stdin() -> List<u8> {
+  stat = stat_of(none)
+  bytes = io.read_stdin()
+  if stat is some(before) and before.kind == :file {
+    // Being handed a file doesn't always give the right to open it.
+    file = io.open("/dev/stdin") catch io.Error { reason: :denied, .. } { return bytes }
+    confirm(bytes, file, before)
+  }
+
+  bytes
+}
+
+// Fails unless the file is as it was before these bytes were read, and still ends with them. A
+// write sets the time only as it begins, so one that was already under way shows only in the bytes.
+// If each is the same twice, the file held them all at the moment between the two readings.
+fn confirm(bytes: [u8], file: io.File, before: io.Stat) {
+  if not ends_with(file, before.size, bytes) or file.stat() != before { fail file.error(:changed) }
+}
+
+fn ends_with(file: io.File, size: Int, bytes: [u8]) -> Bool {
+  if size <= max_size_read_whole { return file.read_all().ends_with(bytes) }
+
+  start = Size.of(size - bytes.size) else return false
+  var compared: Size = 0, is_same = true
+  file.read_with(at: start, chunk => {
+    is_same = is_same and bytes[compared..].starts_with(chunk)
+    compared += chunk.size
+  })
+
+  is_same and compared == bytes.size
 }
 
 // Goes by the file's size and its time of modification, so it covers every piece without a read.

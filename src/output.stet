@@ -22,7 +22,7 @@ fn leads_to_any(stream: Path, files: [io.Stat]) -> Bool {
 }
 
 // A system that can't say where a name leads is no reason to refuse a dump.
-fn stat_of(path: Path?) -> io.Stat? {
+pub fn stat_of(path: Path?) -> io.Stat? {
   io.stat(path else "/dev/stdin") catch _ { none }
 }
 
