@@ -1,5 +1,6 @@
 // The copy of a memory. A large file is read a piece at a time, and read again for its records,
 // which is quicker than finding room for them all.
+import cores
 import crc
 import io
 import ./hex { from_hex, is_hex, is_hex_of }
@@ -226,4 +227,26 @@ pub fn Rereader.records(edit self, run: Run) -> List<Record> {
 
   @seek(run.start)
   run.records(@piece.held(), @piece.base)
+}
+
+const pieces_per_job = 16
+
+// A write that was under way before the dump was opened shows only in the bytes, so a run has to
+// read every piece twice. This reads them again, except those where one of these runs starts, whose
+// records are read again anyway. The runs are in the order of the memory.
+pub fn Dump.confirm_except(self, runs: [Run], fingerprints: [Fingerprint]) {
+  claim never uses files except [files.read]
+
+  if @source is :held(_) { return }
+
+  indexes = List.filled_by(@piece_count(), i => i).filter(index => {
+    next = runs.get(runs.partition_point(run => run.start < index * @piece_size))
+    next is not some(run) or run.start >= (index + 1) * @piece_size
+  })
+
+  jobs = List.filled_by(indexes.size.ceil_div(pieces_per_job), i => i * pieces_per_job)
+  _ = cores.map(jobs, first => {
+    var reader = Rereader.new(self, fingerprints)
+    for index in indexes[first..].first_items(pieces_per_job) { reader.load(index) }
+  })
 }

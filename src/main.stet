@@ -102,6 +102,14 @@ fn print_table(options: Options) -> Salvage {
     salvage(dump)
   }
 
+  // The output is of one moment only if all of the dump reads the same twice. Legs and the track's
+  // tables read the track's records again, and the rejected table reads everything.
+  match options.show {
+    :rejected => {}
+    :map if found.legs is none => dump.confirm_except([], found.fingerprints)
+    :track | :map | :legs => dump.confirm_except(found.track, found.fingerprints)
+  }
+
   match options.show {
     :track if options.step is some(step) => _ = print_ticks(found, dump, step)
     :track if found.legs is some(legs) => _ = print_legs_track(legs)
