@@ -165,6 +165,33 @@ test "a dump that isn't hex exits with 2, and prints no table" with scenarios {
   })
 }
 
+test "a hex dump's lines may end in CR" with scenarios {
+  text = """
+    c01a17010000008081a369c027a824e0410aa7d9315368
+    c01a1702000000908fa3690c2ca824243f0aa75879bb97
+    ffffffffffffffffffffffffffffffffffffffffffffff
+    c01a1704000000b0aba369a434a824ac390aa7e7fba7eb
+
+    """
+  expected = """
+    offset,sequence,time,latitude,longitude,missing_before
+    0,1,2026-03-01T00:00:00Z,61.5000000,-149.2500000,
+    23,2,2026-03-01T01:00:00Z,61.5001100,-149.2500700,0
+    69,4,2026-03-01T03:00:00Z,61.5003300,-149.2502100,1
+
+    """
+  with_dump(text.replace("\n", "\r"), () => {
+    expect table_from("dump --hex") == expected
+    for (input, place) in [
+      ("ff\rff\rf", "line 3, column 2"),
+      ("c01a\r\nffff\rff\n\rffzz\r", "line 5, column 3"),
+    ] {
+      stderr = "collar-salvage: {place}: expected a hex digit\n"
+      expect run_command("--hex -", input) == CommandResult { exit_code: 2, stderr }
+    }
+  })
+}
+
 test "a memory that has wrapped gives both legs, in order of time" with scenarios {
   with_dump(pasted.ring, () => {
     expected = """
