@@ -1,3 +1,5 @@
+import codec
+
 test "digits may be in either case, with any spacing between bytes" {
   expect from_hex("") == []
   expect from_hex(" \t\r\n") == []
@@ -28,4 +30,32 @@ test "any memory reads back" (cells: List<(u8, Bool, Bool)>) {
   }
 
   expect from_hex(text) == cells.map(cell => cell.0)
+}
+
+type LineEnd = lf | cr_lf | cr
+
+test "an error has its line and column, however the lines end" (
+  lines: List<(List<u8>, LineEnd)>,
+  last_line: List<u8>,
+) {
+  var text = ""
+  for (bytes, end) in lines {
+    text.add(codec.hex(bytes))
+
+    // An empty line here would turn the CR before it and its own LF into one line end.
+    if end == :lf and text.ends_with("\r") { text.add(" ") }
+    text.add(match end {
+      :lf => "\n"
+      :cr_lf => "\r\n"
+      :cr => "\r"
+    })
+  }
+
+  (mistake, place) = each(("z", 1), ("fz\r", 2), ("f", 2), ("f\r", 2), ("f\r\n", 2), ("f\nz", 2))
+  _ = from_hex(text + codec.hex(last_line) + mistake) catch at {
+    expect at == NotHex { line: lines.size + 1, column: 2 * last_line.size + place }
+    return
+  }
+
+  panic("the mistake was accepted")
 }
