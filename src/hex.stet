@@ -52,10 +52,15 @@ pub fn from_hex(text: [u8]) -> List<u8> {
 // A table, since a branch can't guess whether the next digit is a letter.
 const digit_values: List<u8> = List.filled_by(256, char => u8(u8(char).to_digit(16) else 16))
 
+// LF, CR LF and a lone CR each end one line.
 fn not_hex_at(text: [u8], at: Size) -> NotHex {
-  before = text[..at]
-  NotHex {
-    line: before.count(char => char == '\n') + 1,
-    column: at - (before.find_last('\n') else -1),
+  var line = 1, line_start: Size = 0
+  for i, char in text[..at] {
+    if char == '\n' or (char == '\r' and text.get(i + 1) != '\n') {
+      line += 1
+      line_start = i + 1
+    }
   }
+
+  NotHex { line, column: at - line_start + 1 }
 }
