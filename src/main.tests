@@ -296,6 +296,93 @@ test "each leg has a row, which says how it begins" with scenarios {
   })
 }
 
+test "each reboot begins a leg, despite a stale record inside a good one" with scenarios {
+  text = """
+    c01a17010000008081a369c027a824e0410aa7d9315368
+    c01a1702000000bc81a3690c2ca824243f0aa727c4f6d8
+    c01a1703000000f881a3695830a824683c0aa7638b6de7
+    c01a17040000003482a369a434a824ac390aa72a1eb775
+    c01a2e050000007082a369f038a824f0360aa7c01a17070000000700000000000000000000004c90958f5de3ed3f
+    c01a1706000000ac82a3693c3da82434340aa7247f1581
+    c01a1707000000e882a3698841a82478310aa7562565b2
+    c01a17080000002483a369d445a824bc2e0aa7bb573cb0
+    c01a17090000006083a369204aa824002c0aa7b00578f4
+    c01a170a0000009c83a3696c4ea82444290aa7e7ecf704
+    c01a170b000000d883a369b852a82488260aa72669148c
+    c01a170c0000001484a3690457a824cc230aa78ff0a4cc
+    c01a17010000005084a369505ba82410210aa75e7b418f
+    c01a17020000008c84a3699c5fa824541e0aa76dac381d
+    c01a1703000000c884a369e863a824981b0aa76a72bcfd
+    c01a17040000000485a3693468a824dc180aa7d486e0d1
+    c01a17050000004085a369806ca82420160aa791e3302c
+    c01a17060000007c85a369cc70a82464130aa77f002ad8
+    c01a1707000000b885a3691875a824a8100aa727ca52cb
+    c01a1708000000f485a3696479a824ec0d0aa78e46064c
+    c01a17090000003086a369b07da824300b0aa717743936
+    c01a170a0000006c86a369fc81a82474080aa754215ced
+    c01a170b000000a886a3694886a824b8050aa79477ceb3
+    c01a170c000000e486a369948aa824fc020aa758a575fc
+    c01a17010000002087a369e08ea82440000aa79b4566ef
+    c01a17020000005c87a3692c93a82484fd09a77b58f0a3
+    c01a17030000009887a3697897a824c8fa09a7aa0294af
+    c01a1704000000d487a369c49ba8240cf809a70d0456db
+    c01a17050000001088a36910a0a82450f509a732285414
+    c01a17060000004c88a3695ca4a82494f209a72817f072
+    c01a17070000008888a369a8a8a824d8ef09a7b4c287f6
+    c01a1708000000c488a369f4aca8241ced09a75a306941
+    c01a17090000000089a36940b1a82460ea09a796b13e0d
+    c01a170a0000003c89a3698cb5a824a4e709a788e2641d
+    c01a170b0000007889a369d8b9a824e8e409a702312145
+    c01a170c000000b489a36924bea8242ce209a78e66b77d
+
+    """
+  expected = """
+    leg,begins,records,missing,first_offset,first_sequence,first_time,last_offset,last_sequence,last_time
+    1,,12,0,0,1,2026-03-01T00:00:00Z,276,12,2026-03-01T00:11:00Z
+    2,restart,12,0,299,1,2026-03-01T00:12:00Z,552,12,2026-03-01T00:23:00Z
+    3,restart,12,0,575,1,2026-03-01T00:24:00Z,828,12,2026-03-01T00:35:00Z
+
+    """
+  with_dump(text, () => { expect table_from("dump --hex --show legs") == expected })
+}
+
+test "of fixes that are stamped late, those that go forward are kept" with scenarios {
+  text = """
+    c01a17010000008081a369c027a824e0410aa7d9315368
+    c01a17020000008381a3690c2ca824243f0aa7526d4bbe
+    c01a17030000008281a3695830a824683c0aa7f6e21029
+    c01a17040000008481a369a434a824ac390aa7cf21bb98
+    c01a2e050000008481a369f038a824f0360aa7c01a17070000000700000000000000000000004c90958f8eb026fc
+    c01a17060000008581a3693c3da82434340aa74cf86f9d
+    c01a17070000008881a3698841a82478310aa75f2fd503
+    c01a17080000008881a369d445a824bc2e0aa7e317ac95
+    c01a17090000008881a369204aa824002c0aa767c98de2
+    c01a170a0000008981a3696c4ea82444290aa7cacf20c8
+    c01a170b0000008a81a369b852a82488260aa774143804
+    c01a170c0000008d81a3690457a824cc230aa740e4854c
+    c01a170d0000008e81a369505ba82410210aa726e2b9ec
+    c01a170e0000008d81a3699c5fa824541e0aa7889fe850
+    c01a170f0000008f81a369e863a824981b0aa79f53326f
+    c01a17100000009081a3693468a824dc180aa72c3ef63c
+
+    """
+  expected = """
+    offset,sequence,time,latitude,longitude,missing_before,leg
+    0,1,2026-03-01T00:00:00Z,61.5000000,-149.2500000,,1
+    46,3,2026-03-01T00:00:02Z,61.5002200,-149.2501400,1,1
+    92,5,2026-03-01T00:00:04Z,61.5004400,-149.2502800,1,1
+    138,6,2026-03-01T00:00:05Z,61.5005500,-149.2503500,0,1
+    207,9,2026-03-01T00:00:08Z,61.5008800,-149.2505600,2,1
+    230,10,2026-03-01T00:00:09Z,61.5009900,-149.2506300,0,1
+    253,11,2026-03-01T00:00:10Z,61.5011000,-149.2507000,0,1
+    322,14,2026-03-01T00:00:13Z,61.5014300,-149.2509100,2,1
+    345,15,2026-03-01T00:00:15Z,61.5015400,-149.2509800,0,1
+    368,16,2026-03-01T00:00:16Z,61.5016500,-149.2510500,0,1
+
+    """
+  with_dump(text, () => { expect table_from("dump --hex --leg-cost 1") == expected })
+}
+
 test "thousands of legs are each listed once" with scenarios {
   memory = List.filled_by(2100, i => hourly(2100 - i)).flatten()
   with_dump(memory, () => {
