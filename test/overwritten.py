@@ -35,9 +35,14 @@ def check_one_plain_write(name):
         assert (done.returncode, stretches) in [(0, [1]), (0, [2]), (0, [2, 1]), (2, [])], (done.returncode, stretches)
 
 
-def check_endless_write(count, spell, command, column):
+def check_endless_write(name, count, form, source, table):
     """A writer goes round and round a mapping, which leaves the file's time alone. Each round puts
-    up the numbers by one, so at any moment they're as many rounds on, or from some point one less."""
+    up the numbers by one, so at any moment the later records are at most one round behind."""
+    command, column = f'"$PROGRAM" {form} --show {table} {source} {name}', {"track": 1, "map": 3}[table]
+
+    def spell(data):
+        return data.hex().encode() if form == "--hex" else data
+
     def record(i, rounds):
         return spell(encode(i * 10**6 + rounds, SPRING + 2 * 10**6 * i))
 
@@ -49,7 +54,7 @@ def check_endless_write(count, spell, command, column):
                 return
 
     page = spell(b"\xff" * 4096)
-    with open("mapped", "w+b", buffering=0) as file:
+    with open(name, "w+b", buffering=0) as file:
         file.write(b"".join(record(i, 0) + page[len(record(i, 0)):] for i in range(count)))
         memory, is_over = mmap.mmap(file.fileno(), 0), threading.Event()
     writer = threading.Thread(target=keep_writing, daemon=True)
@@ -68,13 +73,8 @@ def check_endless_write(count, spell, command, column):
 
 if __name__ == "__main__":
     # The smaller is read whole, and the larger in pieces. Standard input may be read as a stream.
-    for count, (spell, form), source, (table, column) in itertools.product(
-        [60, 1000],
-        [(bytes, ""), (lambda data: data.hex().encode(), "--hex")],
-        ["mapped", "- < mapped", "- <> mapped"],
-        [("track", 1), ("map", 3)],
-    ):
-        check_endless_write(count, spell, f'"$PROGRAM" {form} --show {table} {source}', column)
-
+    cases = itertools.product([60, 1000], ["", "--hex"], ["", "- <", "- <>"], ["track", "map"])
     with ProcessPoolExecutor(5) as pool:
+        for check in [pool.submit(check_endless_write, f"mapped{i}", *case) for i, case in enumerate(cases)]:
+            check.result()
         list(pool.map(check_one_plain_write, "abcde"))
