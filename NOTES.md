@@ -1,12 +1,7 @@
 # Notes
 
 ## Open questions
-- **What should `--every` print in a gap?** Its ticket gives each tick the nearest record, however
-  far off that is. That would fill a lost week with copies of two fixes, against rule 3 and SPEC.md.
-  So a tick in a gap has a row with just its time. "Other rules" says which ticks those are.
-- **Should `--every` repeat fixes when N is shorter than the collar's schedule?** The layout can't
-  tell a slow schedule from a collar that fell silent, so today both are gaps: hourly fixes with
-  `--every 900` give three empty rows in four.
+None.
 
 ## Rules that must always hold
 1. No two recovered records share a byte, whatever their legs.
@@ -16,8 +11,9 @@
 4. Every byte is counted once, as recovered, erased or damaged, just as a plain scan would count it.
 5. Without `--legs`, the track only goes forward, by at least a second for each step in sequence
    number, and no such chain has more records. With it, each leg goes forward in that way.
-6. No memory is too damaged to be read, and the dump is never changed.
-7. The output tells of the dump as it was at one moment, and never mixes its old and new bytes.
+6. No memory is too damaged to be read, and the dump is never changed, whether or not the command
+   line is right.
+7. The output tells of the dump as it was at one moment, or else the exit code is 2.
 8. The animal is never in two places at once: every row of the track is later than the one before,
    across legs too.
 9. `--legs` never recovers fewer records than the same command without it.
@@ -42,13 +38,14 @@
   exception is a tick between two records with consecutive numbers that are at most 1.5 N apart.
   Those are one step apart, to the nearest step, so nothing is absent there.
 - A tick can be later than any time that a record can hold, which ends in 2106.
-- With `--hex`, a line may end in LF, CR LF or CR. A byte-order mark isn't hex, and a text with no
-  digits is an empty memory.
-- A dump of more than 256 KiB is read twice, so it has to stay as it is until the command ends. If
-  its size or its time of modification changes during the first reading, the command stops with exit
-  code 2 and prints no table. After that, it stops just if bytes that it reads again have changed,
-  and before it prints any record from them. A smaller dump, or a hex one, is read whole, and is
-  read again if it changes meanwhile.
+- With `--hex`, LF, CR LF and a lone CR each end one line, however they're mixed. A byte-order mark
+  isn't hex, and a text with no digits is an empty memory.
+- A binary dump of more than 256 KiB has to stay as it is until the command ends. If its size or its
+  time of modification changes during the first reading, the command stops with exit code 2 and
+  prints no table. After that, it stops just if the bytes that it read first have changed, and
+  before it prints any record from them. A smaller dump, a hex one, or one on a standard input that's
+  partly read or open for writing, is read whole twice before anything is printed.
 - If standard error is redirected to the dump, the command exits with 2 and gives no message.
+- On a wrong command line, the VALUE in `--NAME=VALUE` names a file too.
 - A position is never judged by how far the animal would have had to move.
 - The picture has at most 256 cells of equal size, and a single lost byte changes its cell.

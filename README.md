@@ -28,6 +28,8 @@ The track goes to standard output as CSV, and this summary goes to standard erro
         12288  ......x=====xx=========x==========-...............XX............
                = recovered  . erased  - both  x some damage  X mostly damaged
 
+`Rejected` is followed by what to try: `--legs`, or with legs a lower `--leg-cost`, unless that's 0.
+
 `--show` chooses another table, and `-` reads the memory from standard input:
 
     tmp/collar-salvage --show map - < samples/wolf.bin
@@ -46,8 +48,17 @@ count the memory's bytes. Anything else, or half a byte, is refused with its lin
 It exits with 0 if it recovered any record, 1 if it found none, 2 for a wrong command line or a dump
 that can't be read, isn't hex or changes, and 3 if the output couldn't be written. It has no
 permission to write a file. It also exits with 2 if standard output or standard error is redirected
-to the dump, and writes nothing there. But a shell's `>` empties the file before any program can
-stop it.
+to the dump, and writes nothing there. With a wrong command line or `--help`, every file that's
+named counts as the dump, and so does standard input's if `-` is given. But a shell's `>` empties
+the file before any program can stop it, and nothing tells which file is behind a pipe.
+
+A file is read twice, and if the readings differ, the command exits with 2. So the output tells of
+bytes that the file held at one moment. The limits:
+- A half-written file that stays still while it's read can't be told from a finished one. Let a copy
+  finish before you run the command.
+- Bytes that change and then change back between the two readings may go unnoticed.
+- A pipe or a device is read once, with no check. So is a standard input that's partly read or open
+  for writing, if the command has no right to open its file.
 
 The sample is from a simulation: `python3 test/collar.py 16384 3 > tmp/wolf.bin`.
 
@@ -112,7 +123,7 @@ On four cores of a 2.1 GHz Xeon, for a nearly full 256 MiB memory with six milli
 | Table | Output thrown away | Without AVX-512 | Output to a file | Memory |
 |-|-|-|-|-|
 | `track` | 0.087 s | 0.14 s | 0.19 s | 16 to 22 MB |
-| `map` | 0.054 s | 0.089 s | 0.065 s | 11 MB |
+| `map` | 0.084 s | not measured | 0.086 s | 11 MB |
 
 A file is read twice, in pieces, on all cores, so it mustn't change meanwhile. Input from a pipe is
 held in memory instead.
@@ -122,7 +133,7 @@ held in memory instead.
 2. A quick draft of the chain leaves a few places where another chain could be as good
    (src/draft.stet). Only those get the full search (src/track.stet and search.stet).
 3. The second reading prints the records (src/track_table.stet, track_rows.stet and like_rows.stet).
-   The map doesn't need it.
+   The pieces that a table doesn't need are read again just to compare them (src/dump.stet).
 
 Where much of a memory is in conflict, as in one that's shuffled or has two deployments with the
 same numbers, much of it gets the full search, on one core. A million such records take up to 3 s
@@ -138,8 +149,12 @@ quiet one.
 | Wrapped or restarted | 2 s |
 | The same or with twenty restarts, and with 2% of its records torn and 170,000 stale ones, most inside others | 4 to 6 s |
 | That damage, with a clock that covers the same time twice | 12 s |
-| That damage, with a thousand restarts | 19 s |
+| That damage, with a thousand restarts | 12 s |
+| A restart after every 8, 100 or 1,440 records, and one stale record inside another | 3 to 5 s |
+| A fix a second, each stamped up to 2 s late, and that stale record | 45 s and 1.7 GB |
 
+That search is quick on most memories, but not on all, such as the last. So its work is limited, and
+then one that takes n log² n steps at worst starts afresh (src/search.stet or time_search.stet).
 A million shuffled records can take half a minute, if some overlap or a leg's cost is very high.
 `--hex` holds the whole text in memory, and takes about a second more for 256 MiB.
 
@@ -205,6 +220,8 @@ Proved, for any memory, with or without `--legs` unless it says otherwise:
   just if it's pairs of digits with spacing between them, and the memory is what they spell.
 - **A run that succeeds prints the table that was asked for once,** after one heading. The `legs`
   table's heading and rows are only tested.
+- **No table, help or usage error is printed before the check** that neither stream leads to the
+  dump. That the check looks at the right files, and judges them rightly, is only tested.
 
 Checked on every run. The program stops rather than go on if one of these is false, and for the
 first three it's proved that no track skips the check:
@@ -214,10 +231,9 @@ first three it's proved that no track skips the check:
 - Without `--legs`, the track has at least as many records as a quick first guess at it. So it's
   empty only if the memory has no whole record.
 - The parts that the cores scan and print come back in order, with none left out.
-- The dump has the same size and time of modification after its first reading as when it was opened.
-  That misses a write which leaves both alone, as one through a mapping may, or one within the same
-  tick of the disk's clock as the write before it. A device is read once, with no such check.
-- A piece of the dump that's read again has the same CRC-64 as when its records were tested.
+- A dump's file has the same size and time of modification after its first reading as before it.
+- It reads the same the second time: byte for byte if it's read whole, or else by the CRC-64 of each
+  piece.
 
 Only tested:
 - **That the track has the right records,** whenever `--legs` is used or any two whole records
@@ -234,16 +250,11 @@ Only tested:
   and the exit code are compared with a plain version's, on generated memories.
 - That `--every` leaves the summary and the other tables as they are.
 - That the dump, the table and the options are the ones on the command line.
-- That a dump which changes, at any step of a run, gives the output for its old bytes or its new
-  ones, or else exit code 2 and no row from the changed bytes.
-- That the program doesn't crash, on generated and hostile memories.
-
-Tested, but with known bugs, which are in REVIEWS.md:
-- That the program doesn't stall. `--legs` can take minutes on a collar that reboots often.
-- That nothing is printed into the dump. The program can't open a file to write it, but output
-  that's redirected to the dump does reach it if the command line is wrong, or the dump is given as
-  `- <> dump`. Nor can it tell which file is behind a pipe.
-- The line and column of an error in a hex dump. They're wrong if its lines end in CR alone.
+- That every byte of a file is read twice. So a dump which changes, at any step of a run, gives the
+  output for bytes that it held at one moment, or else exit code 2.
+- That nothing is printed into the dump, for right and wrong command lines and each redirection.
+- The line and column of an error in a hex dump.
+- That the program doesn't crash or stall, on generated and hostile memories.
 
 Where the proofs stop:
 - They suppose that the dump's file stays as it is during the run.

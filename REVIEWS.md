@@ -1,5 +1,8 @@
 # Reviews
 
+The five bugs below have been fixed, and the summary now says what to try. The owner has let the
+other behaviors stand.
+
 ## 2027-01-07, after `--every`
 
 ### Bugs, worst first
