@@ -43,8 +43,8 @@ None.
 - A binary dump of more than 256 KiB has to stay as it is until the command ends. If its size or its
   time of modification changes during the first reading, the command stops with exit code 2 and
   prints no table. After that, it stops just if the bytes that it read first have changed, and
-  before it prints any record from them. A smaller dump, a hex one, or one on a standard input that's
-  partly read or open for writing, is read whole twice before anything is printed.
+  before it prints any record from them. A smaller dump, a hex one, or one on a standard input
+  that's partly read or open for writing, is read whole twice before anything is printed.
 - If standard error is redirected to the dump, the command exits with 2 and gives no message.
 - On a wrong command line, the VALUE in `--NAME=VALUE` names a file too.
 - A position is never judged by how far the animal would have had to move.

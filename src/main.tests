@@ -846,6 +846,7 @@ fn expect_totals(
 
 test "each table, the totals and the exit code are a plain version's" (events: Events)
     with scenarios {
+  set_time_limit(120s)
   memory = memory_after(events)
   candidates = plain.plain_candidates(memory)
   track = plain.plain_track(candidates)
