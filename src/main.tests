@@ -10,14 +10,14 @@ import ./plain
 import ./record { Record }
 
 // Runs a test's commands on a machine that has this memory in the file `dump`.
-fn with_dump(memory: [u8], scene: fn()) {
+pub fn with_dump(memory: [u8], scene: fn()) {
   scenarios.run(main, autostart: false, () => {
     write_file("dump", memory)
     scene()
   })
 }
 
-fn table_from(arguments: Str) -> Text {
+pub fn table_from(arguments: Str) -> Text {
   outcome = run_command(arguments)
   expect outcome.exit_code == 0
   outcome.stdout

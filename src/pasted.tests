@@ -1,4 +1,4 @@
-// Small memories in hex, with a record on each line, for the tests of legs.
+// Small memories in hex, with a record on each line, for the tests of the command.
 
 // Records 15 to 25 have wrapped around, and lie before 1 to 12.
 pub const ring = """
@@ -66,4 +66,64 @@ pub const nested = """
   c01a1702000000a09da369902fa824103a0aa768244d45
   c01a1704000000c0b9a3696037a82440320aa728458f66
   c01a1705000000d0c7a369483ba824582e0aa743760905
+  """
+
+// Records 1, 2 and 4 and a torn one, among runs of 0xFF of each length that matters.
+pub const blank_lengths = """
+  c01a1701000000908fa369a82ba824f83d0aa71dc8d53a
+  ffffffffffffff
+  c01a2302000000a09da369902fa824103a0aa7ffffffffffffffffffffffffee20855b
+  ffffffffffffffff
+  c01a1703000000b0aba3
+  c01a1704000000c0b9a3696037a82440320aa728458f66
+  ff
+  """
+
+// Record 9 has record 2 inside it, 3 is off the globe, and 0 is stale.
+pub const overlap_and_stale = """
+  c01a1701000000908fa369a82ba824f83d0aa71dc8d53a
+  c01a2a090000001000a469e84aa824b81e0aa7c01a1b02000000a09da369902fa824103a0aa77e187ff3ae843e81
+  c01a1703000000b0aba36901e9a43500000000d550ff8a
+  c01a17000000008081a369c027a824e0410aa748a03bc6
+  c01a1704000000c0b9a3696037a82440320aa728458f66
+  """
+
+// Record 2 was written twice, and either 5 or 3 can come next.
+pub const repeats_and_ties = """
+  c01a1701000000908fa369a82ba824f83d0aa71dc8d53a
+  c01a1702000000a09da369902fa824103a0aa768244d45
+  c01a1702000000a09da369902fa824103a0aa768244d45
+  c01a1705000000b0aba369483ba824582e0aa7b41e9577
+  c01a1703000000b0aba3697833a82428360aa71e382ceb
+  c01a17090000001000a469e84aa824b81e0aa7aac7878a
+  """
+
+// The least and the greatest times, positions and lengths. The third record is off the globe.
+pub const extremes = """
+  c01a17000000000000000000175bca002eb694311e4f16
+  c01aff010000007f5dbc38ffffffff01000000000102030405060708090a0b0c0d0e0f101112131415161718191a
+  1b1c1d1e1f202122232425262728292a2b2c2d2e2f303132333435363738393a3b3c3d3e3f404142434445464748
+  494a4b4c4d4e4f505152535455565758595a5b5c5d5e5f606162636465666768696a6b6c6d6e6f70717273747576
+  7778797a7b7c7d7e7f808182838485868788898a8b8c8d8e8f909192939495969798999a9b9c9d9e9fa0a1a2a3a4
+  a5a6a7a8a9aaabacadaeafb0b1b2b3b4b5b6b7b8b9babbbcbdbebfc0c1c2c3c4c5c6c7c8c9cacbcccdcecfd0d1d2
+  d3d4d5d6d7d8d9dadbdcdddedfe0e1e2e3e4e5e6e717fe9e76
+  c01a1702000000805dbc380000000001d2496bcc98f09e
+  c01a1700000080ffffffff00e9a43500d2496b39b7162a
+  """
+
+// Fixes that come about halfway between hours, of which the fourth is erased.
+pub const halfway_with_gap = """
+  c01a17010000008e96a369a82ba824f83d0aa7b10c470a
+  c01a1702000000b2a4a369902fa824103a0aa7922249f6
+  c01a1703000000c2b2a3697833a82428360aa73bdde6f6
+  ffffffffffffffffffffffffffffffffffffffffffffff
+  c01a1705000000ccd5a369483ba824582e0aa734ab81fa
+  """
+
+// Two records, and two more after a restart.
+pub const short_restart = """
+  c01a1701000000908fa369a82ba824f83d0aa71dc8d53a
+  c01a1702000000a09da369902fa824103a0aa768244d45
+  c01a1701000000c5b9a369a82ba824f83d0aa75e64d25e
+  c01a1702000000cbc7a369902fa824103a0aa7ce699c86
   """
