@@ -36,6 +36,12 @@ pub data Record {
 // The offset of the first byte after the record.
 pub fn Record.end(self) -> Int { @start + @length }
 
+// Slack is a record's time minus its number. A collar takes a second or more for each record, so
+// this never falls along a chain.
+pub fn slack_of(sequence: Size, time: u32) -> Int { time - sequence }
+
+pub fn Record.slack(self) -> Int { slack_of(@sequence, @time) }
+
 // Whether a whole record starts at this offset, with its marker, a checksum that matches and a
 // position that's on the globe.
 pub spec fn is_record_at(memory: [u8], at: Int) -> Bool {

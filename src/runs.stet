@@ -4,7 +4,7 @@ part proofs/runs
 
 import ./record {
   Record, follows, is_chain, is_copy, is_record_at, is_stored, latitude_at, length_at, longitude_at,
-  record_starts, sequence_at, time_at,
+  record_starts, sequence_at, slack_of, time_at,
 }
 
 // Valid records that lie end to end, each with the next number and a later time. They all start in
@@ -98,9 +98,8 @@ pub fn record_count(runs: [Run]) -> Int {
   runs.sum(run => Int(run.count))
 }
 
-// Slack is a record's time minus its number. It never falls along a chain.
-pub fn Run.first_slack(self) -> Int { Int(@first_time) - @sequence }
-pub fn Run.last_slack(self) -> Int { @last_time - @last_sequence() }
+pub fn Run.first_slack(self) -> Int { slack_of(@sequence, @first_time) }
+pub fn Run.last_slack(self) -> Int { slack_of(@last_sequence(), @last_time) }
 
 // A collar writes forward through its memory, counts up, and takes at least a second for each
 // record, including those that were lost.

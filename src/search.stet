@@ -27,8 +27,6 @@ type Node {
   start: Int,
   end: Int,
   sequence: Int,
-  // The time minus the sequence number. A collar takes a second or more for each record, so this
-  // never falls along a chain.
   slack: Int,
   // The best chain so far that this record can follow.
   before: Chain = Chain {},
@@ -40,8 +38,13 @@ fn Node.chain(self) -> Chain { Chain { worth: @before.worth + record_worth, last
 pub fn best_chain(candidates: [Record]) -> List<Size> {
   var nodes = List.filled_by(candidates.size, index => {
     record = candidates[index]
-    sequence = Int(record.sequence)
-    Node { index, start: record.start, end: record.end(), sequence, slack: record.time - sequence }
+    Node {
+      index,
+      start: record.start,
+      end: record.end(),
+      sequence: record.sequence,
+      slack: record.slack(),
+    }
   })
 
   nodes.sort_by_int(node => node.sequence)

@@ -56,9 +56,6 @@ fn strands_of(candidates: [Record]) -> List<Strand> {
   strands
 }
 
-// A record's time minus its number, which never falls along a chain.
-fn slack_of(record: Record) -> Int { Int(record.time) - record.sequence }
-
 // The three ways in which a record has to be later than one that it follows.
 pub type Axis = offset | sequence | slack
 
@@ -70,7 +67,7 @@ fn arrange(edit strands: [Strand], candidates: [Record], axes: [Axis], depth: Si
   sorted.select_nth(edit strands, middle, (a, b) => match axis {
     :offset => a.first < b.first
     :sequence => candidates[a.first].sequence < candidates[b.first].sequence
-    :slack => slack_of(candidates[a.first]) < slack_of(candidates[b.first])
+    :slack => candidates[a.first].slack() < candidates[b.first].slack()
   })
 
   arrange(edit strands[..middle], candidates, axes, depth + 1)
@@ -210,7 +207,7 @@ pub fn Paths.extend(edit self, strand: Size, first: Size, last: Size) {
   if first > @strands[strand].first { @offer_step(first - 1, first) }
 
   record = @candidates[last]
-  var batch = Batch { first, last, sequence: record.sequence, slack: slack_of(record) }
+  var batch = Batch { first, last, sequence: record.sequence, slack: record.slack() }
   @link(edit batch)
   var branch = Branch { from: 0, to: @strands.size }
   @search(branch, edit batch)
@@ -219,7 +216,7 @@ pub fn Paths.extend(edit self, strand: Size, first: Size, last: Size) {
   var bounds = Bounds {
     index: first,
     sequence: start.sequence,
-    slack: slack_of(start),
+    slack: start.slack(),
     worth: @ending_at(last).worth,
   }
 
