@@ -4,23 +4,12 @@
 // and in time. So this is a heaviest chain in three dimensions. The search splits the candidates in
 // two by number, solves the lower half, offers its chains to the upper half, and then solves that.
 // It takes n log n steps when most of the candidates agree, and n log² n at worst.
+import ./choice { Choice, unbroken_step_worth }
 import ./record { Record }
-
-// A chain is known by its last record, as an index into the candidates. An empty one is worth 0.
-type Chain { worth: Int = 0, last: Size = 0 }
-
-fn Chain.beats(self, other: Chain) -> Bool {
-  @worth > other.worth or (@worth == other.worth and @last < other.last)
-}
-
-fn Chain.improve(edit self, other: Chain) {
-  if other.beats(self) { self = other }
-}
 
 // Sequence numbers have 32 bits, so a chain has fewer than 2^32 steps. One more record is then
 // worth more than all of its unbroken steps, and those only settle ties.
 const record_worth = 1 << 32
-const unbroken_step_worth = 1
 
 type Node {
   index: Size,
@@ -29,10 +18,10 @@ type Node {
   sequence: Int,
   slack: Int,
   // The best chain so far that this record can follow.
-  before: Chain = Chain {},
+  before: Choice<Int> = Choice {},
 }
 
-fn Node.chain(self) -> Chain { Chain { worth: @before.worth + record_worth, last: @index } }
+fn Node.chain(self) -> Choice<Int> { Choice { worth: @before.worth + record_worth, last: @index } }
 
 // Returns the indexes of the best chain's records, in order.
 pub fn best_chain(candidates: [Record]) -> List<Size> {
@@ -51,7 +40,7 @@ pub fn best_chain(candidates: [Record]) -> List<Size> {
   solve(edit nodes)
 
   // A chain's numbers rise, so one pass backward meets all of its records.
-  var indexes = List<Size>(), rest = Chain {}
+  var indexes = List<Size>(), rest = Choice<Int> {}
   for node in nodes { rest.improve(node.chain()) }
   for node in reverse nodes {
     if rest.worth > 0 and node.index == rest.last {
@@ -93,7 +82,7 @@ fn offer(lower: [Node], edit upper: [Node], bonus: Int) {
   var strays = List<Size>()
   for i, edit node in upper {
     if leader.end <= node.start and leader.slack <= node.slack {
-      node.before.improve(with_bonus(leader.chain(), bonus))
+      node.before.improve(leader.chain().plus(bonus))
     } else {
       strays.push(i)
     }
@@ -119,7 +108,7 @@ fn offer_to_strays(lower: [Node], edit upper: [Node], take strays: List<Size>, b
     edit stray = upper[i]
     while passed < useful.size and useful[passed].end <= stray.start {
       node = useful[passed]
-      tree.add(slacks.partition_point(slack => slack < node.slack), with_bonus(node.chain(), bonus))
+      tree.add(slacks.partition_point(slack => slack < node.slack), node.chain().plus(bonus))
       passed += 1
     }
 
@@ -127,14 +116,12 @@ fn offer_to_strays(lower: [Node], edit upper: [Node], take strays: List<Size>, b
   }
 }
 
-fn with_bonus(chain: Chain, bonus: Int) -> Chain { Chain { ..chain, worth: chain.worth + bonus } }
-
 // A Fenwick tree, which gives the best chain that was added at a given rank or below.
-type BestUpTo { chains: List<Chain> }
+type BestUpTo { chains: List<Choice<Int>> }
 
-fn BestUpTo.new(ranks: Size) -> BestUpTo { BestUpTo { chains: List.filled(ranks, Chain {}) } }
+fn BestUpTo.new(ranks: Size) -> BestUpTo { BestUpTo { chains: List.filled(ranks, Choice<Int> {}) } }
 
-fn BestUpTo.add(edit self, rank: Int, chain: Chain) {
+fn BestUpTo.add(edit self, rank: Int, chain: Choice<Int>) {
   var at = rank
   while at < @chains.size {
     @chains[at].improve(chain)
@@ -142,8 +129,8 @@ fn BestUpTo.add(edit self, rank: Int, chain: Chain) {
   }
 }
 
-fn BestUpTo.best(self, rank: Int) -> Chain {
-  var best = Chain {}, at = rank
+fn BestUpTo.best(self, rank: Int) -> Choice<Int> {
+  var best = Choice<Int> {}, at = rank
   while at >= 0 {
     best.improve(@chains[at])
     at = (at & (at + 1)) - 1

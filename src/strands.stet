@@ -1,30 +1,13 @@
-// Finds the best path that a record can follow, without trying each earlier record.
+// Finds the best choice that a record can follow, without trying each earlier record.
 //
 // A strand is a stretch of the candidates in which each can follow the one before. Any other record
-// can follow just some first part of a strand, and the last of those has the best path. The strands
-// are the leaves of a k-d tree, whose bounds usually rule out nearly all of them for a record.
+// can follow just some first part of a strand, and the best choice ends at the last of those. The
+// strands are the leaves of a k-d tree, whose bounds usually rule out nearly all of them for a
+// record.
 import sorted
+import ./choice { Choice, point_worth, unbroken_step_worth }
 import ./record { Record }
 import ./runs { Run, can_follow }
-
-// A choice of rows is ranked by its score, then by fewer legs, and then by its unbroken steps.
-// Times have 32 bits, so there are fewer than 2^32 of each, and one number can hold all three.
-pub const point_worth = i128(1 << 34) * (1 << 34)
-pub const extra_leg_worth = -i128(1 << 34)
-pub const unbroken_step_worth = i128(1)
-
-// A choice of rows, which is known by its last one, as an index into the candidates.
-pub data Path { worth: i128, last: Size }
-
-pub fn Path.beats(self, other: Path) -> Bool {
-  @worth > other.worth or (@worth == other.worth and @last < other.last)
-}
-
-pub fn Path.improve(edit self, other: Path) {
-  if other.beats(self) { self = other }
-}
-
-pub fn Path.plus(self, worth: i128) -> Path { Path { ..self, worth: @worth + worth } }
 
 // The candidates from index `first` up to `end`.
 pub data Strand { first: Size, end: Size }
@@ -74,10 +57,10 @@ fn arrange(edit strands: [Strand], candidates: [Record], axes: [Axis], depth: Si
   arrange(edit strands[middle..], candidates, axes, depth + 1)
 }
 
-// What a path would gain from a row for each number up to this one.
+// What a choice would gain from a row for each number up to this one.
 fn par(sequence: Int) -> i128 { (point_worth + unbroken_step_worth) * sequence }
 
-// The extremes of the paths that end in a branch of the tree. It starts with none.
+// The extremes of the choices that end in a branch of the tree. It starts with none.
 type Bounds {
   // The least of these, for their last records.
   index: Size = 1 << 56,
@@ -96,30 +79,30 @@ fn Bounds.widen(edit self, other: Bounds) {
   @lead = max(@lead, other.lead)
 }
 
-// Candidates of one strand that get their paths together, since most rivals are of no use to any.
+// Candidates of one strand that are searched for together, since most rivals are of no use to any.
 type Batch {
   first: Size,
   last: Size,
   // What the last one can follow includes all that the others can.
   sequence: Int,
   slack: Int,
-  // The worst of the paths that they follow so far, outright and against par.
-  weakest: Path = Path { worth: 0, last: 0 },
-  least_lead: Path = Path { worth: 0, last: 0 },
+  // The worst of the choices that they follow so far, outright and against par.
+  weakest: Choice = Choice {},
+  least_lead: Choice = Choice {},
 }
 
-// This is false only if no path in these bounds is better for any of the batch.
+// This is false only if no choice in these bounds is better for any of the batch.
 inline fn Bounds.may_help(self, batch: Batch) -> Bool {
   @index < batch.first
     and @sequence < batch.sequence
     and @slack <= batch.slack
-    and Path { worth: @worth + unbroken_step_worth, last: @index }.beats(batch.weakest)
-    and Path { worth: @lead + unbroken_step_worth, last: @index }.beats(batch.least_lead)
+    and Choice { worth: @worth + unbroken_step_worth, last: @index }.beats(batch.weakest)
+    and Choice { worth: @lead + unbroken_step_worth, last: @index }.beats(batch.least_lead)
 }
 
 // Roughly, the best that the batch could get from these bounds.
-inline fn Bounds.promise(self, batch: Batch) -> Path {
-  Path { worth: min(@worth, @lead + par(batch.sequence - 1)), last: @index }
+inline fn Bounds.promise(self, batch: Batch) -> Choice {
+  Choice { worth: min(@worth, @lead + par(batch.sequence - 1)), last: @index }
 }
 
 // The branch of the tree that has the strands from `from` up to `to`.
@@ -135,40 +118,40 @@ fn Branch.slot(self) -> Size {
   if @is_leaf() { 2 * @from } else { 2 * @middle() - 1 }
 }
 
-// The best path that ends at each candidate, for those that have been given one.
-pub type Paths {
+// The best choice that ends at each candidate, for those that have been given one.
+pub type StrandTree {
   candidates: [Record],
   pub readonly strands: List<Strand>,
-  // The path that each one follows. A path's first row follows an empty one, with its own index.
+  // The choice that each one follows. A first row follows an empty one, with its own index.
   worths: List<i128>,
   lasts: List<Size>,
-  tree: List<Bounds>,
+  bounds: List<Bounds>,
   // The work so far, in forks that were passed and records that were offered a strand.
   pub readonly work: Int = 0,
 }
 
 // The candidates are in the order of the memory. The choice of axes only affects the speed.
-pub fn Paths.new(candidates: [Record], axes: [Axis]) -> Paths {
+pub fn StrandTree.new(candidates: [Record], axes: [Axis]) -> StrandTree {
   var strands = strands_of(candidates)
   arrange(edit strands, candidates, axes, 0)
-  tree = List.filled(2 * strands.size, Bounds {})
+  bounds = List.filled(2 * strands.size, Bounds {})
   worths = List.filled(candidates.size, i128(0))
-  Paths { candidates, strands, worths, lasts: List.filled_by(candidates.size, i => i), tree }
+  StrandTree { candidates, strands, worths, lasts: List.filled_by(candidates.size, i => i), bounds }
 }
 
-inline fn Paths.followed_by(self, index: Size) -> Path {
-  Path { worth: @worths[index], last: @lasts[index] }
+inline fn StrandTree.followed_by(self, index: Size) -> Choice {
+  Choice { worth: @worths[index], last: @lasts[index] }
 }
 
-pub inline fn Paths.ending_at(self, index: Size) -> Path {
-  Path { worth: @worths[index] + point_worth, last: index }
+pub inline fn StrandTree.ending_at(self, index: Size) -> Choice {
+  Choice { worth: @worths[index] + point_worth, last: index }
 }
 
-// The indexes of a path's rows, in order.
-pub fn Paths.rows_of(self, path: Path) -> List<Size> {
-  if path.worth == 0 { return [] }
+// The indexes of a choice's rows, in order.
+pub fn StrandTree.rows_of(self, choice: Choice) -> List<Size> {
+  if choice.worth == 0 { return [] }
 
-  var indexes: List<Size> = [path.last], index = path.last
+  var indexes: List<Size> = [choice.last], index = choice.last
   while @lasts[index] != index {
     index = @lasts[index]
     indexes.push(index)
@@ -178,26 +161,28 @@ pub fn Paths.rows_of(self, path: Path) -> List<Size> {
   indexes
 }
 
-// Has a candidate follow this path, unless it has a better one.
-pub inline fn Paths.offer(edit self, index: Size, path: Path) {
-  if path.beats(@followed_by(index)) { (@worths[index], @lasts[index]) = (path.worth, path.last) }
+// Has a candidate follow this choice, unless it has a better one.
+pub inline fn StrandTree.offer(edit self, index: Size, choice: Choice) {
+  if choice.beats(@followed_by(index)) {
+    (@worths[index], @lasts[index]) = (choice.worth, choice.last)
+  }
 }
 
 // Likewise for a step within a leg.
-inline fn Paths.offer_step(edit self, from: Size, to: Size) {
-  var path = @ending_at(from)
+inline fn StrandTree.offer_step(edit self, from: Size, to: Size) {
+  var choice = @ending_at(from)
   if Int(@candidates[from].sequence) + 1 == @candidates[to].sequence {
-    path.worth += unbroken_step_worth
+    choice.worth += unbroken_step_worth
   }
 
-  @offer(to, path)
+  @offer(to, choice)
 }
 
-// Gives their best paths to a strand's next candidates, from `first` to `last`. Any candidate of
+// Gives their best choices to a strand's next candidates, from `first` to `last`. Any candidate of
 // another strand that they can follow has to have its own already.
-pub fn Paths.extend(edit self, strand: Size, first: Size, last: Size) {
-  // A strand's first goes by itself. Until it has its path, nearly any rival would look better for
-  // the rest, and if it can follow none, a tie would too.
+pub fn StrandTree.extend(edit self, strand: Size, first: Size, last: Size) {
+  // A strand's first goes by itself. Until it has its choice, nearly any rival would look better
+  // for the rest, and if it can follow none, a tie would too.
   if first == @strands[strand].first and last > first {
     @extend(strand, first, first)
     @extend(strand, first + 1, last)
@@ -225,29 +210,29 @@ pub fn Paths.extend(edit self, strand: Size, first: Size, last: Size) {
   }
 
   loop {
-    @tree[branch.slot()].widen(bounds)
+    @bounds[branch.slot()].widen(bounds)
     if branch.is_leaf() { break }
     branch = if strand < branch.middle() { branch.lower() } else { branch.upper() }
   }
 }
 
 // Offers each of the batch the step from the one before, and notes what a rival has to beat.
-fn Paths.link(edit self, edit batch: Batch) {
+fn StrandTree.link(edit self, edit batch: Batch) {
   batch.weakest = @followed_by(batch.first)
   for i in batch.first..=batch.last {
     if i > batch.first { @offer_step(i - 1, i) }
-    lead = Path { worth: @worths[i] - par(Int(@candidates[i].sequence) - 1), last: @lasts[i] }
+    lead = Choice { worth: @worths[i] - par(Int(@candidates[i].sequence) - 1), last: @lasts[i] }
     if i == batch.first or batch.least_lead.beats(lead) { batch.least_lead = lead }
   }
 }
 
 // Offers the batch each strand in this part of the tree that may help it.
-fn Paths.search(edit self, from: Branch, edit batch: Batch) {
+fn StrandTree.search(edit self, from: Branch, edit batch: Batch) {
   var branch = from
-  if not @tree[branch.slot()].may_help(batch) { return }
+  if not @bounds[branch.slot()].may_help(batch) { return }
   while not branch.is_leaf() {
     @work += 1
-    (lower, upper) = (@tree[branch.lower().slot()], @tree[branch.upper().slot()])
+    (lower, upper) = (@bounds[branch.lower().slot()], @bounds[branch.upper().slot()])
     match (lower.may_help(batch), upper.may_help(batch)) {
       (false, false) => return
       (true, false) => branch = branch.lower()
@@ -257,7 +242,7 @@ fn Paths.search(edit self, from: Branch, edit batch: Batch) {
         is_upper_likelier = upper.promise(batch).beats(lower.promise(batch))
         @search(if is_upper_likelier { branch.upper() } else { branch.lower() }, edit batch)
         branch = if is_upper_likelier { branch.lower() } else { branch.upper() }
-        if not @tree[branch.slot()].may_help(batch) { return }
+        if not @bounds[branch.slot()].may_help(batch) { return }
       }
     }
   }
@@ -266,7 +251,7 @@ fn Paths.search(edit self, from: Branch, edit batch: Batch) {
 }
 
 // Offers each of the batch the step from the last of this strand that it can follow.
-fn Paths.offer_strand(edit self, strand: Strand, edit batch: Batch) {
+fn StrandTree.offer_strand(edit self, strand: Strand, edit batch: Batch) {
   if strand.first <= batch.first < strand.end { return }
 
   end = @end_of_followed(strand.first, strand.end, batch.last)
@@ -285,6 +270,6 @@ fn Paths.offer_strand(edit self, strand: Strand, edit batch: Batch) {
 }
 
 // Where the candidates end that this one can follow, within a part of a strand.
-fn Paths.end_of_followed(self, first: Size, end: Size, index: Size) -> Size {
+fn StrandTree.end_of_followed(self, first: Size, end: Size, index: Size) -> Size {
   first + @candidates[first..end].partition_point(earlier => follows(earlier, @candidates[index]))
 }

@@ -1,24 +1,24 @@
 // Searches for the rows with the highest score, in n log² n steps whatever the memory holds.
 //
-// It splits the candidates in two at some time, solves the earlier half, offers its paths to the
+// It splits the candidates in two at some time, solves the earlier half, offers its choices to the
 // later half, and then solves that. Each record implies a range of numbers that the collar could
 // have reached at the split, and a leg can step across it just between records whose ranges meet.
+import ./choice { Choice, point_worth, unbroken_step_worth }
 import ./record { Record }
-import ./strands { Path, point_worth, unbroken_step_worth }
 
 type Node {
   index: Size,
   sequence: u32,
   time: u32,
-  // The best path so far that this record can follow.
-  before: Path = Path { worth: 0, last: 0 },
+  // The best choice so far that this record can follow.
+  before: Choice = Choice {},
 }
 
-fn Node.path(self) -> Path { Path { worth: @before.worth + point_worth, last: @index } }
+fn Node.choice(self) -> Choice { Choice { worth: @before.worth + point_worth, last: @index } }
 
-fn leader_of(nodes: [Node]) -> Path {
-  var leader = Path { worth: 0, last: 0 }
-  for node in nodes { leader.improve(node.path()) }
+fn leader_of(nodes: [Node]) -> Choice {
+  var leader = Choice {}
+  for node in nodes { leader.improve(node.choice()) }
   leader
 }
 
@@ -32,7 +32,7 @@ pub fn rows_by_halves(candidates: [Record], new_leg_worth: i128) -> List<Size> {
   nodes.sort_by_int(node => node.time)
   solve(edit nodes, new_leg_worth)
 
-  // A path's times rise, so one pass backward meets all of its rows.
+  // A choice's times rise, so one pass backward meets all of its rows.
   var indexes = List<Size>(), rest = leader_of(nodes)
   for node in reverse nodes {
     if rest.worth > 0 and node.index == rest.last {
@@ -45,11 +45,11 @@ pub fn rows_by_halves(candidates: [Record], new_leg_worth: i128) -> List<Size> {
   indexes
 }
 
-// The nodes are sorted by time, and have been offered every path that ends before them.
+// The nodes are sorted by time, and have been offered every choice that ends before them.
 fn solve(edit nodes: [Node], new_leg_worth: i128) {
   if nodes.is_empty() or nodes[0].time == nodes[nodes.size - 1].time { return }
 
-  // Equal times stay on the same side, since they can't be in the same path.
+  // Equal times stay on the same side, since they can't be in the same choice.
   pivot = max(nodes[nodes.size / 2].time, nodes[0].time + 1)
   split = nodes.partition_point(node => node.time < pivot)
   solve(edit nodes[..split], new_leg_worth)
@@ -57,7 +57,7 @@ fn solve(edit nodes: [Node], new_leg_worth: i128) {
   new_leg = leader_of(nodes[..split]).plus(new_leg_worth)
   for edit node in nodes[split..] { node.before.improve(new_leg) }
 
-  useful = nodes[..split].filter(node => node.path().plus(unbroken_step_worth).beats(new_leg))
+  useful = nodes[..split].filter(node => node.choice().plus(unbroken_step_worth).beats(new_leg))
   offer_steps(useful, edit nodes[split..], pivot)
   solve(edit nodes[split..], new_leg_worth)
 }
@@ -74,7 +74,7 @@ fn Node.numbers_at(self, time: Int) -> Numbers {
   }
 }
 
-// Sweeps through the memory. Each earlier path goes into a tree as the sweep passes its last row,
+// Sweeps through the memory. Each earlier choice goes into a tree as the sweep passes its last row,
 // and each later node asks the tree for the best one whose numbers meet its own.
 fn offer_steps(take earlier: List<Node>, edit later: [Node], pivot: Int) {
   var leasts = earlier.map(node => node.numbers_at(pivot).least)
@@ -87,7 +87,7 @@ fn offer_steps(take earlier: List<Node>, edit later: [Node], pivot: Int) {
   for i in order {
     edit node = later[i]
     while passed < earlier.size and earlier[passed].index < node.index {
-      tree.add(earlier[passed].numbers_at(pivot), earlier[passed].path())
+      tree.add(earlier[passed].numbers_at(pivot), earlier[passed].choice())
       passed += 1
     }
 
@@ -95,19 +95,19 @@ fn offer_steps(take earlier: List<Node>, edit later: [Node], pivot: Int) {
   }
 }
 
-// A segment tree of paths by their numbers. Two ranges meet just if one has the other's least
+// A segment tree of choices by their numbers. Two ranges meet just if one has the other's least
 // number, so there's a leaf for each of those. Slot i's halves are 2i and 2i + 1.
 type Ranges {
   leasts: List<Int>,
-  // For each slot, the best path whose range starts in it, and the best that covers it.
-  starting: List<Path>,
-  covering: List<Path>,
+  // For each slot, the best choice whose range starts in it, and the best that covers it.
+  starting: List<Choice>,
+  covering: List<Choice>,
 }
 
 fn Ranges.new(take leasts: List<Int>) -> Ranges {
   leasts.sort_by_int(least => least)
   leasts.dedup()
-  starting = List.filled(2 * leasts.size, Path { worth: 0, last: 0 })
+  starting = List.filled(2 * leasts.size, Choice<i128> {})
   Ranges { leasts, starting, covering: starting }
 }
 
@@ -116,16 +116,16 @@ fn Ranges.leaf(self, number: Int) -> Size {
   @leasts.size + @leasts.partition_point(least => least < number)
 }
 
-fn Ranges.add(edit self, numbers: Numbers, path: Path) {
+fn Ranges.add(edit self, numbers: Numbers, choice: Choice) {
   (first, end) = (@leaf(numbers.least), @leaf(numbers.most + 1))
-  each_slot_above(first, slot => @starting[slot].improve(path))
-  each_slot_within(first, end, slot => @covering[slot].improve(path))
+  each_slot_above(first, slot => @starting[slot].improve(choice))
+  each_slot_within(first, end, slot => @covering[slot].improve(choice))
 }
 
-// The best path that a later record with these numbers can follow within a leg.
-fn Ranges.best_step(self, numbers: Numbers) -> Path {
+// The best choice that a later record with these numbers can follow within a leg.
+fn Ranges.best_step(self, numbers: Numbers) -> Choice {
   (first, end) = (@leaf(numbers.least), @leaf(numbers.most + 1))
-  var best = Path { worth: 0, last: 0 }
+  var best = Choice {}
   each_slot_above(first, slot => best.improve(@covering[slot]))
   each_slot_within(first, end, slot => best.improve(@starting[slot]))
 
