@@ -1,5 +1,5 @@
 // A collar's life as several chains, which are called legs, in order of time.
-import ./leg_search { best_single_leg }
+import ./search { best_chain }
 import ./record { Record }
 import ./runs { Run, can_follow }
 
@@ -95,7 +95,7 @@ pub fn without_overlaps(take candidates: List<Record>) -> List<Record> {
 
   // This is the chain that `salvage` chooses, whose own search is slow when two halves of a memory
   // are in conflict, as they are after a wrap or a restart.
-  chain = best_single_leg(candidates)
+  chain = best_chain(candidates)
   var kept: Size = 0, next: Size = 0
   for i in 0..candidates.size {
     record = candidates[i]

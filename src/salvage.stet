@@ -2,7 +2,7 @@
 import cores
 import ./draft { Contest, Draft, Progress, find_contests }
 import ./dump { Dump, Fingerprint, Rereader }
-import ./leg_search { best_rows }
+import ./search { best_rows }
 import ./legs { LegCost, Legs, without_overlaps }
 import ./memory_map {
   Stretch, covers_once, erased_from, is_cut, is_in_track, is_map_of, join_up, lists_erased,

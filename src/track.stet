@@ -3,7 +3,7 @@ import ./draft { Contest }
 import ./piece { PieceSize }
 import ./record { Record, is_stored }
 import ./runs { Run, add_run, are_stored, can_follow, goes_forward, record_count, starts_of }
-import ./search
+import ./search/chain_by_halves { chain_by_halves }
 
 // How many records the collar wrote between two neighbors in the track.
 pub fn missing_between(earlier: Run, later: Run) -> Int {
@@ -68,7 +68,7 @@ pub fn settle(contest: Contest, take entrants: Entrants, piece_size: PieceSize) 
 
   (before, after) = (entrants.before, entrants.after)
   candidates = candidates_between(before?.record, take entrants.records, after?.record)
-  best = search.best_chain(candidates)
+  best = chain_by_halves(candidates)
   between = best[Int(before is not none)..best.size - Int(after is not none)]
   if not between.any(index => may_be_in(contest.strays, candidates[index])) { return none }
 

@@ -159,7 +159,7 @@ test "it agrees with the plain version where strays contest parts of long runs" 
 test "the contests give what one search of all the candidates does, from any draft" (seed: u64) {
   var rng = random.new(seed), draft = Draft { chain: [], strays: [] }
   candidates = nearly_tidy(edit rng, 400)
-  best = search.best_chain(candidates).map(index => candidates[index])
+  best = chain_by_halves(candidates).map(index => candidates[index])
   expect choose_track(candidates) == best
 
   for run in runs_of(candidates) {

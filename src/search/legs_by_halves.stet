@@ -4,7 +4,7 @@
 // later half, and then solves that. Each record implies a range of numbers that the collar could
 // have reached at the split, and a leg can step across it just between records whose ranges meet.
 import ./choice { Choice, point_worth, unbroken_step_worth }
-import ./record { Record }
+import ../record { Record }
 
 type Node {
   index: Size,
@@ -24,7 +24,7 @@ fn leader_of(nodes: [Node]) -> Choice {
 
 // Returns the indexes of the best rows, in order of time. The candidates are in the order of the
 // memory, and none overlap.
-pub fn rows_by_halves(candidates: [Record], new_leg_worth: i128) -> List<Size> {
+pub fn legs_by_halves(candidates: [Record], new_leg_worth: i128) -> List<Size> {
   var nodes = List.filled_by(candidates.size, index => {
     Node { index, sequence: candidates[index].sequence, time: candidates[index].time }
   })

@@ -1,5 +1,6 @@
 import random
 import ./plain
+import ./search/strand_tree { max_batch_size }
 
 fn candidate(start: Int, sequence: Int, time: Int) -> Record {
   Record { start, length: 24, sequence: u32(sequence), time: u32(time), latitude: 0, longitude: 0 }
@@ -15,8 +16,8 @@ const unlimited = Int.max_value()
 // The best rows, which each of the searches has to give.
 fn agreed_rows(candidates: [Record], leg_cost: Int) -> List<Size> {
   rows = best_rows(candidates, leg_cost)
-  expect rows_by_tree(candidates, worth_of_new_leg(leg_cost), unlimited) == rows
-  expect rows_by_halves(candidates, worth_of_new_leg(leg_cost)) == rows
+  expect legs_by_tree(candidates, worth_of_new_leg(leg_cost), unlimited) == rows
+  expect legs_by_halves(candidates, worth_of_new_leg(leg_cost)) == rows
   rows
 }
 
@@ -44,7 +45,7 @@ test "the greatest numbers and times fit" {
   last = 0xffff_ffff
   extremes = laid_out([(last, 0), (0, last), (0, 1), (last - 2, last - 1)])
   expect agreed_rows(extremes, 0) == [0, 2, 3, 1]
-  expect agreed_rows(extremes, 1_000_000_000) == [2, 3] and best_single_leg(extremes) == [2, 3]
+  expect agreed_rows(extremes, 1_000_000_000) == [2, 3] and best_chain(extremes) == [2, 3]
 }
 
 // With so few values, records often repeat and tie.
@@ -97,8 +98,8 @@ test "it agrees with the plain version on a longer life" (seed: u64) {
 test "the best single leg is the best chain, even among overlaps" (seed: u64) {
   var rng = random.new(seed)
   candidates = eventful_life(edit rng, rng.below(1000), 12)
-  best = best_chain(candidates)
-  expect best_single_leg(candidates) == best and single_leg_by_tree(candidates, unlimited) == best
+  best = chain_by_halves(candidates)
+  expect best_chain(candidates) == best and chain_by_tree(candidates, unlimited) == best
 }
 
 // Like plain_rows, but it keeps only each path's rank and last step, so it can take long lives.
@@ -141,24 +142,24 @@ test "batches and long strands don't change the answer" (seed: u64) {
   expect chosen(kept, leg_cost) == rows_by_pairs(kept, leg_cost)
 
   long = eventful_life(edit rng, 3000, 24, rarities: 11)
-  best = best_chain(long)
-  expect agreed_rows(long, 1_000_000_000) == best and best_single_leg(long) == best
-  expect single_leg_by_tree(long, unlimited) == best
+  best = chain_by_halves(long)
+  expect agreed_rows(long, 1_000_000_000) == best and best_chain(long) == best
+  expect chain_by_tree(long, unlimited) == best
 }
 
 test "the tree does little work for a collar that often reboots" {
   period = each(8, 100, 1440)
   candidates = laid_out(List.filled_by(300 * period, i => (1 + i % period, 60 * i)))
   max_work = 8 * candidates.size
-  expect single_leg_by_tree(candidates, max_work) == List.filled_by(period, i => i)
-  expect rows_by_tree(candidates, worth_of_new_leg(10), max_work) is not none
+  expect chain_by_tree(candidates, max_work) == List.filled_by(period, i => i)
+  expect legs_by_tree(candidates, worth_of_new_leg(10), max_work) is not none
 }
 
 test "where the tree gives up, the rows are still the best" {
   set_time_limit(120s)
   var rng = random.new(1)
   late = laid_out(List.filled_by(100_000, i => (i, i + rng.below(10))))
-  expect single_leg_by_tree(late, max_work_for_one_leg * late.size) is none
-  expect rows_by_tree(late, worth_of_new_leg(1_000_000), max_work_for_legs * late.size) is none
-  expect best_rows(late, 1_000_000) == best_single_leg(late)
+  expect chain_by_tree(late, max_work_for_chain * late.size) is none
+  expect legs_by_tree(late, worth_of_new_leg(1_000_000), max_work_for_legs * late.size) is none
+  expect best_rows(late, 1_000_000) == best_chain(late)
 }

@@ -6,8 +6,8 @@
 // record.
 import sorted
 import ./choice { Choice, point_worth, unbroken_step_worth }
-import ./record { Record }
-import ./runs { Run, can_follow }
+import ../record { Record }
+import ../runs { Run, can_follow }
 
 // The candidates from index `first` up to `end`.
 pub data Strand { first: Size, end: Size }
@@ -78,6 +78,8 @@ fn Bounds.widen(edit self, other: Bounds) {
   @worth = max(@worth, other.worth)
   @lead = max(@lead, other.lead)
 }
+
+pub const max_batch_size = 64
 
 // Candidates of one strand that are searched for together, since most rivals are of no use to any.
 type Batch {
