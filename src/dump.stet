@@ -4,7 +4,6 @@ import cores
 import crc
 import io
 import ./hex { from_hex, is_hex, is_hex_of }
-import ./output { stat_of }
 import ./piece { Piece, PieceSize, max_piece_size }
 import ./record { Record }
 import ./runs { Run }
@@ -95,7 +94,7 @@ fn read_whole(file: io.File) -> List<u8> {
 
 // Standard input has to be read in order if it's partly read or open for writing, even from a file.
 fn read_stdin() -> List<u8> {
-  stat = stat_of(none)
+  stat: io.Stat? = io.stat("/dev/stdin") catch _ { none }
   bytes = io.read_stdin()
   if stat is some(before) and before.kind == :file {
     // Being handed a file doesn't always give the right to open it.

@@ -4,14 +4,14 @@
 // standard error.
 import cli
 import io
-import system { Setting }
 import ./dump { Dump }
+import ./dump_guard { fail_if_printed_to, named_paths, refuse }
 import ./hex { NotHex }
 import ./legs { LegCost, Legs, default_leg_cost }
 import ./legs_table { print_legs }
 import ./legs_track_table { print_legs_track }
 import ./map_table { print_map }
-import ./output { IntoDump, LostOutput, fail_if_printed_to }
+import ./output { LostOutput }
 import ./rejected_table { print_rejected }
 import ./runs { goes_forward }
 import ./salvage { Salvage, salvage, salvage_legs }
@@ -120,30 +120,6 @@ fn print_table(options: Options) -> Salvage {
   }
 
   found
-}
-
-// Any of these could be the dump, when the command line can't say which. None is standard input.
-fn named_paths() -> List<Path?> {
-  names = Env.args() + Env.args().filter_map(value_of)
-  names.map(name => if name == "-" { none } else { "{name}" })
-}
-
-// The VALUE in --NAME=VALUE.
-fn value_of(argument: Setting) -> Setting? {
-  parts = (try argument.after_prefix("--")).split_settings("=")
-  var value = try parts.get(1)
-  for part in parts[2..] { value = "{value}={part}" }
-  value
-}
-
-fn refuse(stream: IntoDump) -> u8 {
-  claim result == 2
-  claim if stream == :standard_error { io.report never called }
-
-  match stream {
-    :standard_output => io.report(2, "collar-salvage: the output is the dump itself")
-    :standard_error => 2  // Even a message would change the dump.
-  }
 }
 
 fn main() -> u8 {

@@ -5,27 +5,6 @@ import ./scan { Span }
 // Standard output couldn't be written. Any other failure is in reading the dump.
 pub data LostOutput { cause: io.Error }
 
-// Printing to this stream would change the dump.
-pub type IntoDump = standard_output | standard_error
-
-// The limits keep the program from writing a file, but not from printing to one that it's handed.
-// A dump with no path is on standard input.
-pub fn fail_if_printed_to(dumps: [Path?]) {
-  files = dumps.filter_map(stat_of)
-  if leads_to_any("/dev/stderr", files) { fail IntoDump.standard_error }
-  if leads_to_any("/dev/stdout", files) { fail IntoDump.standard_output }
-}
-
-fn leads_to_any(stream: Path, files: [io.Stat]) -> Bool {
-  target = stat_of(stream) else return false
-  target.kind is :file | :block_device and files.any(file => file.is_same_file(target))
-}
-
-// A system that can't say where a name leads is no reason to refuse a dump.
-pub fn stat_of(path: Path?) -> io.Stat? {
-  io.stat(path else "/dev/stdin") catch _ { none }
-}
-
 pub fn print(text: [u8]) {
   claim if succeeds { io.printed() == text }
 
