@@ -29,8 +29,10 @@ pub fn Dump.of(take memory: List<u8>, piece_size: PieceSize = max_piece_size) ->
   Dump { source: :held(memory), size, piece_size }
 }
 
+const max_small_file_size = 256 * 1024
+
 // A file that a driver makes up may not have the size that it reports, and those are small.
-const max_size_read_whole = 256 * 1024
+fn has_known_size(stat: io.Stat) -> Bool { stat.kind == :file and stat.size > max_small_file_size }
 
 // Whether this is the memory in the named file, or else on standard input.
 spec fn is_input(path: Path?, memory: [u8]) -> Bool {
@@ -42,47 +44,44 @@ spec fn is_input(path: Path?, memory: [u8]) -> Bool {
   }
 }
 
-// Opens a file, or standard input if there's no path. What can be read only once is read whole.
-pub fn Dump.open(path: Path?) -> Dump {
+// How the input spells the memory.
+pub type Format = binary | hex
+
+// Opens a file, or standard input if there's no path. Only a large binary file is read in pieces.
+pub fn Dump.open(path: Path?, format: Format = :binary) -> Dump {
   claim never uses files except [files.read]
 
   // The dump has all of the input, and nothing else.
-  claim every memory: List<u8> {
-    if succeeds and is_input(path, memory) { result.holds(memory) }
-  }
-
-  file = if path is some(name) {
-    io.open(name)
-  } else {
-    io.open_stdin() else return Dump.of(read_stdin())
-  }
-
-  stat = file.stat()
-  if stat.kind != :file or stat.size <= max_size_read_whole { return Dump.of(read_whole(file)) }
-
-  size = file.size()
-  Dump { source: :file(file, stat), size, piece_size: max_piece_size }
-}
-
-// Likewise for a memory that's written in hex, which is always read whole.
-pub fn Dump.open_hex(path: Path?) -> Dump {
-  claim never uses files except [files.read]
-  claim every text: List<u8> {
-    if succeeds and is_input(path, text) {
-      is_hex(text)
-        and result.source is :held(memory)
-        and is_hex_of(text, memory)
-        and result.holds(memory)
+  claim every input: List<u8> {
+    if succeeds and is_input(path, input) {
+      match format {
+        :binary => result.holds(input)
+        :hex => is_hex(input)
+          and result.source is :held(memory)
+          and is_hex_of(input, memory)
+          and result.holds(memory)
+      }
     }
   }
 
-  file = if path is some(name) {
-    io.open(name)
-  } else {
-    io.open_stdin() else return Dump.of(from_hex(read_stdin()))
+  opened: io.File? = if path is some(name) { io.open(name) } else { io.open_stdin() }
+  file = take opened else return Dump.spelled(read_stdin(), format)
+  if format == :binary {
+    stat = file.stat()
+    if has_known_size(stat) {
+      size = file.size()
+      return Dump { source: :file(file, stat), size, piece_size: max_piece_size }
+    }
   }
 
-  Dump.of(from_hex(read_whole(file)))
+  Dump.spelled(read_whole(file), format)
+}
+
+fn Dump.spelled(take input: List<u8>, format: Format) -> Dump {
+  match format {
+    :binary => Dump.of(input)
+    :hex => Dump.of(from_hex(input))
+  }
 }
 
 fn read_whole(file: io.File) -> List<u8> {
@@ -109,13 +108,15 @@ fn read_stdin() -> List<u8> {
 // write sets the time only as it begins, so one that was already under way shows only in the bytes.
 // If each is the same twice, the file held them all at the moment between the two readings.
 fn confirm(bytes: [u8], file: io.File, before: io.Stat) {
-  if not ends_with(file, before.size, bytes) or file.stat() != before { fail file.error(:changed) }
+  if not ends_with(file, before, bytes) or file.stat() != before { fail file.error(:changed) }
 }
 
-fn ends_with(file: io.File, size: Int, bytes: [u8]) -> Bool {
-  if size <= max_size_read_whole { return file.read_all().ends_with(bytes) }
+fn ends_with(file: io.File, stat: io.Stat, bytes: [u8]) -> Bool {
+  // Without the size, only reading to the end shows where the bytes should start.
+  if not has_known_size(stat) { return file.read_all().ends_with(bytes) }
 
-  start = Size.of(size - bytes.size) else return false
+  // A large file is compared a chunk at a time, so that it isn't held twice.
+  start = Size.of(stat.size - bytes.size) else return false
   var compared: Size = 0, is_same = true
   file.read_with(at: start, chunk => {
     is_same = is_same and bytes[compared..].starts_with(chunk)

@@ -94,8 +94,7 @@ fn print_table(options: Options) -> Salvage {
       and print_legs.calls.size == Int(options.show == :legs)
   }
 
-  path = options.dump.path()
-  dump = if options.hex { Dump.open_hex(path) } else { Dump.open(path) }
+  dump = Dump.open(options.dump.path(), if options.hex { :hex } else { :binary })
   found = if options.cost_of_legs() is some(cost) {
     salvage_legs(dump, cost)
   } else {
