@@ -44,9 +44,7 @@ pub fn survey(dump: Dump) -> Survey {
   }
 
   whole = survey_jobs(dump)
-
-  // Pieces that were read before and after a change would make a memory that never was.
-  dump.fail_if_changed()
+  dump.confirm_first_reading()
   if whole.from != 0 or whole.to != dump.size { panic("the jobs cover the dump") }
   whole.found
 }
