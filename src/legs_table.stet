@@ -1,15 +1,20 @@
 // Prints a row for each leg, as CSV.
 import ./cells { utc }
+import ./dump { Dump }
 import ./legs { Legs }
 import ./output { print }
 import ./record { Record }
+import ./salvage { Salvage }
 
 // Where legs are free, there can be as many as there are records.
 const legs_per_part = 1024
 
-pub fn print_legs(legs: Legs) {
+pub fn print_legs(found: Salvage, dump: Dump) {
+  claim never uses files except [files.read]
   claim never uses Stdout except [print]
 
+  legs = found.legs else panic("this table needs legs")
+  found.confirm(dump, will_read_track: false)
   print(
     "leg,begins,records,missing,"
       + "first_offset,first_sequence,first_time,last_offset,last_sequence,last_time\n"

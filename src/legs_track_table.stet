@@ -2,9 +2,11 @@
 import cores
 import io
 import ./cells { add_row, write_number, write_record, write_text }
+import ./dump { Dump }
 import ./legs { Legs, leg_of, missing_of }
 import ./output { Printed, Rows, print }
 import ./record { Record }
+import ./salvage { Salvage }
 import ./scan { Span }
 import ./wording { Fix, number_text }
 
@@ -35,15 +37,20 @@ spec fn are_rows(rows: Rows<Record>, all: [Record]) -> Bool {
 }
 
 // Each row is printed once and in order, with its count of missing records and its leg.
-pub fn print_legs_track(legs: Legs) -> Printed<Record> {
+pub fn print_legs_track(found: Salvage, dump: Dump) -> Printed<Record> {
+  claim never uses files except [files.read]
   claim never uses Stdout except [print_heading, print_parts]
   claim before print_parts { print_heading returned _ }
   claim if succeeds {
     print_heading.calls.size == 1 and print_parts.calls.size == 1
   }
 
-  claim if succeeds { result.text == rows_text(legs.rows, 0, legs.rows.size) }
+  claim if succeeds {
+    found.legs is some(legs) and result.text == rows_text(legs.rows, 0, legs.rows.size)
+  }
 
+  legs = found.legs else panic("this table needs legs")
+  found.confirm(dump, will_read_track: false)
   count = legs.rows.size
   parts = List.filled_by(count.ceil_div(rows_per_part), i => Span {
     start: i * rows_per_part,

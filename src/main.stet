@@ -7,7 +7,7 @@ import io
 import ./dump { Dump }
 import ./dump_guard { fail_if_printed_to, named_paths, refuse }
 import ./hex { NotHex }
-import ./legs { LegCost, Legs, default_leg_cost }
+import ./legs { LegCost, default_leg_cost }
 import ./legs_table { print_legs }
 import ./legs_track_table { print_legs_track }
 import ./map_table { print_map }
@@ -47,15 +47,6 @@ spec fn is_salvage_of(found: Salvage, dump: Dump) -> Bool {
       and identical(made, found))
 }
 
-spec fn is_salvage(found: Salvage) -> Bool {
-  (last salvage returned made and identical(made, found))
-    or (last salvage_legs returned made and identical(made, found))
-}
-
-spec fn are_salvaged(legs: Legs) -> Bool {
-  last salvage_legs returned made and identical(made.legs, legs)
-}
-
 fn print_table(options: Options) -> Salvage {
   spec has_legs = options.legs or options.leg_cost is not none or options.show == :legs
 
@@ -71,9 +62,9 @@ fn print_table(options: Options) -> Salvage {
 
   claim before print_ticks(found, _, _) { found.legs is not none or goes_forward(found.track) }
   claim before print_rejected(found, dump) { is_salvage_of(found, dump) }
-  claim before print_map(found) { is_salvage(found) }
-  claim before print_legs_track(legs) { are_salvaged(legs) }
-  claim before print_legs(legs) { are_salvaged(legs) }
+  claim before print_map(found, dump) { is_salvage_of(found, dump) }
+  claim before print_legs_track(found, dump) { is_salvage_of(found, dump) }
+  claim before print_legs(found, dump) { is_salvage_of(found, dump) }
   claim never uses Stdout except [
     print_track,
     print_legs_track,
@@ -101,21 +92,13 @@ fn print_table(options: Options) -> Salvage {
     salvage(dump)
   }
 
-  // The output is of one moment only if all of the dump reads the same twice. Legs and the track's
-  // tables read the track's records again, and the rejected table reads everything.
-  match options.show {
-    :rejected => {}
-    :map if found.legs is none => dump.confirm_except([], found.fingerprints)
-    :track | :map | :legs => dump.confirm_except(found.track, found.fingerprints)
-  }
-
   match options.show {
     :track if options.step is some(step) => _ = print_ticks(found, dump, step)
-    :track if found.legs is some(legs) => _ = print_legs_track(legs)
+    :track if found.legs is not none => _ = print_legs_track(found, dump)
     :track => _ = print_track(found, dump)
-    :map => _ = print_map(found)
+    :map => _ = print_map(found, dump)
     :rejected => _ = print_rejected(found, dump)
-    :legs => print_legs(found.legs else panic("--show legs implies --legs"))
+    :legs => print_legs(found, dump)
   }
 
   found

@@ -2,6 +2,7 @@
 import cores
 import io
 import ./cells { add_row, is_written, row_room, write_number_cell, write_text, write_time }
+import ./dump { Dump }
 import ./memory_map { Stretch, is_cut, is_map_of }
 import ./output { Printed, Rows, print }
 import ./runs { Run, lie_in_order, runs_before }
@@ -52,8 +53,9 @@ spec fn neighbors_text(track: [Run], next: Int) -> [u8] {
 }
 
 // A loss has the number and the time of the recovered record on each side of it, if there is one.
-pub fn print_map(found: Salvage) -> Printed<Stretch> {
+pub fn print_map(found: Salvage, dump: Dump) -> Printed<Stretch> {
   proved require are_apart(found.erased)
+  claim never uses files except [files.read]
   claim never uses Stdout except [print_heading, print_sections]
   claim before print_sections { print_heading returned _ }
   claim if succeeds {
@@ -66,6 +68,7 @@ pub fn print_map(found: Salvage) -> Printed<Stretch> {
     }
   }
 
+  found.confirm(dump, will_read_track: false)
   print_heading()
   print_sections(found, found.map_sections(runs_per_section))
 }

@@ -42,6 +42,7 @@ pub fn print_rejected(found: Salvage, dump: Dump) -> Printed<Rejected> {
     }
   }
 
+  // This table reads every piece again, so there are none left to confirm.
   print_heading()
   print_parts(found, dump, dump.parts())
 }

@@ -57,6 +57,16 @@ pub spec fn Salvage.is_of(self, memory: [u8]) -> Bool {
     and are_apart(@erased)
 }
 
+// Gives its second reading to each piece of the dump that wouldn't get one otherwise. A table calls
+// this before it prints, and says whether it will read the track's records. Legs were made from a
+// second reading of those already.
+pub fn Salvage.confirm(self, dump: Dump, will_read_track: Bool) {
+  claim never uses files except [files.read]
+
+  has_second_reading = will_read_track or @legs is not none
+  dump.confirm_except(if has_second_reading { @track[..] } else { [] }, @fingerprints)
+}
+
 pub fn salvage(dump: Dump) -> Salvage {
   claim never uses files except [files.read]
   claim if succeeds { goes_forward(result.track) and are_apart(result.erased) }

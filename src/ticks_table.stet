@@ -88,6 +88,7 @@ pub fn print_ticks(found: Salvage, dump: Dump, step: Step) -> Printed<Record> {
     }
   }
 
+  found.confirm(dump, will_read_track: found.legs is none)
   if found.legs is some(legs) {
     print_rows(legs.rows, found.legs, step)
   } else {

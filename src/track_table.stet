@@ -27,6 +27,7 @@ pub fn print_track(found: Salvage, dump: Dump) -> Printed<Run> {
     }
   }
 
+  found.confirm(dump, will_read_track: true)
   print_heading()
   printed = print_parts(found, dump, dump.parts())
   prove every memory: List<u8> {
