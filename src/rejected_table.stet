@@ -4,10 +4,10 @@ import io
 import ./cells { add_row, write_record }
 import ./dump { Dump, Rereader }
 import ./output { Printed, Rows, print }
+import ./rejected { Rejected, lists_the_rest, rejected_in }
 import ./runs { Run }
-import ./salvage { Salvage, lists_the_rest }
+import ./salvage { Salvage }
 import ./scan { Span }
-import ./track { Rejected }
 import ./wording { Fix }
 
 // Whether these rows tell of stored records, and of all in this range that the track lacks.
@@ -114,7 +114,7 @@ fn rejected_rows(found: Salvage, dump: Dump, part: Span) -> Rows<Rejected> {
     }
 
     reader.seek(at)
-    in_piece = found.rejected_in(reader.piece)
+    in_piece = rejected_in(found, reader.piece)
     add_rows(edit text, in_piece)
     spec listed = listed + in_piece
     at = reader.piece.base + reader.piece.size

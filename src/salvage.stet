@@ -17,9 +17,7 @@ import ./runs {
 }
 import ./scan { Span, are_apart, is_in_span }
 import ./survey { Survey, records_in, survey }
-import ./track {
-  Correction, Entrants, Rejected, are_corrections, finish_track, rejected_from, runs_at, settle,
-}
+import ./track { Correction, Entrants, are_corrections, finish_track, runs_at, settle }
 
 // Every byte that's neither in the track nor erased is damaged.
 pub data Salvage {
@@ -378,56 +376,4 @@ pub fn Salvage.map_of(self, section: Span) -> List<Stretch> {
   }
 
   map_section(section, runs, erased)
-}
-
-// Whether the listed records are stored in the memory, and each whole record that starts in this
-// range is either among them or in the track.
-pub spec fn lists_the_rest(
-  memory: [u8],
-  track: [Run],
-  listed: [Rejected],
-  from: Int,
-  to: Int,
-) -> Bool {
-  (every rejected in listed { is_stored(memory, rejected.record) }) and every start in from..to {
-    if is_record_at(memory, start) {
-      starts_of(memory, track).has(start)
-        or any rejected in listed { rejected.record.start == start }
-    }
-  }
-}
-
-// Finds the rejected records that start in a piece.
-pub fn Salvage.rejected_in(self, piece: Piece) -> List<Rejected> {
-  claim every memory: List<u8> {
-    if piece.is_of(memory) and @is_of(memory) {
-      lists_the_rest(memory, @track, result, piece.base, piece.base + piece.size)
-    }
-  }
-
-  rejected_from(records_in(piece), @recovered_in(piece), @track)
-}
-
-fn Salvage.recovered_in(self, piece: Piece) -> List<Record> {
-  claim every memory: List<u8> {
-    if piece.is_of(memory) and @is_of(memory) {
-      every record in result { starts_of(memory, @track).has(record.start) }
-    }
-  }
-
-  var records = List<Record>()
-  for i in @run_from(piece.base)..@run_from(piece.base + piece.size) {
-    members = @track[i].records(piece.held(), piece.base)
-    prove every memory: List<u8> {
-      if piece.is_of(memory) and @is_of(memory) {
-        every record in members { starts_of(memory, @track).has(record.start) }
-      }
-    } by {
-      members_are_listed(memory, @track, i, members)
-    }
-
-    records.extend(members)
-  }
-
-  records
 }

@@ -13,7 +13,7 @@ fn map_of(memory: [u8]) -> Text {
     .join(", ")
 }
 
-fn track_of(memory: [u8]) -> List<Record> {
+pub fn track_of(memory: [u8]) -> List<Record> {
   salvage(Dump.of(memory)).track.flat_map(run => run.records(memory, 0))
 }
 
@@ -99,31 +99,6 @@ test "every contest is settled, whichever job and pieces it falls in" (seed: u64
 
   track = salvage(dump).track.flat_map(run => run.records(memory, 0))
   expect track.map(record => record.sequence) == numbers
-}
-
-test "every whole record is either recovered or listed as rejected" (
-  events: Events,
-  piece_size: u8,
-) {
-  memory = memory_after(events)
-  dump = Dump.of(memory, Int(piece_size) + 1)
-  found = salvage(dump)
-  var reader = Rereader.new(dump, found.fingerprints), listed = List<Rejected>()
-  for base in 0..dump.size by dump.piece_size {
-    reader.seek(base)
-    listed.append(found.rejected_in(reader.piece))
-  }
-
-  track = track_of(memory)
-  expect found.candidates == track.size + listed.size
-  expect listed.map(rejected => rejected.record)
-    == plain.plain_candidates(memory).filter(record => not track.has(record))
-
-  for rejected in listed {
-    (start, end) = (rejected.record.start, rejected.record.end())
-    overlaps = track.any(record => max(start, record.start) < min(end, record.end()))
-    expect (rejected.reason == :overlap) == overlaps
-  }
 }
 
 test "any bytes at all can be mapped" (memory: List<u8>) {

@@ -196,32 +196,3 @@ fn add_drafted(edit track: List<Run>, chain: [Run], from: Cut?, to: Cut?) {
 
   if from is some(cut) { added[0] = added[0].from(cut.record) }
 }
-
-pub type Reason = overlap | out_of_order
-
-// A record that passes its checksum, but isn't in the track.
-pub data Rejected { record: Record, reason: Reason }
-
-// The lists are in the order of the memory, and `recovered` has those of the candidates that are in
-// the track.
-pub fn rejected_from(candidates: [Record], recovered: [Record], track: [Run]) -> List<Rejected> {
-  claim every rejected in result { candidates.has(rejected.record) }
-  claim every record in candidates {
-    (any other in recovered { other.start == record.start })
-      or any rejected in result { rejected.record == record }
-  }
-
-  var listed = List<Rejected>(), next: Size = 0
-  for record in candidates {
-    if next < recovered.size and recovered[next].start == record.start {
-      next += 1
-      continue
-    }
-
-    nearest = track.get(track.partition_point(run => run.end() <= record.start))
-    overlaps = nearest is some(run) and run.start < record.end()
-    listed.push(Rejected { record, reason: if overlaps { :overlap } else { :out_of_order } })
-  }
-
-  listed
-}
