@@ -3,6 +3,7 @@ import cores
 import io
 import ./cells { add_row, is_written, row_room, write_number_cell, write_text, write_time }
 import ./dump { Dump }
+import ./map_sections { map_of_section, map_sections }
 import ./memory_map { Stretch, is_cut, is_map_of }
 import ./output { Printed, Rows, print }
 import ./runs { Run, lie_in_order, runs_before }
@@ -70,7 +71,7 @@ pub fn print_map(found: Salvage, dump: Dump) -> Printed<Stretch> {
 
   found.confirm(dump, will_read_track: false)
   print_heading()
-  print_sections(found, found.map_sections(runs_per_section))
+  print_sections(found, map_sections(found, runs_per_section))
 }
 
 fn print_heading() {
@@ -129,7 +130,7 @@ fn map_rows(found: Salvage, section: Span) -> Rows<Stretch> {
   }
 
   track = found.track
-  stretches = found.map_of(section)
+  stretches = map_of_section(found, section)
   var text = List<u8>(), next = found.run_from(section.start)
   text.reserve_exact(stretches.size * row_room / 2)
   for i, stretch in stretches {

@@ -326,54 +326,10 @@ fn track_of_rows(kept: [Record], chosen: [Size], piece_size: PieceSize) -> List<
   track
 }
 
-pub fn Salvage.map_sections(self, step: Size) -> List<Span> {
-  claim every memory: List<u8> {
-    if @is_of(memory) {
-      join_up(result, memory.size)
-        and every section in result { is_cut(@track, @erased, section.start) }
-    }
-  } by {
-    lists_start_at_cuts(memory, @track, @erased)
-  }
-
-  sections_of(@size, @track, @erased, step)
-}
-
 // The index of the first run that starts at this offset or after it.
 pub fn Salvage.run_from(self, offset: Int) -> Size {
   claim result <= @track.size
   claim if lie_in_order(@track) { result == runs_before(@track, offset) }
 
   @track.partition_point(run => run.start < offset)
-}
-
-// Likewise for the erased stretches.
-fn Salvage.erased_from(self, offset: Int) -> Size {
-  claim result <= @erased.size
-  claim if are_apart(@erased) {
-    every i in 0..@erased.size { (i < result) == (@erased[i].start < offset) }
-  }
-
-  @erased.partition_point(span => span.start < offset)
-}
-
-pub fn Salvage.map_of(self, section: Span) -> List<Stretch> {
-  proved require are_apart(@erased)
-  claim covers_once(result, section.start, section.end)
-  claim every memory: List<u8> {
-    if @is_of(memory) and is_cut(@track, @erased, section.start) {
-      is_map_of(memory, @track, result, section.start, section.end)
-    }
-  }
-
-  runs = @track[@run_from(section.start)..@run_from(section.end)]
-  erased = @erased[@erased_from(section.start)..@erased_from(section.end)]
-  prove if lie_in_order(@track) and is_cut(@track, @erased, section.start) {
-    every at in section.start..section.end {
-      is_in_track(runs, at) == is_in_track(@track, at)
-        and is_in_span(erased, at) == is_in_span(@erased, at)
-    }
-  }
-
-  map_section(section, runs, erased)
 }

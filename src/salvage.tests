@@ -1,10 +1,12 @@
 import random
 import ./collar { blank, encode, hourly, spring }
+import ./map_sections { map_of_section, map_sections }
+import ./memory_map { Stretch }
 import ./mishaps { Events, interlocked, memory_after }
 import ./plain
 
 fn whole_map(found: Salvage, step: Size = 2) -> List<Stretch> {
-  found.map_sections(step).flat_map(section => found.map_of(section))
+  map_sections(found, step).flat_map(section => map_of_section(found, section))
 }
 
 fn map_of(memory: [u8]) -> Text {
