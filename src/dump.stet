@@ -7,8 +7,8 @@ import crc
 import io
 import ./hex { from_hex, is_hex, is_hex_of }
 import ./piece { Piece, PieceSize, max_piece_size }
-import ./record { Record }
-import ./runs { Run }
+import ./record { Record, times_rise }
+import ./runs { Run, are_records_of, are_stored, chain_times_rise, goes_forward, record_count }
 import ./scan { Span }
 
 type Source = file(io.File, when_opened: io.Stat) | held(List<u8>)

@@ -121,6 +121,37 @@ pub fn Rereader.records(edit self, run: Run) -> List<Record> {
   run.records(@piece.held(), @piece.base)
 }
 
+// Reads the records of all these runs again.
+pub fn Dump.records(self, runs: [Run], fingerprints: [Fingerprint]) -> List<Record> {
+  claim every memory: List<u8> {
+    if succeeds and @holds(memory) and are_stored(memory, runs) {
+      are_records_of(memory, result, runs)
+    }
+  }
+
+  claim every memory: List<u8> {
+    if succeeds and @holds(memory) and are_stored(memory, runs) and goes_forward(runs) {
+      times_rise(result)
+    }
+  } by {
+    chain_times_rise(memory, result, runs)
+  }
+
+  var records = List<Record>(), reader = Rereader.new(self, fingerprints)
+  records.reserve_exact(record_count(runs))
+  for i, run in runs {
+    invariant every memory: List<u8> {
+      if @holds(memory) and are_stored(memory, runs) {
+        reader.is_of(memory) and are_records_of(memory, records, runs[..i])
+      }
+    }
+
+    records.extend(reader.records(run))
+  }
+
+  records
+}
+
 const pieces_per_job = 16
 
 // Reads the pieces again, except those where one of these runs starts, whose records are read again

@@ -4,7 +4,7 @@ part proofs/runs
 
 import ./record {
   Record, follows, is_chain, is_copy, is_record_at, is_stored, latitude_at, length_at, longitude_at,
-  record_starts, sequence_at, slack_of, time_at,
+  record_starts, sequence_at, slack_of, time_at, times_rise,
 }
 
 // Valid records that lie end to end, each with the next number and a later time. They all start in
@@ -184,6 +184,12 @@ pub spec fn Run.is_made_of(self, memory: [u8], records: [Record]) -> Bool {
   records.size == @count and every i in 0..records.size {
     @has(memory, records[i]) and records[i].start == @start_of(memory, i)
   }
+}
+
+// Whether these are just the runs' records, in the same order.
+pub spec fn are_records_of(memory: [u8], records: [Record], runs: [Run]) -> Bool {
+  (every record in records { is_stored(memory, record) })
+    and records.map(record => Int(record.start)) == starts_of(memory, runs)
 }
 
 // Reads the run's records from bytes that begin at offset `base` of the memory.

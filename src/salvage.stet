@@ -227,7 +227,7 @@ pub fn salvage_legs(dump: Dump, leg_cost: LegCost) -> Salvage {
   }
 
   Survey { runs, blanks, fingerprints } = survey(dump)
-  kept = without_overlaps(read_records(runs, dump, fingerprints))
+  kept = without_overlaps(dump.records(runs, fingerprints))
   chosen = best_rows(kept, leg_cost)
   track = track_of_rows(kept, chosen, dump.piece_size)
   legs = Legs.of(chosen.map(index => kept[index]))
@@ -252,58 +252,6 @@ proof fn rows_share_no_byte(memory: [u8], legs: Legs, track: [Run]) {
   } by {
     records_are_apart(memory, track, legs.rows[i].start, legs.rows[j].start)
   }
-}
-
-// Whether these are just the runs' records, in the same order.
-pub spec fn are_records_of(memory: [u8], records: [Record], runs: [Run]) -> Bool {
-  (every record in records { is_stored(memory, record) })
-    and records.map(record => Int(record.start)) == starts_of(memory, runs)
-}
-
-// Reads the track's records again, in the order of the memory.
-pub fn Salvage.records(self, dump: Dump) -> List<Record> {
-  claim every memory: List<u8> {
-    if succeeds and dump.holds(memory) and @is_of(memory) { are_records_of(memory, result, @track) }
-  }
-
-  claim every memory: List<u8> {
-    if succeeds and dump.holds(memory) and @is_of(memory) and goes_forward(@track) {
-      times_rise(result)
-    }
-  } by {
-    chain_times_rise(memory, result, @track)
-  }
-
-  read_records(@track, dump, @fingerprints)
-}
-
-proof fn chain_times_rise(memory: [u8], records: [Record], track: [Run]) {
-  require are_stored(memory, track), goes_forward(track), are_records_of(memory, records, track)
-  claim times_rise(records)
-
-  runs_make_a_chain(memory, track)
-}
-
-fn read_records(runs: [Run], dump: Dump, fingerprints: [Fingerprint]) -> List<Record> {
-  claim every memory: List<u8> {
-    if succeeds and dump.holds(memory) and are_stored(memory, runs) {
-      are_records_of(memory, result, runs)
-    }
-  }
-
-  var records = List<Record>(), reader = Rereader.new(dump, fingerprints)
-  records.reserve_exact(record_count(runs))
-  for i, run in runs {
-    invariant every memory: List<u8> {
-      if dump.holds(memory) and are_stored(memory, runs) {
-        reader.is_of(memory) and are_records_of(memory, records, runs[..i])
-      }
-    }
-
-    records.extend(reader.records(run))
-  }
-
-  records
 }
 
 // Groups the chosen records in the order of the memory, and checks that none overlap.

@@ -8,8 +8,8 @@ import ./dump { Dump }
 import ./legs { Legs, leg_of }
 import ./output { Printed, Rows, print }
 import ./record { Record, times_rise }
-import ./runs { goes_forward }
-import ./salvage { Salvage, are_records_of }
+import ./runs { are_records_of, goes_forward }
+import ./salvage { Salvage }
 import ./scan { Span }
 import ./ticks { Step, Ticks, record_for, shown_at }
 import ./wording { angle_text, number_text, time_text }
@@ -92,7 +92,7 @@ pub fn print_ticks(found: Salvage, dump: Dump, step: Step) -> Printed<Record> {
   if found.legs is some(legs) {
     print_rows(legs.rows, found.legs, step)
   } else {
-    print_rows(found.records(dump), none, step)
+    print_rows(dump.records(found.track, found.fingerprints), none, step)
   }
 }
 

@@ -145,3 +145,10 @@ pub proof fn records_are_apart(memory: [u8], runs: [Run], a: Int, b: Int) {
   member_fits(memory, runs[j], n)
   if i == j and m != n { members_follow(memory, runs[i], min(m, n), max(m, n)) }
 }
+
+pub proof fn chain_times_rise(memory: [u8], records: [Record], track: [Run]) {
+  require are_stored(memory, track), goes_forward(track), are_records_of(memory, records, track)
+  claim times_rise(records)
+
+  runs_make_a_chain(memory, track)
+}
