@@ -1,5 +1,4 @@
 // The whole job, from a dump to its track and its map.
-import cores
 import ./draft { Contest, Draft, Progress, find_contests }
 import ./dump { Dump, Fingerprint, Rereader }
 import ./search { best_rows }
@@ -17,7 +16,7 @@ import ./runs {
 }
 import ./scan { Span, are_apart, is_in_span }
 import ./survey { Survey, records_in, survey }
-import ./track { Correction, Entrants, are_corrections, finish_track, runs_at, settle }
+import ./track { choose_track, runs_at }
 
 // Every byte that's neither in the track nor erased is damaged.
 pub data Salvage {
@@ -102,96 +101,6 @@ proof fn chosen_runs_are_a_track(memory: [u8], runs: [Run], track: [Run]) {
   starts_are_records(memory, track)
   runs_make_a_chain(memory, track)
   if is_chain(memory, starts_of(memory, runs)) { chain_goes_forward(memory, runs) }
-}
-
-fn choose_track(take runs: List<Run>, dump: Dump, fingerprints: [Fingerprint]) -> List<Run> {
-  claim if succeeds {
-    goes_forward(result) and result.is_empty() == (old runs).is_empty()
-  }
-
-  claim if succeeds and goes_forward(old runs) { result == old runs }
-  claim every memory: List<u8> {
-    if succeeds and dump.holds(memory) and are_stored(memory, old runs) {
-      are_stored(memory, result)
-    }
-  }
-
-  Draft { chain, strays } = Draft.of(runs)
-  corrections = settle_all(chain, find_contests(chain, strays), dump, fingerprints).flatten()
-  finish_track(chain, corrections)
-}
-
-spec fn are_contests(memory: [u8], chain: [Run], contests: [Contest]) -> Bool {
-  are_stored(memory, chain) and every contest in contests { are_stored(memory, contest.strays) }
-}
-
-const contests_per_job = 32
-
-fn settle_all(
-  chain: [Run],
-  contests: [Contest],
-  dump: Dump,
-  fingerprints: [Fingerprint],
-) -> List<List<Correction>> {
-  claim if succeeds and contests.is_empty() { result.is_empty() }
-  claim every memory: List<u8> {
-    if succeeds and dump.holds(memory) and are_contests(memory, chain, contests) {
-      every corrections in result { are_corrections(memory, chain, corrections) }
-    }
-  }
-
-  jobs = List.filled_by(contests.size.ceil_div(contests_per_job), i => i * contests_per_job)
-  cores.map(jobs, first => settle_from(first, chain, contests, dump, fingerprints))
-}
-
-fn settle_from(
-  first: Size,
-  chain: [Run],
-  contests: [Contest],
-  dump: Dump,
-  fingerprints: [Fingerprint],
-) -> List<Correction> {
-  claim every memory: List<u8> {
-    if succeeds and dump.holds(memory) and are_contests(memory, chain, contests) {
-      are_corrections(memory, chain, result)
-    }
-  }
-
-  var corrections = List<Correction>(), reader = Rereader.new(dump, fingerprints)
-  for contest in contests[first..min(first + contests_per_job, contests.size)] {
-    invariant every memory: List<u8> {
-      if dump.holds(memory) and are_contests(memory, chain, contests) {
-        reader.is_of(memory) and are_corrections(memory, chain, corrections)
-      }
-    }
-
-    entrants = read_entrants(chain, contest, edit reader)
-    if settle(contest, entrants, dump.piece_size) is some(correction) {
-      corrections.push(correction)
-    }
-  }
-
-  corrections
-}
-
-fn read_entrants(chain: [Run], contest: Contest, edit reader: Rereader) -> Entrants {
-  claim identical(reader.dump, old reader.dump)
-  claim every memory: List<u8> {
-    if succeeds
-        and reader.dump.holds(memory)
-        and (old reader).is_of(memory)
-        and are_stored(memory, chain)
-        and are_stored(memory, contest.strays) {
-      reader.is_of(memory) and result.are_of(memory, chain)
-    }
-  }
-
-  var entrants = Entrants {}, passed = Progress {}
-  while contest.next_run(chain, edit passed) is some(run) {
-    entrants.add(chain, contest, run, reader.records(run))
-  }
-
-  entrants
 }
 
 // Whether the rows are stored in the memory, and are just the records of the track's runs.

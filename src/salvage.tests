@@ -1,9 +1,11 @@
 import random
 import ./collar { blank, encode, hourly, spring }
+import ./draft { Draft, find_contests }
 import ./map_sections { map_of_section, map_sections }
 import ./memory_map { Stretch }
 import ./mishaps { Events, interlocked, memory_after }
 import ./plain
+import ./track { contests_per_job }
 
 fn whole_map(found: Salvage, step: Size = 2) -> List<Stretch> {
   map_sections(found, step).flat_map(section => map_of_section(found, section))

@@ -1,9 +1,102 @@
 // Chooses the records that make up the track, by settling each contest that a draft leaves open.
-import ./draft { Contest }
+import cores
+import ./draft { Contest, Draft, Progress, find_contests }
+import ./dump { Dump, Fingerprint, Rereader }
 import ./piece { PieceSize }
 import ./record { Record, is_stored }
 import ./runs { Run, add_run, are_stored, can_follow, goes_forward, record_count, starts_of }
 import ./search/chain_by_halves { chain_by_halves }
+
+// The runs are all of the memory's candidates, in order.
+pub fn choose_track(take runs: List<Run>, dump: Dump, fingerprints: [Fingerprint]) -> List<Run> {
+  claim if succeeds {
+    goes_forward(result) and result.is_empty() == (old runs).is_empty()
+  }
+
+  claim if succeeds and goes_forward(old runs) { result == old runs }
+  claim every memory: List<u8> {
+    if succeeds and dump.holds(memory) and are_stored(memory, old runs) {
+      are_stored(memory, result)
+    }
+  }
+
+  Draft { chain, strays } = Draft.of(runs)
+  corrections = settle_all(chain, find_contests(chain, strays), dump, fingerprints).flatten()
+  finish_track(chain, corrections)
+}
+
+spec fn are_contests(memory: [u8], chain: [Run], contests: [Contest]) -> Bool {
+  are_stored(memory, chain) and every contest in contests { are_stored(memory, contest.strays) }
+}
+
+pub const contests_per_job = 32
+
+fn settle_all(
+  chain: [Run],
+  contests: [Contest],
+  dump: Dump,
+  fingerprints: [Fingerprint],
+) -> List<List<Correction>> {
+  claim if succeeds and contests.is_empty() { result.is_empty() }
+  claim every memory: List<u8> {
+    if succeeds and dump.holds(memory) and are_contests(memory, chain, contests) {
+      every corrections in result { are_corrections(memory, chain, corrections) }
+    }
+  }
+
+  jobs = List.filled_by(contests.size.ceil_div(contests_per_job), i => i * contests_per_job)
+  cores.map(jobs, first => settle_from(first, chain, contests, dump, fingerprints))
+}
+
+fn settle_from(
+  first: Size,
+  chain: [Run],
+  contests: [Contest],
+  dump: Dump,
+  fingerprints: [Fingerprint],
+) -> List<Correction> {
+  claim every memory: List<u8> {
+    if succeeds and dump.holds(memory) and are_contests(memory, chain, contests) {
+      are_corrections(memory, chain, result)
+    }
+  }
+
+  var corrections = List<Correction>(), reader = Rereader.new(dump, fingerprints)
+  for contest in contests[first..min(first + contests_per_job, contests.size)] {
+    invariant every memory: List<u8> {
+      if dump.holds(memory) and are_contests(memory, chain, contests) {
+        reader.is_of(memory) and are_corrections(memory, chain, corrections)
+      }
+    }
+
+    entrants = read_entrants(chain, contest, edit reader)
+    if settle(contest, entrants, dump.piece_size) is some(correction) {
+      corrections.push(correction)
+    }
+  }
+
+  corrections
+}
+
+fn read_entrants(chain: [Run], contest: Contest, edit reader: Rereader) -> Entrants {
+  claim identical(reader.dump, old reader.dump)
+  claim every memory: List<u8> {
+    if succeeds
+        and reader.dump.holds(memory)
+        and (old reader).is_of(memory)
+        and are_stored(memory, chain)
+        and are_stored(memory, contest.strays) {
+      reader.is_of(memory) and result.are_of(memory, chain)
+    }
+  }
+
+  var entrants = Entrants {}, passed = Progress {}
+  while contest.next_run(chain, edit passed) is some(run) {
+    entrants.add(chain, contest, run, reader.records(run))
+  }
+
+  entrants
+}
 
 // How many records the collar wrote between two neighbors in the track.
 pub fn missing_between(earlier: Run, later: Run) -> Int {
@@ -11,23 +104,23 @@ pub fn missing_between(earlier: Run, later: Run) -> Int {
 }
 
 // An anchor's record, and the index of its run in the draft's chain.
-pub data Cut { run: Size, record: Record }
+data Cut { run: Size, record: Record }
 
 spec fn is_cut_of(memory: [u8], chain: [Run], cut: Cut?) -> Bool {
   cut is not some(at) or (at.run < chain.size and chain[at.run].has(memory, at.record))
 }
 
 // The records of a contest's runs, in the order of the memory.
-pub data Entrants { before: Cut? = none, records: List<Record> = [], after: Cut? = none }
+data Entrants { before: Cut? = none, records: List<Record> = [], after: Cut? = none }
 
-pub spec fn Entrants.are_of(self, memory: [u8], chain: [Run]) -> Bool {
+spec fn Entrants.are_of(self, memory: [u8], chain: [Run]) -> Bool {
   is_cut_of(memory, chain, @before)
     and is_cut_of(memory, chain, @after)
     and every record in @records { is_stored(memory, record) }
 }
 
 // Adds the records of the contest's next run.
-pub fn Entrants.add(edit self, chain: [Run], contest: Contest, run: Run, records: [Record]) {
+fn Entrants.add(edit self, chain: [Run], contest: Contest, run: Run, records: [Record]) {
   claim every memory: List<u8> {
     if (old self).are_of(memory, chain) and run.is_made_of(memory, records) {
       @are_of(memory, chain)
@@ -46,9 +139,9 @@ pub fn Entrants.add(edit self, chain: [Run], contest: Contest, run: Run, records
 }
 
 // What replaces the draft's records between two anchors.
-pub data Correction { before: Cut?, between: List<Run>, after: Cut? }
+data Correction { before: Cut?, between: List<Run>, after: Cut? }
 
-pub spec fn Correction.is_of(self, memory: [u8], chain: [Run]) -> Bool {
+spec fn Correction.is_of(self, memory: [u8], chain: [Run]) -> Bool {
   opaque
 
   is_cut_of(memory, chain, @before)
@@ -57,7 +150,7 @@ pub spec fn Correction.is_of(self, memory: [u8], chain: [Run]) -> Bool {
 }
 
 // Searches a contest's records for the best chain, and returns none if that's the draft's own.
-pub fn settle(contest: Contest, take entrants: Entrants, piece_size: PieceSize) -> Correction? {
+fn settle(contest: Contest, take entrants: Entrants, piece_size: PieceSize) -> Correction? {
   claim every memory: List<u8> {
     every chain: List<Run> {
       if result is some(correction) and (old entrants).are_of(memory, chain) {
@@ -120,7 +213,7 @@ fn may_be_in(runs: [Run], record: Record) -> Bool {
 // The search only proposes a chain. Each step from run to run is checked here, so a bug in the
 // search can't give a track whose records overlap or go backward, or one that's worse than the
 // draft.
-pub fn finish_track(take chain: List<Run>, corrections: [Correction]) -> List<Run> {
+fn finish_track(take chain: List<Run>, corrections: [Correction]) -> List<Run> {
   claim goes_forward(result)
   claim if corrections.is_empty() { result == old chain }
   claim result.sum(run => run.count) >= (old chain).sum(run => run.count)
@@ -146,7 +239,7 @@ pub fn finish_track(take chain: List<Run>, corrections: [Correction]) -> List<Ru
   track
 }
 
-pub spec fn are_corrections(memory: [u8], chain: [Run], corrections: [Correction]) -> Bool {
+spec fn are_corrections(memory: [u8], chain: [Run], corrections: [Correction]) -> Bool {
   every correction in corrections { correction.is_of(memory, chain) }
 }
 

@@ -1,10 +1,9 @@
 import random
-import ./draft { Draft, Progress, find_contests }
 import ./grouping { runs_of }
 import ./piece { max_piece_size }
 import ./plain
 
-fn choose_track(candidates: [Record]) -> List<Record> {
+fn chosen_from(candidates: [Record]) -> List<Record> {
   track_from(Draft.of(runs_of(candidates)), candidates)
 }
 
@@ -35,7 +34,7 @@ fn members(candidates: [Record], run: Run) -> List<Record> {
 // Takes each candidate's start, number and time. They're all 30 bytes long.
 fn chosen_starts(candidates: [(Int, Int, Int)]) -> List<Int> {
   records = candidates.map(((start, sequence, time)) => candidate(start, 30, sequence, time))
-  choose_track(records).map(record => Int(record.start))
+  chosen_from(records).map(record => Int(record.start))
 }
 
 fn candidate(start: Int, length: Int, sequence: Int, time: Int) -> Record {
@@ -107,7 +106,7 @@ test "it chooses the best of all chains" (draws: Draws) {
   }
 
   best = plain.track_by_brute_force(candidates)
-  expect choose_track(candidates) == best
+  expect chosen_from(candidates) == best
   expect plain.plain_track(candidates) == best
 }
 
@@ -121,7 +120,7 @@ test "it agrees with the plain version on longer tracks, from tidy to shuffled" 
     candidates.push(candidate(start, 24 + 12 * rng.below(3), sequence, time))
   }
 
-  expect choose_track(candidates) == plain.plain_track(candidates)
+  expect chosen_from(candidates) == plain.plain_track(candidates)
 }
 
 // Mostly long runs, with gaps, and with strays that are near misses and may overlap them.
@@ -153,14 +152,14 @@ fn nearly_tidy(edit rng: random.Rng, count: Int) -> List<Record> {
 test "it agrees with the plain version where strays contest parts of long runs" (seed: u64) {
   var rng = random.new(seed)
   candidates = nearly_tidy(edit rng, rng.below(80))
-  expect choose_track(candidates) == plain.plain_track(candidates)
+  expect chosen_from(candidates) == plain.plain_track(candidates)
 }
 
 test "the contests give what one search of all the candidates does, from any draft" (seed: u64) {
   var rng = random.new(seed), draft = Draft { chain: [], strays: [] }
   candidates = nearly_tidy(edit rng, 400)
   best = chain_by_halves(candidates).map(index => candidates[index])
-  expect choose_track(candidates) == best
+  expect chosen_from(candidates) == best
 
   for run in runs_of(candidates) {
     if draft.chain.last() is not some(last) or (can_follow(last, run) and rng.below(8) > 0) {
@@ -193,5 +192,5 @@ test "a long stretch from the past doesn't widen the search for a stray near it"
   draft = Draft.of(runs_of(candidates))
   [contest] = find_contests(draft.chain, draft.strays) else panic("only the repeat is contested")
   expect contest.runs_in(draft.chain).size == 4
-  expect choose_track(candidates).size == 399
+  expect chosen_from(candidates).size == 399
 }
