@@ -1,5 +1,4 @@
 // A collar's life as several chains, which are called legs, in order of time.
-import ./search { best_chain }
 import ./record { Record }
 import ./runs { Run, can_follow }
 
@@ -79,37 +78,4 @@ pub fn Legs.missing_before(self, index: Size) -> Int? {
   before = try @rows.get(index - 1)
   steps = Int(@rows[index].sequence) - before.sequence
   if 1 <= steps <= Int(@rows[index].time) - before.time { steps - 1 } else { none }
-}
-
-// Settles shared bytes. It keeps the single best chain's records, and then each other candidate
-// that overlaps none that's kept. The candidates are in the order of the memory.
-pub fn without_overlaps(take candidates: List<Record>) -> List<Record> {
-  claim every record in result { (old candidates).has(record) }
-
-  var has_overlaps = false
-  for i in 1..candidates.size {
-    has_overlaps |= candidates[i - 1].end() > candidates[i].start
-  }
-
-  if not has_overlaps { return candidates }
-
-  // This is the chain that `salvage` chooses, whose own search is slow when two halves of a memory
-  // are in conflict, as they are after a wrap or a restart.
-  chain = best_chain(candidates)
-  var kept: Size = 0, next: Size = 0
-  for i in 0..candidates.size {
-    record = candidates[i]
-    if chain.get(next) == i {
-      next += 1
-    } else if (kept > 0 and record.start < candidates[kept - 1].end())
-        or (chain.get(next) is some(index) and candidates[index].start < record.end()) {
-      continue
-    }
-
-    candidates[kept] = record
-    kept += 1
-  }
-
-  candidates.truncate(kept)
-  candidates
 }

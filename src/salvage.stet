@@ -1,22 +1,16 @@
 // The whole job, from a dump to its track and its map.
-import ./draft { Contest, Draft, Progress, find_contests }
-import ./dump { Dump, Fingerprint, Rereader }
-import ./search { best_rows }
-import ./legs { LegCost, Legs, without_overlaps }
-import ./memory_map {
-  Stretch, covers_once, erased_from, is_cut, is_in_track, is_map_of, join_up, lists_erased,
-  lists_start_at_cuts, map_section, sections_of,
-}
-import ./piece { Piece, PieceSize }
-import ./record { Record, is_chain, is_record_at, is_stored, record_starts, times_rise }
+import ./dump { Dump, Fingerprint }
+import ./leg_choice { are_rows_of, choose_legs, share_no_byte }
+import ./legs { LegCost, Legs }
+import ./memory_map { erased_from, lists_erased }
+import ./record { is_chain, is_record_at, record_starts }
 import ./runs {
-  Run, are_stored, chain_goes_forward, goes_forward, lie_in_order, lists_records,
-  members_are_listed, record_count, records_are_apart, runs_before, runs_make_a_chain,
-  starts_are_records, starts_of,
+  Run, are_stored, chain_goes_forward, goes_forward, lie_in_order, lists_records, record_count,
+  runs_before, runs_make_a_chain, starts_are_records, starts_of,
 }
-import ./scan { Span, are_apart, is_in_span }
-import ./survey { Survey, records_in, survey }
-import ./track { choose_track, runs_at }
+import ./scan { Span, are_apart }
+import ./survey { Survey, survey }
+import ./track { choose_track }
 
 // Every byte that's neither in the track nor erased is damaged.
 pub data Salvage {
@@ -103,23 +97,6 @@ proof fn chosen_runs_are_a_track(memory: [u8], runs: [Run], track: [Run]) {
   if is_chain(memory, starts_of(memory, runs)) { chain_goes_forward(memory, runs) }
 }
 
-// Whether the rows are stored in the memory, and are just the records of the track's runs.
-pub spec fn are_rows_of(memory: [u8], rows: [Record], track: [Run]) -> Bool {
-  starts = starts_of(memory, track)
-  (every row in rows { is_stored(memory, row) and starts.has(row.start) })
-    and (every start in starts {
-      any row in rows { row.start == start }
-    })
-}
-
-pub spec fn share_no_byte(rows: [Record]) -> Bool {
-  every j in 0..rows.size {
-    every i in 0..j {
-      rows[i].end() <= rows[j].start or rows[j].end() <= rows[i].start
-    }
-  }
-}
-
 // Recovers several chains. Unlike `salvage`, it holds all of the candidates at once.
 pub fn salvage_legs(dump: Dump, leg_cost: LegCost) -> Salvage {
   claim never uses files except [files.read]
@@ -136,51 +113,9 @@ pub fn salvage_legs(dump: Dump, leg_cost: LegCost) -> Salvage {
   }
 
   Survey { runs, blanks, fingerprints } = survey(dump)
-  kept = without_overlaps(dump.records(runs, fingerprints))
-  chosen = best_rows(kept, leg_cost)
-  track = track_of_rows(kept, chosen, dump.piece_size)
-  legs = Legs.of(chosen.map(index => kept[index]))
-  prove every memory: List<u8> {
-    if dump.holds(memory) { share_no_byte(legs.rows) }
-  } by {
-    rows_share_no_byte(memory, legs, track)
-  }
-
+  (legs, track) = choose_legs(dump.records(runs, fingerprints), leg_cost, dump.piece_size)
   erased = erased_from(blanks, track, dump.size)
   Salvage { size: dump.size, track, legs, erased, candidates: record_count(runs), fingerprints }
-}
-
-proof fn rows_share_no_byte(memory: [u8], legs: Legs, track: [Run]) {
-  require are_stored(memory, track), lie_in_order(track), are_rows_of(memory, legs.rows, track)
-  claim share_no_byte(legs.rows)
-
-  prove every j in 0..legs.rows.size {
-    every i in 0..j {
-      legs.rows[i].end() <= legs.rows[j].start or legs.rows[j].end() <= legs.rows[i].start
-    }
-  } by {
-    records_are_apart(memory, track, legs.rows[i].start, legs.rows[j].start)
-  }
-}
-
-// Groups the chosen records in the order of the memory, and checks that none overlap.
-fn track_of_rows(kept: [Record], chosen: [Size], piece_size: PieceSize) -> List<Run> {
-  require every index in chosen { index < kept.size }
-  claim lie_in_order(result)
-  claim every memory: List<u8> {
-    if every record in kept { is_stored(memory, record) } {
-      are_stored(memory, result) and are_rows_of(memory, chosen.map(index => kept[index]), result)
-    }
-  }
-
-  var indexes = copy chosen
-  indexes.sort_by_int(index => index)
-  track = runs_at(kept, indexes, piece_size)
-  for i in 1..track.size {
-    if track[i - 1].end() > track[i].start { panic("records that share bytes were kept") }
-  }
-
-  track
 }
 
 // The index of the first run that starts at this offset or after it.

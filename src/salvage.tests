@@ -5,6 +5,7 @@ import ./map_sections { map_of_section, map_sections }
 import ./memory_map { Stretch }
 import ./mishaps { Events, interlocked, memory_after }
 import ./plain
+import ./record { Record }
 import ./track { contests_per_job }
 
 fn whole_map(found: Salvage, step: Size = 2) -> List<Stretch> {
