@@ -44,7 +44,7 @@ pub fn choose_legs(
   kept = without_overlaps(candidates)
   chosen = best_rows(kept, leg_cost)
   track = track_of_rows(kept, chosen, piece_size)
-  (Legs.of(chosen.map(index => kept[index])), track)
+  (Legs.of(chosen.map(index => kept[index]), leg_cost), track)
 }
 
 proof fn rows_share_no_byte(memory: [u8], legs: Legs, track: [Run]) {

@@ -5,8 +5,12 @@ import ./runs { Run, can_follow }
 pub type LegCost = Int where 0 <= it <= 1_000_000_000
 pub const default_leg_cost: LegCost = 10
 
-// The rows of the track, and the index of each leg's first one.
-pub type Legs { pub readonly rows: List<Record>, pub readonly firsts: List<Size> }
+// The rows of the track, the index of each leg's first one, and the cost that they were chosen at.
+pub type Legs {
+  pub readonly rows: List<Record>,
+  pub readonly firsts: List<Size>,
+  pub readonly cost: LegCost,
+}
   // The animal is never in two places at once.
   claim every j in 0..@rows.size {
     every i in 0..j { @rows[i].time < @rows[j].time }
@@ -22,7 +26,7 @@ pub spec fn begins_leg(rows: [Record], i: Int) -> Bool {
 }
 
 // The search only proposes the rows, so their order is checked here.
-pub fn Legs.of(take rows: List<Record>) -> Legs {
+pub fn Legs.of(take rows: List<Record>, cost: LegCost) -> Legs {
   claim result.rows == old rows
 
   var firsts = List<Size>()
@@ -35,7 +39,7 @@ pub fn Legs.of(take rows: List<Record>) -> Legs {
     if before is not some(last) or not can_follow(Run.of(last), Run.of(row)) { firsts.push(i) }
   }
 
-  Legs { rows, firsts }
+  Legs { rows, firsts, cost }
 }
 
 // The number of a row's leg, counting from 1.

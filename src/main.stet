@@ -132,6 +132,6 @@ fn main() -> u8 {
     }
   }
 
-  io.print_error(summary(found, options.cost_of_legs()))
+  io.print_error(summary(found))
   if found.track.is_empty() { 1 } else { 0 }
 }

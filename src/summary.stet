@@ -1,6 +1,6 @@
 // What a person reads first: the totals, and a picture of where the losses are.
 import ./cells { utc }
-import ./legs { LegCost, Legs }
+import ./legs { Legs }
 import ./memory_map { State }
 import ./runs { Run }
 import ./salvage { Salvage }
@@ -10,12 +10,11 @@ const indent = "           "
 const picture_columns = 64
 const picture_cells = 4 * picture_columns
 
-// There's a cost just if legs were asked for.
-pub fn summary(found: Salvage, leg_cost: LegCost?) -> Text {
+pub fn summary(found: Salvage) -> Text {
   size = found.size
   cell_size = max(size.ceil_div(picture_cells), 1)
   cells = cells_of(found, cell_size)
-  var lines = track_lines(found, leg_cost)
+  var lines = track_lines(found)
   lines.push("Memory     {size.with_noun("byte", "bytes")}")
   for state in State.all {
     bytes = cells.sum(cell => cell.bytes(state))
@@ -64,7 +63,7 @@ fn legs_totals(legs: Legs) -> Totals {
   totals
 }
 
-fn track_lines(found: Salvage, leg_cost: LegCost?) -> List<Text> {
+fn track_lines(found: Salvage) -> List<Text> {
   if found.track.is_empty() { return ["Recovered  no records"] }
 
   Totals { count, first_time, last_time, missing, gaps } = if found.legs is some(legs) {
@@ -82,9 +81,9 @@ fn track_lines(found: Salvage, leg_cost: LegCost?) -> List<Text> {
     lines.push(
       "Rejected   {records(found.candidates - count)} with a good checksum (--show rejected)"
     )
-    if leg_cost is none {
+    if found.legs is none {
       lines.push("Try        --legs, if the collar may have wrapped, rebooted or been reused")
-    } else if leg_cost != 0 {
+    } else if found.legs?.cost != 0 {
       lines.push("Try        a lower --leg-cost, if a short leg may be missing")
     }
   }
