@@ -7,6 +7,7 @@ import crc
 import io
 import ./hex { from_hex, is_hex, is_hex_of }
 import ./piece { Piece, PieceSize, max_piece_size }
+import ./ranges { split }
 import ./record { Record, times_rise }
 import ./runs { Run, are_records_of, are_stored, chain_times_rise, goes_forward, record_count }
 import ./scan { Span }
@@ -95,11 +96,7 @@ const pieces_per_part = 4
 pub fn Dump.parts(self) -> List<Span> {
   claim (result.last()?.end else 0) == @size
 
-  size = pieces_per_part * @piece_size
-  List.filled_by(@size.ceil_div(size), i => Span {
-    start: i * size,
-    end: min((i + 1) * size, @size),
-  })
+  split(@size, pieces_per_part * @piece_size).map(part => Span { start: part.first, end: part.end })
 }
 
 pub fn Dump.load(self, index: Size, edit piece: Piece) -> Fingerprint {

@@ -3,6 +3,7 @@ import ./cells { utc }
 import ./dump { Dump }
 import ./legs { Legs }
 import ./output { print }
+import ./ranges { split }
 import ./record { Record }
 import ./salvage { Salvage }
 
@@ -19,10 +20,9 @@ pub fn print_legs(found: Salvage, dump: Dump) {
     "leg,begins,records,missing,"
       + "first_offset,first_sequence,first_time,last_offset,last_sequence,last_time\n"
   )
-  count = legs.firsts.size
-  for from in 0..count by legs_per_part {
+  for part in split(legs.firsts.size, legs_per_part) {
     var text = ""
-    for index in from..min(from + legs_per_part, count) { text.add(leg_row(legs, index)) }
+    for index in part.first..part.end { text.add(leg_row(legs, index)) }
     print(text)
   }
 }

@@ -5,6 +5,7 @@ import ./cells { add_row, write_number, write_record, write_text }
 import ./dump { Dump }
 import ./legs { Legs, leg_of, missing_of }
 import ./output { Printed, Rows, print }
+import ./ranges { split }
 import ./record { Record }
 import ./salvage { Salvage }
 import ./scan { Span }
@@ -52,11 +53,7 @@ pub fn print_legs_track(found: Salvage, dump: Dump) -> Printed<Record> {
   legs = found.legs else panic("this table needs legs")
   found.confirm(dump, will_read_track: false)
   count = legs.rows.size
-  parts = List.filled_by(count.ceil_div(rows_per_part), i => Span {
-    start: i * rows_per_part,
-    end: min((i + 1) * rows_per_part, count),
-  })
-
+  parts = split(count, rows_per_part).map(part => Span { start: part.first, end: part.end })
   print_heading()
   print_parts(legs, parts)
 }

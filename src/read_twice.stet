@@ -166,9 +166,8 @@ pub fn Dump.confirm_except(self, runs: [Run], fingerprints: [Fingerprint]) {
     next is not some(run) or run.start >= (index + 1) * @piece_size
   })
 
-  jobs = List.filled_by(indexes.size.ceil_div(pieces_per_job), i => i * pieces_per_job)
-  _ = cores.map(jobs, first => {
+  _ = cores.map(split(indexes.size, pieces_per_job), job => {
     var reader = Rereader.new(self, fingerprints)
-    for index in indexes[first..].first_items(pieces_per_job) { reader.load(index) }
+    for index in indexes[job.first..job.end] { reader.load(index) }
   })
 }

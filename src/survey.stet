@@ -3,6 +3,7 @@ import cores
 import ./checking { Columns, add_valid_runs }
 import ./dump { Dump, Fingerprint }
 import ./piece { Piece, piece_decides }
+import ./ranges { Range, split }
 import ./record { Record, is_record_at, is_stored, record_at }
 import ./runs { Run, lists_records }
 import ./scan {
@@ -54,8 +55,8 @@ fn survey_jobs(dump: Dump) -> Part {
     if succeeds and dump.holds(memory) { result.is_of(memory) }
   }
 
-  jobs = List.filled_by(dump.piece_count().ceil_div(pieces_per_job), i => i * pieces_per_job)
-  cores.fold(jobs, :in_order, Part.new(0), first => survey_from(dump, first), Part.append)
+  jobs = split(dump.piece_count(), pieces_per_job)
+  cores.fold(jobs, :in_order, Part.new(0), pieces => survey_of(dump, pieces), Part.append)
 }
 
 fn Part.new(from: Size) -> Part {
@@ -93,14 +94,14 @@ inline fn add_blanks(edit blanks: List<Span>, later: [Span], from: Size) {
   }
 }
 
-fn survey_from(dump: Dump, first: Size) -> Part {
+fn survey_of(dump: Dump, pieces: Range) -> Part {
   claim every memory: List<u8> {
     if succeeds and dump.holds(memory) { result.is_of(memory) }
   }
 
-  var part = Part.new(first * dump.piece_size)
+  var part = Part.new(pieces.first * dump.piece_size)
   var piece = Piece.new(), markers = Markers.new(), columns = Columns.new()
-  for index in first..min(first + pieces_per_job, dump.piece_count()) {
+  for index in pieces.first..pieces.end {
     fingerprint = dump.load(index, edit piece)
     part.add(piece, fingerprint, edit markers, edit columns)
   }

@@ -7,6 +7,7 @@ import ./cells {
 import ./dump { Dump }
 import ./legs { Legs, leg_of }
 import ./output { Printed, Rows, print }
+import ./ranges { split }
 import ./record { Record, times_rise }
 import ./runs { are_records_of, goes_forward }
 import ./salvage { Salvage }
@@ -114,11 +115,7 @@ fn print_rows(records: [Record], legs: Legs?, step: Step) -> Printed<Record> {
   }
 
   ticks = Ticks.of(records, step)
-  parts = List.filled_by(ticks.count.ceil_div(rows_per_part), i => Span {
-    start: i * rows_per_part,
-    end: min((i + 1) * rows_per_part, ticks.count),
-  })
-
+  parts = split(ticks.count, rows_per_part).map(part => Span { start: part.first, end: part.end })
   print_heading(legs is not none)
   print_parts(records, legs, ticks, parts)
 }

@@ -3,6 +3,7 @@ import cores
 import ./draft { Contest, Draft, Progress, find_contests }
 import ./dump { Dump, Fingerprint, Rereader }
 import ./piece { PieceSize }
+import ./ranges { split }
 import ./record { Record, is_stored }
 import ./runs { Run, add_run, are_stored, can_follow, goes_forward, record_count, starts_of }
 import ./search/chain_by_halves { chain_by_halves }
@@ -44,12 +45,11 @@ fn settle_all(
     }
   }
 
-  jobs = List.filled_by(contests.size.ceil_div(contests_per_job), i => i * contests_per_job)
-  cores.map(jobs, first => settle_from(first, chain, contests, dump, fingerprints))
+  jobs = split(contests.size, contests_per_job)
+  cores.map(jobs, job => settle_each(chain, contests[job.first..job.end], dump, fingerprints))
 }
 
-fn settle_from(
-  first: Size,
+fn settle_each(
   chain: [Run],
   contests: [Contest],
   dump: Dump,
@@ -62,7 +62,7 @@ fn settle_from(
   }
 
   var corrections = List<Correction>(), reader = Rereader.new(dump, fingerprints)
-  for contest in contests[first..min(first + contests_per_job, contests.size)] {
+  for contest in contests {
     invariant every memory: List<u8> {
       if dump.holds(memory) and are_contests(memory, chain, contests) {
         reader.is_of(memory) and are_corrections(memory, chain, corrections)
