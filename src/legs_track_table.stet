@@ -2,7 +2,7 @@
 import ./cells { write_number, write_record, write_text }
 import ./dump { Dump }
 import ./legs { Legs, leg_of, missing_of }
-import ./numbered_rows { NumberedRows, PrintedRows, print_rows, rows_text }
+import ./numbered_rows { NumberedRows, PrintedRows, print_rows }
 import ./output { print }
 import ./record { Record }
 import ./salvage { Salvage }

@@ -18,7 +18,7 @@ pub trait NumberedRows {
     claim if @is_sound() { row[..result] == @row_text(index) }
 }
 
-pub spec fn rows_text<T: NumberedRows>(table: T, first: Int, end: Int) -> [u8] {
+spec fn rows_text<T: NumberedRows>(table: T, first: Int, end: Int) -> [u8] {
   range_list(first, end).flat_map(index => table.row_text(index))
 }
 

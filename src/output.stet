@@ -11,8 +11,7 @@ pub fn print(text: [u8]) {
   io.write_stdout(text) catch cause { fail LostOutput { cause } }
 }
 
-// The rows for a part of the memory, and the things that they list. For a table that's in order of
-// time, parts and their ends count rows, and not bytes.
+// The rows for a part of the memory, and the things that they list.
 pub data Rows<T> { part: Span, items: ProofOnly<List<T>>, text: List<u8> }
 
 // The rows that have been printed, which are those for the memory before offset `end`. It's unique,
