@@ -5,7 +5,7 @@ import ./cells { add_row, is_written, row_room, write_number_cell, write_text, w
 import ./dump { Dump }
 import ./map_sections { map_of_section, map_sections }
 import ./memory_map { Stretch, is_cut, is_map_of }
-import ./output { Printed, Rows, print }
+import ./output { Listing, PrintedListing, Rows, print }
 import ./runs { Run, lie_in_order, runs_before }
 import ./salvage { Salvage }
 import ./scan { Span, are_apart }
@@ -14,11 +14,11 @@ import ./wording { number_text, time_text }
 const runs_per_section = 512
 
 // Whether the rows so far list each of their bytes once, in the state that a plain scan gives it.
-pub spec fn has_map(printed: Printed<Stretch>, memory: [u8], track: [Run]) -> Bool {
+pub spec fn has_map(printed: PrintedListing<Stretch>, memory: [u8], track: [Run]) -> Bool {
   opaque
 
-  is_map_of(memory, track, printed.items, 0, printed.end)
-    and printed.text == map_text(printed.items, track)
+  is_map_of(memory, track, printed.items, 0, printed.rows.end)
+    and printed.rows.text == map_text(printed.items, track)
 }
 
 spec fn map_text(map: [Stretch], track: [Run]) -> [u8] {
@@ -54,7 +54,7 @@ spec fn neighbors_text(track: [Run], next: Int) -> [u8] {
 }
 
 // A loss has the number and the time of the recovered record on each side of it, if there is one.
-pub fn print_map(found: Salvage, dump: Dump) -> Printed<Stretch> {
+pub fn print_map(found: Salvage, dump: Dump) -> PrintedListing<Stretch> {
   proved require are_apart(found.erased)
   claim never uses files except [files.read]
   claim never uses Stdout except [print_heading, print_sections]
@@ -65,7 +65,7 @@ pub fn print_map(found: Salvage, dump: Dump) -> Printed<Stretch> {
 
   claim every memory: List<u8> {
     if succeeds and found.is_of(memory) {
-      result.end == memory.size and has_map(result, memory, found.track)
+      result.rows.end == memory.size and has_map(result, memory, found.track)
     }
   }
 
@@ -78,10 +78,10 @@ fn print_heading() {
   print("offset,size,state,sequence_before,time_before,sequence_after,time_after\n")
 }
 
-fn print_sections(found: Salvage, sections: [Span]) -> Printed<Stretch> {
+fn print_sections(found: Salvage, sections: [Span]) -> PrintedListing<Stretch> {
   claim never uses Stdout except [add_section]
   proved require are_apart(found.erased)
-  claim if succeeds { result.end == (sections.last()?.end else 0) }
+  claim if succeeds { result.rows.end == (sections.last()?.end else 0) }
   claim every memory: List<u8> {
     if succeeds
         and found.is_of(memory)
@@ -93,36 +93,36 @@ fn print_sections(found: Salvage, sections: [Span]) -> Printed<Stretch> {
   cores.fold(
     sections,
     :in_order,
-    Printed.new<Stretch>(),
+    PrintedListing.new<Stretch>(),
     section => map_rows(found, section),
-    (edit printed, take rows) => add_section(edit printed, rows),
+    (edit printed, take listing) => add_section(edit printed, listing),
   )
 }
 
-fn add_section(edit printed: Printed<Stretch>, rows: Rows<Stretch>) {
-  claim if succeeds { io.printed() == rows.text }
-  claim if succeeds { printed.end == rows.part.end }
+fn add_section(edit printed: PrintedListing<Stretch>, listing: Listing<Stretch>) {
+  claim if succeeds { io.printed() == listing.rows.text }
+  claim if succeeds { printed.rows.end == listing.rows.part.end }
   claim every memory: List<u8> {
     every track: List<Run> {
-      if succeeds and has_map(old printed, memory, track) and are_map_rows(rows, memory, track) {
+      if succeeds and has_map(old printed, memory, track) and are_map_rows(listing, memory, track) {
         has_map(printed, memory, track)
       }
     }
   }
 
-  printed.add(rows)
+  printed.add(listing)
 }
 
-spec fn are_map_rows(rows: Rows<Stretch>, memory: [u8], track: [Run]) -> Bool {
+spec fn are_map_rows(listing: Listing<Stretch>, memory: [u8], track: [Run]) -> Bool {
   opaque
 
-  is_map_of(memory, track, rows.items, rows.part.start, rows.part.end)
-    and rows.text == map_text(rows.items, track)
+  is_map_of(memory, track, listing.items, listing.rows.part.start, listing.rows.part.end)
+    and listing.rows.text == map_text(listing.items, track)
 }
 
-fn map_rows(found: Salvage, section: Span) -> Rows<Stretch> {
+fn map_rows(found: Salvage, section: Span) -> Listing<Stretch> {
   proved require are_apart(found.erased)
-  claim result.part == section
+  claim result.rows.part == section
   claim every memory: List<u8> {
     if found.is_of(memory) and is_cut(found.track, found.erased, section.start) {
       are_map_rows(result, memory, found.track)
@@ -148,7 +148,7 @@ fn map_rows(found: Salvage, section: Span) -> Rows<Stretch> {
     add_row(edit text, (edit row) => write_stretch(edit row, stretch, track, next))
   }
 
-  Rows { part: section, items: proof_only(stretches), text }
+  Listing { rows: Rows { part: section, text }, items: proof_only(stretches) }
 }
 
 inline fn write_stretch(edit row: [u8], stretch: Stretch, track: [Run], next: Size) -> Int {

@@ -11,26 +11,41 @@ pub fn print(text: [u8]) {
   io.write_stdout(text) catch cause { fail LostOutput { cause } }
 }
 
-// The rows for a part of the memory, and the things that they list.
-pub data Rows<T> { part: Span, items: ProofOnly<List<T>>, text: List<u8> }
+// The rows for a part of the memory.
+pub data Rows { part: Span, text: List<u8> }
 
 // The rows that have been printed, which are those for the memory before offset `end`. It's unique,
 // so that no rows can be printed by way of a copy.
-pub unique type Printed<T> {
+pub unique type Printed {
   pub readonly end: Size = 0,
-  pub readonly items: ProofOnly<List<T>> = proof_only([]),
   pub readonly text: ProofOnly<List<u8>> = proof_only([]),
 }
 
-pub fn Printed.new<T>() -> Printed<T> { Printed {} }
+pub fn Printed.new() -> Printed { Printed {} }
 
-pub fn Printed.add(edit self, rows: Rows<T>) {
+pub fn Printed.add(edit self, rows: Rows) {
   require rows.part.start == @end
   claim if succeeds { io.printed() == rows.text and @text == old @text + rows.text }
-  claim if succeeds { @end == rows.part.end and @items == old @items + rows.items }
+  claim if succeeds { @end == rows.part.end }
 
   if not rows.text.is_empty() { print(rows.text) }
   @end = rows.part.end
-  @items = proof_only(@items + rows.items)
   @text = proof_only(@text + rows.text)
+}
+
+// Rows with the things that they list, for a table whose claims are about those things.
+pub data Listing<T> { rows: Rows, items: ProofOnly<List<T>> }
+
+pub unique type PrintedListing<T> {
+  pub readonly rows: Printed = Printed {},
+  pub readonly items: ProofOnly<List<T>> = proof_only([]),
+}
+
+pub fn PrintedListing.new<T>() -> PrintedListing<T> { PrintedListing {} }
+
+pub fn PrintedListing.add(edit self, listing: Listing<T>) {
+  claim if succeeds { @items == old @items + listing.items }
+
+  @rows.add(listing.rows)
+  @items = proof_only(@items + listing.items)
 }

@@ -3,7 +3,7 @@ import cores
 import io
 import ./cells { add_row, write_record }
 import ./dump { Dump, Rereader }
-import ./output { Printed, Rows, print }
+import ./output { Listing, PrintedListing, Rows, print }
 import ./rejected { Rejected, lists_the_rest, rejected_in }
 import ./runs { Run }
 import ./salvage { Salvage }
@@ -28,7 +28,7 @@ spec fn rejected_text(listed: [Rejected]) -> [u8] {
   )
 }
 
-pub fn print_rejected(found: Salvage, dump: Dump) -> Printed<Rejected> {
+pub fn print_rejected(found: Salvage, dump: Dump) -> PrintedListing<Rejected> {
   claim never uses files except [files.read]
   claim never uses Stdout except [print_heading, print_parts]
   claim before print_parts { print_heading returned _ }
@@ -38,7 +38,7 @@ pub fn print_rejected(found: Salvage, dump: Dump) -> Printed<Rejected> {
 
   claim every memory: List<u8> {
     if succeeds and dump.holds(memory) and found.is_of(memory) {
-      are_rejected(memory, found.track, result.items, result.text, 0, memory.size)
+      are_rejected(memory, found.track, result.items, result.rows.text, 0, memory.size)
     }
   }
 
@@ -47,23 +47,25 @@ pub fn print_rejected(found: Salvage, dump: Dump) -> Printed<Rejected> {
   print_parts(found, dump, dump.parts())
 }
 
-spec fn has_rejected(printed: Printed<Rejected>, memory: [u8], track: [Run]) -> Bool {
+spec fn has_rejected(printed: PrintedListing<Rejected>, memory: [u8], track: [Run]) -> Bool {
   opaque
 
-  are_rejected(memory, track, printed.items, printed.text, 0, printed.end)
+  are_rejected(memory, track, printed.items, printed.rows.text, 0, printed.rows.end)
 }
 
-spec fn are_rejected_rows(rows: Rows<Rejected>, memory: [u8], track: [Run]) -> Bool {
+spec fn are_rejected_rows(listing: Listing<Rejected>, memory: [u8], track: [Run]) -> Bool {
   opaque
 
-  are_rejected(memory, track, rows.items, rows.text, rows.part.start, rows.part.end)
+  are_rejected(
+    memory, track, listing.items, listing.rows.text, listing.rows.part.start, listing.rows.part.end,
+  )
 }
 
 fn print_heading() { print("offset,sequence,time,latitude,longitude,reason\n") }
 
-fn print_parts(found: Salvage, dump: Dump, parts: [Span]) -> Printed<Rejected> {
+fn print_parts(found: Salvage, dump: Dump, parts: [Span]) -> PrintedListing<Rejected> {
   claim never uses Stdout except [add_part]
-  claim if succeeds { result.end == (parts.last()?.end else 0) }
+  claim if succeeds { result.rows.end == (parts.last()?.end else 0) }
   claim every memory: List<u8> {
     if succeeds and dump.holds(memory) and found.is_of(memory) {
       has_rejected(result, memory, found.track)
@@ -73,30 +75,30 @@ fn print_parts(found: Salvage, dump: Dump, parts: [Span]) -> Printed<Rejected> {
   cores.fold(
     parts,
     :in_order,
-    Printed.new<Rejected>(),
+    PrintedListing.new<Rejected>(),
     part => rejected_rows(found, dump, part),
-    (edit printed, take rows) => add_part(edit printed, rows),
+    (edit printed, take listing) => add_part(edit printed, listing),
   )
 }
 
-fn add_part(edit printed: Printed<Rejected>, rows: Rows<Rejected>) {
-  claim if succeeds { io.printed() == rows.text }
-  claim if succeeds { printed.end == rows.part.end }
+fn add_part(edit printed: PrintedListing<Rejected>, listing: Listing<Rejected>) {
+  claim if succeeds { io.printed() == listing.rows.text }
+  claim if succeeds { printed.rows.end == listing.rows.part.end }
   claim every memory: List<u8> {
     every track: List<Run> {
       if succeeds
           and has_rejected(old printed, memory, track)
-          and are_rejected_rows(rows, memory, track) {
+          and are_rejected_rows(listing, memory, track) {
         has_rejected(printed, memory, track)
       }
     }
   }
 
-  printed.add(rows)
+  printed.add(listing)
 }
 
-fn rejected_rows(found: Salvage, dump: Dump, part: Span) -> Rows<Rejected> {
-  claim if succeeds { result.part == part }
+fn rejected_rows(found: Salvage, dump: Dump, part: Span) -> Listing<Rejected> {
+  claim if succeeds { result.rows.part == part }
   claim every memory: List<u8> {
     if succeeds and dump.holds(memory) and found.is_of(memory) {
       are_rejected_rows(result, memory, found.track)
@@ -120,7 +122,7 @@ fn rejected_rows(found: Salvage, dump: Dump, part: Span) -> Rows<Rejected> {
     at = reader.piece.base + reader.piece.size
   }
 
-  Rows { part, items: proof_only(listed), text }
+  Listing { rows: Rows { part, text }, items: proof_only(listed) }
 }
 
 fn add_rows(edit text: List<u8>, listed: [Rejected]) {

@@ -13,7 +13,7 @@ import ./wording { Fix, fixes_in, last_number, track_text, track_texts_join }
 
 // The rows are those of the track's records, each once and in order, with the values that the
 // memory has for them.
-pub fn print_track(found: Salvage, dump: Dump) -> Printed<Run> {
+pub fn print_track(found: Salvage, dump: Dump) -> Printed {
   claim never uses files except [files.read]
   claim never uses Stdout except [print_heading, print_parts]
   claim before print_parts { print_heading returned _ }
@@ -43,7 +43,7 @@ fn print_heading() {
   print("offset,sequence,time,latitude,longitude,missing_before\n")
 }
 
-fn print_parts(found: Salvage, dump: Dump, parts: [Span]) -> Printed<Run> {
+fn print_parts(found: Salvage, dump: Dump, parts: [Span]) -> Printed {
   claim never uses Stdout except [add_part]
   claim if succeeds { result.end == (parts.last()?.end else 0) }
   claim every memory: List<u8> {
@@ -55,13 +55,13 @@ fn print_parts(found: Salvage, dump: Dump, parts: [Span]) -> Printed<Run> {
   cores.fold(
     parts,
     :in_order,
-    Printed.new<Run>(),
+    Printed.new(),
     part => track_rows(found, dump, part),
     (edit printed, take rows) => add_part(edit printed, rows),
   )
 }
 
-fn add_part(edit printed: Printed<Run>, rows: Rows<Run>) {
+fn add_part(edit printed: Printed, rows: Rows) {
   claim if succeeds { io.printed() == rows.text }
   claim if succeeds { printed.end == rows.part.end }
   claim every memory: List<u8> {
@@ -92,7 +92,7 @@ fn add_part(edit printed: Printed<Run>, rows: Rows<Run>) {
   }
 }
 
-fn track_rows(found: Salvage, dump: Dump, part: Span) -> Rows<Run> {
+fn track_rows(found: Salvage, dump: Dump, part: Span) -> Rows {
   claim if succeeds { result.part == part }
   claim every memory: List<u8> {
     if succeeds and dump.holds(memory) and found.is_of(memory) {
@@ -102,7 +102,7 @@ fn track_rows(found: Salvage, dump: Dump, part: Span) -> Rows<Run> {
 
   (first, end) = (found.run_from(part.start), found.run_from(part.end))
   runs = found.track[first..end]
-  if runs.is_empty() { return Rows { part, items: proof_only(runs), text: [] } }
+  if runs.is_empty() { return Rows { part, text: [] } }
 
   before = found.track.get(first - 1).map(run => u32(run.last_sequence()))
   var rows = TrackRows.new(runs, before)
@@ -135,5 +135,5 @@ fn track_rows(found: Salvage, dump: Dump, part: Span) -> Rows<Run> {
     next += count
   }
 
-  Rows { part, items: proof_only(runs), text: rows.into_text() }
+  Rows { part, text: rows.into_text() }
 }

@@ -14,13 +14,13 @@ spec fn runs_text(memory: [u8], track: [Run], first: Int, end: Int) -> [u8] {
   track_text(fixes_of(memory, track[first..end]), number_before(track, first))
 }
 
-spec fn has_track(printed: Printed<Run>, memory: [u8], track: [Run]) -> Bool {
+spec fn has_track(printed: Printed, memory: [u8], track: [Run]) -> Bool {
   opaque
 
   printed.text == runs_text(memory, track, 0, runs_before(track, printed.end))
 }
 
-spec fn are_track_rows(rows: Rows<Run>, memory: [u8], track: [Run]) -> Bool {
+spec fn are_track_rows(rows: Rows, memory: [u8], track: [Run]) -> Bool {
   opaque
 
   (first, end) = (runs_before(track, rows.part.start), runs_before(track, rows.part.end))
