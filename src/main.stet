@@ -31,7 +31,7 @@ data Options {
   hex: Bool,  // the dump is text, with two hex digits for each byte
 }
 
-type Table = track | map | rejected | legs
+pub type Table = track | map | rejected | legs
 
 Options is cli.Cli { dump as "DUMP", show as "--show", step as "--every N" }
 

@@ -3,11 +3,9 @@ import codec
 import sim
 import server/scenarios { CommandResult, main_host, run_command, start_command, write_file }
 import ./collar { blank, encode, hourly }
-import ./memory_map { State, Stretch }
-import ./mishaps { Events, Number, memory_after }
+import ./mishaps { Events, memory_after }
 import ./pasted
-import ./plain
-import ./record { Record }
+import ./plain_tables { legs_heading, ticks_heading }
 
 // Runs a test's commands on a machine that has this memory in the file `dump`.
 pub fn with_dump(memory: [u8], scene: fn()) {
@@ -483,8 +481,6 @@ test "a leg costs a whole number from 0 to a billion" with scenarios {
   })
 }
 
-const ticks_heading = "time,latitude,longitude,offset,sequence,seconds_off"
-
 test "each tick has the nearest fix, and how far off that is" with scenarios {
   text = """
     c01a1701000000978fa369a82ba824043c0aa7bae23f83
@@ -740,152 +736,6 @@ test "a change that leaves the size and the time alone gives no mix either" with
   })
 }
 
-// The count of records that are missing before each row, where it's known.
-fn gaps_in(track: [Record]) -> List<Int?> {
-  List.filled_by(track.size, i => {
-    before = try track.get(i - 1)
-    higher_by = Int(track[i].sequence) - before.sequence
-    if higher_by > 0 and Int(before.time) + higher_by <= track[i].time {
-      higher_by - 1
-    } else {
-      none
-    }
-  })
-}
-
-fn expected_track(track: [Record]) -> Text {
-  var text = "offset,sequence,time,latitude,longitude,missing_before\n"
-  for i, gap in gaps_in(track) { text.add(plain.plain_row(track[i], gap)) }
-  text
-}
-
-fn expected_legs_track(rows: [Record]) -> Text {
-  var text = "offset,sequence,time,latitude,longitude,missing_before,leg\n"
-  for i, gap in gaps_in(rows) {
-    leg = plain.plain_legs(rows[..i + 1]).size
-    text.add(plain.plain_row(rows[i], gap).replace("\n", ",{leg}\n"))
-  }
-
-  text
-}
-
-const legs_heading = "leg,begins,records,missing,first_offset,first_sequence,first_time,"
-  + "last_offset,last_sequence,last_time\n"
-
-fn expected_legs(rows: [Record]) -> Text {
-  var text = copy legs_heading, done = 0
-  for i, leg in plain.plain_legs(rows) {
-    gaps = copy gaps_in(rows)[done..done + leg.size]
-    begins = if gaps[0] is not none { "wrap" } else if i > 0 { "restart" } else { "" }
-    text.add("{i + 1},{begins},{leg.size},{gaps.filter_map(gap => gap).sum()}")
-    for row in [leg[0], leg[leg.size - 1]] {
-      text.add(",{row.start},{row.sequence},{plain.plain_time(row.time)}")
-    }
-
-    text.add("\n")
-    done += leg.size
-  }
-
-  text
-}
-
-fn expected_map(map: [Stretch], track: [Record]) -> Text {
-  var text = "offset,size,state,sequence_before,time_before,sequence_after,time_after\n"
-  for stretch in map {
-    text.add("{stretch.start},{stretch.end - stretch.start},{stretch.state.name}")
-    before = track.last_where(record => record.start < stretch.start)
-    after = track.first_where(record => record.start > stretch.start)
-    for neighbor in [before, after] {
-      if stretch.state != :recovered and neighbor is some(record) {
-        text.add(",{record.sequence},{plain.plain_time(record.time)}")
-      } else {
-        text.add(",,")
-      }
-    }
-
-    text.add("\n")
-  }
-
-  text
-}
-
-fn expected_rejected(rejected: [Record], track: [Record]) -> Text {
-  var text = "offset,sequence,time,latitude,longitude,reason\n"
-  for record in rejected {
-    overlaps = track.any(other => max(record.start, other.start) < min(record.end(), other.end()))
-    text.add("{plain.plain_cells(record)},{if overlaps { "overlap" } else { "out_of_order" }}\n")
-  }
-
-  text
-}
-
-fn expect_totals(
-  text: Str,
-  track: [Record],
-  rejected: [Record],
-  map: [Stretch],
-  legs_line: Str = "",
-) {
-  if track.first() is some(first) and track.last() is some(last) {
-    (from, to) = (plain.plain_time(first.time), plain.plain_time(last.time))
-    known = gaps_in(track).filter_map(gap => gap)
-    missing = known.sum().with_noun("record", "records")
-    gaps = known.count(gap => gap > 0).with_noun("gap", "gaps")
-    recovered = "{track.size.with_noun("record", "records")}, from {from} to {to}"
-    expect text.starts_with("Recovered  {recovered}\n{legs_line}Missing    {missing}, in {gaps}\n")
-  }
-
-  expect text.contains("Rejected   {rejected.size.with_noun("record", "records")} ")
-    == (rejected.size > 0)
-  for state in State.all {
-    bytes =
-      map.filter(stretch => stretch.state == state).sum(stretch => stretch.end - stretch.start)
-    expect text.contains(" {bytes.with_commas()} {state.name}\n")
-  }
-}
-
-test "each table, the totals and the exit code are a plain version's" (events: Events)
-    with scenarios {
-  set_time_limit(120s)
-  memory = memory_after(events)
-  candidates = plain.plain_candidates(memory)
-  track = plain.plain_track(candidates)
-  rejected = candidates.filter(record => not track.has(record))
-  map = plain.plain_map(memory, track)
-  with_dump(memory, () => {
-    outcome = run_command("dump")
-    expect outcome.exit_code == if track.is_empty() { 1 } else { 0 }
-    expect outcome.stdout == expected_track(track)
-    expect_totals(outcome.stderr, track, rejected, map)
-    expect run_command("dump --show map").stdout == expected_map(map, track)
-    expect run_command("dump --show rejected").stdout == expected_rejected(rejected, track)
-  })
-}
-
-test "with legs, each table, the totals and the exit code are a plain version's" (
-  events: Events,
-  leg_cost: Number,
-) with scenarios {
-  set_time_limit(120s)
-  memory = memory_after(events)
-  candidates = plain.plain_candidates(memory)
-  rows = plain.plain_rows(plain.plain_kept(candidates), leg_cost / 3)
-  rejected = candidates.filter(record => not rows.has(record))
-  map = plain.plain_map(memory, rows)
-  command = "dump --leg-cost {leg_cost / 3}"
-  with_dump(memory, () => {
-    outcome = run_command(command)
-    expect outcome.exit_code == if rows.is_empty() { 1 } else { 0 }
-    expect outcome.stdout == expected_legs_track(rows)
-    expect_totals(outcome.stderr, rows, rejected, map, "Legs       {plain.plain_legs(rows).size}\n")
-    expect outcome.stderr.contains("Legs") == not rows.is_empty()
-    expect run_command("{command} --show legs").stdout == expected_legs(rows)
-    expect run_command("{command} --show map").stdout
-      == expected_map(map, rows.sorted_by(row => row.start))
-    expect run_command("{command} --show rejected").stdout == expected_rejected(rejected, rows)
-  })
-}
-
 test "advice follows the count of rejected records, unless legs are already free" (
   events: Events,
   show: Table,
@@ -902,56 +752,5 @@ test "advice follows the count of rejected records, unless legs are already free
     has_rejected = text.contains("Rejected")
     expect text.contains("(--show rejected)\n{advice}Memory") == has_rejected
     expect text.count("Try") == Int(has_rejected and advice != "")
-  })
-}
-
-fn expected_ticks(track: [Record], step: Int, has_legs: Bool) -> Text {
-  var text = "{ticks_heading}{if has_legs { ",leg" } else { "" }}\n"
-  for (tick, index) in plain.plain_ticks(track, step) {
-    var cells = List.filled(6, Text())
-    if index is some(i) {
-      record = track[i]
-      cells = [
-        plain.plain_degrees(record.latitude),
-        plain.plain_degrees(record.longitude),
-        "{record.start}",
-        "{record.sequence}",
-        "{record.time - tick}",
-        "{plain.plain_legs(track[..i + 1]).size}",
-      ]
-    }
-
-    text.add("{plain.plain_time(tick)},{cells[..5 + Int(has_legs)].join(",")}\n")
-  }
-
-  text
-}
-
-// From a sixth of the time between the generated records to three times that.
-type NearAnHour = Int where 600 <= it <= 10_800
-
-test "the ticks' rows are a plain version's, and nothing else changes" (
-  events: Events,
-  step: NearAnHour,
-  has_legs: Bool,
-  show: Table,
-) with scenarios {
-  set_time_limit(120s)
-  memory = memory_after(events)
-  candidates = plain.plain_candidates(memory)
-  (track, options) = if has_legs {
-    (plain.plain_rows(plain.plain_kept(candidates), 0), "--leg-cost 0")
-  } else {
-    (plain.plain_track(candidates), "")
-  }
-
-  with_dump(memory, () => {
-    stdout = expected_ticks(track, step, has_legs)
-    expect run_command("dump {options} --every {step}")
-      == CommandResult { ..run_command("dump {options}"), stdout }
-    if show != :track {
-      other = "dump {options} --show {show.name}"
-      expect run_command("{other} --every {step}") == run_command(other)
-    }
   })
 }
