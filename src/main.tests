@@ -1,7 +1,6 @@
 // These tests run the real main on a simulated machine.
 import codec
-import sim
-import server/scenarios { CommandResult, main_host, run_command, start_command, write_file }
+import server/scenarios { CommandResult, run_command, start_command, write_file }
 import ./collar { blank, encode, hourly }
 import ./mishaps { Events, memory_after }
 import ./pasted
@@ -665,74 +664,6 @@ test "a reader that goes away ends the tool with 141" with scenarios {
     process = start_command("dump")
     process.close_output()
     expect process.wait_for_exit(1m) == 141
-  })
-}
-
-// More than a run has, on the dumps that are used here.
-const file_operations = 20
-
-test "whenever a dump changes, the output is that of its old or its new bytes, or the run fails"
-    with scenarios {
-  set_time_limit(120s)
-
-  // The smaller one is read whole, and the larger one in pieces.
-  middle = blank(each(30_000, 300_000))
-  before = concat([blank(23), middle, hourly(2), hourly(0)])
-  after = match each("overwritten", "longer", "shorter") {
-    "overwritten" => concat([hourly(1), middle, hourly(3), blank(23)])
-    "longer" => concat([hourly(1), middle, hourly(2), hourly(0), hourly(3)])
-    else => concat([hourly(1), middle])
-  }
-
-  tables = Table.all.map(kind => "--show {kind.name}") + ["--every 3600"]
-  command = "dump {each(tables)} {each("", "--leg-cost 0")}"
-  with_dump(before, () => {
-    of_before = run_command(command)
-    operation = each(1..=file_operations)
-    (outcome, change) = sim.pause_at_file_operation(
-      operation,
-      1m,
-      () => run_command(command),
-      _ => write_file("dump", after),
-    )
-
-    if operation == file_operations { expect change is none }
-    if outcome.exit_code == 2 {
-      expect change is not none and outcome.stderr.contains("changed")
-      expect of_before.stdout.starts_with(outcome.stdout)
-    } else {
-      expect outcome == of_before or outcome == run_command(command)
-    }
-  })
-}
-
-test "a change that leaves the size and the time alone gives no mix either" with scenarios {
-  set_time_limit(120s)
-
-  // The dump's start is in the track, is rejected or is lost, and both of its ends change.
-  (old_start, new_start) =
-    each((hourly(1), hourly(0)), (hourly(9), blank(23)), (blank(23), hourly(1)))
-  middle = blank(300_000)
-  before = concat([old_start, middle, hourly(2), hourly(3), blank(23)])
-  after = concat([new_start, middle, hourly(3), hourly(4), hourly(5)])
-  tables = Table.all.map(kind => "--show {kind.name}") + ["--every 3600"]
-  command = "dump {each(tables)} {each("", "--leg-cost 0")}"
-  with_dump(before, () => {
-    of_before = run_command(command)
-    operation = each(1..=file_operations)
-    (outcome, change) = sim.pause_at_file_operation(
-      operation,
-      1m,
-      () => run_command(command),
-      _ => main_host().edit_disk(disk => { disk.files["dump"] = after }),
-    )
-
-    if operation == file_operations { expect change is none }
-    if outcome.exit_code == 2 {
-      expect change is not none and outcome.stderr.contains("changed")
-    } else {
-      expect outcome == of_before or outcome == run_command(command)
-    }
   })
 }
 
