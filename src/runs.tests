@@ -1,5 +1,5 @@
 import ./collar { encode, hourly }
-import ./grouping { runs_of }
+import ./made_up { runs_of }
 import ./plain { plain_candidates }
 
 fn counts_in(memory: [u8]) -> List<u16> { runs_of(plain_candidates(memory)).map(run => run.count) }

@@ -1,15 +1,7 @@
 import random
+import ./made_up { candidate, laid_out }
 import ./plain
 import ./search/strand_tree { max_batch_size }
-
-fn candidate(start: Int, sequence: Int, time: Int) -> Record {
-  Record { start, length: 24, sequence: u32(sequence), time: u32(time), latitude: 0, longitude: 0 }
-}
-
-// Takes each record's number and time, and lays them end to end.
-fn laid_out(records: [(Int, Int)]) -> List<Record> {
-  List.filled_by(records.size, i => candidate(24 * i, records[i].0, records[i].1))
-}
 
 const unlimited = Int.max_value()
 
@@ -84,7 +76,7 @@ fn eventful_life(edit rng: random.Rng, count: Int, step: Int, rarities: Int = 5)
   var start = 0
   records.map(((number, seconds)) => {
     start += if rng.below(rarity) == 0 { step } else { 24 }
-    candidate(start, number, seconds)
+    candidate(start, 24, number, seconds)
   })
 }
 

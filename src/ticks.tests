@@ -1,16 +1,5 @@
+import ./made_up { laid_out }
 import ./plain
-
-// Makes records from their numbers and times.
-fn track(fixes: [(Int, Int)]) -> List<Record> {
-  fixes.map(((sequence, time)) => Record {
-    start: 0,
-    length: 23,
-    sequence: u32(sequence),
-    time: u32(time),
-    latitude: 0,
-    longitude: 0,
-  })
-}
 
 // Each tick, with the index of its record.
 fn rows_of(records: [Record], step: Step) -> List<(Int, Int?)> {
@@ -21,31 +10,34 @@ fn rows_of(records: [Record], step: Step) -> List<(Int, Int?)> {
 test "no records have no ticks" { expect rows_of([], 60).is_empty() }
 
 test "a tie goes to the earlier tick, and to the earlier record" {
-  expect rows_of(track([(1, 50)]), 100) == [(0, some(0))]
-  expect rows_of(track([(1, 51)]), 100) == [(100, some(0))]
-  expect rows_of(track([(1, 50), (2, 150), (3, 250)]), 100)
+  expect rows_of(laid_out([(1, 50)]), 100) == [(0, some(0))]
+  expect rows_of(laid_out([(1, 51)]), 100) == [(100, some(0))]
+  expect rows_of(laid_out([(1, 50), (2, 150), (3, 250)]), 100)
     == [(0, some(0)), (100, some(0)), (200, some(1))]
 }
 
 test "a tick whose record was lost gets no other" {
-  expect rows_of(track([(1, 107), (3, 288)]), 100) == [(100, some(0)), (200, none), (300, some(1))]
-  expect rows_of(track([(1, 149), (3, 251)]), 100) == [(100, some(0)), (200, none), (300, some(1))]
+  expect rows_of(laid_out([(1, 107), (3, 288)]), 100)
+    == [(100, some(0)), (200, none), (300, some(1))]
+  expect rows_of(laid_out([(1, 149), (3, 251)]), 100)
+    == [(100, some(0)), (200, none), (300, some(1))]
 }
 
 test "a silence is a gap too, though no number is missing" {
-  expect rows_of(track([(1, 107), (2, 288)]), 100) == [(100, some(0)), (200, none), (300, some(1))]
+  expect rows_of(laid_out([(1, 107), (2, 288)]), 100)
+    == [(100, some(0)), (200, none), (300, some(1))]
 }
 
 test "fixes that come about halfway between ticks leave no gap" {
-  expect rows_of(track([(1, 148), (2, 251)]), 100)
+  expect rows_of(laid_out([(1, 148), (2, 251)]), 100)
     == [(100, some(0)), (200, some(1)), (300, some(1))]
-  expect record_for(track([(1, 125), (2, 275)]), 200, 100) == some(0)
-  expect record_for(track([(1, 125), (2, 276)]), 200, 100) is none
+  expect record_for(laid_out([(1, 125), (2, 275)]), 200, 100) == some(0)
+  expect record_for(laid_out([(1, 125), (2, 276)]), 200, 100) is none
 }
 
 test "the last tick may be later than any record can be" {
-  expect rows_of(track([(1, 0xffff_ffff)]), 100) == [(4_294_967_300, some(0))]
-  expect rows_of(track([(1, 0xffff_ffff)]), 1) == [(0xffff_ffff, some(0))]
+  expect rows_of(laid_out([(1, 0xffff_ffff)]), 100) == [(4_294_967_300, some(0))]
+  expect rows_of(laid_out([(1, 0xffff_ffff)]), 1) == [(0xffff_ffff, some(0))]
 }
 
 type Small = Int where 1 <= it <= 12
@@ -58,6 +50,6 @@ test "the ticks and their records are a plain version's" (moves: List<(Bool, Sma
     fixes.push((sequence, time))
   }
 
-  records = track(fixes)
+  records = laid_out(fixes)
   expect rows_of(records, step) == plain.plain_ticks(records, step)
 }

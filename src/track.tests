@@ -1,5 +1,5 @@
 import random
-import ./grouping { runs_of }
+import ./made_up { candidate, runs_of }
 import ./piece { max_piece_size }
 import ./plain
 
@@ -35,17 +35,6 @@ fn members(candidates: [Record], run: Run) -> List<Record> {
 fn chosen_starts(candidates: [(Int, Int, Int)]) -> List<Int> {
   records = candidates.map(((start, sequence, time)) => candidate(start, 30, sequence, time))
   chosen_from(records).map(record => Int(record.start))
-}
-
-fn candidate(start: Int, length: Int, sequence: Int, time: Int) -> Record {
-  Record {
-    start,
-    length: u8(length),
-    sequence: u32(sequence),
-    time: u32(time),
-    latitude: 0,
-    longitude: 0,
-  }
 }
 
 test "records may touch, but not overlap" {

@@ -1,6 +1,6 @@
 import random
 import ./collar { encode }
-import ./grouping { runs_of }
+import ./made_up { runs_of }
 import ./plain { plain_candidates, plain_row }
 import ./record { Latitude, Longitude }
 
