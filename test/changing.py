@@ -4,10 +4,10 @@
 The heading is printed after the first reading. The program then reads only a few parts ahead of
 its output, so it can't reach the end of the dump until this script takes more of that."""
 import os
-import subprocess
 import sys
 
 sys.dont_write_bytecode = True
+import program
 from collar import SPRING, encode
 
 # Each core may be four parts of 240 KiB ahead. This is twice that, and more than a pipe holds.
@@ -27,8 +27,7 @@ def run(table, change):
     with open("dump", "wb") as file:
         file.write(memory)
 
-    command = [os.environ["PROGRAM"], "dump", "--show", table]
-    with subprocess.Popen(command, bufsize=0, stdout=subprocess.PIPE, stderr=subprocess.PIPE) as process:
+    with program.start("dump", "--show", table) as process:
         first_byte = process.stdout.read(1)
         with open("dump", "r+b") as file:
             change(file)

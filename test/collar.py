@@ -17,6 +17,14 @@ def encode(sequence, time, latitude=0, longitude=0, sensors=b""):
     return body + struct.pack("<I", zlib.crc32(body))
 
 
+def records(numbers_and_times, is_nested=False, since=SPRING):
+    """If it's nested, the fifth record has a stale one inside, so there are shared bytes to settle."""
+    memory = bytearray()
+    for i, (number, seconds) in enumerate(numbers_and_times):
+        memory += encode(number, since + seconds, sensors=encode(7, 7) if is_nested and i == 4 else b"")
+    return memory
+
+
 def deploy(size, seed):
     """Returns the memory, and (offset, length, sequence, time, latitude, longitude) for each record
     of the track that's still whole."""

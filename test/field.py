@@ -1,14 +1,13 @@
 #!/usr/bin/env python3
 """Runs the built program on a simulated collar's 64 MiB, and compares it with what really survived."""
 import bisect
-import os
 import re
-import subprocess
 import sys
 import time
 
 sys.dont_write_bytecode = True
 import collar
+import program
 
 memory, survivors = collar.deploy(64 << 20, seed=1)
 with open("dump", "wb") as file:
@@ -16,8 +15,7 @@ with open("dump", "wb") as file:
 
 
 def table(name, *options):
-    command = [os.environ["PROGRAM"], "dump", "--show", name, *options]
-    return subprocess.run(command, capture_output=True, text=True, check=True).stdout.splitlines()[1:]
+    return program.rows_from("simulated", "dump", "--show", name, *options)
 
 
 previous = None

@@ -2,12 +2,11 @@
 """Runs the built program on a full 256 MiB of the shortest records, which has restarted halfway,
 and then on the same after it has wrapped. It also thins each to hourly rows. Each takes seconds
 at most."""
-import os
-import subprocess
 import sys
 import time
 
 sys.dont_write_bytecode = True
+import program
 from collar import SPRING, encode
 
 SIZE = 256 << 20
@@ -37,30 +36,25 @@ def cells(leg, number, turn):
 
 def check(name, turn, legs):
     """The memory starts `turn` bytes into what was written."""
-    with open("legs_dump", "wb") as file:
+    with open("dump", "wb") as file:
         file.write((memory[turn:] + memory[:turn]).ljust(SIZE, b"\xff"))
 
-    start = time.monotonic()
-    command = [os.environ["PROGRAM"], "legs_dump"]
-    run = subprocess.run(command + ["--show", "legs"], capture_output=True, text=True, check=True, timeout=60)
-    print(f"{name}: {time.monotonic() - start:.2f} s")
-    assert run.stdout.splitlines()[1:] == [
+    table = program.rows_from(name, "dump", "--show", "legs", max_seconds=60)
+    assert table == [
         f"{i},{begins},{last - first + 1},0,{cells(leg, first, turn)},{cells(leg, last, turn)}"
         for i, (begins, leg, first, last) in enumerate(legs, 1)
-    ], (name, run.stdout)
+    ], (name, table)
 
     rows, tail = 0, b""
-    with subprocess.Popen(command + ["--legs"], stdout=subprocess.PIPE, stderr=subprocess.DEVNULL) as process:
+    with program.start("dump", "--legs") as process:
         while chunk := process.stdout.read(1 << 20):
             rows, tail = rows + chunk.count(b"\n"), (tail + chunk)[-100:]
+        process.stderr.read()
     assert process.returncode == 0 and rows == 1 + 2 * PER_LEG, (name, rows)
     assert tail.decode().endswith(f"\n{cells(1, PER_LEG, turn)},0.0000000,0.0000000,0,{len(legs)}\n"), tail
 
     # A fix comes every ten seconds, so each tick but the first and the last is exactly on one.
-    start = time.monotonic()
-    run = subprocess.run(command + ["--legs", "--every", "3600"], capture_output=True, text=True, check=True, timeout=60)
-    print(f"{name}, hourly: {time.monotonic() - start:.2f} s")
-    hourly = run.stdout.splitlines()[1:]
+    hourly = program.rows_from(name, "dump", "--legs", "--every", "3600", max_seconds=60)
     assert len(hourly) == 1 + round(2 * PER_LEG / 360), (name, len(hourly))
     for hour, row in enumerate(hourly):
         count = min(max(360 * hour, 1), 2 * PER_LEG)

@@ -2,9 +2,13 @@
 """Runs the built program with legs on drawn memories, none of which may make it stall."""
 import random
 import sys
+from pathlib import Path
 
 sys.dont_write_bytecode = True
-from timed import rows_from, write
+import program
+from collar import records
+
+MAX_CPU_SECONDS = 20
 
 
 def drawn_life(rng, count):
@@ -24,10 +28,14 @@ def drawn_life(rng, count):
 
 def check_life(seed):
     rng, name = random.Random(seed), f"life {seed}"
-    write(drawn_life(rng, 300_000), is_nested=seed % 2 == 0)
-    chain = rows_from(name)
-    assert len(rows_from(name, "--leg-cost", str(rng.choice([1, 10, 1000])))) >= len(chain), name
-    assert rows_from(name, "--leg-cost", "1000000000") == [row + b",1" for row in chain], name
+    Path("dump").write_bytes(records(drawn_life(rng, 300_000), is_nested=seed % 2 == 0))
+
+    def track(*options):
+        return program.rows_from(name, "dump", *options, max_cpu_seconds=MAX_CPU_SECONDS)
+
+    chain = track()
+    assert len(track("--leg-cost", str(rng.choice([1, 10, 1000])))) >= len(chain), name
+    assert track("--leg-cost", "1000000000") == [row + ",1" for row in chain], name
 
 
 for seed in range(16):

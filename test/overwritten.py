@@ -6,13 +6,13 @@ may get through one run of this script, but a right program always passes."""
 import itertools
 import mmap
 import os
-import subprocess
 import sys
 import threading
 import time
 from concurrent.futures import ProcessPoolExecutor
 
 sys.dont_write_bytecode = True
+import program
 from collar import SPRING, encode
 
 
@@ -28,7 +28,7 @@ def check_one_plain_write(name):
         time.sleep(0.02)
         writer = threading.Timer(run % 10 / 2000, os.pwrite, (file, new, 0))
         writer.start()
-        done = subprocess.run([os.environ["PROGRAM"], "--hex", name], capture_output=True)
+        done = program.run("--hex", name)
         writer.join()
         latitudes = (float(row.split(b",")[3]) for row in done.stdout.splitlines()[1:])
         stretches = [latitude for latitude, _ in itertools.groupby(latitudes)]
@@ -60,7 +60,7 @@ def check_endless_write(name, count, form, source, table):
     writer = threading.Thread(target=keep_writing, daemon=True)
     writer.start()
     for _ in range(20):
-        done = subprocess.run(command, shell=True, capture_output=True)
+        done = program.run_in_shell(command)
         if done.returncode == 2:
             assert b"changed" in done.stderr, (command, done.stderr)
             continue

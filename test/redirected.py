@@ -3,7 +3,10 @@
 import itertools
 import os
 import pathlib
-import subprocess
+import sys
+
+sys.dont_write_bytecode = True
+import program
 
 SAMPLE = (pathlib.Path(__file__).parent / "../samples/wolf.bin").read_bytes()
 dump = pathlib.Path("d")
@@ -21,7 +24,7 @@ INTO_DUMP = [">> d", "1<> link", "2>> d", "2<> d", ">> d 2>&1", ">> other 2>> d"
 
 
 def run(line, first=""):
-    done = subprocess.run(f'{{ {first} "$PROGRAM" {line}', shell=True, stdin=subprocess.DEVNULL, capture_output=True)
+    done = program.run_in_shell(f'{{ {first} "$PROGRAM" {line}')
     assert dump.read_bytes() == SAMPLE, f"{first} {line} changed the dump"
     return done
 

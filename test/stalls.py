@@ -3,23 +3,28 @@
 good. Each takes a few seconds at most, where a search that tried those in turn takes minutes."""
 import random
 import sys
+from pathlib import Path
 
 sys.dont_write_bytecode = True
-from timed import rows_from, write
+import program
+from collar import records
+
+MAX_CPU_SECONDS = 20
 
 
 def check_reboots(count, period, is_nested, leg_sizes):
-    write(((1 + i % period, 60 * i) for i in range(count)), is_nested)
-    legs = rows_from(f"a reboot after every {period}", "--show", "legs")
-    assert [int(leg.split(b",")[2]) for leg in legs] == leg_sizes, period
+    Path("dump").write_bytes(records(((1 + i % period, 60 * i) for i in range(count)), is_nested))
+    legs = program.rows_from(f"a reboot after every {period}", "dump", "--show", "legs", max_cpu_seconds=MAX_CPU_SECONDS)
+    assert [int(leg.split(",")[2]) for leg in legs] == leg_sizes, period
 
 
 def check_late_stamps(count):
     tracks = []
     for is_nested in [False, True]:
         rng = random.Random(1)
-        write(((1 + i, i + rng.randrange(3)) for i in range(count)), is_nested)
-        tracks.append([row.partition(b",")[2] for row in rows_from("late stamps", "--legs")])
+        Path("dump").write_bytes(records(((1 + i, i + rng.randrange(3)) for i in range(count)), is_nested))
+        rows = program.rows_from("late stamps", "dump", "--legs", max_cpu_seconds=MAX_CPU_SECONDS)
+        tracks.append([row.partition(",")[2] for row in rows])
     assert tracks[0] == tracks[1], "a stale record changed the track"
 
 
