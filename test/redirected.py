@@ -15,7 +15,10 @@ os.symlink("d", "link")
 os.link("d", "a=b")
 
 RIGHT = ["{}", "{} --show map", "--legs --every 60 {}", "--hex {}", "-- {}"]
-WRONG = ["--bogus {}", "{} --every 1h", "--leg-cost {}", "--dump={}", "{} other", "'' --x= --=y -x=y {} -- --x=y"]
+WRONG = [
+    "--bogus {}", "{} --every 1h", "--every 1h {}", "--show tracks {}", "--leg-cost {}", "--dump={}", "{} other",
+    "'' --x= --=y -x=y {} -- --x=y",
+]
 HELP = ["--help {}", "{} -h"]
 
 # Each is an argument, and any redirection of standard input.
@@ -23,18 +26,22 @@ NAMES = [("d", ""), ("link", ""), ("a=b", ""), ("/dev/stdin", "< d"), ("-", "< d
 INTO_DUMP = [">> d", "1<> link", "2>> d", "2<> d", ">> d 2>&1", ">> other 2>> d", ">> d 2>> other"]
 
 
-def run(line, first=""):
+def run(line, first="", memory=SAMPLE):
     done = program.run_in_shell(f'{{ {first} "$PROGRAM" {line}')
-    assert dump.read_bytes() == SAMPLE, f"{first} {line} changed the dump"
+    assert dump.read_bytes() == memory, f"{first} {line} changed the dump"
     return done
 
 
-for options, (name, source) in itertools.product(RIGHT + WRONG + HELP, NAMES):
+def check_refusals(options, name, source, memory=SAMPLE):
     # The shell may have read some of standard input already.
     for first, redirection in itertools.product(["", "read -r _;"], INTO_DUMP):
         line = f"{options.format(name)} {redirection}; }} {source}"
-        done = run(line, first)
+        done = run(line, first, memory)
         assert done.returncode == 2 and done.stdout == b"", (first, line, done)
+
+
+for options, (name, source) in itertools.product(RIGHT + WRONG + HELP, NAMES):
+    check_refusals(options, name, source)
 
     # A file that the command line doesn't name takes output as a pipe does.
     piped = run(f"{options.format(name)}; }} {source}")
@@ -49,3 +56,16 @@ for options, (name, source) in itertools.product(RIGHT + WRONG + HELP, NAMES):
 assert run("d --show map > map; }").returncode == 0
 assert run("d >> other; } < other").returncode == 0
 assert run("--help >> other; } < other").returncode == 0
+
+refused = run("d 1<> d; }")
+assert refused.returncode == 2 and b"is the dump itself" in refused.stderr, refused
+
+# What's written to a stream isn't read back from it, so one may be both.
+assert run("/dev/null > /dev/null; }").returncode == 1
+
+# A large dump is read in pieces, and a hex one has to be hex to get as far as a table.
+for options, memory in [("{}", SAMPLE * 200), ("--hex {}", SAMPLE.hex(" ", 16).replace(" ", "\n").encode())]:
+    dump.write_bytes(memory)
+    assert run(f"{options.format('d')}; }}", memory=memory).returncode == 0
+    for name, source in NAMES:
+        check_refusals(options, name, source, memory)

@@ -57,34 +57,6 @@ if [ -c /dev/full ]; then
   expect_text err 'the output is incomplete'
 fi
 
-# However a dump is named, and whichever stream leads to it, it stays as it was.
-ln -s original link
-for source in dump large text; do
-  [ $source = text ] && format=--hex || format=
-  for name in original link '- < original'; do
-    for redirection in '>> original' '1<> link' '2>> original' '2<> original' '>> original 2>&1'; do
-      cp $source original
-      sh -c "\"\$PROGRAM\" $format $name $redirection" > out 2> err && code=0 || code=$?
-      cmp -s $source original || { echo "$name $redirection changed the dump"; exit 1; }
-      [ "$code" = 2 ] && [ ! -s out ] || { echo "$name $redirection wasn't refused"; exit 1; }
-    done
-  done
-done
-
-# Nor does it matter whether the command line is right, or how standard input was opened.
-for rest in '--every 1h d 2>> d' '--show tracks d 2<> d' '--help d >> d' '- <> d >> d' '--bogus - < d 2>> d'; do
-  cp dump d
-  expect_exit 2 sh -c "\"\$PROGRAM\" $rest"
-  cmp -s dump d || { echo "$rest changed the dump"; exit 1; }
-done
-
-expect_exit 2 sh -c '"$PROGRAM" dump 1<> dump'
-expect_text err 'is the dump itself'
-cmp "$sample" dump
-
-# What's written to a stream isn't read back from it, so one may be both.
-expect_exit 1 sh -c '"$PROGRAM" /dev/null > /dev/null'
-
 expect_exit 2 "$PROGRAM" missing
 expect_text err 'no such file or folder'
 
