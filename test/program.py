@@ -3,6 +3,9 @@ import os
 import resource
 import subprocess
 import time
+from pathlib import Path
+
+SAMPLE = (Path(__file__).parent / "../samples/wolf.bin").read_bytes()
 
 
 def start(*arguments):

@@ -7,8 +7,8 @@ import sys
 
 sys.dont_write_bytecode = True
 import program
+from program import SAMPLE
 
-SAMPLE = (pathlib.Path(__file__).parent / "../samples/wolf.bin").read_bytes()
 dump = pathlib.Path("d")
 dump.write_bytes(SAMPLE)
 os.symlink("d", "link")
