@@ -2,8 +2,8 @@
 import ./cells { write_number, write_record, write_text }
 import ./dump { Dump }
 import ./legs { Legs, leg_of, missing_of }
-import ./numbered_rows { NumberedRows, PrintedRows, print_rows }
-import ./output { print }
+import ./numbered_rows { NumberedRows, print_rows }
+import ./output { PrintedRows, print }
 import ./record { Record }
 import ./salvage { Salvage }
 import ./wording { Fix, number_text }

@@ -2,7 +2,7 @@
 import cores
 import io
 import ./cells { add_row }
-import ./output { print }
+import ./output { PrintedRows }
 import ./ranges { Range, split }
 
 const rows_per_part = 8192
@@ -22,13 +22,6 @@ spec fn rows_text<T: NumberedRows>(table: T, first: Int, end: Int) -> [u8] {
   range_list(first, end).flat_map(index => table.row_text(index))
 }
 
-// The first rows of a table, which have been printed. It's unique, so that no rows can be printed
-// by way of a copy.
-pub unique type PrintedRows {
-  count: Size = 0,
-  pub readonly text: ProofOnly<List<u8>> = proof_only([]),
-}
-
 type Part { rows: Range, text: List<u8> }
 
 spec fn has_rows<T: NumberedRows>(printed: PrintedRows, table: T) -> Bool {
@@ -45,20 +38,22 @@ spec fn is_part_of<T: NumberedRows>(part: Part, table: T) -> Bool {
 
 // Each of the rows is printed once, in order.
 pub fn print_rows<T: NumberedRows>(table: T, count: Size) -> PrintedRows {
-  claim never uses Stdout except [add_part]
+  claim never uses Stdout except [print_parts]
+  claim if succeeds { print_parts<T>.calls.size == 1 }
   claim if succeeds and table.is_sound() { result.text == rows_text(table, 0, count) }
 
   print_parts(table, split(count, rows_per_part))
 }
 
 fn print_parts<T: NumberedRows>(table: T, parts: [Range]) -> PrintedRows {
+  claim never uses Stdout except [add_part]
   claim if succeeds { result.count == (parts.last()?.end else 0) }
   claim if succeeds and table.is_sound() { has_rows(result, table) }
 
   cores.fold(
     parts,
     :in_order,
-    PrintedRows {},
+    PrintedRows.new(),
     rows => write_part(table, rows),
     (edit printed, take part) => add_part(edit printed, part, table),
   )
@@ -78,11 +73,7 @@ fn write_part<T: NumberedRows>(table: T, rows: Range) -> Part {
 }
 
 fn add_part<T: NumberedRows>(edit printed: PrintedRows, part: Part, table: T) {
-  require part.rows.first == printed.count
-  claim if succeeds {
-    io.printed() == part.text and printed.text == old printed.text + part.text
-  }
-
+  claim if succeeds { io.printed() == part.text }
   claim if succeeds { printed.count == part.rows.end }
   claim if succeeds and has_rows(old printed, table) and is_part_of(part, table) {
     has_rows(printed, table)
@@ -90,9 +81,7 @@ fn add_part<T: NumberedRows>(edit printed: PrintedRows, part: Part, table: T) {
     rows_texts_join(table, part.rows.first, part.rows.end)
   }
 
-  print(part.text)
-  printed.count = part.rows.end
-  printed.text = proof_only(printed.text + part.text)
+  printed.add(part.rows, part.text)
 }
 
 proof fn rows_texts_join<T: NumberedRows>(table: T, middle: Int, end: Int) {

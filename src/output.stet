@@ -1,5 +1,6 @@
-// Prints a table's rows a part of the memory at a time, and keeps a record of that for proofs.
+// Prints a table's rows a part at a time, and keeps a record of that for proofs.
 import io
+import ./ranges { Range }
 import ./scan { Span }
 
 // Standard output couldn't be written. Any other failure is in reading the dump.
@@ -48,4 +49,23 @@ pub fn PrintedListing.add(edit self, listing: Listing<T>) {
 
   @rows.add(listing.rows)
   @items = proof_only(@items + listing.items)
+}
+
+// Like Printed, for a table that goes by the indexes of its rows, and not by the memory.
+pub unique type PrintedRows {
+  pub readonly count: Size = 0,
+  pub readonly text: ProofOnly<List<u8>> = proof_only([]),
+}
+
+pub fn PrintedRows.new() -> PrintedRows { PrintedRows {} }
+
+pub fn PrintedRows.add(edit self, rows: Range, text: [u8]) {
+  require rows.first == @count
+  claim if succeeds {
+    io.printed() == text and @text == old @text + text and @count == rows.end
+  }
+
+  print(text)
+  @count = rows.end
+  @text = proof_only(@text + text)
 }

@@ -4,8 +4,8 @@ import ./cells {
 }
 import ./dump { Dump }
 import ./legs { Legs, leg_of }
-import ./numbered_rows { NumberedRows, PrintedRows, print_rows }
-import ./output { print }
+import ./numbered_rows { NumberedRows, print_rows }
+import ./output { PrintedRows, print }
 import ./record { Record, times_rise }
 import ./runs { are_records_of, goes_forward }
 import ./salvage { Salvage }

@@ -4,8 +4,8 @@
 // and in time. So this is a heaviest chain in three dimensions. The search splits the candidates in
 // two by number, solves the lower half, offers its chains to the upper half, and then solves that.
 // It takes n log n steps when most of the candidates agree, and n log² n at worst.
-import ./choice { Choice, unbroken_step_worth }
 import ../record { Record }
+import ./choice { Choice, unbroken_step_worth }
 
 // Sequence numbers have 32 bits, so a chain has fewer than 2^32 steps. One more record is then
 // worth more than all of its unbroken steps, and those only settle ties.

@@ -3,8 +3,8 @@
 // It splits the candidates in two at some time, solves the earlier half, offers its choices to the
 // later half, and then solves that. Each record implies a range of numbers that the collar could
 // have reached at the split, and a leg can step across it just between records whose ranges meet.
-import ./choice { Choice, point_worth, unbroken_step_worth }
 import ../record { Record }
+import ./choice { Choice, point_worth, unbroken_step_worth }
 
 type Node {
   index: Size,

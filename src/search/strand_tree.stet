@@ -5,9 +5,9 @@
 // strands are the leaves of a k-d tree, whose bounds usually rule out nearly all of them for a
 // record.
 import sorted
-import ./choice { Choice, point_worth, unbroken_step_worth }
 import ../record { Record }
 import ../runs { Run, can_follow }
+import ./choice { Choice, point_worth, unbroken_step_worth }
 
 // The candidates from index `first` up to `end`.
 pub data Strand { first: Size, end: Size }
