@@ -228,6 +228,8 @@ inline fn group(piece: Piece, markers: Markers, columns: Columns, edit runs: Lis
   spec var done = 0
   for at in 0..markers.count + 1 by block {
     invariant done == min(at, markers.count + 1) and first <= max(done - 1, 0)
+
+    // The markers since `first` are all in the run that's still open.
     invariant every i in first + 1..done { is_link(markers, columns, i) }
     invariant every memory: List<u8> {
       if are_tested(memory, piece, markers, columns) {
@@ -244,11 +246,6 @@ inline fn group(piece: Piece, markers: Markers, columns: Columns, edit runs: Lis
       }
 
       invariant every i in first + 1..done { is_link(markers, columns, i) }
-      invariant every memory: List<u8> {
-        if are_tested(memory, piece, markers, columns) {
-          adds_records(memory, old runs, runs, piece.base, position(piece, markers, first))
-        }
-      }
 
       next = at + masks.first_set_bit(breaks)
 
@@ -258,11 +255,10 @@ inline fn group(piece: Piece, markers: Markers, columns: Columns, edit runs: Lis
       spec done = next + 1
     }
 
-    prove every i in done..min(at + block, markers.count + 1) { is_link(markers, columns, i) }
-
     spec done = min(at + block, markers.count + 1)
   }
 
+  // The place after the last marker is a break too, so no run is left open.
   prove not is_link(markers, columns, markers.count)
 }
 

@@ -295,6 +295,8 @@ inline fn clock_pair(second: u32, missing: u32) -> u32 {
   // These divide by 60, and are exact for the seconds of a day.
   minute = ((second >> 2) *% 34_953) >> 19
   hour = (minute *% 1093) >> 16
+
+  // The first division gives the right minute.
   prove if second < seconds_per_day { minute == second / 60 }
 
   // With that, the hour is right too.

@@ -343,7 +343,6 @@ fn Prefix.renew(edit self, offset: Size, sequence: u32, time: u32) {
   sequence_end = write_number(edit @text, offset_end + 1, sequence)
   @text[sequence_end] = ','
   @size = u8(write_date(edit @text, sequence_end + 1, time))
-  prove @text[..@size] == start_text(offset, sequence, time)
 
   // A shorter number may have no four digits to replace, so it serves no other row.
   @midnight = 1 << 32

@@ -145,10 +145,8 @@ proof fn links_lead_on(
   claim run.start <= next and record_starts(memory, run.start, next) == run.starts(memory)[..i + 1]
 
   prove is_tested(memory, piece, markers, columns, first + i)
-  prove i + 1 == run.count or is_link(markers, columns, first + i + 1)
   if i > 0 {
     links_lead_on(memory, piece, markers, columns, first, run, i - 1)
-    prove is_link(markers, columns, first + i)
   }
 }
 
@@ -178,10 +176,6 @@ proof fn links_make_a_run(
       and time_at(memory, at) == columns.times[first + i + 1]
   } by {
     links_lead_on(memory, piece, markers, columns, first, run, i)
-  }
-
-  prove every i in 1..run.count {
-    time_at(memory, run.start_of(memory, i - 1)) < time_at(memory, run.start_of(memory, i))
   }
 
   links_lead_on(memory, piece, markers, columns, first, run, run.count - 1)

@@ -141,6 +141,8 @@ proof fn residue_shows_a_match(record: [u8], length: Int) {
   (register, stored) = (register_after(record, length - 4), u32(number_at(record, length - 4)))
   bytes_feed_as_a_word(record, length - 4, stored, 4)
   crc.register_after_prefix(~u32(0), polynomial, record, length - 4, length - 4)
+
+  // A CRC is its register with every bit flipped.
   prove crc.crc32_of(0, record[..length - 4]) == ~register
 
   // A matching checksum sets every bit of the register, and the residue is what that becomes.

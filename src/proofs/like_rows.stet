@@ -304,13 +304,6 @@ proof fn number_has_its_digits(
   spec j = 2 * i + Int(number) % 2
   claim half_of(pairs[n], j) >= 10_000
     or has_number(digits[i / 2], i % 2, number, half_of(pairs[n], j))
-
-  (row, at) = (digits[i / 2], 32 * (i % 2) + pick_of(number, 0))
-  prove are_digits(spread[2 * n], spread[2 * n + 1], pairs[n])
-  prove row[8 * (i % 2) + 2 * n] == spread[2 * n][i]
-    and row[8 * (i % 2) + (2 * n + 1)] == spread[2 * n + 1][i]
-  prove byte_of(row, at + 4) == byte_of(spread[2 * n + 1], 2 * j)
-  prove byte_of(row, at + 5) == byte_of(spread[2 * n + 1], 2 * j + 1)
 }
 
 proof fn two_numbers_share_digits(high: Int, low: Int) {

@@ -39,7 +39,6 @@ proof fn run_texts_join(memory: [u8], track: [Run], first: Int, middle: Int, end
     == runs_text(memory, track, first, middle) + runs_text(memory, track, middle, end)
 
   (earlier, later) = (fixes_of(memory, track[first..middle]), fixes_of(memory, track[middle..end]))
-  prove fixes_of(memory, track[first..end]) == earlier + later
   runs_end_with_a_number(memory, track, first, middle)
   track_texts_join(earlier, later, number_before(track, first))
 }
